@@ -1,0 +1,72 @@
+// How far each plan has come, what is holding it up, and how plans fall when nothing is.
+import ./bulb { Bulb }
+import ./plans { Plan, Source, sources_of }
+import ./purse { Purse }
+
+pub type Stage = unheard | asked | postponed | under_way | done | collapsed
+
+// `since` is the week in which the plan reached its stage.
+pub data Progress { stage: Stage, since: Int }
+
+pub data Household { progress: Map<Plan, Progress> = Map(), purse: Purse, bulb: Bulb }
+
+pub fn Household.stage(self, plan: Plan) -> Stage { @progress.get(plan)?.stage else :unheard }
+pub fn Household.since(self, plan: Plan) -> Int { @progress.get(plan)?.since else 0 }
+
+pub fn Household.plans_at(self, stage: Stage) -> List<Plan> {
+  Plan.all.filter(plan => @stage(plan) == stage)
+}
+
+pub fn Household.move_to(edit self, plan: Plan, stage: Stage, week: Int) {
+  @progress[plan] = Progress { stage, since: week }
+}
+
+// Whether one of a plan's sources is holding it up. A deed that's done holds for ever.
+pub fn Household.holds(self, source: Source, plan: Plan) -> Bool {
+  match source {
+    :bulb => @bulb.promises.has(plan) and not @bulb.has_crashed
+    :coins => @purse.jars.has(plan)
+    :plan(other) => @stage(other) is :under_way | :done
+    :delay(other) => @stage(other) == :postponed
+  }
+}
+
+pub fn Household.is_supported(self, plan: Plan) -> Bool {
+  sources_of(plan).any(source => @holds(source, plan))
+}
+
+pub fn Household.is_tottering(self, plan: Plan) -> Bool {
+  @stage(plan) == :under_way and not @is_supported(plan)
+}
+
+// Lets each unfinished plan with no support fall, and then whatever that leaves with none.
+pub fn Household.unravel(edit self, week: Int) {
+  claim every plan: Plan { not @is_tottering(plan) }
+  claim only_unsupported_fell(old self, self)
+
+  spec start = self
+  loop {
+    invariant only_unsupported_fell(start, self)
+
+    plan = Plan.all.first_where(plan => @is_tottering(plan)) else return
+    @move_to(plan, :collapsed, week)
+  }
+}
+
+spec fn only_unsupported_fell(start: Household, now: Household) -> Bool {
+  identical(now.purse, start.purse) and identical(now.bulb, start.bulb) and every plan: Plan {
+    if now.stage(plan) != start.stage(plan) {
+      start.stage(plan) == :under_way
+        and now.stage(plan) == :collapsed
+        and not now.is_supported(plan)
+    }
+  }
+}
+
+// The plans that would collapse if the market turned tonight.
+pub fn Household.at_risk(self) -> List<Plan> {
+  var imagined = copy self
+  imagined.bulb.crash()
+  imagined.unravel(0)
+  @plans_at(:under_way).filter(plan => imagined.stage(plan) == :collapsed)
+}

@@ -1,0 +1,41 @@
+// What you can say to a request, and what follows from it at once.
+import ./bulb { wine_money }
+import ./household { Household }
+import ./plans { Plan }
+
+pub type Answer = promise | fund | postpone
+
+// A request that you've put off can be granted later, and one that's promised on the bulb can be
+// given real coins as well.
+pub fn is_allowed(household: Household, plan: Plan, answer: Answer) -> Bool {
+  stage = household.stage(plan)
+  purse = household.purse
+  plan.is_request() and match answer {
+    :promise => stage is :asked | :postponed
+      and plan.cost <= household.bulb.unpromised()
+      and wine_money(plan) <= purse.chest
+    :fund => stage is :asked | :postponed | :under_way
+      and not purse.jars.has(plan)
+      and plan.cost <= purse.chest
+    :postpone => stage == :asked
+  }
+}
+
+pub fn give(edit household: Household, plan: Plan, answer: Answer, week: Int) {
+  proved require is_allowed(household, plan, answer)
+
+  match answer {
+    :promise => {
+      household.bulb.promise(plan)
+      household.purse.pay(week, :wine_money(plan), wine_money(plan))
+      household.move_to(plan, :under_way, week)
+    }
+    :fund => {
+      household.purse.fill_jar(plan)
+
+      // Work that has begun doesn't start over.
+      if household.stage(plan) != :under_way { household.move_to(plan, :under_way, week) }
+    }
+    :postpone => household.move_to(plan, :postponed, week)
+  }
+}

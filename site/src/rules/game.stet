@@ -2,14 +2,24 @@
 import ./answers { Answer }
 import ./bulb { Bulb }
 import ./household { Household }
-import ./plans { Plan, requests_in }
+import ./plans { Plan, sources_of }
 import ./purse { Purse }
+import ./seasons
 
 pub const savings = 240
 
-pub type Move = answer(Plan, Answer)
+// The week of the last dinner before the crash, which is the seventh, the eighth or the ninth.
+pub type LastWeek = Int where 6 <= it <= 8
 
-pub type Game { pub readonly household: Household, pub readonly week: Size = 0 }
+pub type Phase = dinner | crash | spring
+pub type Move = answer(Plan, Answer) | go_on
+
+// The crash counts as the week after the last dinner, and spring as the one after that.
+pub type Game {
+  pub readonly household: Household,
+  pub readonly week: Size = 0,
+  pub readonly last_week: LastWeek,
+}
   // A plan that has lost every source of support doesn't go on.
   claim every plan: Plan { not @household.is_tottering(plan) }
   // Coins are only set aside for a plan that's under way, so none is stranded in a collapse.
@@ -17,26 +27,54 @@ pub type Game { pub readonly household: Household, pub readonly week: Size = 0 }
     if @household.purse.jars.has(plan) { @household.stage(plan) == :under_way }
   }
 
-pub fn Game.new() -> Game {
-  var household = Household { purse: Purse(), bulb: Bulb(240) }
+pub fn Game.new(last_week: LastWeek) -> Game {
+  var household = Household { purse: Purse(), bulb: Bulb(seasons.price_in(0)) }
   household.purse.receive(0, :savings, savings)
-  for plan in requests_in(0) { household.move_to(plan, :asked, 0) }
-  Game { household }
+  seasons.hear_requests(edit household, 0)
+  Game { household, last_week }
+}
+
+pub fn Game.phase(self) -> Phase { @phase_in(@week) }
+
+pub fn Game.phase_in(self, week: Int) -> Phase {
+  if week <= @last_week { :dinner } else if week == @last_week + 1 { :crash } else { :spring }
 }
 
 pub fn Game.allows(self, move: Move) -> Bool {
   match move {
-    :answer(plan, answer) => answers.is_allowed(@household, plan, answer)
+    :answer(plan, answer) => @phase() == :dinner and answers.is_allowed(@household, plan, answer)
+    :go_on => @phase() != :spring and @household.plans_at(:asked).is_empty()
   }
 }
 
 // A move that isn't allowed is ignored.
 pub fn Game.play(edit self, move: Move) {
+  spec before = old @household
   claim if not old @allows(move) { identical(self, old self) }
+
+  // Anything already done is never reversed.
+  claim every plan: Plan {
+    if before.stage(plan) == :done { @household.stage(plan) == :done }
+  }
+
+  // A plan collapses only when it has lost every source of support.
+  claim every plan: Plan {
+    if @household.stage(plan) == :collapsed and before.stage(plan) != :collapsed {
+      every source in sources_of(plan) { not @household.holds(source, plan) }
+    }
+  }
 
   if not @allows(move) { return }
   match move {
     :answer(plan, answer) => answers.give(edit @household, plan, answer, @week)
+    :go_on => {
+      @week += 1
+      match @phase() {
+        :dinner => seasons.pass_week(edit @household, @week)
+        :crash => @household.bulb.crash()
+        :spring => seasons.bring_spring(edit @household, @week)
+      }
+    }
   }
 
   @household.unravel(@week)

@@ -1,5 +1,7 @@
+import ./winters { played }
+
 test "a promise uses expected coins, and only its wine money is real" {
-  var game = Game()
+  var game = Game(6)
   game.play(:answer(:wedding, :promise))
   expect game.household.plans_at(:under_way) == [:wedding]
   expect (game.household.bulb.unpromised(), game.household.purse.chest) == (40, 230)
@@ -7,14 +9,14 @@ test "a promise uses expected coins, and only its wine money is real" {
 }
 
 test "expected coins can't fill a jar" {
-  var game = Game()
+  var game = Game(6)
   game.play(:answer(:wedding, :fund))
   expect (game.household.bulb.unpromised(), game.household.purse.chest) == (240, 40)
   expect not game.allows(:answer(:roof, :fund))
 }
 
 test "a request can't be answered before it's made, or the same way twice" (answer: Answer) {
-  var game = Game()
+  var game = Game(6)
   expect not game.allows(:answer(:shop, answer))
   expect game.allows(:answer(:roof, answer))
   game.play(:answer(:roof, answer))
@@ -22,9 +24,25 @@ test "a request can't be answered before it's made, or the same way twice" (answ
 }
 
 test "a postponed request can still be granted" {
-  var game = Game()
+  var game = Game(6)
   game.play(:answer(:roof, :postpone))
   expect game.household.stage(:roof) == :postponed
   game.play(:answer(:roof, each(Answer.promise, Answer.fund)))
   expect game.household.stage(:roof) == :under_way
+}
+
+test "a dinner doesn't end while someone is waiting for an answer" {
+  expect not Game(6).allows(:go_on)
+}
+
+test "a promise needs real wine money, however much the bulb is worth" {
+  var game = played([(0, :wedding, :fund)], 2)
+  expect game.allows(:answer(:coach, :promise))
+  game.play(:answer(:brother, :fund))
+  expect not game.allows(:answer(:coach, :promise))
+}
+
+test "nothing is granted after the crash, and nothing follows spring" (move: Move) {
+  expect played([], 7).allows(move) == (move == :go_on)
+  expect not played([], 8).allows(move)
 }

@@ -8,7 +8,15 @@ pub type Stage = unheard | asked | postponed | under_way | done | collapsed
 // `since` is the week in which the plan reached its stage.
 pub data Progress { stage: Stage, since: Int }
 
-pub data Household { progress: Map<Plan, Progress> = Map(), purse: Purse, bulb: Bulb }
+pub data Household {
+  progress: Map<Plan, Progress> = Map(),
+  purse: Purse,
+  bulb: Bulb,
+  // The requests that began with a promise, and the arrangements that grew only from those.
+  begun_on_bulb: Set<Plan> = Set(),
+  // What the chest couldn't settle in spring.
+  debt: Size = 0,
+}
 
 pub fn Household.stage(self, plan: Plan) -> Stage { @progress.get(plan)?.stage else :unheard }
 pub fn Household.since(self, plan: Plan) -> Int { @progress.get(plan)?.since else 0 }

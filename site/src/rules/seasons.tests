@@ -1,0 +1,38 @@
+import ./winters { Grant, played }
+
+test "arrangements follow a yes and a not yet alike, one link a week" {
+  grants: List<Grant> = [(0, :wedding, :promise)]
+  expect played(grants, 1).household.plans_at(:under_way) == [:wedding, :bed, :peace, :sea]
+  expect played(grants, 2).household.plans_at(:under_way)
+    == [:wedding, :bed, :peace, :stall, :sea, :quilt, :visit, :stars]
+  expect Plan.all.filter(plan => played(grants, 2).household.begun_on_bulb.has(plan))
+    == [:wedding, :bed, :peace, :quilt, :visit]
+}
+
+test "a plan takes its weeks, and coins added on the way don't restart it" {
+  grants: List<Grant> = [(0, :roof, :promise), (3, :roof, :fund)]
+  expect played(grants, 4).household.stage(:roof) == :under_way
+  household = played(grants, 5).household
+  expect household.stage(:roof) == :done
+  expect (household.bulb.promised(), household.purse.set_aside(), household.purse.spent())
+    == (0, 0, 189)
+}
+
+test "the same wedding collapses in a short winter and is held in a longer one" {
+  grants: List<Grant> = [(1, :wedding, :promise)]
+  expect played(grants, 7, last_week: 6).household.stage(:wedding) == :collapsed
+  expect played(grants, 8, last_week: 7).household.stage(:wedding) == :done
+}
+
+test "spring settles finished work at a quarter, and owes nothing for what fell" {
+  household = played([(0, :wedding, :promise), (2, :coach, :promise)], 8).household
+  expect (household.stage(:wedding), household.stage(:coach)) == (:done, :collapsed)
+  expect (household.purse.chest, household.debt) == (240 + 6 * 20 - 10 - 20 - 50, 0)
+}
+
+test "what the chest can't settle is a debt, and the deed stands" {
+  grants: List<Grant> = [(0, :wedding, :promise), (6, :shop, :fund), (6, :brother, :fund)]
+  household = played(grants, 8).household
+  expect (household.purse.chest, household.debt) == (0, 20)
+  expect household.stage(each(Plan.wedding, Plan.shop, Plan.brother)) == :done
+}

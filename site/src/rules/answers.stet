@@ -1,6 +1,6 @@
 // What you can say to a request, and what follows from it at once.
 import ./bulb { wine_money }
-import ./household { Household }
+import ./household { Household, is_harmless }
 import ./plans { Plan }
 
 pub type Answer = promise | fund | postpone
@@ -23,6 +23,7 @@ pub fn is_allowed(household: Household, plan: Plan, answer: Answer) -> Bool {
 
 pub fn give(edit household: Household, plan: Plan, answer: Answer, week: Int) {
   proved require is_allowed(household, plan, answer)
+  claim is_harmless(old household, household)
 
   match answer {
     :promise => {

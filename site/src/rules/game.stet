@@ -1,7 +1,7 @@
 // One winter, played a move at a time. The rules of the brief are claimed here.
 import ./answers { Answer }
 import ./bulb { Bulb }
-import ./household { Household }
+import ./household { Household, is_harmless }
 import ./plans { Plan, sources_of }
 import ./purse { Purse }
 import ./seasons
@@ -23,9 +23,7 @@ pub type Game {
   // A plan that has lost every source of support doesn't go on.
   claim every plan: Plan { not @household.is_tottering(plan) }
   // Coins are only set aside for a plan that's under way, so none is stranded in a collapse.
-  claim every plan: Plan {
-    if @household.purse.jars.has(plan) { @household.stage(plan) == :under_way }
-  }
+  claim every plan: Plan { not @household.is_stranded(plan) }
 
 pub fn Game.new(last_week: LastWeek) -> Game {
   var household = Household { purse: Purse(), bulb: Bulb(seasons.price_in(0)) }
@@ -64,6 +62,13 @@ pub fn Game.play(edit self, move: Move) {
     }
   }
 
+  // Nobody loses a plan that they've been given real coins for, and the crash takes no real coin.
+  claim every plan: Plan {
+    if before.purse.jars.has(plan) { @household.stage(plan) != :collapsed }
+  }
+
+  claim if @phase() == :crash { identical(@household.purse, before.purse) }
+
   if not @allows(move) { return }
   match move {
     :answer(plan, answer) => answers.give(edit @household, plan, answer, @week)
@@ -77,5 +82,6 @@ pub fn Game.play(edit self, move: Move) {
     }
   }
 
+  prove is_harmless(before, @household)
   @household.unravel(@week)
 }

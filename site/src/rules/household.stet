@@ -47,6 +47,26 @@ pub fn Household.is_tottering(self, plan: Plan) -> Bool {
   @stage(plan) == :under_way and not @is_supported(plan)
 }
 
+// Whether coins are set aside for a plan that will never use them.
+pub spec fn Household.is_stranded(self, plan: Plan) -> Bool {
+  @purse.jars.has(plan) and @stage(plan) != :under_way
+}
+
+// An answer or a week, by itself, undoes no deed, brings no plan down or back, and empties a jar
+// only for a deed. That leaves `unravel` as the one way for a plan to fall.
+pub spec fn is_harmless(start: Household, now: Household) -> Bool {
+  every plan: Plan {
+    keeps_deed = if start.stage(plan) == :done { now.stage(plan) == :done }
+    keeps_ruin = (now.stage(plan) == :collapsed) == (start.stage(plan) == :collapsed)
+    strands_nothing = if now.is_stranded(plan) { start.is_stranded(plan) }
+    pays_from_jar = if start.purse.jars.has(plan) {
+      now.purse.jars.has(plan) or now.stage(plan) == :done
+    }
+
+    keeps_deed and keeps_ruin and strands_nothing and pays_from_jar
+  }
+}
+
 // Lets each unfinished plan with no support fall, and then whatever that leaves with none.
 pub fn Household.unravel(edit self, week: Int) {
   claim every plan: Plan { not @is_tottering(plan) }

@@ -15,6 +15,7 @@ pub type Purse {
   // Every coin that came in is in the chest, is in a jar or has been spent.
   claim @chest + @jars.values().sum() + @book.sum(entry => entry.spent)
     == @book.sum(entry => entry.received)
+  claim every plan, _ in @jars { plan.is_request() }
 
 pub fn Purse.new() -> Purse { Purse {} }
 
@@ -35,7 +36,7 @@ pub fn Purse.pay(edit self, week: Int, reason: Reason, coins: Size) {
 }
 
 pub fn Purse.fill_jar(edit self, plan: Plan) {
-  proved require plan.cost <= @chest and not @jars.has(plan)
+  proved require plan.is_request() and plan.cost <= @chest and not @jars.has(plan)
 
   @chest -= plan.cost
   @jars[plan] = plan.cost

@@ -1,6 +1,6 @@
 // What time does to a household: the weeks of the winter, and the reckoning in spring.
 import ./bulb { settlement }
-import ./household { Household }
+import ./household { Household, is_harmless }
 import ./plans { Plan, requests_in, sources_of }
 
 pub const weekly_wages = 20
@@ -21,9 +21,14 @@ pub fn due_week(household: Household, plan: Plan) -> Int { household.since(plan)
 
 // Takes the household from one Sunday to the next, which is that of `week`.
 pub fn pass_week(edit household: Household, week: Int) {
+  claim is_harmless(old household, household)
+
+  spec start = household
   household.purse.receive(week, :wages, weekly_wages)
   household.bulb.rise_to(price_in(week))
   for plan in Plan.all {
+    invariant is_harmless(start, household)
+
     if due_week(household, plan) <= week { finish(edit household, plan, week) }
   }
 
@@ -32,13 +37,20 @@ pub fn pass_week(edit household: Household, week: Int) {
 }
 
 pub fn hear_requests(edit household: Household, week: Int) {
+  claim is_harmless(old household, household)
+
+  spec start = household
   for plan in requests_in(week) {
+    invariant is_harmless(start, household)
+
     if household.stage(plan) == :unheard { household.move_to(plan, :asked, week) }
   }
 }
 
 // A plan with a jar is paid for from that, and needs no promise. Any other promise is now owed.
 fn finish(edit household: Household, plan: Plan, week: Int) {
+  claim is_harmless(old household, household)
+
   if household.stage(plan) != :under_way { return }
   if household.purse.jars.has(plan) { household.bulb.release(plan) }
   household.purse.spend_jar(week, plan)
@@ -47,7 +59,12 @@ fn finish(edit household: Household, plan: Plan, week: Int) {
 
 // A plan is listed after its sources, so going backward grows each chain by one link a week.
 fn make_arrangements(edit household: Household, week: Int) {
+  claim is_harmless(old household, household)
+
+  spec start = household
   for plan in reverse Plan.all {
+    invariant is_harmless(start, household)
+
     if household.stage(plan) == :unheard and household.is_supported(plan) {
       if rests_on_bulbs_plans(household, plan) { household.begun_on_bulb.add(plan) }
       household.move_to(plan, :under_way, week)
@@ -62,8 +79,18 @@ fn rests_on_bulbs_plans(household: Household, plan: Plan) -> Bool {
 
 // Whatever survived the crash is finished, and then the promises for finished work are settled.
 pub fn bring_spring(edit household: Household, week: Int) {
-  for plan in Plan.all { finish(edit household, plan, week) }
+  claim is_harmless(old household, household)
+
+  spec start = household
+  for plan in Plan.all {
+    invariant is_harmless(start, household)
+
+    finish(edit household, plan, week)
+  }
+
   for plan in finished_on_promise(household) {
+    invariant is_harmless(start, household)
+
     paid = min(settlement(plan), household.purse.chest)
     if paid > 0 { household.purse.pay(week, :note(plan), paid) }
     household.debt += settlement(plan) - paid

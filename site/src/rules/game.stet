@@ -85,3 +85,9 @@ pub fn Game.play(edit self, move: Move) {
   prove is_harmless(before, @household)
   @household.unravel(@week)
 }
+
+pub fn replay(last_week: LastWeek, moves: [Move]) -> Game {
+  var game = Game(last_week)
+  for move in moves { game.play(move) }
+  game
+}

@@ -1,6 +1,6 @@
 // Helpers that play whole winters for the tests.
 import ./answers { Answer }
-import ./game { Game, LastWeek, Move }
+import ./game { Game, LastWeek, Move, replay }
 import ./plans { Plan }
 
 // The week in which to give an answer to a plan.
@@ -31,7 +31,5 @@ fn make(edit game: Game, edit moves: List<Move>, move: Move) {
 }
 
 pub fn played(grants: [Grant], until: Int, last_week: LastWeek = 6) -> Game {
-  var game = Game(last_week)
-  for move in moves_for(grants, until, last_week) { game.play(move) }
-  game
+  replay(last_week, moves_for(grants, until, last_week))
 }

@@ -1,0 +1,60 @@
+// The buttons that make a move.
+import ../rules/answers { Answer }
+import ../rules/bulb { settlement, wine_money }
+import ../rules/game { Move }
+import ../rules/household { Household }
+import ../rules/plans { Plan }
+import ../state
+import ../story/calendar { guilders }
+
+pub view Choices(plan: Plan) {
+  stage = state.household.stage(plan)
+
+  <div class="choices">
+    if stage is :asked | :postponed {
+      <Choice plan={plan} answer={:promise} label="Yes, when the tulip sells"/>
+      <Choice plan={plan} answer={:fund} label="Yes, from the chest"/>
+    }
+    if stage == :asked { <Choice plan={plan} answer={:postpone} label="Not yet"/> }
+  </div>
+}
+
+view Choice(plan: Plan, answer: Answer, label: Str) {
+  <MoveButton
+    move={:answer(plan, answer)}
+    class="choice {answer.name}"
+    aria-label={label}
+    aria-description={terms(state.household, plan, answer)}
+  >
+    <strong>{label}</strong>
+    <small>{terms(state.household, plan, answer)}</small>
+  </MoveButton>
+}
+
+// The second half of a double click is ignored, since it would land on the next question.
+pub view MoveButton(move: Move, children: view(), ...button) {
+  <button
+    type="button"
+    disabled={not state.winter.allows(move)}
+    on.click={if event.click_count < 2 { state.play(move) }}
+    ...
+  >
+    children()
+  </button>
+}
+
+// What an answer would cost, or why it can't be given.
+fn terms(household: Household, plan: Plan, answer: Answer) -> Text {
+  (chest, unpromised) = (household.purse.chest, household.bulb.unpromised())
+  wine = guilders(wine_money(plan))
+  match answer {
+    :promise if plan.cost > unpromised =>
+      "The bulb has only {guilders(unpromised)} left to promise."
+    :promise if wine_money(plan) > chest => "The chest can’t pay the {wine} of wine money."
+    :promise =>
+      "{wine} of wine money now, and {guilders(settlement(plan))} in spring if it’s finished."
+    :fund if plan.cost > chest => "The chest holds only {guilders(chest)}."
+    :fund => "Sets aside {guilders(plan.cost)} in real coins. No crash can touch it."
+    :postpone => "You can still say yes at a later dinner."
+  }
+}

@@ -1,0 +1,35 @@
+import test_tabs { css, open_tab }
+
+with test_tabs
+
+test "the three first requests are heard in turn, and then the week can pass" {
+  tab = open_tab("/")
+  for title in ["The wedding", "The apprenticeship", "The new roof"] {
+    expect tab.texts(css(".request h3")) == [title]
+    expect not tab.is_visible("Let the week pass")
+    tab.click("Not yet")
+  }
+
+  tab.click("Let the week pass")
+  expect tab.is_visible("Sunday, 21 December")
+  expect tab.texts(css(".request .price")) == ["ƒ240 · 7 weeks"]
+}
+
+test "each answer gives its terms, or the reason that it can't be given" {
+  tab = open_tab("/")
+  expect tab.texts(css(".choice small"))[..2] == [
+    "ƒ10 of wine money now, and ƒ50 in spring if it’s finished.",
+    "Sets aside ƒ200 in real coins. No crash can touch it.",
+  ]
+  tab.click("Yes, when the tulip sells")
+  tab.click("Yes, from the chest")
+  expect tab.texts(css(".choice small"))[..2]
+    == ["The bulb has only ƒ40 left to promise.", "The chest holds only ƒ70."]
+  expect tab.is_disabled("Yes, when the tulip sells") and tab.is_disabled("Yes, from the chest")
+}
+
+test "a double click answers only one request" {
+  tab = open_tab("/")
+  tab.double_click("Not yet")
+  expect tab.texts(css(".request h3")) == ["The apprenticeship"]
+}

@@ -26,8 +26,8 @@ h1, h2, h3 { letter-spacing: 0 }
 .masthead { display: flex; flex-wrap: wrap; align-items: center; gap: 0 0.25rem; padding: 0.6rem 0 }
 .masthead h1 { margin-inline-end: auto; font: italic 400 1.75rem var(--serif) }
 
-.winter { display: grid; grid-template-columns: 25rem minmax(0, 1fr); gap: 1rem; align-items: start }
-.parlour { overflow: hidden; border-radius: 10px }
+.winter { display: grid; grid-template: auto 1fr / 25rem minmax(0, 1fr); gap: 0.75rem 1rem; align-items: start }
+.parlour { grid-row: span 2; overflow: hidden; border-radius: 10px }
 
 .paper { display: grid; gap: 0.7rem; padding: 0.9rem 1.1rem 1.1rem; background: var(--paper); color: var(--ink); outline: none }
 .paper h2 { font-size: 1.45rem }
@@ -37,7 +37,8 @@ h1, h2, h3 { letter-spacing: 0 }
 
 @media (width < 62rem) {
   .page { padding-inline: 0.6rem }
-  .winter { grid-template-columns: minmax(0, 1fr) }
+  .winter { grid-template: none / minmax(0, 1fr) }
+  .winter .money { order: -1 }
 }
 
 @media (prefers-reduced-motion: reduce) {

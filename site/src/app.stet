@@ -1,4 +1,5 @@
 import ./views/dinner { Dinner }
+import ./views/money { Money }
 
 view Page() {
   <div class="page dark">
@@ -11,6 +12,7 @@ view Page() {
           <Dinner/>
         </section>
       </div>
+      <Money/>
     </main>
   </div>
 }

@@ -1,0 +1,14 @@
+// Helpers for the page tests.
+import test_tabs { BrowserTab, open_tab }
+
+pub const promise = "Yes, when the tulip sells"
+pub const fund = "Yes, from the chest"
+pub const not_yet = "Not yet"
+pub const next_week = "Let the week pass"
+
+// Opens a new winter, and clicks each of these in turn.
+pub fn after_clicking(labels: [Str]) -> BrowserTab {
+  tab = open_tab("/")
+  for label in labels { tab.click(label) }
+  tab
+}

@@ -17,6 +17,13 @@
   --fallen: light-dark(#8a4a32, #c59a80);
 }
 
+.trijn { --person: #b0509a }
+.joris { --person: #e07b2a }
+.lijsbet { --person: #d6334a }
+.pieter { --person: #3f86c9 }
+.maritge { --person: #2f9c8a }
+.neel { --person: #e8799d }
+
 body { background: var(--night) }
 h1, h2, h3, p, ul, dl, dd, figure { margin: 0 }
 h1, h2, h3 { letter-spacing: 0 }

@@ -1,5 +1,6 @@
 import ./views/dinner { Dinner }
 import ./views/money { Money }
+import ./views/garden { Garden }
 
 view Page() {
   <div class="page dark">
@@ -13,6 +14,7 @@ view Page() {
         </section>
       </div>
       <Money/>
+      <Garden/>
     </main>
   </div>
 }

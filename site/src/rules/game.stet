@@ -38,6 +38,8 @@ pub fn Game.phase_in(self, week: Int) -> Phase {
   if week <= @last_week { :dinner } else if week == @last_week + 1 { :crash } else { :spring }
 }
 
+pub fn Game.weeks_left(self, plan: Plan) -> Int { seasons.due_week(@household, plan) - @week }
+
 pub fn Game.allows(self, move: Move) -> Bool {
   match move {
     :answer(plan, answer) => @phase() == :dinner and answers.is_allowed(@household, plan, answer)

@@ -1,0 +1,47 @@
+// How each plan and each of its sources stands, in the terms that the page shows.
+import ./household { Household }
+import ./plans { Plan, Source, sources_of }
+
+pub type Standing = unheard | asked | postponed | at_risk | safe | done | collapsed
+
+// A source is real if it would outlast a crash, and hoped for if it holds only until then.
+pub type Footing = real | hoped | lost | absent
+
+pub data Support { key source: Source, footing: Footing }
+pub data Outlook { key plan: Plan, standing: Standing, supports: List<Support> }
+
+// There's one for each plan, in the plans' order.
+pub fn outlooks_of(household: Household) -> List<Outlook> {
+  at_risk = household.at_risk()
+  Plan.all.map(plan => Outlook {
+    plan,
+    standing: standing_of(household, at_risk, plan),
+    supports: sources_of(plan)
+      .map(source => Support { source, footing: footing_of(household, at_risk, plan, source) }),
+  })
+}
+
+fn standing_of(household: Household, at_risk: [Plan], plan: Plan) -> Standing {
+  match household.stage(plan) {
+    :unheard => :unheard
+    :asked => :asked
+    :postponed => :postponed
+    :under_way => if at_risk.has(plan) { :at_risk } else { :safe }
+    :done => :done
+    :collapsed => :collapsed
+  }
+}
+
+fn footing_of(household: Household, at_risk: [Plan], plan: Plan, source: Source) -> Footing {
+  holds = household.holds(source, plan)
+  match source {
+    :bulb if holds => :hoped
+    :bulb if household.bulb.promises.has(plan) => :lost
+    :coins if holds or household.purse.book.any(entry => entry.reason == :bill(plan)) => :real
+    :plan(other) if holds => if at_risk.has(other) { :hoped } else { :real }
+    :plan(other) if household.stage(other) == :collapsed => :lost
+    :delay(_) if holds => :real
+    :delay(other) if household.stage(other) is :under_way | :done | :collapsed => :lost
+    else => :absent
+  }
+}

@@ -1,0 +1,65 @@
+// The scenery of the garden: Haarlem by night, and what lies under the snow.
+import ./garden_layout { bulb_x, chest_x, soil }
+import ../state
+
+pub view Backdrop() {
+  <g aria-hidden="true">
+    <linearGradient id="sky" x2="0" y2="1">
+      <stop offset="0" stop-color="#151932"/>
+      <stop offset="0.7" stop-color="#222a4e"/>
+      <stop offset="1" stop-color="#3d3f66"/>
+    </linearGradient>
+    <rect x="-500" width="2000" height={soil} fill="url(#sky)"/>
+    <path d="M650 36a28 28 0 1 0 24 44a25 25 0 0 1 -24 -44Z" fill="#f4ecd0" opacity="0.8"/>
+    <g transform="translate(0 {soil})">
+      <Skyline/>
+      <rect x="-500" width="2000" height="200" fill="#261c17"/>
+      for drift in -5..15 {
+        <path d="M{drift * 100} -1q25 -6 50 -2t51 2v7q-26 5 -51 1t-50 -1Z" fill="#b9c0da"/>
+      }
+    </g>
+  </g>
+}
+
+view Skyline() {
+  <g fill="#1d2340">
+    for block in -3..9 {
+      <g transform="translate({block * 170} 0)">
+        <path d="M0 0v-34h6v-8h6v-8h10v8h6v8h6v6l18 -20l18 20v-14h7q2 -14 10 -14t10 14h7v18h12l14 -16h26l15 16v24Z"/>
+        <path d="M{14 + (block * 2).floor_mod(3) * 35} -22h5v8h-5Z" fill="#e0ad56" opacity="0.55"/>
+      </g>
+    }
+    // These are St Bavo’s tower and a windmill.
+    <path d="M486 0v-92h4v-26h4v-20q-5 -7 5 -15v-14h2v14q10 8 5 15v20h4v26h4v92Z"/>
+    <path d="M92 0l8 -84q8 -12 16 0l8 84Z"/>
+    <path d="M80 -114l56 56m0 -56l-56 56" stroke="#1d2340" stroke-width="6"/>
+  </g>
+}
+
+// The bulb's glow grows with its price.
+pub view BuriedMoney() {
+  <g transform="translate({bulb_x} {soil + 48})" aria-hidden="true">
+    <circle class="glow" r={F64(state.household.bulb.price()).pow(0.25) * 6.5}/>
+    <path
+      d="M0 -30C3 -16 21 -12 21 5C21 17 10 22 0 22S-21 17 -21 5C-21 -12 -3 -16 0 -30Z"
+      fill="#b9773f"
+    />
+    <path
+      d="M0 -22C-13 -4 -13 12 -5 21M0 -22C13 -4 13 12 5 21M0 -20V21"
+      fill="none"
+      stroke="#7c4722"
+    />
+    <text y="44">"The bulb"</text>
+  </g>
+  <g transform="translate({chest_x} {soil + 48})" aria-hidden="true">
+    <path
+      d="M-28 21V-8q0 -14 14 -14h28q14 0 14 14V21Z"
+      fill="#6b4426"
+      stroke="#dcae4c"
+      stroke-width="2"
+    />
+    <path d="M-28 -4h56M-16 -22v43M16 -22v43" stroke="#dcae4c" stroke-width="2"/>
+    <rect x="-4" y="-8" width="8" height="12" rx="2" fill="#f3d488"/>
+    <text y="44">"The chest"</text>
+  </g>
+}

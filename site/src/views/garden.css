@@ -1,0 +1,28 @@
+.garden { overflow: hidden; border-radius: 10px; background: #1c1512 }
+.scroller { overflow-x: auto }
+
+/* The backdrop runs past the view box, to fill the sides when the height is what limits it. */
+.bed { display: block; width: 100%; min-width: 44rem; max-width: none; max-height: max(100dvh - 12.75rem, 30rem) }
+
+.star { fill: #e9e2ff; opacity: 0.5; animation: twinkle 3.1s infinite alternate }
+
+.stem { fill: none; stroke-linecap: round; animation: appear 1s; transition: all 0.9s var(--delay, 0s) }
+.stem.real { stroke: #dcae4c; stroke-width: 3 }
+.stem.hoped { stroke: #b9a3ff; stroke-width: 2.2; stroke-dasharray: 6 6 }
+.stem.lost { stroke: #7d6350; stroke-width: 1.6; stroke-dasharray: 1 5 }
+
+.flower { animation: sprout 0.8s }
+.tag { fill: #1d2340; opacity: 0.85; filter: blur(3px) }
+text { fill: #f3ead6; font: 14px var(--serif); text-anchor: middle; transition: fill 0.9s var(--delay, 0s) }
+.weeks-left { font: 700 15px var(--font-sans) }
+.safe .weeks-left { fill: #33230a }
+.postponed text { fill: #b4bad0 }
+.collapsed text { fill: #b79c88 }
+
+figcaption { display: flex; flex-wrap: wrap; justify-content: center; gap: 0 0.9rem; padding: 0.25rem; color: var(--faint-ink); font-size: 0.8rem }
+figcaption span { display: flex; align-items: center; gap: 0.15rem }
+figcaption svg { width: 1.6rem; overflow: visible }
+
+@keyframes twinkle { to { opacity: 0.15 } }
+@keyframes appear { from { opacity: 0 } }
+@keyframes sprout { from { opacity: 0; translate: 0 24px } }

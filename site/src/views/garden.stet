@@ -1,0 +1,79 @@
+// Every plan as a tulip, on one stem for each source that has held it up.
+import ./backdrop { Backdrop, BuriedMoney }
+import ./garden_layout { place, stem_path, two_lines }
+import ./tulip { Tulip }
+import ../rules/outlook { Outlook, Standing }
+import ../state
+import ../story/status { standing_name, status_of }
+
+pub view Garden() {
+  <figure class="garden">
+    <div class="scroller">
+      <svg class="bed" viewBox="0 0 1000 640" role="group" aria-label="The garden of plans">
+        <Backdrop/>
+        for outlook in state.outlooks { <Stems outlook={outlook}/> }
+        <BuriedMoney/>
+        for outlook in state.outlooks {
+          (x, y) = place(outlook.plan)
+          <g transform="translate({x} {y})">
+            if outlook.standing == :unheard {
+              <path
+                class="star"
+                d="M0 -25L1.4 -21.4L5 -20L1.4 -18.6L0 -15L-1.4 -18.6L-5 -20L-1.4 -21.4Z"
+                style.animation-delay="{x * -37}ms"
+              />
+            } else {
+              <Flower outlook={outlook}/>
+            }
+          </g>
+        }
+      </svg>
+    </div>
+    <Legend/>
+  </figure>
+}
+
+view Stems(outlook: Outlook) {
+  if outlook.standing == :unheard { return }
+  <g data-stems={outlook.plan.name}>
+    for support in outlook.supports {
+      if support.footing == :absent { continue }
+      <path class="stem {support.footing.name}" d={stem_path(support.source, outlook.plan)}/>
+    }
+  </g>
+}
+
+view Flower(outlook: Outlook) {
+  plan = outlook.plan
+  (first, second) = two_lines(plan.title)
+
+  <g
+    class="flower {outlook.standing.name}"
+    data-plan={plan.name}
+    role="img"
+    aria-label="{plan.title}: {status_of(state.winter, outlook)}"
+  >
+    <Tulip standing={outlook.standing} owner={plan.owner}/>
+    match outlook.standing {
+      :at_risk | :safe => <text class="weeks-left" y="-13">"{state.winter.weeks_left(plan)}"</text>
+      :asked => <text class="weeks-left" y="-9">"?"</text>
+      else => {}
+    }
+    <rect class="tag" x="-30" y="14" width="60" height="33" rx="8"/>
+    <text y="27">{first}</text>
+    <text y="42">{second}</text>
+  </g>
+}
+
+view Legend() {
+  <figcaption>
+    for standing in [Standing.postponed, :at_risk, :safe, :done, :collapsed] {
+      <span>
+        <svg viewBox="-30 -54 72 76" aria-hidden="true">
+          <Tulip standing={standing} owner={:lijsbet}/>
+        </svg>
+        {standing_name(standing)}
+      </span>
+    }
+  </figcaption>
+}

@@ -1,0 +1,27 @@
+import test_tabs { css }
+import ../playing { after_clicking, fund, next_week, not_yet, promise }
+
+with test_tabs
+
+test "each flower shows how its plan stands, and the weeks that it still needs" {
+  tab = after_clicking([promise, fund, not_yet, next_week])
+  expect tab.name_of(css("[data-plan=wedding]"))
+    == "The wedding: Falls with the bulb, 5 weeks to go"
+  expect tab.name_of(css("[data-plan=roof]")) == "The new roof: Put off"
+
+  // These are the wedding, the bedstead and the feud, and then the trade, reading and the pamphlet.
+  expect tab.texts(css(".at_risk .weeks-left")) == ["5", "7", "3"]
+  expect tab.texts(css(".safe .weeks-left")) == ["4", "3", "7"]
+  expect tab.count(css(".flower")) == 8
+}
+
+test "a stem runs from each source that holds a plan up, and from no other" {
+  tab = after_clicking([promise, fund, not_yet, next_week])
+  expect tab.count(css(".stem")) == 6
+  expect tab.attribute(css("[data-stems=wedding] .hoped"), "d")
+    == "M400 585C375 591 350 590 350 535V436"
+  expect tab.attribute(css("[data-stems=apprenticeship] .real"), "d")
+    == "M600 585C722 591 844 590 844 535V422"
+  expect tab.attribute(css("[data-stems=bed] .hoped"), "d")
+    == "M352 422C352 351 294 393 294 313V268"
+}

@@ -5,7 +5,6 @@
 /* Gold and solid always means real, and violet and dashed always means expected. */
 :root {
   --serif: "Iowan Old Style", "Palatino Linotype", Palatino, Georgia, "Liberation Serif", serif;
-  --font-heading: var(--serif);
   --night: #12141f;
   --paper: #f6edd9;
   --ink: light-dark(#2b2118, #f3ead6);
@@ -24,9 +23,9 @@
 .maritge { --person: #2f9c8a }
 .neel { --person: #e8799d }
 
-body { background: var(--night) }
+body, .page { background: var(--night) }
 h1, h2, h3, p, ul, dl, dd, figure { margin: 0 }
-h1, h2, h3 { letter-spacing: 0 }
+h1, h2, h3 { font-family: var(--serif); letter-spacing: 0 }
 
 .page { max-width: 100rem; margin: 0 auto; padding: 0 1.25rem 1.25rem; color: var(--ink) }
 
@@ -41,6 +40,14 @@ h1, h2, h3 { letter-spacing: 0 }
 
 .aside { color: var(--faint-ink); font: italic 1rem/1.3 var(--serif) }
 .eyebrow { color: var(--faint-ink); font: 600 0.7rem/1.6 var(--font-sans); letter-spacing: 0.08em; text-transform: uppercase }
+
+.tally { display: flex; justify-content: space-around; gap: 1rem; text-align: center }
+.tally div { display: flex; flex-direction: column-reverse; justify-content: start }
+.tally dd { font: 600 2rem/1.1 var(--serif) }
+.tally dt { color: var(--faint-ink); font-size: 0.82rem; font-weight: 400 }
+.tally .fallen { color: var(--fallen) }
+.tally .standing { color: var(--real) }
+.tally .finished { color: var(--done) }
 
 @media (width < 62rem) {
   .page { padding-inline: 0.6rem }

@@ -1,3 +1,5 @@
+import ./state
+import ./views/crash { Crash }
 import ./views/dinner { Dinner }
 import ./views/money { Money }
 import ./views/garden { Garden }
@@ -10,7 +12,7 @@ view Page() {
     <main class="winter">
       <div class="parlour">
         <section class="paper light" aria-label="At the table" tabindex="-1">
-          <Dinner/>
+          if state.winter.phase() == :dinner { <Dinner/> } else { <Crash/> }
         </section>
       </div>
       <Money/>

@@ -12,3 +12,9 @@ pub fn after_clicking(labels: [Str]) -> BrowserTab {
   for label in labels { tab.click(label) }
   tab
 }
+
+pub fn put_off_until_crash(tab: BrowserTab) {
+  while not tab.is_visible("Nobody bids.") {
+    tab.click(if tab.is_visible(not_yet) { not_yet } else { next_week })
+  }
+}

@@ -1,6 +1,7 @@
 // The page keeps only the moves that were made, and works out the game from them.
 import ./rules/game { Move, replay }
-import ./rules/outlook { outlooks_of }
+import ./rules/outlook { Outlook, outlooks_of }
+import ./rules/plans { Plan }
 
 var moves: List<Move> = []
 
@@ -8,6 +9,19 @@ pub live winter = replay(6, @moves)
 pub live household = @winter.household
 pub live outlooks = outlooks_of(@household)
 pub live last_move: Move? = @moves.last()
+
+// The plans that began, ended or fell this week.
+pub live changed = Plan.all.filter(
+  plan => @household.since(plan) == @winter.week
+    and @household.stage(plan) is :under_way | :done | :collapsed
+)
+
+pub live crashed: List<Plan> = if @winter.phase() == :crash { @changed } else { [] }
+
+pub fn outlook_of(plan: Plan) -> Outlook { @outlooks[Int(plan)] }
+
+// The crash is shown one plan at a time, each after its sources. This is in milliseconds.
+pub fn fall_delay(plan: Plan) -> Int { @crashed.find(plan).map(at => 900 + at * 450) else 0 }
 
 pub fn play(move: Move) {
   if @winter.allows(move) { @moves.push(move) }

@@ -12,6 +12,12 @@ pub table sunday(week: Int) -> Str {
   else => "8 February"
 }
 
+pub table tuesday_after(last_week: Int) -> Str {
+  6    => "27 January"
+  7    => "3 February"
+  else => "10 February"
+}
+
 // The talk turns uneasy on the first Sunday that could be the last.
 pub table gossip(week: Int) -> Str {
   0    => "A stranger has been looking over the garden wall."

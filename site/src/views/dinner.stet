@@ -1,5 +1,6 @@
 // The business of one Sunday dinner: each request in turn, and then the way to the next week.
 import ./choices { Choices, MoveButton }
+import ./news { News }
 import ../rules/plans { Plan }
 import ../state
 import ../story/calendar { gossip, guilders, sunday, weeks }
@@ -15,6 +16,8 @@ pub view Dinner() {
   } else {
     <MoveButton move={:go_on} class="primary">"Let the week pass"</MoveButton>
   }
+  if not state.changed.is_empty() { <h3 class="eyebrow">"This week"</h3> }
+  <News plans={state.changed}/>
 }
 
 view Request(plan: Plan) {

@@ -1,4 +1,5 @@
 import test_tabs { css, open_tab }
+import ../playing { after_clicking, fund, next_week, not_yet }
 
 with test_tabs
 
@@ -32,4 +33,13 @@ test "a double click answers only one request" {
   tab = open_tab("/")
   tab.double_click("Not yet")
   expect tab.texts(css(".request h3")) == ["The apprenticeship"]
+}
+
+test "the week’s news has the arrangements that followed each answer" {
+  tab = after_clicking([fund, not_yet, not_yet, next_week])
+  expect tab.texts(css(".news li")) == [
+    "Lijsbet is carving a bedstead for a home of her own.",
+    "Trijn has written to her sister Aagje, purely in order to boast.",
+    "With no trade to learn, Pieter has been talking to a ship’s recruiter.",
+  ]
 }

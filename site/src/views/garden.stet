@@ -1,7 +1,7 @@
 // Every plan as a tulip, on one stem for each source that has held it up.
 import ./backdrop { Backdrop, BuriedMoney }
 import ./garden_layout { place, stem_path, two_lines }
-import ./tulip { Tulip }
+import ./tulip { Tulip, TulipIcon }
 import ../rules/outlook { Outlook, Standing }
 import ../state
 import ../story/status { standing_name, status_of }
@@ -15,7 +15,7 @@ pub view Garden() {
         <BuriedMoney/>
         for outlook in state.outlooks {
           (x, y) = place(outlook.plan)
-          <g transform="translate({x} {y})">
+          <g transform="translate({x} {y})" style.--delay="{state.fall_delay(outlook.plan)}ms">
             if outlook.standing == :unheard {
               <path
                 class="star"
@@ -35,7 +35,7 @@ pub view Garden() {
 
 view Stems(outlook: Outlook) {
   if outlook.standing == :unheard { return }
-  <g data-stems={outlook.plan.name}>
+  <g data-stems={outlook.plan.name} style.--delay="{state.fall_delay(outlook.plan)}ms">
     for support in outlook.supports {
       if support.footing == :absent { continue }
       <path class="stem {support.footing.name}" d={stem_path(support.source, outlook.plan)}/>
@@ -69,9 +69,7 @@ view Legend() {
   <figcaption>
     for standing in [Standing.postponed, :at_risk, :safe, :done, :collapsed] {
       <span>
-        <svg viewBox="-30 -54 72 76" aria-hidden="true">
-          <Tulip standing={standing} owner={:lijsbet}/>
-        </svg>
+        <TulipIcon standing={standing} owner={:lijsbet}/>
         {standing_name(standing)}
       </span>
     }

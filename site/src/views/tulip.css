@@ -20,3 +20,5 @@
 .collapsed { rotate: 104deg; scale: 0.85 }
 .collapsed .petal { fill: #6e5240; stroke: #35261c }
 .collapsed .left { rotate: -15deg }
+
+.tulip-icon { flex: none; width: 1.4rem; overflow: visible }

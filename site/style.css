@@ -38,6 +38,8 @@ h1, h2, h3 { font-family: var(--serif); letter-spacing: 0 }
 .paper { display: grid; gap: 0.7rem; padding: 0.9rem 1.1rem 1.1rem; background: var(--paper); color: var(--ink); outline: none }
 .paper h2 { font-size: 1.45rem }
 
+dialog:has(> .paper) { width: min(30rem, 100vw - 1.5rem); padding: 0; border: 0; background: var(--paper) }
+
 .aside { color: var(--faint-ink); font: italic 1rem/1.3 var(--serif) }
 .eyebrow { color: var(--faint-ink); font: 600 0.7rem/1.6 var(--font-sans); letter-spacing: 0.08em; text-transform: uppercase }
 

@@ -3,6 +3,7 @@ import ./views/crash { Crash }
 import ./views/dinner { Dinner }
 import ./views/money { Money }
 import ./views/garden { Garden }
+import ./views/plan_dialog { PlanDialog }
 
 view Page() {
   <div class="page dark">
@@ -18,5 +19,6 @@ view Page() {
       <Money/>
       <Garden/>
     </main>
+    if state.opened_plan is some(plan) { <PlanDialog plan={plan}/> }
   </div>
 }

@@ -4,6 +4,7 @@ import ./rules/outlook { Outlook, outlooks_of }
 import ./rules/plans { Plan }
 
 var moves: List<Move> = []
+pub var opened_plan: Plan? = none
 
 pub live winter = replay(6, @moves)
 pub live household = @winter.household
@@ -25,4 +26,8 @@ pub fn fall_delay(plan: Plan) -> Int { @crashed.find(plan).map(at => 900 + at * 
 
 pub fn play(move: Move) {
   if @winter.allows(move) { @moves.push(move) }
+  close_plan()
 }
+
+pub fn open_plan(plan: Plan) { @opened_plan = plan }
+pub fn close_plan() { @opened_plan = none }

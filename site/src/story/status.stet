@@ -1,7 +1,8 @@
 // How a plan stands, in words.
 import ./calendar { weeks }
 import ../rules/game { Game }
-import ../rules/outlook { Outlook, Standing }
+import ../rules/outlook { Footing, Outlook, Standing }
+import ../rules/plans { Source }
 
 pub table standing_name(standing: Standing) -> Str {
   :unheard   => "Not thought of"
@@ -20,4 +21,20 @@ pub fn status_of(game: Game, outlook: Outlook) -> Text {
   } else {
     name
   }
+}
+
+pub fn source_name(source: Source) -> Text {
+  match source {
+    :bulb => "A promise on the bulb"
+    :coins => "Real coins from the chest"
+    :plan(other) => other.title
+    :delay(other) => "{other.title} being put off"
+  }
+}
+
+pub table footing_name(footing: Footing) -> Str {
+  :real   => "holds"
+  :hoped  => "holds until a crash"
+  :lost   => "lost"
+  :absent => "not given"
 }

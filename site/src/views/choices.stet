@@ -3,7 +3,7 @@ import ../rules/answers { Answer }
 import ../rules/bulb { settlement, wine_money }
 import ../rules/game { Move }
 import ../rules/household { Household }
-import ../rules/plans { Plan }
+import ../rules/plans { Plan, sources_of }
 import ../state
 import ../story/calendar { guilders }
 
@@ -16,6 +16,13 @@ pub view Choices(plan: Plan) {
       <Choice plan={plan} answer={:fund} label="Yes, from the chest"/>
     }
     if stage == :asked { <Choice plan={plan} answer={:postpone} label="Not yet"/> }
+    if stage == :under_way and plan.is_request() and not state.household.purse.jars.has(plan) {
+      <Choice plan={plan} answer={:fund} label="Back it with real coins"/>
+    }
+    for other in state.household.plans_at(:under_way) {
+      if not sources_of(other).has(:delay(plan)) { continue }
+      <p class="aside">"A yes would end this, and whatever rests only on it: {other.title}."</p>
+    }
   </div>
 }
 

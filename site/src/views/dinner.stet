@@ -1,6 +1,8 @@
 // The business of one Sunday dinner: each request in turn, and then the way to the next week.
 import ./choices { Choices, MoveButton }
 import ./news { News }
+import ./tulip { TulipIcon }
+import ../rules/outlook { Standing }
 import ../rules/plans { Plan }
 import ../state
 import ../story/calendar { gossip, guilders, sunday, weeks }
@@ -15,6 +17,8 @@ pub view Dinner() {
     <Request plan={plan}/>
   } else {
     <MoveButton move={:go_on} class="primary">"Let the week pass"</MoveButton>
+    <LooseEnds title="Put off, and still hoping" standing={:postponed}/>
+    <LooseEnds title="Resting on the bulb alone" standing={:at_risk}/>
   }
   if not state.changed.is_empty() { <h3 class="eyebrow">"This week"</h3> }
   <News plans={state.changed}/>
@@ -30,4 +34,19 @@ view Request(plan: Plan) {
     <p class="plea">"“{plea(plan)}”"</p>
     <Choices plan={plan}/>
   </article>
+}
+
+// The requests that you might want to come back to before the week passes.
+view LooseEnds(title: Str, standing: Standing) {
+  plans = Plan.all.filter(plan => plan.is_request() and state.outlook_of(plan).standing == standing)
+
+  if plans.is_empty() { return }
+  <section class="loose-ends">
+    <h3 class="eyebrow">{title}</h3>
+    for plan in plans {
+      <button type="button" class="small" on.click={state.open_plan(plan)}>
+        <TulipIcon standing={standing} owner={plan.owner}/>{plan.title}
+      </button>
+    }
+  </section>
 }

@@ -11,7 +11,10 @@
 .stem.hoped { stroke: #b9a3ff; stroke-width: 2.2; stroke-dasharray: 6 6 }
 .stem.lost { stroke: #7d6350; stroke-width: 1.6; stroke-dasharray: 1 5 }
 
-.flower { animation: sprout 0.8s }
+.flower { outline: none; cursor: pointer; animation: sprout 0.8s }
+.reach { fill: transparent }
+.flower:hover .reach { fill: #ffffff14 }
+.flower:focus-visible .reach { stroke: #fff1c4; stroke-width: 2 }
 .tag { fill: #1d2340; opacity: 0.85; filter: blur(3px) }
 text { fill: #f3ead6; font: 14px var(--serif); text-anchor: middle; transition: fill 0.9s var(--delay, 0s) }
 .weeks-left { font: 700 15px var(--font-sans) }
@@ -21,7 +24,6 @@ text { fill: #f3ead6; font: 14px var(--serif); text-anchor: middle; transition: 
 
 figcaption { display: flex; flex-wrap: wrap; justify-content: center; gap: 0 0.9rem; padding: 0.25rem; color: var(--faint-ink); font-size: 0.8rem }
 figcaption span { display: flex; align-items: center; gap: 0.15rem }
-figcaption svg { width: 1.6rem; overflow: visible }
 
 @keyframes twinkle { to { opacity: 0.15 } }
 @keyframes appear { from { opacity: 0 } }

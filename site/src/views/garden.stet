@@ -50,9 +50,14 @@ view Flower(outlook: Outlook) {
   <g
     class="flower {outlook.standing.name}"
     data-plan={plan.name}
-    role="img"
+    role="button"
+    tabindex="0"
+    on.click={state.open_plan(plan)}
+    on.keydown.enter.prevent={state.open_plan(plan)}
+    on.keydown.space.prevent={state.open_plan(plan)}
     aria-label="{plan.title}: {status_of(state.winter, outlook)}"
   >
+    <rect class="reach" x="-42" y="-58" width="84" height="110" rx="14"/>
     <Tulip standing={outlook.standing} owner={plan.owner}/>
     match outlook.standing {
       :at_risk | :safe => <text class="weeks-left" y="-13">"{state.winter.weeks_left(plan)}"</text>

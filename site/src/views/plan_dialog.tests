@@ -1,0 +1,37 @@
+import test_tabs { css, role }
+import ../playing { after_clicking, fund, next_week, not_yet, promise, put_off_until_crash }
+
+with test_tabs
+
+test "real coins give a promised plan a second source, and make its whole branch safe" {
+  tab = after_clicking([promise, not_yet, not_yet, next_week, not_yet, "The wedding"])
+  expect tab.texts(css(".sources li"))
+    == ["A promise on the bulb holds until a crash", "Real coins from the chest not given"]
+  expect tab.texts(css(".dependents li")) == [
+    "Carving a bedstead Falls with the bulb, 7 weeks to go",
+    "Ending a feud Falls with the bulb, 3 weeks to go",
+  ]
+  expect tab.count(css(".flower.at_risk")) == 3
+
+  tab.click("Back it with real coins")
+  expect tab.count(role(:dialog)) == 0 and tab.count(css(".flower.at_risk")) == 0
+  expect tab.count(css("[data-stems=wedding] .stem")) == 2
+}
+
+test "a late yes warns of what was arranged on the delay, and then undoes it" {
+  tab = after_clicking([not_yet, not_yet, not_yet, next_week, not_yet, "The apprenticeship"])
+  expect tab.is_visible(
+    "A yes would end this, and whatever rests only on it: Signing on for the Indies."
+  )
+  tab.click(fund)
+  expect tab.name_of(css("[data-plan=sea]")) == "Signing on for the Indies: Collapsed"
+}
+
+test "a flower opens from the keyboard, and offers no answers after the crash" {
+  tab = after_clicking([])
+  put_off_until_crash(tab)
+  tab.press_in(css("[data-plan=roof]"), "enter")
+  expect tab.is_visible("Trijn asked, and you said not yet.") and tab.count(css(".choice")) == 0
+  tab.press("escape")
+  expect tab.count(role(:dialog)) == 0
+}

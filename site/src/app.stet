@@ -4,6 +4,7 @@ import ./views/dinner { Dinner }
 import ./views/money { Money }
 import ./views/garden { Garden }
 import ./views/plan_dialog { PlanDialog }
+import ./views/table_scene { TableScene }
 
 view Page() {
   <div class="page dark">
@@ -12,6 +13,7 @@ view Page() {
     </header>
     <main class="winter">
       <div class="parlour">
+        <TableScene/>
         <section class="paper light" aria-label="At the table" tabindex="-1">
           if state.winter.phase() == :dinner { <Dinner/> } else { <Crash/> }
         </section>

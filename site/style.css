@@ -30,7 +30,7 @@ h1, h2, h3 { font-family: var(--serif); letter-spacing: 0 }
 .page { max-width: 100rem; margin: 0 auto; padding: 0 1.25rem 1.25rem; color: var(--ink) }
 
 .masthead { display: flex; flex-wrap: wrap; align-items: center; gap: 0 0.25rem; padding: 0.6rem 0 }
-.masthead h1 { margin-inline-end: auto; font: italic 400 1.75rem var(--serif) }
+.masthead h1 { outline: none; margin-inline-end: auto; font: italic 400 1.75rem var(--serif) }
 
 .winter { display: grid; grid-template: auto 1fr / 25rem minmax(0, 1fr); gap: 0.75rem 1rem; align-items: start }
 .parlour { grid-row: span 2; overflow: hidden; border-radius: 10px }
@@ -40,6 +40,9 @@ h1, h2, h3 { font-family: var(--serif); letter-spacing: 0 }
 
 dialog:has(> .paper) { width: min(30rem, 100vw - 1.5rem); padding: 0; border: 0; background: var(--paper) }
 
+.prose { font: 1.05rem/1.4 var(--serif) }
+.real-coins { color: var(--real) }
+.expected-coins { color: var(--expected) }
 .aside { color: var(--faint-ink); font: italic 1rem/1.3 var(--serif) }
 .eyebrow { color: var(--faint-ink); font: 600 0.7rem/1.6 var(--font-sans); letter-spacing: 0.08em; text-transform: uppercase }
 

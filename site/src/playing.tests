@@ -7,8 +7,9 @@ pub const not_yet = "Not yet"
 pub const next_week = "Let the week pass"
 
 // Opens a new winter, and clicks each of these in turn.
-pub fn after_clicking(labels: [Str]) -> BrowserTab {
+pub fn after_clicking(labels: [Str], last_week: Int = 6) -> BrowserTab {
   tab = open_tab("/")
+  tab.store(:local, "winter", "\{\"last_week\":{last_week}}")
   for label in labels { tab.click(label) }
   tab
 }

@@ -1,15 +1,26 @@
-// The page keeps only the moves that were made, and works out the game from them.
-import ./rules/game { Move, replay }
+// The page keeps only the moves that were made, and works out the game from them. So no save,
+// however it was written, can break the rules.
+import json { Json }
+import storage
+import ./rules/game { LastWeek, Move, replay }
 import ./rules/outlook { Outlook, outlooks_of }
 import ./rules/plans { Plan }
 
-var moves: List<Move> = []
+// There's no last week until the winter has begun.
+data Saved { last_week: LastWeek? = none, moves: List<Move> = [] }
+Saved is Json
+
+live saved = storage.slot("winter", Saved {}, on.outside_change: close_plan())
 pub var opened_plan: Plan? = none
 
-pub live winter = replay(6, @moves)
+pub live has_begun = @saved.value.last_week is not none
+pub live winter = replay(@saved.value.last_week else 6, @saved.value.moves)
 pub live household = @winter.household
 pub live outlooks = outlooks_of(@household)
-pub live last_move: Move? = @moves.last()
+pub live last_move: Move? = @saved.value.moves.last()
+
+// Nothing gets done during a dinner, so taking an answer back reverses no deed.
+pub live can_take_back = @last_move is some(:answer(_, _))
 
 // The plans that began, ended or fell this week.
 pub live changed = Plan.all.filter(
@@ -24,10 +35,21 @@ pub fn outlook_of(plan: Plan) -> Outlook { @outlooks[Int(plan)] }
 // The crash is shown one plan at a time, each after its sources. This is in milliseconds.
 pub fn fall_delay(plan: Plan) -> Int { @crashed.find(plan).map(at => 900 + at * 450) else 0 }
 
+pub fn begin() {
+  if not @has_begun { @saved.set(Saved { last_week: 6 + Random.below(3) }) }
+}
+
 pub fn play(move: Move) {
-  if @winter.allows(move) { @moves.push(move) }
+  begin()
+  if @winter.allows(move) { @saved.change(it => it.moves.push(move)) }
   close_plan()
 }
+
+pub fn take_back() {
+  @saved.change(it => if it.moves.last() is some(:answer(_, _)) { _ = it.moves.pop() })
+}
+
+pub fn start_over() { @saved.set(Saved {}) }
 
 pub fn open_plan(plan: Plan) { @opened_plan = plan }
 pub fn close_plan() { @opened_plan = none }

@@ -1,9 +1,11 @@
 // What you can say to a request, and what follows from it at once.
+import json { Json }
 import ./bulb { wine_money }
 import ./household { Household, is_harmless }
 import ./plans { Plan }
 
 pub type Answer = promise | fund | postpone
+pub Answer is Json
 
 // A request that you've put off can be granted later, and one that's promised on the bulb can be
 // given real coins as well.

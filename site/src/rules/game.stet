@@ -1,4 +1,5 @@
 // One winter, played a move at a time. The rules of the brief are claimed here.
+import json { Json }
 import ./answers { Answer }
 import ./bulb { Bulb }
 import ./household { Household, is_harmless }
@@ -13,6 +14,7 @@ pub type LastWeek = Int where 6 <= it <= 8
 
 pub type Phase = dinner | crash | spring
 pub type Move = answer(Plan, Answer) | go_on
+pub Move is Json
 
 // The crash counts as the week after the last dinner, and spring as the one after that.
 pub type Game {

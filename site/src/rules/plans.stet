@@ -1,4 +1,5 @@
 // The family, everything that it might plan, and what each plan can rest on.
+import json { Json }
 
 pub table Person | title: Str | relation: Str {
   trijn          | "Trijn"    | "your mother"
@@ -43,6 +44,8 @@ pub table Plan   | owner: Person | cost: Size | weeks: Size | title: Str {
   stars          | :pieter       | 0          | 2           | "Learning the stars"
   ballad         | :maritge      | 0          | 6           | "A ballad for the fair"
 }
+
+pub Plan is Json
 
 pub fn Plan.is_request(self) -> Bool { @cost > 0 }
 

@@ -1,10 +1,10 @@
-import test_tabs { css, open_tab }
+import test_tabs { css }
 import ../playing { after_clicking, fund, next_week, not_yet }
 
 with test_tabs
 
 test "the three first requests are heard in turn, and then the week can pass" {
-  tab = open_tab("/")
+  tab = after_clicking([])
   for title in ["The wedding", "The apprenticeship", "The new roof"] {
     expect tab.texts(css(".request h3")) == [title]
     expect not tab.is_visible("Let the week pass")
@@ -17,7 +17,7 @@ test "the three first requests are heard in turn, and then the week can pass" {
 }
 
 test "each answer gives its terms, or the reason that it can't be given" {
-  tab = open_tab("/")
+  tab = after_clicking([])
   expect tab.texts(css(".choice small"))[..2] == [
     "ƒ10 of wine money now, and ƒ50 in spring if it’s finished.",
     "Sets aside ƒ200 in real coins. No crash can touch it.",
@@ -30,7 +30,7 @@ test "each answer gives its terms, or the reason that it can't be given" {
 }
 
 test "a double click answers only one request" {
-  tab = open_tab("/")
+  tab = after_clicking([])
   tab.double_click("Not yet")
   expect tab.texts(css(".request h3")) == ["The apprenticeship"]
 }

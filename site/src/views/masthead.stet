@@ -1,0 +1,28 @@
+import icons { Icon }
+import widgets/dialog
+import ../state
+
+pub view Masthead() {
+  <header class="masthead">
+    <h1 id="top" tabindex="-1">"When the Tulips Sell"</h1>
+    if state.has_begun and state.winter.phase() != :spring {
+      <button
+        type="button"
+        class="ghost small"
+        disabled={not state.can_take_back}
+        on.click={state.take_back()}
+      >
+        <Icon name={icons.undo_2}/>"Take that back"
+      </button>
+      <button type="button" class="ghost small" on.click={await ask_to_start_over()}>
+        <Icon name={icons.snowflake}/>"Start over"
+      </button>
+    }
+  </header>
+}
+
+fn ask_to_start_over() {
+  if await dialog.confirm("Give up this winter?", accept: "Give it up", decline: "Keep playing") {
+    state.start_over()
+  }
+}

@@ -24,6 +24,7 @@
 .neel { --person: #e8799d }
 
 body, .page { background: var(--night) }
+body:has(.spring), .page.light { background: var(--paper) }
 h1, h2, h3, p, ul, dl, dd, figure { margin: 0 }
 h1, h2, h3 { font-family: var(--serif); letter-spacing: 0 }
 
@@ -33,6 +34,7 @@ h1, h2, h3 { font-family: var(--serif); letter-spacing: 0 }
 .masthead h1 { outline: none; margin-inline-end: auto; font: italic 400 1.75rem var(--serif) }
 
 .winter { display: grid; grid-template: auto 1fr / 25rem minmax(0, 1fr); gap: 0.75rem 1rem; align-items: start }
+.spring { display: grid; grid-template-columns: minmax(0, 1fr); gap: 1.5rem; max-width: 72rem; margin: 0 auto }
 .parlour { grid-row: span 2; overflow: hidden; border-radius: 10px }
 
 .paper { display: grid; gap: 0.7rem; padding: 0.9rem 1.1rem 1.1rem; background: var(--paper); color: var(--ink); outline: none }

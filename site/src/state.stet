@@ -49,7 +49,10 @@ pub fn take_back() {
   @saved.change(it => if it.moves.last() is some(:answer(_, _)) { _ = it.moves.pop() })
 }
 
-pub fn start_over() { @saved.set(Saved {}) }
+pub fn start_over() {
+  @saved.set(Saved {})
+  Window.focus("top")
+}
 
 pub fn open_plan(plan: Plan) { @opened_plan = plan }
 pub fn close_plan() { @opened_plan = none }

@@ -3,6 +3,13 @@ import ./plans { Plan }
 
 pub type Reason = savings | wages | wine_money(Plan) | bill(Plan) | note(Plan)
 
+pub fn Reason.plan(self) -> Plan? {
+  match self {
+    :savings | :wages => none
+    :wine_money(plan) | :bill(plan) | :note(plan) => plan
+  }
+}
+
 // A line of the account book.
 pub data Entry { week: Int, reason: Reason, received: Size = 0, spent: Size = 0 }
 

@@ -7,7 +7,7 @@ import ../state
 import ../story/status { standing_name, status_of }
 
 pub view Garden() {
-  <figure class="garden">
+  <figure class="garden dark">
     <div class="scroller">
       <svg class="bed" viewBox="0 0 1000 640" role="group" aria-label="The garden of plans">
         <Backdrop/>

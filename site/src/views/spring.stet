@@ -1,0 +1,98 @@
+// The spring chronicle, with a chapter for each person.
+import ./sitter { Sitter }
+import ./tulip { TulipIcon }
+import ../rules/plans { Person, Plan }
+import ../state
+import ../story/calendar { guilders }
+import ../story/chronicle { Chapter, bulbs_plans, chapter_of }
+import ../story/outcomes { outcome }
+
+pub view Chronicle() {
+  <Opening/>
+  <div class="chapters">
+    for person in Person.all {
+      <ChapterCard chapter={chapter_of(state.household, person)}/>
+    }
+  </div>
+  <Closing/>
+}
+
+view Opening() {
+  household = state.household
+  bulbs_deeds = bulbs_plans(household, :done).size
+
+  <section class="opening">
+    <p class="eyebrow">"April 1637"</p>
+    <h2 tabindex="-1" autofocus>"The Spring Chronicle"</h2>
+    <p class="aside">
+      "The bulb that was once worth {guilders(household.bulb.peak)} has come up. It is a very nice "
+      "tulip. It never brought in a single coin, and this is what it did."
+    </p>
+    <dl class="tally">
+      <div class="finished"><dt>"done, that began with the bulb"</dt><dd>"{bulbs_deeds}"</dd></div>
+      <div class="fallen">
+        <dt>"begun with it, and lost"</dt><dd>"{bulbs_plans(household, :collapsed).size}"</dd>
+      </div>
+      <div class="standing">
+        <dt>"done, that began without it"</dt>
+        <dd>"{household.plans_at(:done).size - bulbs_deeds}"</dd>
+      </div>
+    </dl>
+  </section>
+}
+
+view ChapterCard(chapter: Chapter) {
+  person = chapter.person
+
+  <article class="chapter {person.name}">
+    <header>
+      <svg viewBox="-44 -44 88 88" aria-hidden="true">
+        <Sitter person={person} mood={chapter.verdict.mood}/>
+      </svg>
+      <hgroup>
+        <h3>"{person.title} " <small>{person.relation}</small></h3>
+        <p class="verdict">{chapter.verdict.words}</p>
+      </hgroup>
+    </header>
+    <ul>
+      for plan in chapter.plans { <Line plan={plan}/> }
+    </ul>
+    <footer>
+      <span class="expected-coins">"{guilders(chapter.promised)} promised"</span>
+      <span class="real-coins">"{guilders(chapter.spent)} really spent"</span>
+    </footer>
+  </article>
+}
+
+view Line(plan: Plan) {
+  stage = state.household.stage(plan)
+
+  <li class={stage.name}>
+    <TulipIcon standing={state.outlook_of(plan).standing} owner={plan.owner}/>
+    <p>
+      if stage == :postponed {
+        "{plan.title} was put off until it was too late."
+      } else {
+        {outcome(plan, stage)}
+      }
+      if stage == :done and state.household.begun_on_bulb.has(plan) {
+        " " <small>"began with the bulb"</small>
+      }
+    </p>
+  </li>
+}
+
+view Closing() {
+  unheard = state.household.plans_at(:unheard).size
+
+  <section class="closing">
+    if unheard > 0 {
+      <p class="aside">
+        "Other answers would have led to {unheard.with_noun("plan", "plans")} that nobody thought of."
+      </p>
+    }
+    <button type="button" class="primary" on.click={state.start_over()}>
+      "Play another winter"
+    </button>
+  </section>
+}

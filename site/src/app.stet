@@ -1,5 +1,6 @@
 import widgets/dialog
 import ./state
+import ./views/accounts { Accounts }
 import ./views/crash { Crash }
 import ./views/dinner { Dinner }
 import ./views/garden { Garden }
@@ -45,5 +46,6 @@ view Spring() {
     <Chronicle/>
     <Garden/>
     <Money/>
+    <Accounts/>
   </main>
 }

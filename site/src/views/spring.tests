@@ -39,3 +39,28 @@ test "another winter starts from the welcome" {
   tab.click("Play another winter")
   expect tab.is_visible("Sit down to dinner") and tab.count(css(".flower")) == 3
 }
+
+test "the account book lists every real coin, and balances" {
+  tab = in_spring()
+  expect tab.is_visible(
+    "ƒ360 came in and ƒ240 went out, which leaves ƒ120 in the chest. You owe nothing."
+  )
+  cells = tab.texts(css(".accounts td"))
+  expect cells.size == 11 * 4
+  expect cells[..4] == ["14 December", "Savings", "240", "0"]
+  expect cells[40..] == ["April", "The wedding, toward the promise", "0", "50"]
+}
+
+test "a promise that the chest can't settle is shown as a debt" {
+  // This spends ƒ10 on wine and ƒ340 on the roof and the portrait, which leaves ƒ10 to settle ƒ50.
+  tab = after_clicking([promise, not_yet, fund])
+  while not tab.is_visible("Sunday, 25 January") {
+    tab.click(if tab.is_visible(not_yet) { not_yet } else { next_week })
+  }
+
+  for label in [not_yet, "The family portrait", fund, next_week, "Wait for spring"] {
+    tab.click(label)
+  }
+
+  expect tab.has_text(css(".accounts"), "leaves ƒ0 in the chest. You still owe ƒ40 for")
+}

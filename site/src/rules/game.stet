@@ -40,7 +40,10 @@ pub fn Game.phase_in(self, week: Int) -> Phase {
   if week <= @last_week { :dinner } else if week == @last_week + 1 { :crash } else { :spring }
 }
 
-pub fn Game.weeks_left(self, plan: Plan) -> Int { seasons.due_week(@household, plan) - @week }
+// The crash comes two days after the last dinner, so it brings no plan a week nearer its end.
+pub fn Game.weeks_left(self, plan: Plan) -> Int {
+  seasons.due_week(@household, plan) - min(@week, @last_week)
+}
 
 pub fn Game.allows(self, move: Move) -> Bool {
   match move {

@@ -24,3 +24,9 @@ test "the crash says so when it finds nothing to take" {
   put_off_until_crash(tab)
   expect tab.is_visible("No plan was resting on the bulb alone.")
 }
+
+test "a survivor that needed a week on Sunday still needs it on the day of the crash" {
+  tab = after_clicking([])
+  put_off_until_crash(tab)
+  expect tab.texts(css("[data-plan=stall] .weeks-left")) == ["1"]
+}

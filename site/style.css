@@ -23,8 +23,8 @@
 .maritge { --person: #2f9c8a }
 .neel { --person: #e8799d }
 
-body, .page { background: var(--night) }
-body:has(.spring), .page.light { background: var(--paper) }
+html, body, .page { background: var(--night) }
+:is(html, body):has(.spring), .page.light { background: var(--paper) }
 h1, h2, h3, p, ul, dl, dd, figure { margin: 0 }
 h1, h2, h3 { font-family: var(--serif); letter-spacing: 0 }
 
@@ -56,7 +56,17 @@ dialog:has(> .paper) { width: min(30rem, 100vw - 1.5rem); padding: 0; border: 0;
 .tally .standing { color: var(--real) }
 .tally .finished { color: var(--done) }
 
+@media (width >= 62rem) {
+  .winter .garden { position: sticky; top: 0.75rem }
+}
+
+@media (width < 40rem) {
+  .masthead { justify-content: center }
+  .masthead h1 { width: 100%; text-align: center }
+}
+
 @media (width < 62rem) {
+  .parlour { justify-self: center; width: min(100%, 34rem) }
   .page { padding-inline: 0.6rem }
   .winter { grid-template: none / minmax(0, 1fr) }
   .winter .money { order: -1 }

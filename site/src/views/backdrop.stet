@@ -38,7 +38,7 @@ view Skyline() {
 
 // The bulb's glow grows with its price.
 pub view BuriedMoney() {
-  <g transform="translate({bulb_x} {soil + 48})" aria-hidden="true">
+  <g transform="translate({bulb_x} {soil + 32})" aria-hidden="true">
     <circle class="glow" r={F64(state.household.bulb.price()).pow(0.25) * 6.5}/>
     <path
       d="M0 -30C3 -16 21 -12 21 5C21 17 10 22 0 22S-21 17 -21 5C-21 -12 -3 -16 0 -30Z"
@@ -49,9 +49,9 @@ pub view BuriedMoney() {
       fill="none"
       stroke="#7c4722"
     />
-    <text y="44">"The bulb"</text>
+    <text y="39">"The bulb"</text>
   </g>
-  <g transform="translate({chest_x} {soil + 48})" aria-hidden="true">
+  <g transform="translate({chest_x} {soil + 78})" aria-hidden="true">
     <path
       d="M-28 21V-8q0 -14 14 -14h28q14 0 14 14V21Z"
       fill="#6b4426"
@@ -60,6 +60,6 @@ pub view BuriedMoney() {
     />
     <path d="M-28 -4h56M-16 -22v43M16 -22v43" stroke="#dcae4c" stroke-width="2"/>
     <rect x="-4" y="-8" width="8" height="12" rx="2" fill="#f3d488"/>
-    <text y="44">"The chest"</text>
+    <text y="-28">"The chest"</text>
   </g>
 }

@@ -7,3 +7,5 @@
 .loose-ends { display: flex; flex-wrap: wrap; gap: 0.25rem }
 .loose-ends h3 { width: 100% }
 .loose-ends button { gap: 0.1rem; padding-inline: 0.25rem 0.55rem; border-color: var(--rule); background: #fffaee }
+
+.eyebrow b { color: #a3262f }

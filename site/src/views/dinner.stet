@@ -2,16 +2,20 @@
 import ./choices { Choices, MoveButton }
 import ./news { News }
 import ./tulip { TulipIcon }
+import ../rules/game { LastWeek }
 import ../rules/outlook { Standing }
 import ../rules/plans { Plan }
 import ../state
-import ../story/calendar { gossip, guilders, sunday, weeks }
+import ../story/calendar { guilders, sunday, weeks }
 import ../story/requests { plea }
 
 pub view Dinner() {
   <hgroup>
+    <p class="eyebrow">
+      "Dinner {state.winter.week + 1}"
+      if LastWeek.of(state.winter.week) is not none { <b>" · The market may turn this week"</b> }
+    </p>
     <h2>"Sunday, {sunday(state.winter.week)}"</h2>
-    <p class="aside">{gossip(state.winter.week)}</p>
   </hgroup>
   if state.household.plans_at(:asked).first() is some(plan) {
     <Request plan={plan}/>

@@ -2,14 +2,14 @@
 .scroller { overflow-x: auto }
 
 /* The backdrop runs past the view box, to fill the sides when the height is what limits it. */
-.bed { display: block; width: 100%; min-width: 44rem; max-width: none; max-height: max(100dvh - 12.75rem, 30rem) }
+.bed { display: block; width: 100%; min-width: 44rem; max-width: none; max-height: max(100dvh - 13.5rem, 30rem) }
 
 .star { fill: #e9e2ff; opacity: 0.5; animation: twinkle 3.1s infinite alternate }
 
 .stem { fill: none; stroke-linecap: round; animation: appear 1s; transition: all 0.9s var(--delay, 0s) }
 .stem.real { stroke: #dcae4c; stroke-width: 3 }
 .stem.hoped { stroke: #b9a3ff; stroke-width: 2.2; stroke-dasharray: 6 6 }
-.stem.lost { stroke: #7d6350; stroke-width: 1.6; stroke-dasharray: 1 5 }
+.stem.lost { stroke: #96775e; stroke-width: 2.2; stroke-dasharray: 1 5 }
 
 .flower { outline: none; cursor: pointer; animation: sprout 0.8s }
 .reach { fill: transparent }
@@ -23,6 +23,7 @@ text { fill: #f3ead6; font: 14px var(--serif); text-anchor: middle; transition: 
 .collapsed text { fill: #b79c88 }
 
 figcaption { display: flex; flex-wrap: wrap; justify-content: center; gap: 0 0.9rem; padding: 0.25rem; color: var(--faint-ink); font-size: 0.8rem }
+figcaption p { width: 100%; padding: 0.15rem 0.5rem; text-align: center }
 figcaption span { display: flex; align-items: center; gap: 0.15rem }
 
 @keyframes twinkle { to { opacity: 0.15 } }

@@ -78,5 +78,8 @@ view Legend() {
         {standing_name(standing)}
       </span>
     }
+    <p>
+      "A bud’s number is the weeks that it still needs. Choose any flower to see what holds it up."
+    </p>
   </figcaption>
 }

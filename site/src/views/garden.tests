@@ -19,9 +19,9 @@ test "a stem runs from each source that holds a plan up, and from no other" {
   tab = after_clicking([promise, fund, not_yet, next_week])
   expect tab.count(css(".stem")) == 6
   expect tab.attribute(css("[data-stems=wedding] .hoped"), "d")
-    == "M400 585C375 591 350 590 350 535V436"
+    == "M400 565H390Q350 565 350 535V436"
   expect tab.attribute(css("[data-stems=apprenticeship] .real"), "d")
-    == "M600 585C722 591 844 590 844 535V422"
+    == "M600 617H804Q844 617 844 535V422"
   expect tab.attribute(css("[data-stems=bed] .hoped"), "d")
     == "M352 422C352 351 294 393 294 313V268"
 }

@@ -44,8 +44,8 @@ pub table place(plan: Plan) -> (Int, Int) {
 pub fn stem_path(source: Source, plan: Plan) -> Text {
   (x, y) = place(plan)
   match source {
-    :bulb => root_path(bulb_x, x - 2, y)
-    :coins => root_path(chest_x, x + 2, y)
+    :bulb => root_path(bulb_x, soil + 30, x - 2, y)
+    :coins => root_path(chest_x, soil + 82, x + 2, y)
     :plan(other) | :delay(other) => {
       (from_x, from_y) = place(other)
       "M{from_x} {from_y - 14}C{from_x} {from_y - 85} {x} {y + 125} {x} {y + 45}V{y}"
@@ -53,8 +53,10 @@ pub fn stem_path(source: Source, plan: Plan) -> Text {
   }
 }
 
-fn root_path(from_x: Int, x: Int, y: Int) -> Text {
-  "M{from_x} {soil + 50}C{(from_x + x) / 2} {soil + 56} {x} {soil + 55} {x} {soil}V{y}"
+// The two kinds of root run at different depths, so that neither seems to touch the other's source.
+fn root_path(from_x: Int, depth: Int, x: Int, y: Int) -> Text {
+  bend = x + (from_x - x).clamp(-40, 40)
+  "M{from_x} {depth}H{bend}Q{x} {depth} {x} {soil}V{y}"
 }
 
 // Breaks a title into two lines, at the space nearest its middle.

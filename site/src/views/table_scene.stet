@@ -2,6 +2,7 @@
 import ./sitter { Sitter }
 import ../rules/plans { Person }
 import ../state
+import ../story/calendar { gossip }
 import ../story/moods { mood_of }
 import ../story/requests { reply }
 
@@ -24,6 +25,10 @@ pub view TableScene() {
       if state.last_move is some(:answer(plan, answer)) {
         <b>"{plan.owner.title}: "</b>
         "“{reply(plan, answer)}”"
+      } else if state.household.bulb.has_crashed {
+        "Nobody is hungry."
+      } else {
+        {gossip(state.winter.week)}
       }
     </p>
   </div>

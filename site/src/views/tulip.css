@@ -17,8 +17,9 @@
 .done .right { rotate: 25deg }
 .done .flame { opacity: 0.9 }
 
-.collapsed { rotate: 104deg; scale: 0.85 }
-.collapsed .petal { fill: #6e5240; stroke: #35261c }
-.collapsed .left { rotate: -15deg }
+.collapsed { rotate: 112deg; scale: 0.85; translate: 0 -14px }
+.collapsed .petal { fill: #856249; stroke: #35261c }
+.collapsed .left { rotate: -24deg }
+.collapsed .right { rotate: 20deg }
 
 .tulip-icon { flex: none; width: 1.4rem; overflow: visible }

@@ -18,7 +18,7 @@ view Petal() {
 pub view TulipIcon(standing: Standing, owner: Person) {
   <svg
     class="tulip-icon"
-    viewBox={if standing == :collapsed { "-12 -26 60 60" } else { "-30 -52 60 60" }}
+    viewBox={if standing == :collapsed { "-12 -36 60 60" } else { "-30 -52 60 60" }}
     aria-hidden="true"
   >
     <Tulip standing={standing} owner={owner}/>

@@ -1,4 +1,5 @@
 // The spring chronicle, with a chapter for each person.
+import ./cottage { Cottage }
 import ./sitter { Sitter }
 import ./tulip { TulipIcon }
 import ../rules/plans { Person, Plan }
@@ -8,6 +9,7 @@ import ../story/chronicle { Chapter, bulbs_plans, chapter_of }
 import ../story/outcomes { outcome }
 
 pub view Chronicle() {
+  <Cottage/>
   <Opening/>
   <div class="chapters">
     for person in Person.all {

@@ -64,3 +64,11 @@ test "a promise that the chest can't settle is shown as a debt" {
 
   expect tab.has_text(css(".accounts"), "leaves ƒ0 in the chest. You still owe ƒ40 for")
 }
+
+test "the picture shows the roof that the house really has" {
+  (answer, roof) = each((promise, "a new tiled roof"), (not_yet, "its old thatch"))
+  tab = after_clicking([not_yet, not_yet, answer])
+  put_off_until_crash(tab)
+  tab.click("Wait for spring")
+  expect tab.name_of(css(".cottage")) == "The house in April, with {roof}"
+}

@@ -1,4 +1,4 @@
-// The household's book of real coins, with a line for each that came or went.
+// The household's book of real coins, with a line for each receipt and payment.
 import fields
 import extra/data_table
 import ../rules/game { Game }

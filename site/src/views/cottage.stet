@@ -55,7 +55,7 @@ view Landscape() {
 
 // The origin is the middle of the doorstep.
 view House(roof: Roof) {
-  <path d="M-90 0V-78H90V0ZM40 -110v-50h16v50Z" fill="#a85a3e"/>
+  <path d="M-90 0V-78H90V0ZM40 -78v-82h16v82Z" fill="#a85a3e"/>
   <path d="M-14 0v-38a14 14 0 0 1 28 0V0Z" fill="#2f5a45"/>
   for x in [-68, 38] {
     <rect x={x - 10} y="-56" width="50" height="30" fill="#2f5a45"/>

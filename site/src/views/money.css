@@ -25,7 +25,7 @@ dd { font-weight: 700 }
 .bar span { transition: flex-grow 0.5s }
 .in-chest { background: currentColor }
 .in-jars { background: repeating-linear-gradient(90deg, currentColor 0 3px, #8a6a26 3px 5px) }
-.gone { background: #4a4234 }
+.gone { background: light-dark(#cdbd99, #4a4234) }
 
 svg { height: 3rem; max-width: 100%; justify-self: end }
 .axis { stroke: var(--rule) }

@@ -14,7 +14,7 @@ view RealCoins() {
   purse = state.household.purse
 
   <section class="count real" aria-label="Real coins">
-    <h2>"Real coins" <b>{guilders(purse.received())}</b></h2>
+    <h2>"Real coins earned" <b>{guilders(purse.received())}</b></h2>
     <div class="bar" aria-hidden="true">
       <span class="in-chest" style.flex-grow={purse.chest}></span>
       <span class="in-jars" style.flex-grow={purse.set_aside()}></span>

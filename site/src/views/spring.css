@@ -1,7 +1,7 @@
 .opening, .closing { display: grid; justify-items: center; gap: 0.4rem; text-align: center }
 .opening h2 { outline: none; font: italic 400 clamp(2rem, 6vw, 2.8rem)/1.1 var(--serif); scroll-margin-top: 100vh }
 .opening .aside { max-width: 36rem; font-size: 1.15rem }
-.tally { gap: 2.5rem; margin-top: 0.5rem }
+.tally { gap: 3vw; margin-top: 0.5rem }
 
 .chapters { display: grid; grid-template-columns: repeat(auto-fit, minmax(min(21rem, 100%), 1fr)); gap: 1rem }
 

@@ -31,12 +31,12 @@ view Opening() {
       "tulip. It never brought in a single coin, and this is what it did."
     </p>
     <dl class="tally">
-      <div class="finished"><dt>"done, that began with the bulb"</dt><dd>"{bulbs_deeds}"</dd></div>
+      <div class="finished"><dt>"begun with the bulb, and done"</dt><dd>"{bulbs_deeds}"</dd></div>
       <div class="fallen">
-        <dt>"begun with it, and lost"</dt><dd>"{bulbs_plans(household, :collapsed).size}"</dd>
+        <dt>"begun with the bulb, and lost"</dt><dd>"{bulbs_plans(household, :collapsed).size}"</dd>
       </div>
       <div class="standing">
-        <dt>"done, that began without it"</dt>
+        <dt>"begun without it, and done"</dt>
         <dd>"{household.plans_at(:done).size - bulbs_deeds}"</dd>
       </div>
     </dl>
@@ -90,7 +90,7 @@ view Closing() {
   <section class="closing">
     if unheard > 0 {
       <p class="aside">
-        "Other answers would have led to {unheard.with_noun("plan", "plans")} that nobody thought of."
+        "Other answers could have led to {unheard.with_noun("plan", "plans")} that nobody thought of."
       </p>
     }
     <button type="button" class="primary" on.click={state.start_over()}>

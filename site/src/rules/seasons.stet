@@ -23,12 +23,9 @@ pub fn due_week(household: Household, plan: Plan) -> Int { household.since(plan)
 pub fn pass_week(edit household: Household, week: Int) {
   claim is_harmless(old household, household)
 
-  spec start = household
   household.purse.receive(week, :wages, weekly_wages)
   household.bulb.rise_to(price_in(week))
   for plan in Plan.all {
-    invariant is_harmless(start, household)
-
     if due_week(household, plan) <= week { finish(edit household, plan, week) }
   }
 
@@ -39,10 +36,7 @@ pub fn pass_week(edit household: Household, week: Int) {
 pub fn hear_requests(edit household: Household, week: Int) {
   claim is_harmless(old household, household)
 
-  spec start = household
   for plan in requests_in(week) {
-    invariant is_harmless(start, household)
-
     if household.stage(plan) == :unheard { household.move_to(plan, :asked, week) }
   }
 }
@@ -61,10 +55,7 @@ fn finish(edit household: Household, plan: Plan, week: Int) {
 fn make_arrangements(edit household: Household, week: Int) {
   claim is_harmless(old household, household)
 
-  spec start = household
   for plan in reverse Plan.all {
-    invariant is_harmless(start, household)
-
     if household.stage(plan) == :unheard and household.is_supported(plan) {
       if rests_on_bulbs_plans(household, plan) { household.begun_on_bulb.add(plan) }
       household.move_to(plan, :under_way, week)
@@ -81,16 +72,9 @@ fn rests_on_bulbs_plans(household: Household, plan: Plan) -> Bool {
 pub fn bring_spring(edit household: Household, week: Int) {
   claim is_harmless(old household, household)
 
-  spec start = household
-  for plan in Plan.all {
-    invariant is_harmless(start, household)
-
-    finish(edit household, plan, week)
-  }
+  for plan in Plan.all { finish(edit household, plan, week) }
 
   for plan in finished_on_promise(household) {
-    invariant is_harmless(start, household)
-
     paid = min(settlement(plan), household.purse.chest)
     if paid > 0 { household.purse.pay(week, :note(plan), paid) }
     household.debt += settlement(plan) - paid

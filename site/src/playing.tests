@@ -14,8 +14,10 @@ pub fn after_clicking(labels: [Str], last_week: Int = 6) -> BrowserTab {
   tab
 }
 
-pub fn put_off_until_crash(tab: BrowserTab) {
-  while not tab.is_visible("Nobody bids.") {
+pub fn put_off_until_crash(tab: BrowserTab) { put_off_until(tab, "Nobody bids.") }
+
+pub fn put_off_until(tab: BrowserTab, heading: Str) {
+  while not tab.is_visible(heading) {
     tab.click(if tab.is_visible(not_yet) { not_yet } else { next_week })
   }
 }

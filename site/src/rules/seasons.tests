@@ -36,3 +36,8 @@ test "what the chest can't settle is a debt, and the deed stands" {
   expect (household.purse.chest, household.debt) == (0, 20)
   expect household.stage(each(Plan.wedding, Plan.shop, Plan.brother)) == :done
 }
+
+test "an arrangement that real coins would have begun anyway isn't the bulb's doing" {
+  household = played([(2, :roof, :fund), (2, :brother, :promise)], 3).household
+  expect household.stage(:attic) == :under_way and not household.begun_on_bulb.has(:attic)
+}

@@ -1,5 +1,5 @@
 import test_tabs { css }
-import ../playing { after_clicking, fund, next_week, not_yet }
+import ../playing { after_clicking, fund, next_week, not_yet, put_off_until }
 
 with test_tabs
 
@@ -42,4 +42,12 @@ test "the week’s news has the arrangements that followed each answer" {
     "Trijn has written to her sister Aagje, purely in order to boast.",
     "With no trade to learn, Pieter has been talking to a ship’s recruiter.",
   ]
+}
+
+test "the warning comes at the seventh dinner, even in a long winter" {
+  tab = after_clicking([], last_week: 8)
+  put_off_until(tab, "Sunday, 18 January")
+  expect tab.texts(css("hgroup .eyebrow")) == ["Dinner 6"]
+  put_off_until(tab, "Sunday, 25 January")
+  expect tab.texts(css("hgroup .eyebrow")) == ["Dinner 7 · The market may turn this week"]
 }

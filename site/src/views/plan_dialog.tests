@@ -35,3 +35,18 @@ test "a flower opens from the keyboard, and offers no answers after the crash" {
   tab.press("escape")
   expect tab.count(role(:dialog)) == 0
 }
+
+test "after the crash, a plan says which of its sources were lost and which hold" {
+  tab = after_clicking([promise, fund, not_yet, next_week, not_yet, next_week, not_yet, promise])
+  put_off_until_crash(tab)
+  for (plan, source) in [
+    ("coach", "A promise on the bulb lost"),
+    ("mare", "The gilded coach lost"),
+    ("bed", "The wedding holds"),
+    ("stall", "The linen shop being put off holds"),
+  ] {
+    tab.click(css("[data-plan={plan}]"))
+    expect tab.texts(css(".sources li")).has(source)
+    tab.click("Close")
+  }
+}

@@ -1,5 +1,7 @@
 import test_tabs { BrowserTab, css }
-import ../playing { after_clicking, fund, next_week, not_yet, promise, put_off_until_crash }
+import ../playing {
+  after_clicking, fund, next_week, not_yet, promise, put_off_until, put_off_until_crash,
+}
 
 with test_tabs
 
@@ -36,6 +38,7 @@ test "each chapter gives what was promised and what was really spent" {
 
 test "another winter starts from the welcome" {
   tab = in_spring()
+  expect tab.is_visible("Other answers could have led to 8 plans that nobody thought of.")
   tab.click("Play another winter")
   expect tab.is_visible("Sit down to dinner") and tab.count(css(".flower")) == 3
 }
@@ -54,10 +57,7 @@ test "the account book lists every real coin, and balances" {
 test "a promise that the chest can't settle is shown as a debt" {
   // This spends ƒ10 on wine and ƒ340 on the roof and the portrait, which leaves ƒ10 to settle ƒ50.
   tab = after_clicking([promise, not_yet, fund])
-  while not tab.is_visible("Sunday, 25 January") {
-    tab.click(if tab.is_visible(not_yet) { not_yet } else { next_week })
-  }
-
+  put_off_until(tab, "Sunday, 25 January")
   for label in [not_yet, "The family portrait", fund, next_week, "Wait for spring"] {
     tab.click(label)
   }
@@ -71,4 +71,13 @@ test "the picture shows the roof that the house really has" {
   put_off_until_crash(tab)
   tab.click("Wait for spring")
   expect tab.name_of(css(".cottage")) == "The house in April, with {roof}"
+}
+
+test "a roof that was promised too late leaves bare rafters" {
+  tab = after_clicking([])
+  put_off_until(tab, "Sunday, 4 January")
+  for label in [not_yet, "The new roof", promise] { tab.click(label) }
+  put_off_until_crash(tab)
+  tab.click("Wait for spring")
+  expect tab.name_of(css(".cottage")) == "The house in April, with bare rafters and a sailcloth"
 }

@@ -22,11 +22,33 @@ Node 22.15 or later to serve or test.
 - A plan can rest on a promise, on real coins, on another plan that's under way or done, or on
   another plan being put off. Any one of its sources is enough. So a late yes can bring down what
   was arranged because you'd said not yet.
-- A promise uses expected coins, and costs a twentieth of its sum in real wine money. If the work
-  is finished on that promise alone, a quarter of the sum is due in spring, and what the chest can't
-  pay is a debt. A plan that has real coins set aside is paid for in full.
+- The only real coins are ƒ240 of savings, and ƒ20 of wages at each dinner after the first.
+- A promise uses expected coins, up to the last one that's left, and costs a twentieth of its sum in
+  real wine money. If the work is finished on that promise alone, a quarter of the sum is due in
+  spring, and what the chest can't pay is a debt. A plan that has real coins set aside is paid for
+  in full, and any promise for it is then off the books.
+- A week passes once every request has had an answer. One that was put off can be granted at a later
+  dinner, and one that was promised can be backed with coins until it's done.
 - Whatever survives the crash is finished by spring, and nothing new begins after it.
 - An answer can be taken back until the week passes. The winter is saved in the browser.
+
+A request rests on a promise or on real coins. An arrangement begins the week after one of these
+holds:
+
+| Arrangement | Rests on | Leads to |
+|-|-|-|
+| Taming a mare | the coach | a carter's round |
+| Quitting the brewery | the coach or the manor | |
+| Learning to dance | the manor or the canal house | a second courtship |
+| Carving a bedstead | the canal house or the wedding | a bridal quilt |
+| Learning lace | the wedding being put off | a lace school |
+| Ending a feud | the wedding or the portrait | Aagje's long visit |
+| Stripping the thatch | the roof | |
+| An attic bedroom | the roof or a home for Wim | Aagje's long visit |
+| A market stall | the shop being put off | |
+| Learning to read | the shop or the apprenticeship | teaching the orphans |
+| Signing on for the Indies | the apprenticeship being put off | learning the stars |
+| A tulip pamphlet | the apprenticeship or the press | a ballad for the fair |
 
 ## What's proved
 

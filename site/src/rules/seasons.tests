@@ -41,3 +41,18 @@ test "an arrangement that real coins would have begun anyway isn't the bulb's do
   household = played([(2, :roof, :fund), (2, :brother, :promise)], 3).household
   expect household.stage(:attic) == :under_way and not household.begun_on_bulb.has(:attic)
 }
+
+test "the pamphlet outlasts the apprenticeship if the press is paid for" {
+  grants: List<Grant> = [(3, :apprenticeship, :promise), (5, :press, :fund)]
+  household = played(grants, 7).household
+  expect household.stage(:apprenticeship) == :collapsed
+  expect household.stage(each(Plan.pamphlet, Plan.ballad)) == :under_way
+  expect played(grants[..1], 7).household.stage(:pamphlet) == :collapsed
+}
+
+test "Aagje’s visit outlasts the peace if there's an attic for her" {
+  grants: List<Grant> = [(3, :portrait, :promise), (5, :brother, :fund)]
+  household = played(grants, 7).household
+  expect (household.stage(:peace), household.stage(:visit)) == (:collapsed, :under_way)
+  expect played(grants[..1], 7).household.stage(:visit) == :collapsed
+}

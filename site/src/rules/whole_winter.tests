@@ -3,19 +3,24 @@ import random
 import ./answers { Answer }
 import ./game { Game, LastWeek, Move }
 import ./household { Household }
-import ./plans { Plan, sources_of }
+import ./plain_winter { PlainPlan, PlainWinter, arranged_instead_of, held_up_by }
+import ./plans { Plan }
+
+fn every_move() -> List<Move> {
+  var moves: List<Move> = [:go_on]
+  for plan in Plan.all {
+    for answer in Answer.all { moves.push(:answer(plan, answer)) }
+  }
+
+  moves
+}
 
 // Plays allowed moves at random, and returns the game before and after each of them.
 fn random_winter(seed: Int, last_week: LastWeek) -> List<Game> {
   var rng = random.new(u64(seed)), game = Game(last_week)
   var states: List<Game> = [game]
   while game.phase() != :spring {
-    var moves: List<Move> = [:go_on]
-    for plan in Plan.all.filter(plan => plan.is_request()) {
-      for answer in Answer.all { moves.push(:answer(plan, answer)) }
-    }
-
-    moves.retain(move => game.allows(move))
+    moves = every_move().filter(move => game.allows(move))
     game.play(moves[rng.below(moves.size)])
     states.push(game)
   }
@@ -26,12 +31,49 @@ fn random_winter(seed: Int, last_week: LastWeek) -> List<Game> {
 // Whether a plan has a chain of support that ends in something other than the bulb.
 fn is_grounded(household: Household, plan: Plan) -> Bool {
   if household.stage(plan) != :under_way { return household.stage(plan) == :done }
-  sources_of(plan).any(source => match source {
-    :bulb => false
-    :coins => household.purse.jars.has(plan)
-    :plan(other) => is_grounded(household, other)
-    :delay(other) => household.stage(other) == :postponed
-  })
+  household.purse.jars.has(plan)
+    or Plan.all.any(
+      other => (held_up_by(other).has(plan) and is_grounded(household, other))
+        or (arranged_instead_of(other).has(plan) and household.stage(other) == :postponed)
+    )
+}
+
+fn expect_same(game: Game, plain: PlainWinter) {
+  household = game.household
+  (purse, bulb) = (household.purse, household.bulb)
+  expect every_move().filter(move => game.allows(move))
+    == every_move().filter(move => plain.allows(move))
+  expect (purse.chest, purse.set_aside(), household.debt)
+    == (plain.chest, plain.set_aside(), plain.debt)
+  expect (bulb.price(), bulb.promised()) == (plain.price(), plain.promised())
+  expect household.at_risk() == Plan.all.filter(plan => plain.is_adrift(plan, true))
+  for plan in Plan.all {
+    PlainPlan { stage, weeks_worked, is_bulbs_doing, .. } = plain.of(plan)
+    expect (plan, household.stage(plan), household.begun_on_bulb.has(plan))
+      == (plan, stage, is_bulbs_doing)
+    if stage == :under_way { expect game.weeks_left(plan) == plan.weeks - weeks_worked }
+  }
+}
+
+// A player who picks evenly among the moves soon grants everything, so some here are slower to.
+test "the game agrees with the plain account after every move, allowed or not" (
+  seed: u16,
+  last_week: LastWeek,
+) {
+  reluctance = each(0, 2, 6)
+  var rng = random.new(u64(seed)), game = Game(last_week), plain = PlainWinter(last_week + 1)
+  moves = every_move()
+  expect_same(game, plain)
+  while not plain.is_spring {
+    allowed = moves.filter(move => plain.allows(move))
+    stalling = allowed.filter(move => move is :go_on | :answer(_, :postpone))
+    choices = if rng.below(reluctance + 1) == 0 { allowed } else { stalling }
+    for move in [choices[rng.below(choices.size)], moves[rng.below(moves.size)]] {
+      game.play(move)
+      plain.play(move)
+      expect_same(game, plain)
+    }
+  }
 }
 
 test "just the grounded plans are done by spring, and the rest were shown as at risk" (

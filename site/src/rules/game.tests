@@ -46,3 +46,24 @@ test "nothing is granted after the crash, and nothing follows spring" (move: Mov
   expect played([], 7).allows(move) == (move == :go_on)
   expect not played([], 8).allows(move)
 }
+
+test "a promise can take exactly what's left of the bulb" {
+  var game = played([(0, :apprenticeship, :promise)], 1)
+  expect game.household.bulb.unpromised() == 240
+  game.play(:answer(:shop, :promise))
+  expect (game.household.stage(:shop), game.household.bulb.unpromised()) == (:under_way, 0)
+}
+
+test "a jar can take the last coin in the chest" {
+  var game = played([(0, :wedding, :fund)], 2)
+  expect game.household.purse.chest == 80
+  game.play(:answer(:brother, :fund))
+  expect (game.household.stage(:brother), game.household.purse.chest) == (:under_way, 0)
+}
+
+test "wine money can take the last coin in the chest" {
+  var game = played([(0, :wedding, :fund), (2, :brother, :fund)], 3)
+  expect game.household.purse.chest == 20
+  game.play(:answer(:coach, :promise))
+  expect (game.household.stage(:coach), game.household.purse.chest) == (:under_way, 0)
+}

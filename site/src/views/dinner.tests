@@ -1,5 +1,5 @@
 import test_tabs { css }
-import ../playing { after_clicking, fund, next_week, not_yet, put_off_until }
+import ../playing { after_clicking, fund, next_week, not_yet, promise, put_off_until }
 
 with test_tabs
 
@@ -50,4 +50,25 @@ test "the warning comes at the seventh dinner, even in a long winter" {
   expect tab.texts(css("hgroup .eyebrow")) == ["Dinner 6"]
   put_off_until(tab, "Sunday, 25 January")
   expect tab.texts(css("hgroup .eyebrow")) == ["Dinner 7 · The market may turn this week"]
+}
+
+test "a promise for exactly what's left is offered on the usual terms" {
+  tab = after_clicking([not_yet, promise, not_yet, next_week])
+  expect tab.texts(css(".choice.promise small"))
+    == ["ƒ12 of wine money now, and ƒ60 in spring if it’s finished."]
+  tab.click(promise)
+  expect tab.texts(css(".count.expected dd")) == ["ƒ0", "ƒ400"]
+}
+
+test "the last coins in the chest are offered, and then there's no wine money" {
+  tab = after_clicking([fund, not_yet, not_yet, next_week, not_yet, next_week])
+  expect tab.texts(css(".choice.fund small"))
+    == ["Sets aside ƒ80 in real coins. No crash can touch it."]
+  tab.click(fund)
+  expect tab.texts(css(".choice.promise small")) == ["The chest can’t pay the ƒ20 of wine money."]
+  expect tab.is_disabled(promise)
+
+  for label in [not_yet, next_week, not_yet, "The gilded coach"] { tab.click(label) }
+  expect tab.texts(css(".choice.promise small"))
+    == ["ƒ20 of wine money now, and ƒ100 in spring if it’s finished."]
 }

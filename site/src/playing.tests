@@ -1,5 +1,8 @@
 // Helpers for the page tests.
+import json
 import test_tabs { BrowserTab, open_tab }
+import ./rules/game { LastWeek, Move }
+import ./rules/winters { Grant, moves_for }
 
 pub const promise = "Yes, when the tulip sells"
 pub const fund = "Yes, from the chest"
@@ -12,6 +15,17 @@ pub fn after_clicking(labels: [Str], last_week: Int = 6) -> BrowserTab {
   tab.store(:local, "winter", "\{\"last_week\":{last_week}}")
   for label in labels { tab.click(label) }
   tab
+}
+
+// Opens a winter in which these moves were saved.
+pub fn after_moves(moves: List<Move>, last_week: LastWeek = 6) -> BrowserTab {
+  tab = open_tab("/")
+  tab.store(:local, "winter", "\{\"last_week\":{last_week},\"moves\":{json.encode(moves)}}")
+  tab
+}
+
+pub fn spring_after(grants: [Grant], last_week: LastWeek = 6) -> BrowserTab {
+  after_moves(moves_for(grants, last_week + 2, last_week), last_week)
 }
 
 pub fn put_off_until_crash(tab: BrowserTab) { put_off_until(tab, "Nobody bids.") }

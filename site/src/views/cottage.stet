@@ -23,7 +23,9 @@ pub view Cottage() {
   >
     <Landscape/>
     <g transform="translate(440 195)"><House roof={roof}/></g>
-    for plan in state.household.plans_at(:done) { <Keepsake plan={plan}/> }
+    for plan in state.household.plans_at(:done) {
+      <g data-keepsake={plan.name}><Keepsake plan={plan}/></g>
+    }
     <g transform="translate(640 140)">
       <path
         d="M-2 0q-4 40 0 78q-24 -14 -26 -52q18 14 27 44q6 -26 26 -36q-3 32 -23 44q-4 -40 0 -78Z"

@@ -1,0 +1,37 @@
+import test_tabs { BrowserTab, css }
+import ../playing { spring_after }
+
+with test_tabs
+
+const keepsakes: List<Plan> = [:wedding, :shop, :brother, :mare, :stall, :sea, :quilt]
+
+fn pictured(tab: BrowserTab) -> List<Plan> {
+  Plan.all.filter(plan => tab.count(css("[data-keepsake={plan.name}] *")) > 0)
+}
+
+test "the picture has a keepsake for each of seven deeds" {
+  tab = spring_after(
+    [(0, :wedding, :promise), (2, :brother, :promise), (3, :coach, :promise), (7, :shop, :fund)],
+    last_week: 8,
+  )
+  expect pictured(tab) == keepsakes
+}
+
+test "the picture has no keepsake of a plan that collapsed" {
+  tab = spring_after([
+    (1, :wedding, :promise),
+    (1, :apprenticeship, :fund),
+    (2, :shop, :promise),
+    (3, :brother, :promise),
+    (3, :coach, :promise),
+  ])
+  for plan in keepsakes {
+    expect tab.count(css(".collapsed[data-plan={plan.name}]")) == 1
+  }
+
+  expect pictured(tab) == []
+}
+
+test "the picture has no keepsake of a plan that was put off or never thought of" {
+  expect pictured(spring_after([])) == [:stall, :sea]
+}

@@ -22,6 +22,8 @@ pub fn Household.stage(self, plan: Plan) -> Stage { @progress.get(plan)?.stage e
 pub fn Household.since(self, plan: Plan) -> Int { @progress.get(plan)?.since else 0 }
 
 pub fn Household.plans_at(self, stage: Stage) -> List<Plan> {
+  claim every plan: Plan { result.has(plan) == (@stage(plan) == stage) }
+
   Plan.all.filter(plan => @stage(plan) == stage)
 }
 

@@ -24,9 +24,13 @@ pub data Chapter {
 }
 
 pub fn chapter_of(household: Household, person: Person) -> Chapter {
-  plans = [Stage.done, :collapsed, :postponed]
-    .flat_map(stage => household.plans_at(stage))
-    .filter(plan => plan.owner == person)
+  claim result.person == person and is_fair(result.verdict, household, person)
+
+  claim every plan: Plan {
+    result.plans.has(plan) == is_in_chapter(household, person, plan)
+  }
+
+  plans = plans_of(household, person)
   entries = household.purse.book.filter(entry => entry.reason.plan()?.owner == person)
   Chapter {
     person,
@@ -37,14 +41,35 @@ pub fn chapter_of(household: Household, person: Person) -> Chapter {
   }
 }
 
+fn plans_of(household: Household, person: Person) -> List<Plan> {
+  claim every plan: Plan { result.has(plan) == is_in_chapter(household, person, plan) }
+
+  plans =
+    household.plans_at(:done) + household.plans_at(:collapsed) + household.plans_at(:postponed)
+  plans.filter(plan => plan.owner == person)
+}
+
 // The plans that the bulb set going, and that came to this stage.
 pub fn bulbs_plans(household: Household, stage: Stage) -> List<Plan> {
+  claim every plan: Plan {
+    result.has(plan) == (household.stage(plan) == stage and household.begun_on_bulb.has(plan))
+  }
+
   household.plans_at(stage).filter(plan => household.begun_on_bulb.has(plan))
 }
 
 fn verdict_of(household: Household, person: Person, plans: [Plan]) -> Verdict {
+  proved require every plan: Plan { plans.has(plan) == is_in_chapter(household, person, plan) }
+  claim is_fair(result, household, person)
+
   deeds = bulbs_plans(household, :done).filter(plan => plan.owner == person)
   has_ruins = bulbs_plans(household, :collapsed).any(plan => plan.owner == person)
+
+  prove every plan: Plan { deeds.has(plan) == bulb_left(household, person, plan, :done) }
+  prove has_ruins == any plan: Plan { bulb_left(household, person, plan, :collapsed) }
+  prove deeds.is_empty() == not any plan: Plan { bulb_left(household, person, plan, :done) }
+  prove plans.any(plan => household.stage(plan) == :done)
+    == any plan: Plan { plan.owner == person and household.stage(plan) == :done }
 
   // Two deeds do harm, unless something else follows them.
   if deeds.has(:thatch) and household.stage(:roof) != :done { return :roofless }
@@ -61,4 +86,33 @@ table usual_verdict(has_bulb_deeds: Bool, has_bulb_ruins: Bool, has_any_deeds: B
   false | true  | _     => :let_down
   false | false | true  => :self_made
   false | false | false => :untouched
+}
+
+// No deed or loss is left out of a chapter, or put in someone else's.
+spec fn is_in_chapter(household: Household, person: Person, plan: Plan) -> Bool {
+  plan.owner == person and household.stage(plan) is :done | :collapsed | :postponed
+}
+
+// What has to have happened for a verdict's words to be true. Only one verdict is ever fair.
+spec fn is_fair(verdict: Verdict, household: Household, person: Person) -> Bool {
+  has_deed = any plan: Plan { plan.owner == person and household.stage(plan) == :done }
+  has_gift = any plan: Plan { bulb_left(household, person, plan, :done) }
+  has_loss = any plan: Plan { bulb_left(household, person, plan, :collapsed) }
+  lost_roof = bulb_left(household, person, :thatch, :done) and household.stage(:roof) != :done
+  left_job = bulb_left(household, person, :notice, :done)
+  is_usual = not lost_roof and not left_job
+  match verdict {
+    :untouched => not has_gift and not has_loss and not has_deed
+    :self_made => not has_gift and not has_loss and has_deed
+    :let_down => not has_gift and has_loss
+    :gained => has_gift and not has_loss and is_usual
+    :mixed => has_gift and has_loss and is_usual
+    :roofless => lost_roof
+    :jobless => left_job and household.stage(:carting) != :done
+    :freed => left_job and household.stage(:carting) == :done
+  }
+}
+
+spec fn bulb_left(household: Household, person: Person, plan: Plan, stage: Stage) -> Bool {
+  plan.owner == person and household.begun_on_bulb.has(plan) and household.stage(plan) == stage
 }

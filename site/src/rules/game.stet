@@ -3,8 +3,9 @@ import json { Json }
 import ./answers { Answer }
 import ./bulb { Bulb }
 import ./household { Household, is_harmless }
-import ./plans { Plan, sources_of }
+import ./plans { Plan }
 import ./purse { Purse }
+import ./rulebook { has_support }
 import ./seasons
 
 pub const savings = 240
@@ -23,7 +24,9 @@ pub type Game {
   pub readonly last_week: LastWeek,
 }
   // A plan that has lost every source of support doesn't go on.
-  claim every plan: Plan { not @household.is_tottering(plan) }
+  claim every plan: Plan {
+    if @household.stage(plan) == :under_way { has_support(@household, plan) }
+  }
   // Coins are only set aside for a plan that's under way, so none is stranded in a collapse.
   claim every plan: Plan { not @household.is_stranded(plan) }
 
@@ -65,7 +68,7 @@ pub fn Game.play(edit self, move: Move) {
   // A plan collapses only when it has lost every source of support.
   claim every plan: Plan {
     if @household.stage(plan) == :collapsed and before.stage(plan) != :collapsed {
-      every source in sources_of(plan) { not @household.holds(source, plan) }
+      not has_support(@household, plan)
     }
   }
 

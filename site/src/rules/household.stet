@@ -2,6 +2,7 @@
 import ./bulb { Bulb }
 import ./plans { Plan, Source, sources_of }
 import ./purse { Purse }
+import ./rulebook { has_support }
 
 pub type Stage = unheard | asked | postponed | under_way | done | collapsed
 
@@ -42,6 +43,8 @@ pub fn Household.holds(self, source: Source, plan: Plan) -> Bool {
 }
 
 pub fn Household.is_supported(self, plan: Plan) -> Bool {
+  claim result == has_support(self, plan)
+
   sources_of(plan).any(source => @holds(source, plan))
 }
 

@@ -3,6 +3,7 @@ import json { Json }
 import ./bulb { wine_money }
 import ./household { Household, is_harmless }
 import ./plans { Plan }
+import ./rulebook { is_charged }
 
 pub type Answer = promise | fund | postpone
 pub Answer is Json
@@ -26,6 +27,7 @@ pub fn is_allowed(household: Household, plan: Plan, answer: Answer) -> Bool {
 pub fn give(edit household: Household, plan: Plan, answer: Answer, week: Int) {
   proved require is_allowed(household, plan, answer)
   claim is_harmless(old household, household)
+  claim is_charged(old household, household, plan, answer)
 
   match answer {
     :promise => {

@@ -9,6 +9,7 @@ pub type Bulb {
 }
   // No expected coin is promised twice.
   claim @promises.values().sum() <= @peak
+  claim every plan, coins in @promises { coins == plan.cost }
 
 pub fn Bulb.new(price: Size) -> Bulb { Bulb { peak: price } }
 

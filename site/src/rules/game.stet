@@ -5,7 +5,7 @@ import ./bulb { Bulb }
 import ./household { Household, is_harmless }
 import ./plans { Plan }
 import ./purse { Purse }
-import ./rulebook { has_support }
+import ./rulebook { came_in, has_earned_a_week, has_support, is_charged }
 import ./seasons
 
 pub const savings = 240
@@ -29,6 +29,10 @@ pub type Game {
   }
   // Coins are only set aside for a plan that's under way, so none is stranded in a collapse.
   claim every plan: Plan { not @household.is_stranded(plan) }
+  claim @week <= @last_week + 2 and @household.bulb.has_crashed == (@week > @last_week)
+  // Real coins come from savings and wages alone, and expected coins from the market alone.
+  claim came_in(@household.purse) == 240 + 20 * min(@week, @last_week)
+  claim @household.bulb.peak == seasons.price_in(min(@week, @last_week))
 
 pub fn Game.new(last_week: LastWeek) -> Game {
   var household = Household { purse: Purse(), bulb: Bulb(seasons.price_in(0)) }
@@ -79,12 +83,21 @@ pub fn Game.play(edit self, move: Move) {
 
   claim if @phase() == :crash { identical(@household.purse, before.purse) }
 
+  // Each move costs just what the rules say, in each kind of coin.
+  claim if old @allows(move) {
+    match move {
+      :answer(plan, answer) => is_charged(before, @household, plan, answer)
+      :go_on => if @phase() == :dinner { has_earned_a_week(before, @household) }
+    }
+  }
+
   if not @allows(move) { return }
   match move {
     :answer(plan, answer) => answers.give(edit @household, plan, answer, @week)
     :go_on => {
+      phase = @phase_in(@week + 1)
       @week += 1
-      match @phase() {
+      match phase {
         :dinner => seasons.pass_week(edit @household, @week)
         :crash => @household.bulb.crash()
         :spring => seasons.bring_spring(edit @household, @week)

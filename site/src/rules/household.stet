@@ -2,7 +2,7 @@
 import ./bulb { Bulb }
 import ./plans { Plan, Source, sources_of }
 import ./purse { Purse }
-import ./rulebook { has_support }
+import ./rulebook { has_same_coins, has_support }
 
 pub type Stage = unheard | asked | postponed | under_way | done | collapsed
 
@@ -87,7 +87,7 @@ pub fn Household.unravel(edit self, week: Int) {
 }
 
 spec fn only_unsupported_fell(start: Household, now: Household) -> Bool {
-  identical(now.purse, start.purse) and identical(now.bulb, start.bulb) and every plan: Plan {
+  has_same_coins(start, now) and every plan: Plan {
     if now.stage(plan) != start.stage(plan) {
       start.stage(plan) == :under_way
         and now.stage(plan) == :collapsed

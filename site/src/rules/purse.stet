@@ -22,7 +22,7 @@ pub type Purse {
   // Every coin that came in is in the chest, is in a jar or has been spent.
   claim @chest + @jars.values().sum() + @book.sum(entry => entry.spent)
     == @book.sum(entry => entry.received)
-  claim every plan, _ in @jars { plan.is_request() }
+  claim every plan, coins in @jars { plan.is_request() and coins == plan.cost }
 
 pub fn Purse.new() -> Purse { Purse {} }
 

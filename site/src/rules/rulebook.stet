@@ -1,7 +1,9 @@
 // The rules of README.md, written out a second time for the claims to hold the game to. Nothing
 // here is built, and it doesn't call the code that it judges, so one slip can't change both.
+import ./answers { Answer }
 import ./household { Household }
 import ./plans { Plan }
+import ./purse { Purse }
 
 // Whether anything is holding a plan up.
 pub spec fn has_support(household: Household, plan: Plan) -> Bool {
@@ -33,4 +35,48 @@ pub spec fn has_support(household: Household, plan: Plan) -> Bool {
 
 spec fn stands(household: Household, plan: Plan) -> Bool {
   household.stage(plan) is :under_way | :done
+}
+
+pub spec fn came_in(purse: Purse) -> Int { purse.book.sum(entry => entry.received) }
+
+pub spec fn has_same_coins(before: Household, now: Household) -> Bool {
+  identical(now.purse, before.purse)
+    and identical(now.bulb, before.bulb)
+    and now.debt == before.debt
+}
+
+// A promise takes only its wine money from the chest, and a jar takes nothing from the bulb.
+pub spec fn is_charged(before: Household, now: Household, plan: Plan, answer: Answer) -> Bool {
+  now.debt == before.debt and came_in(now.purse) == came_in(before.purse) and match answer {
+    :promise => now.purse.chest == before.purse.chest - plan.cost / 20
+      and identical(now.purse.jars, before.purse.jars)
+      and now.bulb.peak == before.bulb.peak
+      and now.bulb.has_crashed == before.bulb.has_crashed
+      and every other: Plan {
+        now.bulb.promises.has(other) == (other == plan or before.bulb.promises.has(other))
+      }
+    :fund => now.purse.chest == before.purse.chest - plan.cost
+      and identical(now.bulb, before.bulb)
+      and every other: Plan {
+        now.purse.jars.has(other) == (other == plan or before.purse.jars.has(other))
+      }
+    :postpone => has_same_coins(before, now)
+  }
+}
+
+// A jar is emptied when its plan is done, and only that takes a promise off the books.
+pub spec fn has_paid_bills(before: Household, now: Household) -> Bool {
+  every plan: Plan {
+    is_paid = before.purse.jars.has(plan) and now.stage(plan) == :done
+    now.purse.jars.has(plan) == (before.purse.jars.has(plan) and not is_paid)
+      and now.bulb.promises.has(plan) == (before.bulb.promises.has(plan) and not is_paid)
+  }
+}
+
+// A week adds its wages to the chest, whatever the bulb is worth.
+pub spec fn has_earned_a_week(before: Household, now: Household) -> Bool {
+  now.purse.chest == before.purse.chest + 20
+    and came_in(now.purse) == came_in(before.purse) + 20
+    and now.debt == before.debt
+    and has_paid_bills(before, now)
 }

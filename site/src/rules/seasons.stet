@@ -2,6 +2,7 @@
 import ./bulb { settlement }
 import ./household { Household, is_harmless }
 import ./plans { Plan, requests_in, sources_of }
+import ./rulebook { came_in, has_earned_a_week, has_paid_bills, has_same_coins }
 
 pub const weekly_wages = 20
 
@@ -21,24 +22,51 @@ pub fn due_week(household: Household, plan: Plan) -> Int { household.since(plan)
 
 // Takes the household from one Sunday to the next, which is that of `week`.
 pub fn pass_week(edit household: Household, week: Int) {
+  proved require every plan: Plan { not household.is_stranded(plan) }
   claim is_harmless(old household, household)
+  claim has_earned_a_week(old household, household)
+  claim household.bulb.peak == max(old household.bulb.peak, price_in(week))
+  claim household.bulb.has_crashed == old household.bulb.has_crashed
 
   household.purse.receive(week, :wages, weekly_wages)
   household.bulb.rise_to(price_in(week))
-  for plan in Plan.all {
-    if due_week(household, plan) <= week { finish(edit household, plan, week) }
-  }
-
+  finish_work(edit household, week, is_spring: false)
   make_arrangements(edit household, week)
   hear_requests(edit household, week)
 }
 
 pub fn hear_requests(edit household: Household, week: Int) {
   claim is_harmless(old household, household)
+  claim has_same_coins(old household, household)
+  claim every plan: Plan {
+    household.stage(plan) == old household.stage(plan)
+      or (old household.stage(plan), household.stage(plan)) == (:unheard, :asked)
+  }
 
   for plan in requests_in(week) {
     if household.stage(plan) == :unheard { household.move_to(plan, :asked, week) }
   }
+}
+
+// Finishes the plans that are due, and in spring all the rest as well.
+fn finish_work(edit household: Household, week: Int, is_spring: Bool = false) {
+  proved require every plan: Plan { not household.is_stranded(plan) }
+  claim has_only_finished_work(old household, household)
+
+  spec start = household
+  for plan in Plan.all {
+    invariant has_only_finished_work(start, household)
+
+    if is_spring or due_week(household, plan) <= week { finish(edit household, plan, week) }
+  }
+}
+
+spec fn has_only_finished_work(start: Household, now: Household) -> Bool {
+  is_harmless(start, now)
+    and has_paid_bills(start, now)
+    and (now.purse.chest, now.debt) == (start.purse.chest, start.debt)
+    and came_in(now.purse) == came_in(start.purse)
+    and (now.bulb.peak, now.bulb.has_crashed) == (start.bulb.peak, start.bulb.has_crashed)
 }
 
 // A plan with a jar is paid for from that, and needs no promise. Any other promise is now owed.
@@ -54,6 +82,11 @@ fn finish(edit household: Household, plan: Plan, week: Int) {
 // A plan is listed after its sources, so going backward grows each chain by one link a week.
 fn make_arrangements(edit household: Household, week: Int) {
   claim is_harmless(old household, household)
+  claim has_same_coins(old household, household)
+  claim every plan: Plan {
+    household.stage(plan) == old household.stage(plan)
+      or (old household.stage(plan), household.stage(plan)) == (:unheard, :under_way)
+  }
 
   for plan in reverse Plan.all {
     if household.stage(plan) == :unheard and household.is_supported(plan) {
@@ -70,10 +103,14 @@ fn rests_on_bulbs_plans(household: Household, plan: Plan) -> Bool {
 
 // Whatever survived the crash is finished, and then the promises for finished work are settled.
 pub fn bring_spring(edit household: Household, week: Int) {
+  proved require every plan: Plan { not household.is_stranded(plan) }
   claim is_harmless(old household, household)
+  claim has_paid_bills(old household, household)
+  claim came_in(household.purse) == came_in(old household.purse)
+  claim (household.bulb.peak, household.bulb.has_crashed)
+    == old (household.bulb.peak, household.bulb.has_crashed)
 
-  for plan in Plan.all { finish(edit household, plan, week) }
-
+  finish_work(edit household, week, is_spring: true)
   for plan in finished_on_promise(household) {
     paid = min(settlement(plan), household.purse.chest)
     if paid > 0 { household.purse.pay(week, :note(plan), paid) }

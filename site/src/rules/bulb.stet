@@ -9,7 +9,7 @@ pub type Bulb {
 }
   // No expected coin is promised twice.
   claim @promises.values().sum() <= @peak
-  claim every plan, coins in @promises { coins == plan.cost }
+  claim every plan, coins in @promises { plan.is_request() and coins == plan.cost }
 
 pub fn Bulb.new(price: Size) -> Bulb { Bulb { peak: price } }
 
@@ -25,7 +25,7 @@ pub fn Bulb.rise_to(edit self, price: Size) { @peak = max(@peak, price) }
 pub fn Bulb.crash(edit self) { @has_crashed = true }
 
 pub fn Bulb.promise(edit self, plan: Plan) {
-  proved require plan.cost <= @unpromised()
+  proved require plan.is_request() and plan.cost <= @unpromised()
 
   @promises[plan] = plan.cost
 }

@@ -5,7 +5,9 @@ import ./bulb { Bulb }
 import ./household { Household, is_harmless }
 import ./plans { Plan }
 import ./purse { Purse }
-import ./rulebook { came_in, has_earned_a_week, has_support, is_charged }
+import ./rulebook {
+  came_in, has_earned_a_week, has_paid_bills, has_support, is_charged, is_settled,
+}
 import ./seasons
 
 pub const savings = 240
@@ -33,6 +35,8 @@ pub type Game {
   // Real coins come from savings and wages alone, and expected coins from the market alone.
   claim came_in(@household.purse) == 240 + 20 * min(@week, @last_week)
   claim @household.bulb.peak == seasons.price_in(min(@week, @last_week))
+  // Nobody is in debt before spring, or while there's a coin in the chest.
+  claim if @household.debt > 0 { @week == @last_week + 2 and @household.purse.chest == 0 }
 
 pub fn Game.new(last_week: LastWeek) -> Game {
   var household = Household { purse: Purse(), bulb: Bulb(seasons.price_in(0)) }
@@ -87,7 +91,11 @@ pub fn Game.play(edit self, move: Move) {
   claim if old @allows(move) {
     match move {
       :answer(plan, answer) => is_charged(before, @household, plan, answer)
-      :go_on => if @phase() == :dinner { has_earned_a_week(before, @household) }
+      :go_on => match @phase() {
+        :dinner => has_earned_a_week(before, @household)
+        :crash => identical(@household.bulb.promises, before.bulb.promises)
+        :spring => has_paid_bills(before, @household) and is_settled(before, @household)
+      }
     }
   }
 

@@ -80,3 +80,18 @@ pub spec fn has_earned_a_week(before: Household, now: Household) -> Bool {
     and now.debt == before.debt
     and has_paid_bills(before, now)
 }
+
+// A quarter of each promise that's still on the books for finished work.
+pub spec fn owed(household: Household) -> Int {
+  Plan.all.sum(plan => if household.stage(plan) == :done and household.bulb.promises.has(plan) {
+    plan.cost / 4
+  } else {
+    0
+  })
+}
+
+// The chest pays as much of what's owed as it can, and the rest is a debt.
+pub spec fn is_settled(before: Household, now: Household) -> Bool {
+  now.purse.chest == max(before.purse.chest - owed(before), 0)
+    and now.debt == before.debt + max(owed(before) - before.purse.chest, 0)
+}

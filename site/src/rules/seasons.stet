@@ -2,7 +2,7 @@
 import ./bulb { settlement }
 import ./household { Household, is_harmless }
 import ./plans { Plan, requests_in, sources_of }
-import ./rulebook { came_in, has_earned_a_week, has_paid_bills, has_same_coins }
+import ./rulebook { came_in, has_earned_a_week, has_paid_bills, has_same_coins, is_settled, owed }
 
 pub const weekly_wages = 20
 
@@ -63,6 +63,10 @@ fn finish_work(edit household: Household, week: Int, is_spring: Bool = false) {
 
 spec fn has_only_finished_work(start: Household, now: Household) -> Bool {
   is_harmless(start, now)
+    and (every plan: Plan {
+      now.stage(plan) == start.stage(plan)
+        or (start.stage(plan), now.stage(plan)) == (:under_way, :done)
+    })
     and has_paid_bills(start, now)
     and (now.purse.chest, now.debt) == (start.purse.chest, start.debt)
     and came_in(now.purse) == came_in(start.purse)
@@ -103,15 +107,27 @@ fn rests_on_bulbs_plans(household: Household, plan: Plan) -> Bool {
 
 // Whatever survived the crash is finished, and then the promises for finished work are settled.
 pub fn bring_spring(edit household: Household, week: Int) {
+  proved require every plan, _ in household.bulb.promises {
+    if household.stage(plan) == :under_way { household.purse.jars.has(plan) }
+  }
+
   proved require every plan: Plan { not household.is_stranded(plan) }
   claim is_harmless(old household, household)
-  claim has_paid_bills(old household, household)
+  claim has_paid_bills(old household, household) and is_settled(old household, household)
   claim came_in(household.purse) == came_in(old household.purse)
   claim (household.bulb.peak, household.bulb.has_crashed)
     == old (household.bulb.peak, household.bulb.has_crashed)
 
   finish_work(edit household, week, is_spring: true)
-  for plan in finished_on_promise(household) {
+  prove owed(household) == owed(old household)
+  spec start = household
+  notes = finished_on_promise(household)
+  for at, plan in notes {
+    invariant household.purse.chest
+      == max(start.purse.chest - notes[..at].sum(note => note.cost / 4), 0)
+    invariant household.debt
+      == start.debt + max(notes[..at].sum(note => note.cost / 4) - start.purse.chest, 0)
+
     paid = min(settlement(plan), household.purse.chest)
     if paid > 0 { household.purse.pay(week, :note(plan), paid) }
     household.debt += settlement(plan) - paid
@@ -119,5 +135,12 @@ pub fn bring_spring(edit household: Household, week: Int) {
 }
 
 pub fn finished_on_promise(household: Household) -> List<Plan> {
-  household.plans_at(:done).filter(plan => household.bulb.promises.has(plan))
+  claim result.sum(note => note.cost / 4) == owed(household)
+
+  proof filter_sum(
+    Plan.all,
+    plan => household.stage(plan) == :done and household.bulb.promises.has(plan),
+    note => note.cost / 4,
+  )
+  Plan.all.filter(plan => household.stage(plan) == :done and household.bulb.promises.has(plan))
 }

@@ -6,7 +6,7 @@ import ./household { Household, is_harmless }
 import ./plans { Plan }
 import ./purse { Purse }
 import ./rulebook {
-  came_in, has_earned_a_week, has_paid_bills, has_support, is_charged, is_settled,
+  came_in, has_earned_a_week, has_paid_bills, has_support, is_charged, is_settled, may_answer,
 }
 import ./seasons
 
@@ -31,6 +31,10 @@ pub type Game {
   }
   // Coins are only set aside for a plan that's under way, so none is stranded in a collapse.
   claim every plan: Plan { not @household.is_stranded(plan) }
+  // Only requests wait for an answer, and only at a dinner.
+  claim every plan: Plan {
+    if @household.stage(plan) == :asked { plan.is_request() and @week <= @last_week }
+  }
   claim @week <= @last_week + 2 and @household.bulb.has_crashed == (@week > @last_week)
   // Real coins come from savings and wages alone, and expected coins from the market alone.
   claim came_in(@household.purse) == 240 + 20 * min(@week, @last_week)
@@ -57,9 +61,26 @@ pub fn Game.weeks_left(self, plan: Plan) -> Int {
 }
 
 pub fn Game.allows(self, move: Move) -> Bool {
+  claim never panics
+  claim result == match move {
+    :answer(plan, answer) => @week <= @last_week and may_answer(@household, plan, answer)
+    :go_on => @week < @last_week + 2 and every plan: Plan { @household.stage(plan) != :asked }
+  }
+
   match move {
     :answer(plan, answer) => @phase() == :dinner and answers.is_allowed(@household, plan, answer)
     :go_on => @phase() != :spring and @household.plans_at(:asked).is_empty()
+  }
+}
+
+// However the coins have been spent, there's a way on to spring.
+pub proof fn is_never_stuck(game: Game) {
+  claim game.phase() == :spring
+    or game.allows(:go_on)
+    or any plan: Plan { game.allows(:answer(plan, :postpone)) }
+
+  prove every plan: Plan {
+    if game.household.stage(plan) == :asked { game.allows(:answer(plan, :postpone)) }
   }
 }
 

@@ -61,6 +61,10 @@ pub table requests_in(week: Int) -> List<Plan> {
   else => []
 }
 
+claim every week: Int {
+  every plan in requests_in(week) { plan.is_request() }
+}
+
 // A plan can rest on a promise against the bulb, on real coins, on another plan, or on the fact
 // that you have put another plan off.
 pub type Source = bulb | coins | plan(Plan) | delay(Plan)

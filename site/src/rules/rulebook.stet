@@ -95,3 +95,18 @@ pub spec fn is_settled(before: Household, now: Household) -> Bool {
   now.purse.chest == max(before.purse.chest - owed(before), 0)
     and now.debt == before.debt + max(owed(before) - before.purse.chest, 0)
 }
+
+// Whether an answer can be given at a dinner. The last coin of either kind can be used.
+pub spec fn may_answer(household: Household, plan: Plan, answer: Answer) -> Bool {
+  is_open = household.stage(plan) is :asked | :postponed
+  chest = household.purse.chest
+  plan.cost > 0 and match answer {
+    :promise => is_open
+      and household.bulb.promises.values().sum() + plan.cost <= household.bulb.peak
+      and plan.cost / 20 <= chest
+    :fund => (is_open or household.stage(plan) == :under_way)
+      and not household.purse.jars.has(plan)
+      and plan.cost <= chest
+    :postpone => household.stage(plan) == :asked
+  }
+}

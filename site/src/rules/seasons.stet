@@ -25,6 +25,10 @@ pub fn pass_week(edit household: Household, week: Int) {
   proved require every plan: Plan { not household.is_stranded(plan) }
   claim is_harmless(old household, household)
   claim has_earned_a_week(old household, household)
+  claim every plan: Plan {
+    if household.stage(plan) == :asked { plan.is_request() or old household.stage(plan) == :asked }
+  }
+
   claim household.bulb.peak == max(old household.bulb.peak, price_in(week))
   claim household.bulb.has_crashed == old household.bulb.has_crashed
 
@@ -40,7 +44,8 @@ pub fn hear_requests(edit household: Household, week: Int) {
   claim has_same_coins(old household, household)
   claim every plan: Plan {
     household.stage(plan) == old household.stage(plan)
-      or (old household.stage(plan), household.stage(plan)) == (:unheard, :asked)
+      or (old household.stage(plan), household.stage(plan), plan.is_request())
+        == (:unheard, :asked, true)
   }
 
   for plan in requests_in(week) {
@@ -114,6 +119,10 @@ pub fn bring_spring(edit household: Household, week: Int) {
   proved require every plan: Plan { not household.is_stranded(plan) }
   claim is_harmless(old household, household)
   claim has_paid_bills(old household, household) and is_settled(old household, household)
+  claim every plan: Plan {
+    if household.stage(plan) == :asked { old household.stage(plan) == :asked }
+  }
+
   claim came_in(household.purse) == came_in(old household.purse)
   claim (household.bulb.peak, household.bulb.has_crashed)
     == old (household.bulb.peak, household.bulb.has_crashed)

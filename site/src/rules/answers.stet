@@ -1,9 +1,9 @@
 // What you can say to a request, and what follows from it at once.
 import json { Json }
 import ./bulb { wine_money }
-import ./household { Household, is_harmless }
+import ./household { Household }
 import ./plans { Plan }
-import ./rulebook { is_charged }
+import ./rulebook { is_answered }
 
 pub type Answer = promise | fund | postpone
 pub Answer is Json
@@ -26,8 +26,10 @@ pub fn is_allowed(household: Household, plan: Plan, answer: Answer) -> Bool {
 
 pub fn give(edit household: Household, plan: Plan, answer: Answer, week: Int) {
   proved require is_allowed(household, plan, answer)
-  claim is_harmless(old household, household)
-  claim is_charged(old household, household, plan, answer)
+  claim is_answered(old household, household, plan, answer, week)
+  claim every other: Plan {
+    other == plan or household.stage(other) == old household.stage(other)
+  }
 
   match answer {
     :promise => {

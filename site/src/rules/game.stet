@@ -2,11 +2,12 @@
 import json { Json }
 import ./answers { Answer }
 import ./bulb { Bulb }
-import ./household { Household, is_harmless }
+import ./household { Household }
 import ./plans { Plan }
 import ./purse { Purse }
 import ./rulebook {
-  came_in, has_earned_a_week, has_paid_bills, has_support, is_charged, is_settled, may_answer,
+  came_in, has_support, is_after_crash, is_after_spring, is_answered, is_week_later, may_answer,
+  time_takes_no_support,
 }
 import ./seasons
 
@@ -31,6 +32,12 @@ pub type Game {
   }
   // Coins are only set aside for a plan that's under way, so none is stranded in a collapse.
   claim every plan: Plan { not @household.is_stranded(plan) }
+  // No promise is on the books for a request that you haven't granted.
+  claim every plan: Plan {
+    if @household.bulb.promises.has(plan) {
+      @household.stage(plan) is :under_way | :done | :collapsed
+    }
+  }
   // Only requests wait for an answer, and only at a dinner.
   claim every plan: Plan {
     if @household.stage(plan) == :asked { plan.is_request() and @week <= @last_week }
@@ -108,15 +115,29 @@ pub fn Game.play(edit self, move: Move) {
 
   claim if @phase() == :crash { identical(@household.purse, before.purse) }
 
-  // Each move costs just what the rules say, in each kind of coin.
+  // No request goes ahead without your yes.
+  claim every plan: Plan {
+    if plan.cost > 0
+        and before.stage(plan) is :unheard | :asked | :postponed
+        and @household.stage(plan) is :under_way | :done {
+      move == :answer(plan, :promise) or move == :answer(plan, :fund)
+    }
+  }
+
+  // Each move does just what the rulebook says, to every plan and to each kind of coin.
+  claim @last_week == old @last_week
   claim if old @allows(move) {
     match move {
-      :answer(plan, answer) => is_charged(before, @household, plan, answer)
-      :go_on => match @phase() {
-        :dinner => has_earned_a_week(before, @household)
-        :crash => identical(@household.bulb.promises, before.bulb.promises)
-        :spring => has_paid_bills(before, @household) and is_settled(before, @household)
-      }
+      :answer(plan, answer) =>
+        @week == old @week and is_answered(before, @household, plan, answer, @week)
+      :go_on => @week == old @week + 1
+        and if @week <= @last_week {
+          is_week_later(before, @household, @week)
+        } else if @week == @last_week + 1 {
+          is_after_crash(before, @household, @week)
+        } else {
+          is_after_spring(before, @household, @week)
+        }
     }
   }
 
@@ -131,10 +152,28 @@ pub fn Game.play(edit self, move: Move) {
         :crash => @household.bulb.crash()
         :spring => seasons.bring_spring(edit @household, @week)
       }
+
+      prove if phase != :crash {
+        every plan: Plan { not @household.is_tottering(plan) }
+      } by {
+        time_takes_no_support(before, @household, @week)
+      }
     }
   }
 
-  prove is_harmless(before, @household)
+  // A jar holds its plan up, so unraveling strands none.
+  prove every plan: Plan {
+    if @household.purse.jars.has(plan) {
+      @household.stage(plan) == :under_way and has_support(@household, plan)
+    }
+  }
+
+  prove every plan: Plan {
+    if @household.bulb.promises.has(plan) {
+      @household.stage(plan) is :under_way | :done | :collapsed
+    }
+  }
+
   @household.unravel(@week)
 }
 

@@ -2,7 +2,7 @@
 import ./bulb { Bulb }
 import ./plans { Plan, Source, sources_of }
 import ./purse { Purse }
-import ./rulebook { has_same_coins, has_support }
+import ./rulebook { has_same_coins, has_stood_or_fallen, has_support }
 
 pub type Stage = unheard | asked | postponed | under_way | done | collapsed
 
@@ -57,29 +57,18 @@ pub spec fn Household.is_stranded(self, plan: Plan) -> Bool {
   @purse.jars.has(plan) and @stage(plan) != :under_way
 }
 
-// An answer or a week, by itself, undoes no deed, brings no plan down or back, and empties a jar
-// only for a deed. That leaves `unravel` as the one way for a plan to fall.
-pub spec fn is_harmless(start: Household, now: Household) -> Bool {
-  every plan: Plan {
-    keeps_deed = if start.stage(plan) == :done { now.stage(plan) == :done }
-    keeps_ruin = (now.stage(plan) == :collapsed) == (start.stage(plan) == :collapsed)
-    strands_nothing = if now.is_stranded(plan) { start.is_stranded(plan) }
-    pays_from_jar = if start.purse.jars.has(plan) {
-      now.purse.jars.has(plan) or now.stage(plan) == :done
-    }
-
-    keeps_deed and keeps_ruin and strands_nothing and pays_from_jar
-  }
-}
-
 // Lets each unfinished plan with no support fall, and then whatever that leaves with none.
 pub fn Household.unravel(edit self, week: Int) {
   claim every plan: Plan { not @is_tottering(plan) }
   claim only_unsupported_fell(old self, self)
+  claim every plan: Plan { has_stood_or_fallen(old self, self, plan, week) }
+  claim if every plan: Plan { not old @is_tottering(plan) } { identical(self, old self) }
 
   spec start = self
   loop {
     invariant only_unsupported_fell(start, self)
+    invariant every plan: Plan { has_stood_or_fallen(start, self, plan, week) }
+    invariant if every plan: Plan { not start.is_tottering(plan) } { identical(self, start) }
 
     plan = Plan.all.first_where(plan => @is_tottering(plan)) else return
     @move_to(plan, :collapsed, week)

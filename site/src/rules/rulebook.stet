@@ -1,12 +1,16 @@
 // The rules of README.md, written out a second time for the claims to hold the game to. Nothing
 // here is built, and it doesn't call the code that it judges, so one slip can't change both.
 import ./answers { Answer }
-import ./household { Household }
-import ./plans { Plan }
+import ./household { Household, Stage }
+import ./plans { Plan, requests_in }
 import ./purse { Purse }
 
 // Whether anything is holding a plan up.
 pub spec fn has_support(household: Household, plan: Plan) -> Bool {
+  opaque
+
+  claim if plan.cost > 0 { result == has_money(household, plan) }
+
   match plan {
     :mare => stands(household, :coach)
     :notice => stands(household, :coach) or stands(household, :manor)
@@ -28,25 +32,57 @@ pub spec fn has_support(household: Household, plan: Plan) -> Bool {
     :teaching => stands(household, :reading)
     :stars => stands(household, :sea)
     :ballad => stands(household, :pamphlet)
-    else => household.purse.jars.has(plan)
-      or (household.bulb.promises.has(plan) and not household.bulb.has_crashed)
+    else => has_money(household, plan)
   }
+}
+
+spec fn has_money(household: Household, plan: Plan) -> Bool {
+  household.purse.jars.has(plan)
+    or (household.bulb.promises.has(plan) and not household.bulb.has_crashed)
 }
 
 spec fn stands(household: Household, plan: Plan) -> Bool {
   household.stage(plan) is :under_way | :done
 }
 
-pub spec fn came_in(purse: Purse) -> Int { purse.book.sum(entry => entry.received) }
+// Whether an answer can be given at a dinner. The last coin of either kind can be used.
+pub spec fn may_answer(household: Household, plan: Plan, answer: Answer) -> Bool {
+  is_open = household.stage(plan) is :asked | :postponed
+  chest = household.purse.chest
+  plan.cost > 0 and match answer {
+    :promise => is_open
+      and household.bulb.promises.values().sum() + plan.cost <= household.bulb.peak
+      and plan.cost / 20 <= chest
+    :fund => (is_open or household.stage(plan) == :under_way)
+      and not household.purse.jars.has(plan)
+      and plan.cost <= chest
+    :postpone => household.stage(plan) == :asked
+  }
+}
 
-pub spec fn has_same_coins(before: Household, now: Household) -> Bool {
-  identical(now.purse, before.purse)
-    and identical(now.bulb, before.bulb)
-    and now.debt == before.debt
+// An answer moves its own plan on. It finishes nothing, so taking it back reverses no deed.
+pub spec fn is_answered(
+  before: Household,
+  now: Household,
+  plan: Plan,
+  answer: Answer,
+  week: Int,
+) -> Bool {
+  is_charged(before, now, plan, answer)
+    and has_reached(
+      before,
+      now,
+      plan,
+      if answer == :postpone { :postponed } else { :under_way },
+      week,
+    )
+    and every other: Plan {
+      other == plan or has_stood_or_fallen(before, now, other, week)
+    }
 }
 
 // A promise takes only its wine money from the chest, and a jar takes nothing from the bulb.
-pub spec fn is_charged(before: Household, now: Household, plan: Plan, answer: Answer) -> Bool {
+spec fn is_charged(before: Household, now: Household, plan: Plan, answer: Answer) -> Bool {
   now.debt == before.debt and came_in(now.purse) == came_in(before.purse) and match answer {
     :promise => now.purse.chest == before.purse.chest - plan.cost / 20
       and identical(now.purse.jars, before.purse.jars)
@@ -64,21 +100,46 @@ pub spec fn is_charged(before: Household, now: Household, plan: Plan, answer: An
   }
 }
 
-// A jar is emptied when its plan is done, and only that takes a promise off the books.
-pub spec fn has_paid_bills(before: Household, now: Household) -> Bool {
-  every plan: Plan {
-    is_paid = before.purse.jars.has(plan) and now.stage(plan) == :done
-    now.purse.jars.has(plan) == (before.purse.jars.has(plan) and not is_paid)
-      and now.bulb.promises.has(plan) == (before.bulb.promises.has(plan) and not is_paid)
-  }
-}
-
-// A week adds its wages to the chest, whatever the bulb is worth.
-pub spec fn has_earned_a_week(before: Household, now: Household) -> Bool {
+// A week adds its wages to the chest, whatever the bulb is worth, and brings no plan down.
+pub spec fn is_week_later(before: Household, now: Household, week: Int) -> Bool {
   now.purse.chest == before.purse.chest + 20
     and came_in(now.purse) == came_in(before.purse) + 20
     and now.debt == before.debt
     and has_paid_bills(before, now)
+    and every plan: Plan {
+      has_reached(before, now, plan, stage_after_week(before, plan, week), week)
+    }
+}
+
+// Work is done once it has had its weeks, and an arrangement begins the week after its source.
+spec fn stage_after_week(before: Household, plan: Plan, week: Int) -> Stage {
+  match before.stage(plan) {
+    :under_way if week - before.since(plan) >= plan.weeks => :done
+    :unheard if has_support(before, plan) => :under_way
+    :unheard if requests_in(week).has(plan) => :asked
+    else => before.stage(plan)
+  }
+}
+
+// The crash touches no real coin, and neither begins nor finishes anything.
+pub spec fn is_after_crash(before: Household, now: Household, week: Int) -> Bool {
+  identical(now.purse, before.purse)
+    and identical(now.bulb.promises, before.bulb.promises)
+    and now.debt == before.debt
+    and every plan: Plan { has_stood_or_fallen(before, now, plan, week) }
+}
+
+// Spring finishes whatever survived. The chest pays what it can of what's owed, and the rest is a
+// debt.
+pub spec fn is_after_spring(before: Household, now: Household, week: Int) -> Bool {
+  now.purse.chest == max(before.purse.chest - owed(before), 0)
+    and came_in(now.purse) == came_in(before.purse)
+    and now.debt == before.debt + max(owed(before) - before.purse.chest, 0)
+    and has_paid_bills(before, now)
+    and every plan: Plan {
+      stage = before.stage(plan)
+      has_reached(before, now, plan, if stage == :under_way { :done } else { stage }, week)
+    }
 }
 
 // A quarter of each promise that's still on the books for finished work.
@@ -90,23 +151,52 @@ pub spec fn owed(household: Household) -> Int {
   })
 }
 
-// The chest pays as much of what's owed as it can, and the rest is a debt.
-pub spec fn is_settled(before: Household, now: Household) -> Bool {
-  now.purse.chest == max(before.purse.chest - owed(before), 0)
-    and now.debt == before.debt + max(owed(before) - before.purse.chest, 0)
+// A jar is emptied when its plan is done, and only that takes a promise off the books.
+pub spec fn has_paid_bills(before: Household, now: Household) -> Bool {
+  every plan: Plan {
+    is_paid = before.purse.jars.has(plan) and now.stage(plan) == :done
+    now.purse.jars.has(plan) == (before.purse.jars.has(plan) and not is_paid)
+      and now.bulb.promises.has(plan) == (before.bulb.promises.has(plan) and not is_paid)
+  }
 }
 
-// Whether an answer can be given at a dinner. The last coin of either kind can be used.
-pub spec fn may_answer(household: Household, plan: Plan, answer: Answer) -> Bool {
-  is_open = household.stage(plan) is :asked | :postponed
-  chest = household.purse.chest
-  plan.cost > 0 and match answer {
-    :promise => is_open
-      and household.bulb.promises.values().sum() + plan.cost <= household.bulb.peak
-      and plan.cost / 20 <= chest
-    :fund => (is_open or household.stage(plan) == :under_way)
-      and not household.purse.jars.has(plan)
-      and plan.cost <= chest
-    :postpone => household.stage(plan) == :asked
+pub spec fn came_in(purse: Purse) -> Int { purse.book.sum(entry => entry.received) }
+
+pub spec fn has_same_coins(before: Household, now: Household) -> Bool {
+  identical(now.purse, before.purse)
+    and identical(now.bulb, before.bulb)
+    and now.debt == before.debt
+}
+
+// Whether a plan is now at this stage, and dated this week just if that's a change.
+pub spec fn has_reached(
+  before: Household,
+  now: Household,
+  plan: Plan,
+  stage: Stage,
+  week: Int,
+) -> Bool {
+  now.stage(plan) == stage
+    and now.since(plan) == if stage == before.stage(plan) { before.since(plan) } else { week }
+}
+
+// Whether a plan is as it was, or else was under way and has collapsed.
+pub spec fn has_stood_or_fallen(before: Household, now: Household, plan: Plan, week: Int) -> Bool {
+  has_reached(before, now, plan, before.stage(plan), week)
+    or (before.stage(plan) == :under_way and has_reached(before, now, plan, :collapsed, week))
+}
+
+// Time takes no plan's support away, unless the market turns.
+pub proof fn time_takes_no_support(before: Household, now: Household, week: Int) {
+  require is_week_later(before, now, week) or is_after_spring(before, now, week)
+  require now.bulb.has_crashed == before.bulb.has_crashed
+  require every plan: Plan {
+    if before.stage(plan) == :under_way { has_support(before, plan) }
+  }
+
+  claim every plan: Plan {
+    if now.stage(plan) == :under_way { has_support(now, plan) }
+  } by {
+    cases plan
   }
 }

@@ -1,8 +1,11 @@
 // What time does to a household: the weeks of the winter, and the reckoning in spring.
 import ./bulb { settlement }
-import ./household { Household, is_harmless }
+import ./household { Household }
 import ./plans { Plan, requests_in, sources_of }
-import ./rulebook { came_in, has_earned_a_week, has_paid_bills, has_same_coins, is_settled, owed }
+import ./rulebook {
+  came_in, has_paid_bills, has_reached, has_same_coins, has_support, is_after_spring, is_week_later,
+  owed,
+}
 
 pub const weekly_wages = 20
 
@@ -23,29 +26,34 @@ pub fn due_week(household: Household, plan: Plan) -> Int { household.since(plan)
 // Takes the household from one Sunday to the next, which is that of `week`.
 pub fn pass_week(edit household: Household, week: Int) {
   proved require every plan: Plan { not household.is_stranded(plan) }
-  claim is_harmless(old household, household)
-  claim has_earned_a_week(old household, household)
-  claim every plan: Plan {
-    if household.stage(plan) == :asked { plan.is_request() or old household.stage(plan) == :asked }
-  }
-
+  claim is_week_later(old household, household, week)
   claim household.bulb.peak == max(old household.bulb.peak, price_in(week))
   claim household.bulb.has_crashed == old household.bulb.has_crashed
 
   household.purse.receive(week, :wages, weekly_wages)
   household.bulb.rise_to(price_in(week))
-  finish_work(edit household, week, is_spring: false)
+  prove came_in(household.purse) == came_in(old household.purse) + 20
+  finish_work(edit household, week)
+  prove has_paid_bills(old household, household)
+  prove every plan: Plan {
+    if household.stage(plan) == :unheard {
+      has_support(household, plan) == has_support(old household, plan)
+    }
+  } by {
+    cases plan
+  }
+
   make_arrangements(edit household, week)
   hear_requests(edit household, week)
+  prove has_paid_bills(old household, household)
 }
 
 pub fn hear_requests(edit household: Household, week: Int) {
-  claim is_harmless(old household, household)
-  claim has_same_coins(old household, household)
+  spec start = old household
+  claim has_same_coins(start, household)
   claim every plan: Plan {
-    household.stage(plan) == old household.stage(plan)
-      or (old household.stage(plan), household.stage(plan), plan.is_request())
-        == (:unheard, :asked, true)
+    is_new = start.stage(plan) == :unheard and requests_in(week).has(plan)
+    has_reached(start, household, plan, if is_new { :asked } else { start.stage(plan) }, week)
   }
 
   for plan in requests_in(week) {
@@ -55,24 +63,30 @@ pub fn hear_requests(edit household: Household, week: Int) {
 
 // Finishes the plans that are due, and in spring all the rest as well.
 fn finish_work(edit household: Household, week: Int, is_spring: Bool = false) {
+  spec start = old household
   proved require every plan: Plan { not household.is_stranded(plan) }
-  claim has_only_finished_work(old household, household)
+  claim has_only_paid_bills(start, household)
+  claim every plan: Plan {
+    is_due =
+      start.stage(plan) == :under_way and (is_spring or start.since(plan) + plan.weeks <= week)
+    has_reached(start, household, plan, if is_due { :done } else { start.stage(plan) }, week)
+  }
 
-  spec start = household
-  for plan in Plan.all {
-    invariant has_only_finished_work(start, household)
+  for at, plan in Plan.all {
+    invariant has_only_paid_bills(start, household)
+    invariant every other: Plan {
+      is_due = Int(other) < at
+        and start.stage(other) == :under_way
+        and (is_spring or start.since(other) + other.weeks <= week)
+      has_reached(start, household, other, if is_due { :done } else { start.stage(other) }, week)
+    }
 
     if is_spring or due_week(household, plan) <= week { finish(edit household, plan, week) }
   }
 }
 
-spec fn has_only_finished_work(start: Household, now: Household) -> Bool {
-  is_harmless(start, now)
-    and (every plan: Plan {
-      now.stage(plan) == start.stage(plan)
-        or (start.stage(plan), now.stage(plan)) == (:under_way, :done)
-    })
-    and has_paid_bills(start, now)
+spec fn has_only_paid_bills(start: Household, now: Household) -> Bool {
+  has_paid_bills(start, now)
     and (now.purse.chest, now.debt) == (start.purse.chest, start.debt)
     and came_in(now.purse) == came_in(start.purse)
     and (now.bulb.peak, now.bulb.has_crashed) == (start.bulb.peak, start.bulb.has_crashed)
@@ -80,8 +94,6 @@ spec fn has_only_finished_work(start: Household, now: Household) -> Bool {
 
 // A plan with a jar is paid for from that, and needs no promise. Any other promise is now owed.
 fn finish(edit household: Household, plan: Plan, week: Int) {
-  claim is_harmless(old household, household)
-
   if household.stage(plan) != :under_way { return }
   if household.purse.jars.has(plan) { household.bulb.release(plan) }
   household.purse.spend_jar(week, plan)
@@ -90,14 +102,27 @@ fn finish(edit household: Household, plan: Plan, week: Int) {
 
 // A plan is listed after its sources, so going backward grows each chain by one link a week.
 fn make_arrangements(edit household: Household, week: Int) {
-  claim is_harmless(old household, household)
-  claim has_same_coins(old household, household)
+  spec start = old household
+  claim has_same_coins(start, household)
   claim every plan: Plan {
-    household.stage(plan) == old household.stage(plan)
-      or (old household.stage(plan), household.stage(plan)) == (:unheard, :under_way)
+    is_new = start.stage(plan) == :unheard and has_support(start, plan)
+    has_reached(start, household, plan, if is_new { :under_way } else { start.stage(plan) }, week)
   }
 
-  for plan in reverse Plan.all {
+  for at, plan in reverse Plan.all {
+    invariant has_same_coins(start, household)
+    invariant every other: Plan {
+      is_new = Int(other) >= at and start.stage(other) == :unheard and has_support(start, other)
+      has_reached(
+        start,
+        household,
+        other,
+        if is_new { :under_way } else { start.stage(other) },
+        week,
+      )
+    }
+
+    prove has_support(household, plan) == has_support(start, plan) by { cases plan }
     if household.stage(plan) == :unheard and household.is_supported(plan) {
       if rests_on_bulbs_plans(household, plan) { household.begun_on_bulb.add(plan) }
       household.move_to(plan, :under_way, week)
@@ -117,13 +142,7 @@ pub fn bring_spring(edit household: Household, week: Int) {
   }
 
   proved require every plan: Plan { not household.is_stranded(plan) }
-  claim is_harmless(old household, household)
-  claim has_paid_bills(old household, household) and is_settled(old household, household)
-  claim every plan: Plan {
-    if household.stage(plan) == :asked { old household.stage(plan) == :asked }
-  }
-
-  claim came_in(household.purse) == came_in(old household.purse)
+  claim is_after_spring(old household, household, week)
   claim (household.bulb.peak, household.bulb.has_crashed)
     == old (household.bulb.peak, household.bulb.has_crashed)
 

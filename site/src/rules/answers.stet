@@ -24,7 +24,7 @@ pub fn is_allowed(household: Household, plan: Plan, answer: Answer) -> Bool {
   }
 }
 
-pub fn give(edit household: Household, plan: Plan, answer: Answer, week: Int) {
+pub fn give(edit household: Household, plan: Plan, answer: Answer, week: Size) {
   proved require is_allowed(household, plan, answer)
   claim is_answered(old household, household, plan, answer, week)
   claim every other: Plan {

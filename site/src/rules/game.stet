@@ -50,6 +50,9 @@ pub type Game {
   claim if @household.debt > 0 { @week == @last_week + 2 and @household.purse.chest == 0 }
 
 pub fn Game.new(last_week: LastWeek) -> Game {
+  claim never panics
+  claim terminates
+
   var household = Household { purse: Purse(), bulb: Bulb(seasons.price_in(0)) }
   household.purse.receive(0, :savings, savings)
   seasons.hear_requests(edit household, 0)
@@ -94,6 +97,8 @@ pub proof fn is_never_stuck(game: Game) {
 // A move that isn't allowed is ignored.
 pub fn Game.play(edit self, move: Move) {
   spec before = old @household
+  claim never panics
+  claim terminates
   claim if not old @allows(move) { identical(self, old self) }
 
   // Anything already done is never reversed.
@@ -177,7 +182,11 @@ pub fn Game.play(edit self, move: Move) {
   @household.unravel(@week)
 }
 
+// Any saved list of moves can be replayed to its end.
 pub fn replay(last_week: LastWeek, moves: [Move]) -> Game {
+  claim never panics
+  claim terminates
+
   var game = Game(last_week)
   for move in moves { game.play(move) }
   game

@@ -7,7 +7,7 @@ import ./rulebook { has_same_coins, has_stood_or_fallen, has_support }
 pub type Stage = unheard | asked | postponed | under_way | done | collapsed
 
 // `since` is the week in which the plan reached its stage.
-pub data Progress { stage: Stage, since: Int }
+pub data Progress { stage: Stage, since: Size }
 
 pub data Household {
   progress: Map<Plan, Progress> = Map(),
@@ -20,7 +20,7 @@ pub data Household {
 }
 
 pub fn Household.stage(self, plan: Plan) -> Stage { @progress.get(plan)?.stage else :unheard }
-pub fn Household.since(self, plan: Plan) -> Int { @progress.get(plan)?.since else 0 }
+pub fn Household.since(self, plan: Plan) -> Size { @progress.get(plan)?.since else 0 }
 
 pub fn Household.plans_at(self, stage: Stage) -> List<Plan> {
   claim every plan: Plan { result.has(plan) == (@stage(plan) == stage) }
@@ -28,7 +28,7 @@ pub fn Household.plans_at(self, stage: Stage) -> List<Plan> {
   Plan.all.filter(plan => @stage(plan) == stage)
 }
 
-pub fn Household.move_to(edit self, plan: Plan, stage: Stage, week: Int) {
+pub fn Household.move_to(edit self, plan: Plan, stage: Stage, week: Size) {
   @progress[plan] = Progress { stage, since: week }
 }
 
@@ -58,7 +58,9 @@ pub spec fn Household.is_stranded(self, plan: Plan) -> Bool {
 }
 
 // Lets each unfinished plan with no support fall, and then whatever that leaves with none.
-pub fn Household.unravel(edit self, week: Int) {
+pub fn Household.unravel(edit self, week: Size) {
+  claim never panics
+  claim terminates
   claim every plan: Plan { not @is_tottering(plan) }
   claim only_unsupported_fell(old self, self)
   claim every plan: Plan { has_stood_or_fallen(old self, self, plan, week) }
@@ -66,13 +68,38 @@ pub fn Household.unravel(edit self, week: Int) {
 
   spec start = self
   loop {
+    decreases unfinished(self)
     invariant only_unsupported_fell(start, self)
     invariant every plan: Plan { has_stood_or_fallen(start, self, plan, week) }
     invariant if every plan: Plan { not start.is_tottering(plan) } { identical(self, start) }
 
     plan = Plan.all.first_where(plan => @is_tottering(plan)) else return
+    spec before = self
     @move_to(plan, :collapsed, week)
+    proof one_fewer_is_unfinished(before, self, plan)
   }
+}
+
+// Each fall leaves one plan fewer under way, so unraveling comes to an end.
+spec fn unfinished(household: Household) -> Int {
+  opaque
+
+  claim result >= 0
+
+  Plan.all.sum(plan => Int(household.stage(plan) == :under_way))
+}
+
+proof fn one_fewer_is_unfinished(before: Household, now: Household, fallen: Plan) {
+  require before.stage(fallen) == :under_way and now.stage(fallen) == :collapsed
+  require every plan: Plan { plan == fallen or now.stage(plan) == before.stage(plan) }
+  claim unfinished(now) == unfinished(before) - 1
+
+  sum_differs_at(
+    Plan.all,
+    Int(fallen),
+    plan => Int(before.stage(plan) == :under_way),
+    plan => Int(now.stage(plan) == :under_way),
+  )
 }
 
 spec fn only_unsupported_fell(start: Household, now: Household) -> Bool {

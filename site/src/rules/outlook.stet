@@ -12,6 +12,9 @@ pub data Outlook { key plan: Plan, standing: Standing, supports: List<Support> }
 
 // There's one for each plan, in the plans' order.
 pub fn outlooks_of(household: Household) -> List<Outlook> {
+  claim never panics
+  claim terminates
+
   at_risk = household.at_risk()
   Plan.all.map(plan => Outlook {
     plan,

@@ -24,7 +24,7 @@ pub table price_in(week: Int) -> Size {
 pub fn due_week(household: Household, plan: Plan) -> Int { household.since(plan) + plan.weeks }
 
 // Takes the household from one Sunday to the next, which is that of `week`.
-pub fn pass_week(edit household: Household, week: Int) {
+pub fn pass_week(edit household: Household, week: Size) {
   proved require every plan: Plan { not household.is_stranded(plan) }
   claim is_week_later(old household, household, week)
   claim household.bulb.peak == max(old household.bulb.peak, price_in(week))
@@ -48,7 +48,7 @@ pub fn pass_week(edit household: Household, week: Int) {
   prove has_paid_bills(old household, household)
 }
 
-pub fn hear_requests(edit household: Household, week: Int) {
+pub fn hear_requests(edit household: Household, week: Size) {
   spec start = old household
   claim has_same_coins(start, household)
   claim every plan: Plan {
@@ -62,7 +62,7 @@ pub fn hear_requests(edit household: Household, week: Int) {
 }
 
 // Finishes the plans that are due, and in spring all the rest as well.
-fn finish_work(edit household: Household, week: Int, is_spring: Bool = false) {
+fn finish_work(edit household: Household, week: Size, is_spring: Bool = false) {
   spec start = old household
   proved require every plan: Plan { not household.is_stranded(plan) }
   claim has_only_paid_bills(start, household)
@@ -93,7 +93,7 @@ spec fn has_only_paid_bills(start: Household, now: Household) -> Bool {
 }
 
 // A plan with a jar is paid for from that, and needs no promise. Any other promise is now owed.
-fn finish(edit household: Household, plan: Plan, week: Int) {
+fn finish(edit household: Household, plan: Plan, week: Size) {
   if household.stage(plan) != :under_way { return }
   if household.purse.jars.has(plan) { household.bulb.release(plan) }
   household.purse.spend_jar(week, plan)
@@ -101,7 +101,7 @@ fn finish(edit household: Household, plan: Plan, week: Int) {
 }
 
 // A plan is listed after its sources, so going backward grows each chain by one link a week.
-fn make_arrangements(edit household: Household, week: Int) {
+fn make_arrangements(edit household: Household, week: Size) {
   spec start = old household
   claim has_same_coins(start, household)
   claim every plan: Plan {
@@ -136,7 +136,7 @@ fn rests_on_bulbs_plans(household: Household, plan: Plan) -> Bool {
 }
 
 // Whatever survived the crash is finished, and then the promises for finished work are settled.
-pub fn bring_spring(edit household: Household, week: Int) {
+pub fn bring_spring(edit household: Household, week: Size) {
   proved require every plan, _ in household.bulb.promises {
     if household.stage(plan) == :under_way { household.purse.jars.has(plan) }
   }

@@ -2,7 +2,9 @@
 import ./bulb { Bulb }
 import ./plans { Plan, Source, sources_of }
 import ./purse { Purse }
-import ./rulebook { has_same_coins, has_stood_or_fallen, has_support }
+import ./rulebook {
+  crash_has_one_outcome, has_lost_the_bulb, has_same_coins, has_stood_or_fallen, has_support,
+}
 
 pub type Stage = unheard | asked | postponed | under_way | done | collapsed
 
@@ -114,8 +116,25 @@ spec fn only_unsupported_fell(start: Household, now: Household) -> Bool {
 
 // The plans that would collapse if the market turned tonight.
 pub fn Household.at_risk(self) -> List<Plan> {
+  claim every after: Household {
+    if has_lost_the_bulb(self, after) {
+      every plan: Plan {
+        result.has(plan) == (@stage(plan) == :under_way and after.stage(plan) == :collapsed)
+      }
+    }
+  }
+
   var imagined = copy self
   imagined.bulb.crash()
   imagined.unravel(0)
+  prove has_lost_the_bulb(self, imagined)
+  prove every after: Household {
+    if has_lost_the_bulb(self, after) {
+      every plan: Plan { after.stage(plan) == imagined.stage(plan) }
+    }
+  } by {
+    crash_has_one_outcome(self, after, imagined, Plan.all.size)
+  }
+
   @plans_at(:under_way).filter(plan => imagined.stage(plan) == :collapsed)
 }

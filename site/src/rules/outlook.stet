@@ -14,6 +14,14 @@ pub data Outlook { key plan: Plan, standing: Standing, supports: List<Support> }
 pub fn outlooks_of(household: Household) -> List<Outlook> {
   claim never panics
   claim terminates
+  claim result.size == Plan.all.size and every plan: Plan {
+    outlook = result[Int(plan)]
+    is_at_risk = household.at_risk().has(plan)
+    outlook.plan == plan and match household.stage(plan) {
+      :under_way => outlook.standing == if is_at_risk { :at_risk } else { :safe }
+      else => outlook.standing.name == household.stage(plan).name
+    }
+  }
 
   at_risk = household.at_risk()
   Plan.all.map(plan => Outlook {

@@ -123,10 +123,18 @@ spec fn stage_after_week(before: Household, plan: Plan, week: Int) -> Stage {
 
 // The crash touches no real coin, and neither begins nor finishes anything.
 pub spec fn is_after_crash(before: Household, now: Household, week: Int) -> Bool {
-  identical(now.purse, before.purse)
+  has_lost_the_bulb(before, now)
     and identical(now.bulb.promises, before.bulb.promises)
     and now.debt == before.debt
     and every plan: Plan { has_stood_or_fallen(before, now, plan, week) }
+}
+
+// Just those plans have collapsed that were under way, and are left with no support.
+pub spec fn has_lost_the_bulb(before: Household, now: Household) -> Bool {
+  now.bulb.has_crashed and identical(now.purse, before.purse) and every plan: Plan {
+    falls = before.stage(plan) == :under_way and not has_support(now, plan)
+    now.stage(plan) == if falls { :collapsed } else { before.stage(plan) }
+  }
 }
 
 // Spring finishes whatever survived. The chest pays what it can of what's owed, and the rest is a
@@ -196,6 +204,28 @@ pub proof fn time_takes_no_support(before: Household, now: Household, week: Int)
 
   claim every plan: Plan {
     if now.stage(plan) == :under_way { has_support(now, plan) }
+  } by {
+    cases plan
+  }
+}
+
+// A crash can end in only one way, since each plan's fate follows from those of the plans before
+// it.
+pub proof fn crash_has_one_outcome(
+  before: Household,
+  one: Household,
+  other: Household,
+  count: Size,
+) {
+  require has_lost_the_bulb(before, one) and has_lost_the_bulb(before, other)
+  claim every plan: Plan {
+    if Int(plan) < count { one.stage(plan) == other.stage(plan) }
+  }
+
+  if count == 0 { return }
+  crash_has_one_outcome(before, one, other, count - 1)
+  prove every plan: Plan {
+    if Int(plan) < count { has_support(one, plan) == has_support(other, plan) }
   } by {
     cases plan
   }

@@ -26,6 +26,20 @@ pub type Game {
   pub readonly week: Size = 0,
   pub readonly last_week: LastWeek,
 }
+  // Anything already done is never reversed, by `play` or by any method that's added later.
+  claim every method {
+    every plan: Plan {
+      if (old @household).stage(plan) == :done { @household.stage(plan) == :done }
+    }
+  }
+  // A plan collapses only when it has lost every source of support.
+  claim every method {
+    every plan: Plan {
+      if @household.stage(plan) == :collapsed and (old @household).stage(plan) != :collapsed {
+        not has_support(@household, plan)
+      }
+    }
+  }
   // A plan that has lost every source of support doesn't go on.
   claim every plan: Plan {
     if @household.stage(plan) == :under_way { has_support(@household, plan) }
@@ -100,18 +114,6 @@ pub fn Game.play(edit self, move: Move) {
   claim never panics
   claim terminates
   claim if not old @allows(move) { identical(self, old self) }
-
-  // Anything already done is never reversed.
-  claim every plan: Plan {
-    if before.stage(plan) == :done { @household.stage(plan) == :done }
-  }
-
-  // A plan collapses only when it has lost every source of support.
-  claim every plan: Plan {
-    if @household.stage(plan) == :collapsed and before.stage(plan) != :collapsed {
-      not has_support(@household, plan)
-    }
-  }
 
   // Nobody loses a plan that they've been given real coins for, and the crash takes no real coin.
   claim every plan: Plan {

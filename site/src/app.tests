@@ -1,5 +1,9 @@
-import test_tabs { css, open_tab }
-import ./playing { after_clicking, fund, promise, put_off_until_crash }
+import test_tabs { BrowserTab, css, open_tab }
+import ./playing { after_clicking, after_moves, fund, promise, put_off_until_crash }
+import ./rules/game { LastWeek }
+import ./rules/plain_winter { PlainWinter }
+import ./rules/plans { Plan }
+import ./rules/winters { random_moves }
 
 with test_tabs
 
@@ -17,4 +21,51 @@ test "every screen fits a phone" {
 test "clicking at random never breaks the page" {
   set_time_limit(120s)
   open_tab("/").run_random_steps(150)
+}
+
+fn expect_shown(tab: BrowserTab, plain: PlainWinter) {
+  earned = 240 + 20 * plain.weeks_passed
+  spent = earned - plain.chest - plain.set_aside()
+  unpromised = if plain.has_crashed { 0 } else { plain.price() - plain.promised() }
+  expect tab.texts(css(".count b, .count dd"))
+    == [
+      earned,
+      plain.chest,
+      plain.set_aside(),
+      spent,
+      plain.price(),
+      unpromised,
+      plain.promised(),
+    ].map(coins => "ƒ{coins.with_commas()}")
+
+  flowers = Plan.all.filter(plan => plain.of(plan).stage != :unheard)
+  expect tab.count(css(".flower")) == flowers.size
+  for plan in flowers {
+    status = match plain.of(plan).stage {
+      :asked => "Waiting for an answer"
+      :postponed => "Put off"
+      :done => "Done for good"
+      :collapsed => "Collapsed"
+      else => {
+        risk = if plain.is_adrift(plan, true) { "Falls with the bulb" } else { "Safe from a crash" }
+        weeks = plan.weeks - plain.of(plan).weeks_worked
+        "{risk}, {weeks.with_noun("week", "weeks")} to go"
+      }
+    }
+
+    expect tab.name_of(css("[data-plan={plan.name}]")) == "{plan.title}: {status}"
+  }
+}
+
+// The saves include moves that aren't allowed, as one that was written by hand might.
+test "the page shows the plain account's coins and plans, at any point in a saved winter" (
+  seed: u16,
+  last_week: LastWeek,
+) {
+  set_time_limit(120s)
+  moves = random_moves(seed, last_week)
+  saved = moves[..each(seed % moves.size, moves.size)]
+  var plain = PlainWinter(last_week + 1)
+  for move in saved { plain.play(move) }
+  expect_shown(after_moves(saved, last_week), plain)
 }

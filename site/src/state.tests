@@ -1,5 +1,7 @@
 import test_tabs { css, open_tab }
-import ./playing { after_clicking, fund, next_week, not_yet, promise, put_off_until_crash }
+import ./playing {
+  after_clicking, fund, next_week, not_yet, promise, put_off_until, put_off_until_crash,
+}
 
 with test_tabs
 
@@ -54,4 +56,42 @@ test "the longest winter has nine dinners" {
   put_off_until_crash(tab)
   expect tab.is_visible("Tuesday, 10 February")
   expect tab.texts(css(".count.real b")) == ["ƒ400"]
+}
+
+test "taking back a late yes brings back what it had undone, even after a reload" {
+  tab = after_clicking([not_yet, not_yet, not_yet, next_week, not_yet])
+  before = tab.screen()
+  for label in ["The apprenticeship", promise] { tab.click(label) }
+  expect tab.name_of(css("[data-plan=sea]")) == "Signing on for the Indies: Collapsed"
+  tab.reload()
+  tab.click("Take that back")
+  expect tab.screen() == before
+}
+
+test "the crash can't be taken back" {
+  tab = after_clicking([])
+  put_off_until_crash(tab)
+  expect tab.is_disabled("Take that back")
+}
+
+test "a new winter can have seven, eight or nine dinners" {
+  tab = open_tab("/")
+  var saves = Set<Text>()
+  for _ in 0..20 {
+    tab.click("Sit down to dinner")
+    saves.add(tab.stored(:local, "winter") else panic("the winter has begun"))
+    for label in ["Start over", "Give it up"] { tab.click(label) }
+  }
+
+  expect saves == Set.of([6, 7, 8].map(week => "\{\"last_week\":{week},\"moves\":[]}"))
+}
+
+test "nothing at the seventh dinner tells whether it's the last" {
+  screens = [6, 7, 8].map(last_week => {
+    tab = after_clicking([promise, fund], last_week: last_week)
+    put_off_until(tab, "Sunday, 25 January")
+    (tab.screen(), tab.attribute(css(".count polyline"), "points"))
+  })
+
+  expect screens[0] == screens[1] == screens[2]
 }

@@ -67,11 +67,12 @@ pub fn PlainWinter.price(self) -> Int {
 }
 
 // A promise is off the books once its work has been paid for in full.
+pub fn PlainWinter.is_on_the_books(self, plan: Plan) -> Bool {
+  @of(plan).was_promised and not (@of(plan).was_funded and @of(plan).stage == :done)
+}
+
 pub fn PlainWinter.promised(self) -> Int {
-  Plan.all
-    .filter(plan => @of(plan).was_promised)
-    .filter(plan => not (@of(plan).was_funded and @of(plan).stage == :done))
-    .sum(plan => plan.cost)
+  Plan.all.filter(plan => @is_on_the_books(plan)).sum(plan => plan.cost)
 }
 
 pub fn PlainWinter.set_aside(self) -> Int {

@@ -1,19 +1,11 @@
 // Plays random winters to the end, and checks each against a plain account of the rules.
 import random
-import ./answers { Answer }
-import ./game { Game, LastWeek, Move }
+import ./game { Game, LastWeek }
 import ./household { Household }
+import ./outlook { Footing, Support, outlooks_of }
 import ./plain_winter { PlainPlan, PlainWinter, arranged_instead_of, held_up_by }
-import ./plans { Plan }
-
-fn every_move() -> List<Move> {
-  var moves: List<Move> = [:go_on]
-  for plan in Plan.all {
-    for answer in Answer.all { moves.push(:answer(plan, answer)) }
-  }
-
-  moves
-}
+import ./plans { Plan, Source }
+import ./winters { every_move, random_moves }
 
 // Plays allowed moves at random, and returns the game before and after each of them.
 fn random_winter(seed: Int, last_week: LastWeek) -> List<Game> {
@@ -38,6 +30,25 @@ fn is_grounded(household: Household, plan: Plan) -> Bool {
     )
 }
 
+// How the stem from a source to a plan should be drawn.
+fn plain_footing(plain: PlainWinter, plan: Plan, source: Source) -> Footing {
+  match source {
+    :coins => if plain.of(plan).was_funded { :real } else { :absent }
+    :bulb if not plain.is_on_the_books(plan) => :absent
+    :bulb => if plain.has_crashed { :lost } else { :hoped }
+    :plan(other) => match plain.of(other).stage {
+      :unheard | :asked | :postponed => :absent
+      :collapsed => :lost
+      else => if plain.is_adrift(other, true) { :hoped } else { :real }
+    }
+    :delay(other) => match plain.of(other).stage {
+      :unheard | :asked => :absent
+      :postponed => :real
+      else => :lost
+    }
+  }
+}
+
 fn expect_same(game: Game, plain: PlainWinter) {
   household = game.household
   (purse, bulb) = (household.purse, household.bulb)
@@ -47,6 +58,13 @@ fn expect_same(game: Game, plain: PlainWinter) {
     == (plain.chest, plain.set_aside(), plain.debt)
   expect (bulb.price(), bulb.promised()) == (plain.price(), plain.promised())
   expect household.at_risk() == Plan.all.filter(plan => plain.is_adrift(plan, true))
+  for outlook in outlooks_of(household) {
+    for Support { source, footing } in outlook.supports {
+      expect (outlook.plan, source, footing)
+        == (outlook.plan, source, plain_footing(plain, outlook.plan, source))
+    }
+  }
+
   for plan in Plan.all {
     PlainPlan { stage, weeks_worked, is_bulbs_doing, .. } = plain.of(plan)
     expect (plan, household.stage(plan), household.begun_on_bulb.has(plan))
@@ -55,24 +73,16 @@ fn expect_same(game: Game, plain: PlainWinter) {
   }
 }
 
-// A player who picks evenly among the moves soon grants everything, so some here are slower to.
 test "the game agrees with the plain account after every move, allowed or not" (
   seed: u16,
   last_week: LastWeek,
 ) {
-  reluctance = each(0, 2, 6)
-  var rng = random.new(u64(seed)), game = Game(last_week), plain = PlainWinter(last_week + 1)
-  moves = every_move()
+  var game = Game(last_week), plain = PlainWinter(last_week + 1)
   expect_same(game, plain)
-  while not plain.is_spring {
-    allowed = moves.filter(move => plain.allows(move))
-    stalling = allowed.filter(move => move is :go_on | :answer(_, :postpone))
-    choices = if rng.below(reluctance + 1) == 0 { allowed } else { stalling }
-    for move in [choices[rng.below(choices.size)], moves[rng.below(moves.size)]] {
-      game.play(move)
-      plain.play(move)
-      expect_same(game, plain)
-    }
+  for move in random_moves(seed, last_week, reluctance: each(0, 2, 6)) {
+    game.play(move)
+    plain.play(move)
+    expect_same(game, plain)
   }
 }
 

@@ -1,6 +1,8 @@
 // Helpers that play whole winters for the tests.
+import random
 import ./answers { Answer }
 import ./game { Game, LastWeek, Move, replay }
+import ./plain_winter { PlainWinter }
 import ./plans { Plan }
 
 // The week in which to give an answer to a plan.
@@ -32,4 +34,31 @@ fn make(edit game: Game, edit moves: List<Move>, move: Move) {
 
 pub fn played(grants: [Grant], until: Int, last_week: LastWeek = 6) -> Game {
   replay(last_week, moves_for(grants, until, last_week))
+}
+
+pub fn every_move() -> List<Move> {
+  var moves: List<Move> = [:go_on]
+  for plan in Plan.all {
+    for answer in Answer.all { moves.push(:answer(plan, answer)) }
+  }
+
+  moves
+}
+
+// A whole winter's moves, of which every second one may not be allowed. A player who picks evenly
+// soon grants everything, so one with more reluctance is likelier to stall.
+pub fn random_moves(seed: Int, last_week: LastWeek, reluctance: Int = 2) -> List<Move> {
+  var rng = random.new(u64(seed)), plain = PlainWinter(last_week + 1), made = List<Move>()
+  moves = every_move()
+  while not plain.is_spring {
+    allowed = moves.filter(move => plain.allows(move))
+    stalling = allowed.filter(move => move is :go_on | :answer(_, :postpone))
+    choices = if rng.below(reluctance + 1) == 0 { allowed } else { stalling }
+    for move in [choices[rng.below(choices.size)], moves[rng.below(moves.size)]] {
+      plain.play(move)
+      made.push(move)
+    }
+  }
+
+  made
 }

@@ -2,7 +2,7 @@
 import json
 import test_tabs { BrowserTab, open_tab }
 import ./rules/game { LastWeek, Move }
-import ./rules/winters { Grant, moves_for }
+import ./rules/winters { Grant, busy_winter, moves_for }
 
 pub const promise = "Yes, when the tulip sells"
 pub const fund = "Yes, from the chest"
@@ -27,6 +27,9 @@ pub fn after_moves(moves: List<Move>, last_week: LastWeek = 6) -> BrowserTab {
 pub fn spring_after(grants: [Grant], last_week: LastWeek = 6) -> BrowserTab {
   after_moves(moves_for(grants, last_week + 2, last_week), last_week)
 }
+
+// The busy winter's crash is week 8, and its spring is week 9.
+pub fn in_busy_winter(week: Int) -> BrowserTab { after_moves(moves_for(busy_winter, week, last_week: 7), last_week: 7) }
 
 pub fn put_off_until_crash(tab: BrowserTab) { put_off_until(tab, "Nobody bids.") }
 

@@ -8,6 +8,16 @@ import ./plans { Plan }
 // The week in which to give an answer to a plan.
 pub type Grant = (Int, Plan, Answer)
 
+// An eight-dinner winter with a bit of everything. A late yes ends Pieter's plan to go to sea, Wim's
+// promise is backed with coins, and the crash takes the house, the dancing and the courtship.
+pub const busy_winter: List<Grant> = [
+  (0, :wedding, :promise),
+  (1, :apprenticeship, :promise),
+  (2, :brother, :promise),
+  (3, :brother, :fund),
+  (4, :house, :promise),
+]
+
 // The moves up to the start of the week `until`. Requests that aren't granted are put off.
 pub fn moves_for(grants: [Grant], until: Int, last_week: LastWeek = 6) -> List<Move> {
   var game = Game(last_week), moves = List<Move>()

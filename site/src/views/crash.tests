@@ -1,5 +1,7 @@
 import test_tabs { css }
-import ../playing { after_clicking, fund, next_week, not_yet, promise, put_off_until_crash }
+import ../playing {
+  after_clicking, fund, in_busy_winter, next_week, not_yet, promise, put_off_until_crash,
+}
 
 with test_tabs
 
@@ -29,4 +31,12 @@ test "a survivor that needed a week on Sunday still needs it on the day of the c
   tab = after_clicking([])
   put_off_until_crash(tab)
   expect tab.texts(css("[data-plan=stall] .weeks-left")) == ["1"]
+}
+
+test "the crash counts only its own collapses, and names the day and the last price" {
+  tab = in_busy_winter(8)
+  expect tab.count(css(".flower.collapsed")) == 4
+  expect tab.texts(css(".tally dd")) == ["3", "7", "6"]
+  expect tab.is_visible("Tuesday, 3 February")
+  expect tab.has_text(css(".paper"), "your bulb was worth ƒ5,200.")
 }

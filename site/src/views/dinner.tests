@@ -1,5 +1,7 @@
 import test_tabs { css }
-import ../playing { after_clicking, fund, next_week, not_yet, promise, put_off_until }
+import ../playing {
+  after_clicking, fund, in_busy_winter, next_week, not_yet, promise, put_off_until,
+}
 
 with test_tabs
 
@@ -71,4 +73,13 @@ test "the last coins in the chest are offered, and then there's no wine money" {
   for label in [not_yet, next_week, not_yet, "The gilded coach"] { tab.click(label) }
   expect tab.texts(css(".choice.promise small"))
     == ["ƒ20 of wine money now, and ƒ100 in spring if it’s finished."]
+}
+
+test "the week’s news has the deeds that were finished" {
+  expect in_busy_winter(6).texts(css(".news li")) == [
+    "Lijsbet and Harmen are married.",
+    "Pieter has learned to set type, and will never want for work.",
+    "Wim has come home to Neel. He eats like a horse.",
+    "The dancing master has started walking Maritge home.",
+  ]
 }

@@ -1,5 +1,5 @@
 import test_tabs { css }
-import ../playing { after_clicking, fund, next_week, not_yet, promise }
+import ../playing { after_clicking, fund, in_busy_winter, next_week, not_yet, promise }
 
 with test_tabs
 
@@ -24,4 +24,10 @@ test "a stem runs from each source that holds a plan up, and from no other" {
     == "M600 617H804Q844 617 844 535V422"
   expect tab.attribute(css("[data-stems=bed] .hoped"), "d")
     == "M352 422C352 351 294 393 294 313V268"
+}
+
+test "a plan that outlasts one of its sources keeps a withered stem from it" {
+  tab = in_busy_winter(8)
+  expect tab.count(css("[data-stems=bed] .real")) == 1
+  expect tab.count(css("[data-stems=bed] .lost")) == 1
 }

@@ -1,5 +1,7 @@
 import test_tabs { css, role }
-import ../playing { after_clicking, fund, next_week, not_yet, promise, put_off_until_crash }
+import ../playing {
+  after_clicking, fund, in_busy_winter, next_week, not_yet, promise, put_off_until_crash,
+}
 
 with test_tabs
 
@@ -49,4 +51,20 @@ test "after the crash, a plan says which of its sources were lost and which hold
     expect tab.texts(css(".sources li")).has(source)
     tab.click("Close")
   }
+}
+
+test "a request lists what was arranged while it was put off" {
+  tab = in_busy_winter(4)
+  tab.click(css("[data-plan=shop]"))
+  expect tab.texts(css(".dependents li")) == [
+    "A market stall Safe from a crash, 3 weeks to go",
+    "Learning to read Falls with the bulb, 1 week to go",
+  ]
+}
+
+test "a plan that has its coins isn't offered them again" {
+  (plan, offers) = each(("wedding", 1), ("brother", 0))
+  tab = in_busy_winter(4)
+  tab.click(css("[data-plan={plan}]"))
+  expect tab.count(css("dialog .choice")) == offers
 }

@@ -1,6 +1,7 @@
 import test_tabs { BrowserTab, css }
 import ../playing {
-  after_clicking, fund, next_week, not_yet, promise, put_off_until, put_off_until_crash,
+  after_clicking, fund, in_busy_winter, next_week, not_yet, promise, put_off_until,
+  put_off_until_crash, spring_after,
 }
 
 with test_tabs
@@ -80,4 +81,57 @@ test "a roof that was promised too late leaves bare rafters" {
   put_off_until_crash(tab)
   tab.click("Wait for spring")
   expect tab.name_of(css(".cottage")) == "The house in April, with bare rafters and a sailcloth"
+}
+
+test "each person gets their own verdict, face and sums" {
+  tab = in_busy_winter(9)
+  expect tab.texts(css(".verdict")) == [
+    "The fortune was imaginary. All of this is not.",
+    "The fortune never came near.",
+    "The fortune promised more, but it left something real.",
+    "The fortune was imaginary. All of this is not.",
+    "The fortune promised more, but it left something real.",
+    "The fortune was imaginary. All of this is not.",
+  ]
+  expect Person.all.map(
+    person => tab.attribute(css(".{person.name} [data-mood]"), "data-mood") else ""
+  ) == ["glad", "calm", "calm", "glad", "calm", "glad"]
+  expect tab.texts(css(".chapter .expected-coins"))
+    == ["0", "0", "1,000", "160", "0", "80"].map(coins => "ƒ{coins} promised")
+  expect tab.texts(css(".chapter .real-coins"))
+    == [0, 0, 100, 48, 0, 84].map(coins => "ƒ{coins} really spent")
+}
+
+test "someone whom the bulb brought only a collapse is let down" {
+  tab = spring_after([(6, :manor, :promise)])
+  expect tab.texts(css(".joris .verdict")) == ["The fortune raised hopes, and that is all it did."]
+  expect tab.attribute(css(".joris [data-mood]"), "data-mood") == "sad"
+}
+
+test "the opening doesn't blame the bulb for what a late yes undid" {
+  tab = in_busy_winter(9)
+  expect tab.count(css(".chapter li.collapsed")) == 4
+  expect tab.texts(css(".tally dd")) == ["12", "3", "1"]
+  expect tab.has_text(css(".opening"), "once worth ƒ5,200 has come up")
+}
+
+test "each line of the account book has its own day, plan and reason" {
+  cells = in_busy_winter(9).texts(css(".accounts td"))
+  expect cells.chunks(4).map(line => line.join(" | ")) == [
+    "14 December | Savings | 240 | 0",
+    "14 December | The wedding, wine money | 0 | 10",
+    "21 December | Wages put by | 20 | 0",
+    "21 December | The apprenticeship, wine money | 0 | 8",
+    "28 December | Wages put by | 20 | 0",
+    "28 December | A home for Wim, wine money | 0 | 4",
+    "4 January | Wages put by | 20 | 0",
+    "11 January | Wages put by | 20 | 0",
+    "11 January | The canal house, wine money | 0 | 40",
+    "18 January | Wages put by | 20 | 0",
+    "25 January | Wages put by | 20 | 0",
+    "25 January | A home for Wim, paid in full | 0 | 80",
+    "1 February | Wages put by | 20 | 0",
+    "April | The wedding, toward the promise | 0 | 50",
+    "April | The apprenticeship, toward the promise | 0 | 40",
+  ]
 }

@@ -1,4 +1,6 @@
-import ../rules/winters { Grant, played }
+import ../rules/game { LastWeek, replay }
+import ../rules/plain_winter { PlainWinter }
+import ../rules/winters { Grant, played, random_moves }
 
 test "a late roof leaves Trijn worse off than none, unless coins rescue it" {
   late: List<Grant> = [(3, :roof, :promise)]
@@ -34,4 +36,35 @@ test "a chapter lists the deeds, then what collapsed, and then what was put off"
   chapter = chapter_of(played(grants, 8).household, :trijn)
   expect chapter.plans == [:peace, :thatch, :quilt, :visit, :roof, :portrait]
   expect (chapter.promised, chapter.spent) == (180, 9)
+}
+
+test "each chapter has its person's promises and costs, less any that are still a debt" (
+  seed: u16,
+  last_week: LastWeek,
+) {
+  moves = random_moves(seed, last_week, reluctance: each(0, 6))
+  household = replay(last_week, moves).household
+  var plain = PlainWinter(last_week + 1), unpaid = 0
+  for move in moves { plain.play(move) }
+  for person in Person.all {
+    var promised = 0, paid = 0, due = 0
+    for plan in Plan.all.filter(plan => plan.owner == person) {
+      if plain.of(plan).was_promised {
+        promised += plan.cost
+        paid += plan.cost / 20
+      }
+
+      if plain.of(plan).was_funded {
+        paid += plan.cost
+      } else if plain.of(plan).stage == :done {
+        due += plan.cost / 4
+      }
+    }
+
+    chapter = chapter_of(household, person)
+    expect chapter.promised == promised and paid <= chapter.spent <= paid + due
+    unpaid += paid + due - chapter.spent
+  }
+
+  expect unpaid == plain.debt
 }

@@ -29,7 +29,9 @@ pub fn spring_after(grants: [Grant], last_week: LastWeek = 6) -> BrowserTab {
 }
 
 // The busy winter's crash is week 8, and its spring is week 9.
-pub fn in_busy_winter(week: Int) -> BrowserTab { after_moves(moves_for(busy_winter, week, last_week: 7), last_week: 7) }
+pub fn in_busy_winter(week: Int) -> BrowserTab {
+  after_moves(moves_for(busy_winter, week, last_week: 7), last_week: 7)
+}
 
 pub fn put_off_until_crash(tab: BrowserTab) { put_off_until(tab, "Nobody bids.") }
 

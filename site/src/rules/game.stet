@@ -3,7 +3,7 @@ import json { Json }
 import ./answers { Answer }
 import ./bulb { Bulb }
 import ./household { Household }
-import ./plans { Plan }
+import ./plans { Plan, requests_in }
 import ./purse { Purse }
 import ./rulebook {
   came_in, has_support, is_after_crash, is_after_spring, is_answered, is_week_later, may_answer,
@@ -66,6 +66,10 @@ pub type Game {
 pub fn Game.new(last_week: LastWeek) -> Game {
   claim never panics
   claim terminates
+  claim result.week == 0 and result.last_week == last_week and result.household.purse.chest == 240
+  claim every plan: Plan {
+    result.household.stage(plan) == if requests_in(0).has(plan) { :asked } else { :unheard }
+  }
 
   var household = Household { purse: Purse(), bulb: Bulb(seasons.price_in(0)) }
   household.purse.receive(0, :savings, savings)

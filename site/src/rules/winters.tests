@@ -8,8 +8,8 @@ import ./plans { Plan }
 // The week in which to give an answer to a plan.
 pub type Grant = (Int, Plan, Answer)
 
-// An eight-dinner winter with a bit of everything. A late yes ends Pieter's plan to go to sea, Wim's
-// promise is backed with coins, and the crash takes the house, the dancing and the courtship.
+// An eight-dinner winter with a bit of everything. A late yes ends Pieter's plan to go to sea,
+// Wim's promise is backed with coins, and the crash takes the house, the dancing and the courtship.
 pub const busy_winter: List<Grant> = [
   (0, :wedding, :promise),
   (1, :apprenticeship, :promise),

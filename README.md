@@ -29,7 +29,11 @@ Node 22.15 or later to serve or test.
   in full, and any promise for it is then off the books.
 - A week passes once every request has had an answer. One that was put off can be granted at a later
   dinner, and one that was promised can be backed with coins until it's done.
-- Whatever survives the crash is finished by spring, and nothing new begins after it.
+- A plan is done once it has had its weeks. Whatever survives the crash is finished by spring, and
+  nothing new begins after it.
+- A plan began with the bulb if it was granted with a promise, or arranged only on the strength of
+  such plans. A person's verdict says whether those left them a deed, a collapse, both or neither.
+  Stripping the thatch for a roof that fell, and quitting the brewery, have verdicts of their own.
 - An answer can be taken back until the week passes. The winter is saved in the browser.
 
 A request rests on a promise or on real coins. An arrangement begins the week after one of these
@@ -52,24 +56,58 @@ holds:
 
 ## What's proved
 
-These hold for every move that finishes without a panic. That moves do finish is only tested.
+These hold for every winter, whatever moves are played or saved.
 
-- A plan collapses only when none of its sources holds, and no plan goes on with none.
-- Anything done stays done.
+- A plan collapses only when none of its sources holds, and no plan goes on with none. No ring of
+  plans can hold itself up.
+- Anything done stays done. An answer finishes nothing, so taking one back reverses no deed.
+- Real coins come from savings and wages alone, and the bulb's price from the market alone. A
+  promise takes only its wine money from the chest, and paying with coins takes nothing from the
+  bulb.
 - Every real coin that came in is in the chest, set aside or spent, and none of those is negative.
-- The crash changes no real coin, a plan with coins set aside doesn't collapse, and coins are only
-  ever set aside for a plan that's under way.
-- The promises never add up to more than the bulb's highest price.
-- No ring of plans can hold itself up, and a move that isn't allowed changes nothing.
+  The promises never add up to more than the bulb's highest price.
+- Coins that are set aside cover a plan's whole price, and are spent just when it's done. Such a
+  plan doesn't collapse, and the crash changes no real coin.
+- Spring takes exactly a quarter of each promise that work was finished on, and what the chest lacks
+  is the debt. There's no debt before spring, or while the chest has a coin.
+- A move is allowed just when the rules say so, down to the last coin, and one that isn't changes
+  nothing. Until spring, some move is always allowed.
+- No request goes ahead without a yes. An arrangement begins the week after one of its sources
+  holds, and work is done once it has had its weeks. The crash begins and finishes nothing, and
+  spring finishes all that survived it.
+- The plans that are marked as falling with the bulb are just those that a crash would take now.
+- Each person's chapter has all of their deeds, losses and put-off requests, and nobody else's. Its
+  verdict fits what became of the plans that are marked as begun with the bulb. Marking them is only
+  tested.
+- Starting a winter, making a move, replaying a save and working out how each plan stands all come
+  to an end, without a panic.
+
+The claims judge the game by rules/rulebook.stet, which has its own copy of every plan's sources and
+of the rates. It takes four things from the game's tables as given: each plan's price, its weeks,
+the dinner at which it's asked for, and the bulb's prices.
+
+The proofs stop at these values. None covers what the page draws or saves, or says that drawing it
+can't panic, and the claims about a chapter hold only if working it out doesn't.
 
 ## What's only tested
 
-- The proofs share the code's definition of when a source holds. So random winters are also checked
-  against a separate, plain account of which plans should survive and what each should cost, and to
-  see that only savings and wages ever come in.
-- Which moves are allowed, when plans begin and finish, the warning that a plan would fall with the
-  bulb, the settling in spring, and what the chronicle credits to the bulb.
-- What the page shows, its saving, and taking an answer back. The pictures were judged by eye.
+Random winters are compared, after every move, with a plain account that has a third copy of the
+sources and takes the same four things as given. That checks the game's coins, plans and allowed
+moves again, and also these:
+
+- Which plans are marked as begun with the bulb, the weeks that a plan still needs, and how each of
+  its stems stands.
+- What each chapter says was promised and spent.
+- That a save's moves are all replayed in order, and that the page then shows the right coins and
+  the right standing for each flower.
+
+Examples check the rest:
+
+- The news, the crash's figures, the chronicle's words and faces, the lines of the account book, and
+  which roof and keepsakes are in the spring picture. How the pictures look was judged by eye.
+- Saving, two tabs at once, and taking an answer back.
+- That a winter can have seven, eight or nine dinners, and that the seventh doesn't tell which. The
+  number is in the save, for anyone who looks.
 
 ## The code
 

@@ -1,5 +1,6 @@
 // The rules of README.md, written out a second time for the claims to hold the game to. Nothing
-// here is built, and it doesn't call the code that it judges, so one slip can't change both.
+// here is built. It reads the game's values and its tables of prices and weeks, but calls none of
+// its rules, so one slip can't change both.
 import ./answers { Answer }
 import ./household { Household, Stage }
 import ./plans { Plan, requests_in }

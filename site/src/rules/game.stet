@@ -106,10 +106,6 @@ pub proof fn is_never_stuck(game: Game) {
   claim game.phase() == :spring
     or game.allows(:go_on)
     or any plan: Plan { game.allows(:answer(plan, :postpone)) }
-
-  prove every plan: Plan {
-    if game.household.stage(plan) == :asked { game.allows(:answer(plan, :postpone)) }
-  }
 }
 
 // A move that isn't allowed is ignored.

@@ -72,8 +72,6 @@ pub fn Household.unravel(edit self, week: Size) {
   loop {
     decreases unfinished(self)
     invariant only_unsupported_fell(start, self)
-    invariant every plan: Plan { has_stood_or_fallen(start, self, plan, week) }
-    invariant if every plan: Plan { not start.is_tottering(plan) } { identical(self, start) }
 
     plan = Plan.all.first_where(plan => @is_tottering(plan)) else return
     spec before = self

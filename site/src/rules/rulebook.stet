@@ -225,6 +225,8 @@ pub proof fn crash_has_one_outcome(
 
   if count == 0 { return }
   crash_has_one_outcome(before, one, other, count - 1)
+
+  // The earlier plans ended alike, and those are all that the next one can rest on.
   prove every plan: Plan {
     if Int(plan) < count { has_support(one, plan) == has_support(other, plan) }
   } by {

@@ -45,7 +45,6 @@ pub fn pass_week(edit household: Household, week: Size) {
 
   make_arrangements(edit household, week)
   hear_requests(edit household, week)
-  prove has_paid_bills(old household, household)
 }
 
 pub fn hear_requests(edit household: Household, week: Size) {
@@ -81,7 +80,18 @@ fn finish_work(edit household: Household, week: Size, is_spring: Bool = false) {
       has_reached(start, household, other, if is_due { :done } else { start.stage(other) }, week)
     }
 
+    spec before = household
+    prove Int(plan) == at
+      and (before.stage(plan), before.since(plan)) == (start.stage(plan), start.since(plan))
     if is_spring or due_week(household, plan) <= week { finish(edit household, plan, week) }
+
+    // Only this plan has changed.
+    prove every other: Plan {
+      if Int(other) != at {
+        (household.stage(other), household.since(other))
+          == (before.stage(other), before.since(other))
+      }
+    }
   }
 }
 
@@ -94,6 +104,12 @@ spec fn has_only_paid_bills(start: Household, now: Household) -> Bool {
 
 // A plan with a jar is paid for from that, and needs no promise. Any other promise is now owed.
 fn finish(edit household: Household, plan: Plan, week: Size) {
+  spec start = old household
+  claim every other: Plan {
+    is_due = other == plan and start.stage(plan) == :under_way
+    has_reached(start, household, other, if is_due { :done } else { start.stage(other) }, week)
+  }
+
   if household.stage(plan) != :under_way { return }
   if household.purse.jars.has(plan) { household.bulb.release(plan) }
   household.purse.spend_jar(week, plan)
@@ -110,7 +126,6 @@ fn make_arrangements(edit household: Household, week: Size) {
   }
 
   for at, plan in reverse Plan.all {
-    invariant has_same_coins(start, household)
     invariant every other: Plan {
       is_new = Int(other) >= at and start.stage(other) == :unheard and has_support(start, other)
       has_reached(
@@ -122,6 +137,7 @@ fn make_arrangements(edit household: Household, week: Size) {
       )
     }
 
+    // The loop hasn't reached this plan's sources yet.
     prove has_support(household, plan) == has_support(start, plan) by { cases plan }
     if household.stage(plan) == :unheard and household.is_supported(plan) {
       if rests_on_bulbs_plans(household, plan) { household.begun_on_bulb.add(plan) }

@@ -68,8 +68,6 @@ fn verdict_of(household: Household, person: Person, plans: [Plan]) -> Verdict {
   prove every plan: Plan { deeds.has(plan) == bulb_left(household, person, plan, :done) }
   prove has_ruins == any plan: Plan { bulb_left(household, person, plan, :collapsed) }
   prove deeds.is_empty() == not any plan: Plan { bulb_left(household, person, plan, :done) }
-  prove plans.any(plan => household.stage(plan) == :done)
-    == any plan: Plan { plan.owner == person and household.stage(plan) == :done }
 
   // Two deeds do harm, unless something else follows them.
   if deeds.has(:thatch) and household.stage(:roof) != :done { return :roofless }

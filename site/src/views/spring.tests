@@ -135,3 +135,25 @@ test "each line of the account book has its own day, plan and reason" {
     "April | The apprenticeship, toward the promise | 0 | 40",
   ]
 }
+
+test "the account book leaves nothing out when every request was promised" {
+  tab = spring_after(
+    [
+      (0, :wedding, :promise),
+      (1, :apprenticeship, :promise),
+      (2, :roof, :promise),
+      (2, :brother, :promise),
+      (3, :portrait, :promise),
+      (4, :shop, :promise),
+      (4, :coach, :promise),
+      (5, :house, :promise),
+      (5, :press, :promise),
+      (6, :manor, :promise),
+    ],
+    last_week: 8,
+  )
+
+  // These are the savings, eight weeks' wages, ten rounds of wine and five settlements.
+  expect tab.count(css(".accounts tbody tr")) == 24
+  expect tab.has_text(css(".accounts"), "ƒ400 came in and ƒ376 went out")
+}

@@ -68,3 +68,11 @@ test "a plan that has its coins isn't offered them again" {
   tab.click(css("[data-plan={plan}]"))
   expect tab.count(css("dialog .choice")) == offers
 }
+
+test "a promise that coins have paid off is still shown as having been given" {
+  tab = in_busy_winter(9)
+  tab.click(css("[data-plan=brother]"))
+  expect tab.texts(css(".sources li"))
+    == ["A promise on the bulb paid off", "Real coins from the chest holds"]
+  expect tab.count(css("[data-stems=brother] .stem")) == 2
+}

@@ -27,6 +27,7 @@ fn expect_shown(tab: BrowserTab, plain: PlainWinter) {
   earned = 240 + 20 * plain.weeks_passed
   spent = earned - plain.chest - plain.set_aside()
   unpromised = if plain.has_crashed { 0 } else { plain.price() - plain.promised() }
+  ever_promised = Plan.all.filter(plan => plain.of(plan).was_promised).sum(plan => plan.cost)
   expect tab.texts(css(".count b, .count dd"))
     == [
       earned,
@@ -35,7 +36,7 @@ fn expect_shown(tab: BrowserTab, plain: PlainWinter) {
       spent,
       plain.price(),
       unpromised,
-      plain.promised(),
+      if plain.has_crashed { ever_promised } else { plain.promised() },
     ].map(coins => "ƒ{coins.with_commas()}")
 
   flowers = Plan.all.filter(plan => plain.of(plan).stage != :unheard)

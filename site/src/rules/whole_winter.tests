@@ -86,6 +86,21 @@ test "the game agrees with the plain account after every move, allowed or not" (
   }
 }
 
+test "a source that has ever held a plan up is never said not to have been given" (
+  seed: u16,
+  last_week: LastWeek,
+) {
+  var has_held = Set<(Plan, Source)>()
+  for game in random_winter(seed, last_week) {
+    for outlook in outlooks_of(game.household) {
+      for Support { source, footing } in outlook.supports {
+        if footing is :real | :hoped { has_held.add((outlook.plan, source)) }
+        if footing == :absent { expect not has_held.has((outlook.plan, source)) }
+      }
+    }
+  }
+}
+
 test "just the grounded plans are done by spring, and the rest were shown as at risk" (
   seed: u16,
   last_week: LastWeek,

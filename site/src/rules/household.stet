@@ -30,6 +30,11 @@ pub fn Household.plans_at(self, stage: Stage) -> List<Plan> {
   Plan.all.filter(plan => @stage(plan) == stage)
 }
 
+// This includes the promises that have been paid off, and so are no longer on the bulb's books.
+pub fn Household.ever_promised(self) -> Int {
+  Plan.all.filter(plan => @begun_on_bulb.has(plan)).sum(plan => plan.cost)
+}
+
 pub fn Household.move_to(edit self, plan: Plan, stage: Stage, week: Size) {
   @progress[plan] = Progress { stage, since: week }
 }

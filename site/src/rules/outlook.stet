@@ -4,8 +4,9 @@ import ./plans { Plan, Source, sources_of }
 
 pub type Standing = unheard | asked | postponed | at_risk | safe | done | collapsed
 
-// A source is real if it would outlast a crash, and hoped for if it holds only until then.
-pub type Footing = real | hoped | lost | absent
+// A source is real if it would outlast a crash, and hoped for if it holds only until then. A
+// promise is paid off once its plan has been finished with real coins.
+pub type Footing = real | hoped | lost | paid_off | absent
 
 pub data Support { key source: Source, footing: Footing }
 pub data Outlook { key plan: Plan, standing: Standing, supports: List<Support> }
@@ -48,6 +49,7 @@ fn footing_of(household: Household, at_risk: [Plan], plan: Plan, source: Source)
   match source {
     :bulb if holds => :hoped
     :bulb if household.bulb.promises.has(plan) => :lost
+    :bulb if household.begun_on_bulb.has(plan) => :paid_off
     :coins if holds or household.purse.book.any(entry => entry.reason == :bill(plan)) => :real
     :plan(other) if holds => if at_risk.has(other) { :hoped } else { :real }
     :plan(other) if household.stage(other) == :collapsed => :lost

@@ -34,7 +34,8 @@ fn is_grounded(household: Household, plan: Plan) -> Bool {
 fn plain_footing(plain: PlainWinter, plan: Plan, source: Source) -> Footing {
   match source {
     :coins => if plain.of(plan).was_funded { :real } else { :absent }
-    :bulb if not plain.is_on_the_books(plan) => :absent
+    :bulb if not plain.of(plan).was_promised => :absent
+    :bulb if not plain.is_on_the_books(plan) => :paid_off
     :bulb => if plain.has_crashed { :lost } else { :hoped }
     :plan(other) => match plain.of(other).stage {
       :unheard | :asked | :postponed => :absent

@@ -33,8 +33,9 @@ pub fn source_name(source: Source) -> Text {
 }
 
 pub table footing_name(footing: Footing) -> Str {
-  :real   => "holds"
-  :hoped  => "holds until a crash"
-  :lost   => "lost"
-  :absent => "not given"
+  :real     => "holds"
+  :hoped    => "holds until a crash"
+  :lost     => "lost"
+  :paid_off => "paid off"
+  :absent   => "not given"
 }

@@ -36,10 +36,11 @@ view ExpectedCoins() {
     <PriceChart/>
     <dl>
       <Figure label="left to promise" coins={bulb.unpromised()}/>
-      <Figure
-        label={if bulb.has_crashed { "had been promised" } else { "promised" }}
-        coins={bulb.promised()}
-      />
+      if bulb.has_crashed {
+        <Figure label="had been promised" coins={state.household.ever_promised()}/>
+      } else {
+        <Figure label="promised" coins={bulb.promised()}/>
+      }
     </dl>
   </section>
 }

@@ -157,3 +157,15 @@ test "the account book leaves nothing out when every request was promised" {
   expect tab.count(css(".accounts tbody tr")) == 24
   expect tab.has_text(css(".accounts"), "ƒ400 came in and ƒ376 went out")
 }
+
+test "the fortune didn't only raise hopes if its promise cost Maritge her stall" {
+  expect spring_after([]).has_text(css(".chapter.maritge"), "Maritge has a stall on Saturdays")
+  tab = spring_after([(3, :shop, :promise)])
+  expect tab.texts(css(".maritge li")) == [
+    "The shop is to let again, with Maritge’s shelves in it.",
+    "Maritge has let the stall go, for the sake of the shop.",
+  ]
+  expect tab.texts(css(".maritge .verdict"))
+    == ["The fortune undid what was already begun, and left nothing in its place."]
+  expect tab.attribute(css(".maritge [data-mood]"), "data-mood") == "sad"
+}

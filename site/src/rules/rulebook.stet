@@ -46,6 +46,16 @@ spec fn stands(household: Household, plan: Plan) -> Bool {
   household.stage(plan) is :under_way | :done
 }
 
+// Whether a plan was arranged because you'd said not yet, and was ended by a promise on the bulb.
+pub spec fn fell_to_a_promise(household: Household, plan: Plan) -> Bool {
+  household.stage(plan) == :collapsed and match plan {
+    :lace => household.begun_on_bulb.has(:wedding)
+    :stall => household.begun_on_bulb.has(:shop)
+    :sea => household.begun_on_bulb.has(:apprenticeship)
+    else => false
+  }
+}
+
 // Whether an answer can be given at a dinner. The last coin of either kind can be used.
 pub spec fn may_answer(household: Household, plan: Plan, answer: Answer) -> Bool {
   is_open = household.stage(plan) is :asked | :postponed

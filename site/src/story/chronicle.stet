@@ -2,6 +2,7 @@
 import ./moods { Mood }
 import ../rules/household { Household, Stage }
 import ../rules/plans { Person, Plan }
+import ../rules/rulebook { fell_to_a_promise }
 
 pub table Verdict | words: Str                                       | mood: Mood {
   untouched       | "The fortune never came near."                   | :calm
@@ -96,13 +97,14 @@ spec fn is_fair(verdict: Verdict, household: Household, person: Person) -> Bool 
   has_deed = any plan: Plan { plan.owner == person and household.stage(plan) == :done }
   has_gift = any plan: Plan { bulb_left(household, person, plan, :done) }
   has_loss = any plan: Plan { bulb_left(household, person, plan, :collapsed) }
+  was_uprooted = any plan: Plan { plan.owner == person and fell_to_a_promise(household, plan) }
   lost_roof = bulb_left(household, person, :thatch, :done) and household.stage(:roof) != :done
   left_job = bulb_left(household, person, :notice, :done)
   is_usual = not lost_roof and not left_job
   match verdict {
     :untouched => not has_gift and not has_loss and not has_deed
     :self_made => not has_gift and not has_loss and has_deed
-    :let_down => not has_gift and has_loss
+    :let_down => not has_gift and has_loss and not was_uprooted
     :gained => has_gift and not has_loss and is_usual
     :mixed => has_gift and has_loss and is_usual
     :roofless => lost_roof

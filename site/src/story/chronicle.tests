@@ -1,4 +1,4 @@
-import ../rules/game { LastWeek, replay }
+import ../rules/game { Game, LastWeek, replay }
 import ../rules/plain_winter { PlainWinter }
 import ../rules/winters { Grant, played, random_moves }
 
@@ -67,4 +67,24 @@ test "each chapter has its person's promises and costs, less any that are still 
   }
 
   expect unpaid == plain.debt
+}
+
+// This watches the winter as it's played, so it doesn't depend on which plans are marked.
+test "no verdict says that the fortune did no harm to someone whose safe plan a promise ended" (
+  seed: u16,
+  last_week: LastWeek,
+) {
+  var game = Game(last_week), harmed = Set<Person>()
+  for move in random_moves(seed, last_week, reluctance: each(2, 6)) {
+    under_way = game.household.plans_at(:under_way)
+    game.play(move)
+    if move is not :answer(_, :promise) { continue }
+    for plan in under_way {
+      if game.household.stage(plan) == :collapsed { harmed.add(plan.owner) }
+    }
+  }
+
+  for person in harmed {
+    expect chapter_of(game.household, person).verdict is not :untouched | :self_made | :let_down
+  }
 }

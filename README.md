@@ -34,6 +34,7 @@ Node 22.15 or later to serve or test.
 - A plan began with the bulb if it was granted with a promise, or arranged only on the strength of
   such plans. A person's verdict says whether those left them a deed, a collapse, both or neither.
   Stripping the thatch for a roof that fell, and quitting the brewery, have verdicts of their own.
+  So does losing a plan to a late promise, when the bulb then leaves that person no deed.
 - An answer can be taken back until the week passes. The winter is saved in the browser.
 
 A request rests on a promise or on real coins. An arrangement begins the week after one of these

@@ -1,7 +1,7 @@
 // What the winter came to for each person, and how much of that was the bulb's doing.
 import ./moods { Mood }
 import ../rules/household { Household, Stage }
-import ../rules/plans { Person, Plan }
+import ../rules/plans { Person, Plan, sources_of }
 import ../rules/rulebook { fell_to_a_promise }
 
 pub table Verdict | words: Str                                       | mood: Mood {
@@ -9,6 +9,7 @@ pub table Verdict | words: Str                                       | mood: Moo
   gained          | "The fortune was imaginary. All of this is not." | :glad
   mixed           | "The fortune promised more, but it left something real." | :calm
   let_down        | "The fortune raised hopes, and that is all it did." | :sad
+  uprooted        | "The fortune undid what was already begun, and left nothing in its place." | :sad
   self_made       | "None of this is owed to the bulb."              | :glad
   roofless        | "The fortune took the old roof, and never brought the new one." | :sad
   jobless         | "The fortune cost him a steady job, and found him no other." | :sad
@@ -76,7 +77,20 @@ fn verdict_of(household: Household, person: Person, plans: [Plan]) -> Verdict {
     return if household.stage(:carting) == :done { :freed } else { :jobless }
   }
 
+  if has_ruins and deeds.is_empty() and plans.any(plan => was_ended_by_promise(household, plan)) {
+    return :uprooted
+  }
+
   usual_verdict(not deeds.is_empty(), has_ruins, plans.any(plan => household.stage(plan) == :done))
+}
+
+// A late yes ends what was arranged on the delay, so the bulb can ruin a plan that it didn't begin.
+fn was_ended_by_promise(household: Household, plan: Plan) -> Bool {
+  claim result == fell_to_a_promise(household, plan)
+
+  household.stage(plan) == :collapsed
+    and sources_of(plan)
+      .any(source => source is :delay(other) and household.begun_on_bulb.has(other))
 }
 
 table usual_verdict(has_bulb_deeds: Bool, has_bulb_ruins: Bool, has_any_deeds: Bool) -> Verdict {
@@ -105,6 +119,7 @@ spec fn is_fair(verdict: Verdict, household: Household, person: Person) -> Bool 
     :untouched => not has_gift and not has_loss and not has_deed
     :self_made => not has_gift and not has_loss and has_deed
     :let_down => not has_gift and has_loss and not was_uprooted
+    :uprooted => not has_gift and has_loss and was_uprooted
     :gained => has_gift and not has_loss and is_usual
     :mixed => has_gift and has_loss and is_usual
     :roofless => lost_roof

@@ -2,6 +2,17 @@ import ../rules/game { Game, LastWeek, replay }
 import ../rules/plain_winter { PlainWinter }
 import ../rules/winters { Grant, played, random_moves }
 
+const late_grants: List<(List<Grant>, Person, Verdict)> = [
+  ([(2, :wedding, :promise)], :lijsbet, :uprooted),
+  ([(3, :apprenticeship, :promise)], :pieter, :uprooted),
+  // The lace has been learned by then.
+  ([(4, :wedding, :promise)], :lijsbet, :let_down),
+  // Coins end the voyage, and the promise is for something else.
+  ([(1, :apprenticeship, :fund), (5, :press, :promise)], :pieter, :let_down),
+  // The trade is learned in time.
+  ([(1, :apprenticeship, :promise)], :pieter, :gained),
+]
+
 test "a late roof leaves Trijn worse off than none, unless coins rescue it" {
   late: List<Grant> = [(3, :roof, :promise)]
   rescued: List<Grant> = [(3, :roof, :promise), (6, :roof, :fund)]
@@ -23,6 +34,11 @@ test "a deed and a collapse from the bulb are a mixed verdict, and either alone 
   expect chapter_of(played([wedding, house], 8).household, :lijsbet).verdict == :mixed
   expect chapter_of(played([wedding], 8).household, :lijsbet).verdict == :gained
   expect chapter_of(played([(6, :house, :promise)], 8).household, :lijsbet).verdict == :let_down
+}
+
+test "a late promise uproots only if it ends a plan, and then comes to nothing" {
+  (grants, person, verdict) = each(late_grants)
+  expect chapter_of(played(grants, 8).household, person).verdict == verdict
 }
 
 test "one person's collapse doesn't spoil another's verdict" {

@@ -95,3 +95,21 @@ test "nothing at the seventh dinner tells whether it's the last" {
 
   expect screens[0] == screens[1] == screens[2]
 }
+
+test "a tab that slept at the welcome doesn't erase the winter that another has begun" {
+  tab = open_tab("/")
+  newer = `{"last_week":8,"moves":[{"answer":["wedding","fund"]}]}`
+  tab.store(:local, "winter", newer, is_heard: false)
+  tab.click("Sit down to dinner")
+  expect tab.stored(:local, "winter") == newer
+  expect tab.texts(css(".request h3")) == ["The apprenticeship"]
+}
+
+test "a question about giving up isn't left open once another tab has begun a new winter" {
+  first = after_clicking([promise, "Start over"])
+  expect first.is_visible("Give it up")
+  second = open_tab("/")
+  for label in ["Start over", "Give it up", "Sit down to dinner", fund] { second.click(label) }
+  expect not first.is_visible("Give it up")
+  expect first.texts(css(".count.real dd")) == ["ƒ40", "ƒ200", "ƒ0"]
+}

@@ -17,10 +17,14 @@ pub fn after_clicking(labels: [Str], last_week: Int = 6) -> BrowserTab {
   tab
 }
 
+pub fn save_of(moves: List<Move>, last_week: LastWeek) -> Text {
+  "\{\"last_week\":{last_week},\"moves\":{json.encode(moves)}}"
+}
+
 // Opens a winter in which these moves were saved.
 pub fn after_moves(moves: List<Move>, last_week: LastWeek = 6) -> BrowserTab {
   tab = open_tab("/")
-  tab.store(:local, "winter", "\{\"last_week\":{last_week},\"moves\":{json.encode(moves)}}")
+  tab.store(:local, "winter", save_of(moves, last_week))
   tab
 }
 

@@ -1,7 +1,9 @@
 import test_tabs { css, open_tab }
 import ./playing {
-  after_clicking, fund, next_week, not_yet, promise, put_off_until, put_off_until_crash,
+  after_clicking, after_moves, fund, next_week, not_yet, promise, put_off_until,
+  put_off_until_crash, save_of,
 }
+import ./rules/winters { moves_for }
 
 with test_tabs
 
@@ -112,4 +114,36 @@ test "a question about giving up isn't left open once another tab has begun a ne
   for label in ["Start over", "Give it up", "Sit down to dinner", fund] { second.click(label) }
   expect not first.is_visible("Give it up")
   expect first.texts(css(".count.real dd")) == ["ƒ40", "ƒ200", "ƒ0"]
+}
+
+// Each has the save that a tab is showing, and clicks that would change it.
+fn ways_to_save() -> List<(List<Move>?, List<Text>)> {
+  [
+    (none, ["Sit down to dinner"]),
+    (none, [css("[data-plan=roof]"), fund]),
+    ([], [promise]),
+    ([], [not_yet]),
+    ([], ["Start over", "Give it up"]),
+    ([:answer(:wedding, :fund)], ["Take that back"]),
+    (moves_for([], 1)[..3], [next_week]),
+    (moves_for([], 7), ["Wait for spring"]),
+    (moves_for([], 8), ["Play another winter"]),
+  ]
+}
+
+// Between them, these would take each of those changes.
+fn newer_moves() -> List<Move> {
+  whole = moves_for([(0, :roof, :fund)], 9, last_week: 8)
+  whole[..each(0, 3, whole.size)]
+}
+
+test "no control changes a save that its tab hasn't shown, and the tab then catches up" {
+  set_time_limit(120s)
+  (shown, labels) = each(ways_to_save())
+  newer = save_of(newer_moves(), 8)
+  tab = if shown is some(shown_moves) { after_moves(shown_moves) } else { open_tab("/") }
+  tab.store(:local, "winter", newer, is_heard: false)
+  for label in labels { tab.click(label) }
+  expect tab.stored(:local, "winter") == newer
+  expect tab.screen() == open_tab("/").screen()
 }

@@ -35,7 +35,9 @@ Node 22.15 or later to serve or test.
   such plans. A person's verdict says whether those left them a deed, a collapse, both or neither.
   Stripping the thatch for a roof that fell, and quitting the brewery, have verdicts of their own.
   So does losing a plan to a late promise, when the bulb then leaves that person no deed.
-- An answer can be taken back until the week passes. The winter is saved in the browser.
+- An answer can be taken back until the week passes. The winter is saved in the browser, and all
+  its tabs share it. One that has missed another's moves catches up at the next click, which does
+  nothing else.
 
 A request rests on a promise or on real coins. An arrangement begins the week after one of these
 holds:
@@ -106,7 +108,8 @@ Examples check the rest:
 
 - The news, the crash's figures, the chronicle's words and faces, the lines of the account book, and
   which roof and keepsakes are in the spring picture. How the pictures look was judged by eye.
-- Saving, two tabs at once, and taking an answer back.
+- Saving, a full device, two tabs at once, and taking an answer back. The compiler checks that every
+  save goes through the one function that looks for a newer one.
 - That a winter can have seven, eight or nine dinners, and that the seventh doesn't tell which. The
   number is in the save, for anyone who looks.
 

@@ -11,6 +11,9 @@ import ./views/spring { Chronicle }
 import ./views/table_scene { TableScene }
 import ./views/welcome { Welcome }
 
+// No handler goes around the check that its tab is showing the newest save.
+claim never uses Storage.set except [state.save]
+
 view Page() {
   is_spring = state.winter.phase() == :spring
 

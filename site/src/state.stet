@@ -2,6 +2,7 @@
 // however it was written, can break the rules.
 import json { Json }
 import storage
+import widgets/dialog
 import ./rules/game { LastWeek, Move, replay }
 import ./rules/outlook { Outlook, outlooks_of }
 import ./rules/plans { Plan }
@@ -10,7 +11,7 @@ import ./rules/plans { Plan }
 data Saved { last_week: LastWeek? = none, moves: List<Move> = [] }
 Saved is Json
 
-live saved = storage.slot("winter", Saved {}, on.outside_change: close_plan())
+live saved = storage.slot("winter", Saved {}, on.outside_change: close_dialogs())
 pub var opened_plan: Plan? = none
 
 pub live has_begun = @saved.value.last_week is not none
@@ -35,23 +36,48 @@ pub fn outlook_of(plan: Plan) -> Outlook { @outlooks[Int(plan)] }
 // The crash is shown one plan at a time, each after its sources. This is in milliseconds.
 pub fn fall_delay(plan: Plan) -> Int { @crashed.find(plan).map(at => 900 + at * 450) else 0 }
 
+// A tab that was frozen may have missed another's saves. It then changes nothing, and catches up.
+fn save(new: Saved) {
+  shown = @saved.value
+  @saved.change(it => if it == shown { it = copy new })
+}
+
+// The first of these begins the winter, by choosing its last week.
+fn save_moves(moves: List<Move>) {
+  save(Saved { last_week: @saved.value.last_week else (6 + Random.below(3)), moves })
+}
+
 pub fn begin() {
-  if not @has_begun { @saved.set(Saved { last_week: 6 + Random.below(3) }) }
+  if not @has_begun { save_moves([]) }
 }
 
 pub fn play(move: Move) {
-  begin()
-  if @winter.allows(move) { @saved.change(it => it.moves.push(move)) }
+  if @winter.allows(move) { save_moves(@saved.value.moves + [move]) }
   close_plan()
 }
 
 pub fn take_back() {
-  @saved.change(it => if it.moves.last() is some(:answer(_, _)) { _ = it.moves.pop() })
+  moves = @saved.value.moves
+  if @can_take_back { save_moves(moves[..moves.size - 1]) }
 }
 
 pub fn start_over() {
-  @saved.set(Saved {})
+  save(Saved {})
   Window.focus("top")
+}
+
+pub action ask_to_start_over() {
+  skip if running
+
+  if await dialog.confirm("Give up this winter?", accept: "Give it up", decline: "Keep playing") {
+    start_over()
+  }
+}
+
+// Whatever they were asking about may no longer be there.
+fn close_dialogs() {
+  close_plan()
+  ask_to_start_over.stop()
 }
 
 pub fn open_plan(plan: Plan) { @opened_plan = plan }

@@ -50,7 +50,18 @@ test "a save that can't be read gives a new winter" {
   tab = open_tab("/")
   tab.store(:local, "winter", `{"last_week":99,"moves":[]}`)
   tab.reload()
-  expect tab.is_visible("Sit down to dinner")
+  tab.click("Sit down to dinner")
+  expect tab.texts(css(".request h3")) == ["The wedding"]
+}
+
+test "a winter can be played while the device is full, and is saved whole once it isn't" {
+  tab = open_tab("/")
+  tab.set_storage_full(true)
+  for label in ["Sit down to dinner", promise, not_yet, "Take that back", fund] { tab.click(label) }
+  tab.set_storage_full(false)
+  tab.click(not_yet)
+  tab.reload()
+  expect tab.texts(css(".count.real dd")) == ["ƒ70", "ƒ160", "ƒ10"] and tab.is_visible(next_week)
 }
 
 test "the longest winter has nine dinners" {

@@ -1,5 +1,4 @@
 import icons { Icon }
-import widgets/dialog
 import ../state
 
 pub view Masthead() {
@@ -14,15 +13,9 @@ pub view Masthead() {
       >
         <Icon name={icons.undo_2}/>"Take that back"
       </button>
-      <button type="button" class="ghost small" on.click={await ask_to_start_over()}>
+      <button type="button" class="ghost small" on.click={state.ask_to_start_over()}>
         <Icon name={icons.snowflake}/>"Start over"
       </button>
     }
   </header>
-}
-
-fn ask_to_start_over() {
-  if await dialog.confirm("Give up this winter?", accept: "Give it up", decline: "Keep playing") {
-    state.start_over()
-  }
 }

@@ -158,3 +158,11 @@ test "no control changes a save that its tab hasn't shown, and the tab then catc
   expect tab.stored(:local, "winter") == newer
   expect tab.screen() == open_tab("/").screen()
 }
+
+// A hand-written save can hold such a move, and so can one from a stale tab of an earlier version.
+test "a saved answer that wasn't allowed gets no reply, and isn't the one that's taken back" {
+  tab = after_moves([:answer(:wedding, :fund), :answer(:wedding, :postpone)])
+  expect tab.has_text(css(".reply"), "I must tell Harmen.")
+  tab.click("Take that back")
+  expect tab.texts(css(".request h3")) == ["The wedding"]
+}

@@ -3,7 +3,8 @@ import ./playing {
   after_clicking, after_moves, fund, next_week, not_yet, promise, put_off_until,
   put_off_until_crash, save_of,
 }
-import ./rules/winters { moves_for }
+import ./rules/plain_winter { PlainWinter }
+import ./rules/winters { moves_for, random_moves }
 
 with test_tabs
 
@@ -165,4 +166,25 @@ test "a saved answer that wasn't allowed gets no reply, and isn't the one that's
   expect tab.has_text(css(".reply"), "I must tell Harmen.")
   tab.click("Take that back")
   expect tab.texts(css(".request h3")) == ["The wedding"]
+}
+
+test "moves that weren't allowed leave no trace on the page, even after taking an answer back" {
+  set_time_limit(120s)
+  seed = each(0..30)
+  moves = random_moves(seed, 7)
+  all_moves = moves[..(seed * 7) % moves.size]
+  var plain = PlainWinter(8), allowed = List<Move>()
+  for move in all_moves {
+    if plain.allows(move) { allowed.push(move) }
+    plain.play(move)
+  }
+
+  screens = [copy all_moves, allowed].map(save => {
+    tab = after_moves(save, last_week: 7)
+    before = tab.screen()
+    if allowed.last() is some(:answer(_, _)) { tab.click("Take that back") }
+    (before, tab.screen())
+  })
+
+  expect screens[0] == screens[1]
 }

@@ -102,7 +102,7 @@ moves again, and also these:
   its stems stands.
 - What each chapter says was promised and spent.
 - That a save's moves are all replayed in order, and that the page then shows the right coins and
-  the right standing for each flower.
+  the right standing for each flower. A saved move that wasn't allowed leaves no trace.
 
 Examples check the rest:
 

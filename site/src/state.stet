@@ -3,7 +3,7 @@
 import json { Json }
 import storage
 import widgets/dialog
-import ./rules/game { LastWeek, Move, replay }
+import ./rules/game { LastWeek, Move, allowed_moves, replay }
 import ./rules/outlook { Outlook, outlooks_of }
 import ./rules/plans { Plan }
 
@@ -15,10 +15,12 @@ live saved = storage.slot("winter", Saved {}, on.outside_change: close_dialogs()
 pub var opened_plan: Plan? = none
 
 pub live has_begun = @saved.value.last_week is not none
-pub live winter = replay(@saved.value.last_week else 6, @saved.value.moves)
+live last_week: LastWeek = @saved.value.last_week else 6
+live made = allowed_moves(@last_week, @saved.value.moves)
+pub live winter = replay(@last_week, @made)
 pub live household = @winter.household
 pub live outlooks = outlooks_of(@household)
-pub live last_move: Move? = @saved.value.moves.last()
+pub live last_move: Move? = @made.last()
 
 // Nothing gets done during a dinner, so taking an answer back reverses no deed.
 pub live can_take_back = @last_move is some(:answer(_, _))
@@ -52,13 +54,12 @@ pub fn begin() {
 }
 
 pub fn play(move: Move) {
-  if @winter.allows(move) { save_moves(@saved.value.moves + [move]) }
+  if @winter.allows(move) { save_moves(@made + [move]) }
   close_plan()
 }
 
 pub fn take_back() {
-  moves = @saved.value.moves
-  if @can_take_back { save_moves(moves[..moves.size - 1]) }
+  if @can_take_back { save_moves(@made[..@made.size - 1]) }
 }
 
 pub fn start_over() {

@@ -193,3 +193,17 @@ pub fn replay(last_week: LastWeek, moves: [Move]) -> Game {
   for move in moves { game.play(move) }
   game
 }
+
+// The moves of a save that a replay doesn't ignore.
+pub fn allowed_moves(last_week: LastWeek, moves: [Move]) -> List<Move> {
+  claim never panics
+  claim terminates
+
+  var game = Game(last_week), allowed = List<Move>()
+  for move in moves {
+    if game.allows(move) { allowed.push(move) }
+    game.play(move)
+  }
+
+  allowed
+}

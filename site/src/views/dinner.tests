@@ -1,7 +1,8 @@
 import test_tabs { css }
 import ../playing {
-  after_clicking, fund, in_busy_winter, next_week, not_yet, promise, put_off_until,
+  after_clicking, after_moves, fund, in_busy_winter, next_week, not_yet, promise, put_off_until,
 }
+import ../rules/winters { moves_for }
 
 with test_tabs
 
@@ -82,4 +83,12 @@ test "the week’s news has the deeds that were finished" {
     "Wim has come home to Neel. He eats like a horse.",
     "The dancing master has started walking Maritge home.",
   ]
+}
+
+test "putting a request off never holds out a later dinner that doesn't come" {
+  (last_week, week) = (each(6..=8), each(0..=6))
+  tab = after_moves(moves_for([], week, last_week), last_week)
+  terms = tab.texts(css(".choice.postpone small"))
+  expect terms.size == 1
+  expect week < last_week or not terms[0].contains("later dinner")
 }

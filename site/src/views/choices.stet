@@ -62,6 +62,6 @@ fn terms(household: Household, plan: Plan, answer: Answer) -> Text {
       "{wine} of wine money now, and {guilders(settlement(plan))} in spring if it’s finished."
     :fund if plan.cost > chest => "The chest holds only {guilders(chest)}."
     :fund => "Sets aside {guilders(plan.cost)} in real coins. No crash can touch it."
-    :postpone => "You can still say yes at a later dinner."
+    :postpone => "You can still say yes until the market turns."
   }
 }

@@ -79,9 +79,11 @@ These hold for every winter, whatever moves are played or saved.
   holds, and work is done once it has had its weeks. The crash begins and finishes nothing, and
   spring finishes all that survived it.
 - The plans that are marked as falling with the bulb are just those that a crash would take now.
+- A plan is marked as begun with the bulb just when it's granted with a promise, or arranged with no
+  support but such plans.
 - Each person's chapter has all of their deeds, losses and put-off requests, and nobody else's. Its
-  verdict fits what became of the plans that are marked as begun with the bulb. Marking them is only
-  tested.
+  verdict fits what became of the plans that began with the bulb, and doesn't say that the fortune
+  only raised hopes if a promise ended another of their plans.
 - Starting a winter, making a move, replaying a save and working out how each plan stands all come
   to an end, without a panic.
 
@@ -98,9 +100,8 @@ Random winters are compared, after every move, with a plain account that has a t
 sources and takes the same four things as given. That checks the game's coins, plans and allowed
 moves again, and also these:
 
-- Which plans are marked as begun with the bulb, the weeks that a plan still needs, and how each of
-  its stems stands.
-- What each chapter says was promised and spent.
+- The weeks that a plan still needs, and how each of its stems stands.
+- What each chapter says was promised and spent, and what had been promised in all.
 - That a save's moves are all replayed in order, and that the page then shows the right coins and
   the right standing for each flower. A saved move that wasn't allowed leaves no trace.
 

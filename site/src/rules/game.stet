@@ -6,8 +6,8 @@ import ./household { Household }
 import ./plans { Plan, requests_in }
 import ./purse { Purse }
 import ./rulebook {
-  came_in, has_support, is_after_crash, is_after_spring, is_answered, is_week_later, may_answer,
-  time_takes_no_support,
+  begins_with_bulb, came_in, has_support, is_after_crash, is_after_spring, is_answered,
+  is_week_later, may_answer, time_takes_no_support,
 }
 import ./seasons
 
@@ -71,6 +71,8 @@ pub fn Game.new(last_week: LastWeek) -> Game {
     result.household.stage(plan) == if requests_in(0).has(plan) { :asked } else { :unheard }
   }
 
+  claim every plan: Plan { not result.household.begun_on_bulb.has(plan) }
+
   var household = Household { purse: Purse(), bulb: Bulb(seasons.price_in(0)) }
   household.purse.receive(0, :savings, savings)
   seasons.hear_requests(edit household, 0)
@@ -128,6 +130,16 @@ pub fn Game.play(edit self, move: Move) {
         and before.stage(plan) is :unheard | :asked | :postponed
         and @household.stage(plan) is :under_way | :done {
       move == :answer(plan, :promise) or move == :answer(plan, :fund)
+    }
+  }
+
+  // The bulb gets the credit for just the plans that it set going.
+  claim if old @allows(move) {
+    every plan: Plan {
+      @household.begun_on_bulb.has(plan)
+        == (before.begun_on_bulb.has(plan)
+          or move == :answer(plan, :promise)
+          or (move == :go_on and @week <= @last_week and begins_with_bulb(before, plan)))
     }
   }
 

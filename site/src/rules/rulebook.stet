@@ -12,27 +12,40 @@ pub spec fn has_support(household: Household, plan: Plan) -> Bool {
 
   claim if plan.cost > 0 { result == has_money(household, plan) }
 
+  is_held_up(household, plan, true)
+}
+
+// Whether anything would be, if the plans that began with the bulb weren't there.
+pub spec fn has_other_support(household: Household, plan: Plan) -> Bool {
+  opaque
+
+  is_held_up(household, plan, false)
+}
+
+spec fn is_held_up(household: Household, plan: Plan, counts_bulb: Bool) -> Bool {
   match plan {
-    :mare => stands(household, :coach)
-    :notice => stands(household, :coach) or stands(household, :manor)
-    :dancing => stands(household, :manor) or stands(household, :house)
-    :bed => stands(household, :house) or stands(household, :wedding)
+    :mare => stands(household, :coach, counts_bulb)
+    :notice => stands(household, :coach, counts_bulb) or stands(household, :manor, counts_bulb)
+    :dancing => stands(household, :manor, counts_bulb) or stands(household, :house, counts_bulb)
+    :bed => stands(household, :house, counts_bulb) or stands(household, :wedding, counts_bulb)
     :lace => household.stage(:wedding) == :postponed
-    :peace => stands(household, :wedding) or stands(household, :portrait)
-    :thatch => stands(household, :roof)
-    :attic => stands(household, :roof) or stands(household, :brother)
+    :peace => stands(household, :wedding, counts_bulb) or stands(household, :portrait, counts_bulb)
+    :thatch => stands(household, :roof, counts_bulb)
+    :attic => stands(household, :roof, counts_bulb) or stands(household, :brother, counts_bulb)
     :stall => household.stage(:shop) == :postponed
-    :reading => stands(household, :shop) or stands(household, :apprenticeship)
+    :reading =>
+      stands(household, :shop, counts_bulb) or stands(household, :apprenticeship, counts_bulb)
     :sea => household.stage(:apprenticeship) == :postponed
-    :pamphlet => stands(household, :apprenticeship) or stands(household, :press)
-    :carting => stands(household, :mare)
-    :suitor => stands(household, :dancing)
-    :quilt => stands(household, :bed)
-    :pupils => stands(household, :lace)
-    :visit => stands(household, :peace) or stands(household, :attic)
-    :teaching => stands(household, :reading)
-    :stars => stands(household, :sea)
-    :ballad => stands(household, :pamphlet)
+    :pamphlet =>
+      stands(household, :apprenticeship, counts_bulb) or stands(household, :press, counts_bulb)
+    :carting => stands(household, :mare, counts_bulb)
+    :suitor => stands(household, :dancing, counts_bulb)
+    :quilt => stands(household, :bed, counts_bulb)
+    :pupils => stands(household, :lace, counts_bulb)
+    :visit => stands(household, :peace, counts_bulb) or stands(household, :attic, counts_bulb)
+    :teaching => stands(household, :reading, counts_bulb)
+    :stars => stands(household, :sea, counts_bulb)
+    :ballad => stands(household, :pamphlet, counts_bulb)
     else => has_money(household, plan)
   }
 }
@@ -42,8 +55,9 @@ spec fn has_money(household: Household, plan: Plan) -> Bool {
     or (household.bulb.promises.has(plan) and not household.bulb.has_crashed)
 }
 
-spec fn stands(household: Household, plan: Plan) -> Bool {
+spec fn stands(household: Household, plan: Plan, counts_bulb: Bool) -> Bool {
   household.stage(plan) is :under_way | :done
+    and (counts_bulb or not household.begun_on_bulb.has(plan))
 }
 
 // Whether a plan was arranged because you'd said not yet, and was ended by a promise on the bulb.
@@ -69,6 +83,13 @@ pub spec fn may_answer(household: Household, plan: Plan, answer: Answer) -> Bool
       and plan.cost <= chest
     :postpone => household.stage(plan) == :asked
   }
+}
+
+// Whether an arrangement begins next week, and only on the strength of the bulb's plans.
+pub spec fn begins_with_bulb(before: Household, plan: Plan) -> Bool {
+  before.stage(plan) == :unheard
+    and has_support(before, plan)
+    and not has_other_support(before, plan)
 }
 
 // An answer moves its own plan on. It finishes nothing, so taking it back reverses no deed.

@@ -3,8 +3,8 @@ import ./bulb { settlement }
 import ./household { Household }
 import ./plans { Plan, requests_in, sources_of }
 import ./rulebook {
-  came_in, has_paid_bills, has_reached, has_same_coins, has_support, is_after_spring, is_week_later,
-  owed,
+  begins_with_bulb, came_in, has_other_support, has_paid_bills, has_reached, has_same_coins,
+  has_support, is_after_spring, is_week_later, owed,
 }
 
 pub const weekly_wages = 20
@@ -29,6 +29,7 @@ pub fn pass_week(edit household: Household, week: Size) {
   claim is_week_later(old household, household, week)
   claim household.bulb.peak == max(old household.bulb.peak, price_in(week))
   claim household.bulb.has_crashed == old household.bulb.has_crashed
+  claim has_credited_bulb(old household, household)
 
   household.purse.receive(week, :wages, weekly_wages)
   household.bulb.rise_to(price_in(week))
@@ -119,7 +120,7 @@ fn finish(edit household: Household, plan: Plan, week: Size) {
 // A plan is listed after its sources, so going backward grows each chain by one link a week.
 fn make_arrangements(edit household: Household, week: Size) {
   spec start = old household
-  claim has_same_coins(start, household)
+  claim has_same_coins(start, household) and has_credited_bulb(start, household)
   claim every plan: Plan {
     is_new = start.stage(plan) == :unheard and has_support(start, plan)
     has_reached(start, household, plan, if is_new { :under_way } else { start.stage(plan) }, week)
@@ -137,8 +138,14 @@ fn make_arrangements(edit household: Household, week: Size) {
       )
     }
 
+    invariant every other: Plan {
+      household.begun_on_bulb.has(other)
+        == (start.begun_on_bulb.has(other) or (Int(other) >= at and begins_with_bulb(start, other)))
+    }
+
     // The loop hasn't reached this plan's sources yet.
     prove has_support(household, plan) == has_support(start, plan) by { cases plan }
+    prove has_other_support(household, plan) == has_other_support(start, plan) by { cases plan }
     if household.stage(plan) == :unheard and household.is_supported(plan) {
       if rests_on_bulbs_plans(household, plan) { household.begun_on_bulb.add(plan) }
       household.move_to(plan, :under_way, week)
@@ -146,7 +153,15 @@ fn make_arrangements(edit household: Household, week: Size) {
   }
 }
 
+spec fn has_credited_bulb(start: Household, now: Household) -> Bool {
+  every plan: Plan {
+    now.begun_on_bulb.has(plan) == (start.begun_on_bulb.has(plan) or begins_with_bulb(start, plan))
+  }
+}
+
 fn rests_on_bulbs_plans(household: Household, plan: Plan) -> Bool {
+  claim result == not has_other_support(household, plan)
+
   holding = sources_of(plan).filter(source => household.holds(source, plan))
   holding.all(source => source is :plan(other) and household.begun_on_bulb.has(other))
 }

@@ -88,8 +88,8 @@ These hold for every winter, whatever moves are played or saved.
   to an end, without a panic.
 
 The claims judge the game by rules/rulebook.stet, which has its own copy of every plan's sources and
-of the rates. It takes four things from the game's tables as given: each plan's price, its weeks,
-the dinner at which it's asked for, and the bulb's prices.
+of the rates. They take five things from the game's tables as given: each plan's owner, its price,
+its weeks, the dinner at which it's asked for, and the bulb's prices.
 
 The proofs stop at these values. None covers what the page draws or saves, or says that drawing it
 can't panic, and the claims about a chapter hold only if working it out doesn't.
@@ -97,7 +97,7 @@ can't panic, and the claims about a chapter hold only if working it out doesn't.
 ## What's only tested
 
 Random winters are compared, after every move, with a plain account that has a third copy of the
-sources and takes the same four things as given. That checks the game's coins, plans and allowed
+sources and takes the same five things as given. That checks the game's coins, plans and allowed
 moves again, and also these:
 
 - The weeks that a plan still needs, and how each of its stems stands.
@@ -107,6 +107,7 @@ moves again, and also these:
 
 Examples check the rest:
 
+- Whose each plan is, and that every request is made once, by the seventh dinner.
 - The news, the crash's figures, the chronicle's words and faces, the lines of the account book, and
   which roof and keepsakes are in the spring picture. How the pictures look was judged by eye.
 - Saving, a full device, two tabs at once, and taking an answer back. The compiler checks that every

@@ -24,3 +24,15 @@ test "each plan rests on just what the plain account says" {
   expect sources_of(plan).size == sources.size
   expect sources.all(source => sources_of(plan).has(source))
 }
+
+// The chapters' claims take each plan's owner as given. These are whom the story's lines are about.
+test "each plan belongs to the person whose story it is" {
+  expect Person.all.map(person => Plan.all.filter(plan => plan.owner == person)) == [
+    [:roof, :portrait, :peace, :thatch, :quilt, :visit],
+    [:coach, :manor, :mare, :notice, :carting],
+    [:wedding, :house, :bed, :lace, :pupils],
+    [:apprenticeship, :press, :sea, :pamphlet, :stars],
+    [:shop, :dancing, :stall, :suitor, :ballad],
+    [:brother, :attic, :reading, :teaching],
+  ]
+}

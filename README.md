@@ -107,6 +107,7 @@ moves again, and also these:
 
 Examples check the rest:
 
+- That every flower of a few random winters opens, with its own title and standing.
 - Whose each plan is, and that every request is made once, by the seventh dinner.
 - The news, the crash's figures, the chronicle's words and faces, the lines of the account book, and
   which roof and keepsakes are in the spring picture. How the pictures look was judged by eye.

@@ -1,7 +1,9 @@
 import test_tabs { css, role }
 import ../playing {
-  after_clicking, fund, in_busy_winter, next_week, not_yet, promise, put_off_until_crash,
+  after_clicking, after_moves, fund, in_busy_winter, next_week, not_yet, promise,
+  put_off_until_crash,
 }
+import ../rules/winters { random_moves }
 
 with test_tabs
 
@@ -75,4 +77,20 @@ test "a promise that coins have paid off is still shown as having been given" {
   expect tab.texts(css(".sources li"))
     == ["A promise on the bulb paid off", "Real coins from the chest holds"]
   expect tab.count(css("[data-stems=brother] .stem")) == 2
+}
+
+// No claim says that drawing can't panic, and a panic would leave the dialog blank.
+test "every flower of a random winter opens, with its own title and standing" {
+  set_time_limit(120s)
+  seed = each(0..4)
+  moves = random_moves(seed, 8)
+  tab = after_moves(moves[..moves.size * (seed + 1) / 4], last_week: 8)
+  for plan in Plan.all {
+    flower = css("[data-plan={plan.name}]")
+    if tab.count(flower) == 0 { continue }
+    label = tab.name_of(flower)
+    tab.click(flower)
+    expect tab.texts(css("dialog h2, dialog .standing")).join(": ") == label
+    tab.click("Close")
+  }
 }

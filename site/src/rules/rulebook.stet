@@ -260,7 +260,5 @@ pub proof fn crash_has_one_outcome(
   // The earlier plans ended alike, and those are all that the next one can rest on.
   prove every plan: Plan {
     if Int(plan) < count { has_support(one, plan) == has_support(other, plan) }
-  } by {
-    cases plan
   }
 }

@@ -39,6 +39,7 @@ pub fn pass_week(edit household: Household, week: Size) {
   prove every plan: Plan {
     if household.stage(plan) == :unheard {
       has_support(household, plan) == has_support(old household, plan)
+        and has_other_support(household, plan) == has_other_support(old household, plan)
     }
   } by {
     cases plan
@@ -144,8 +145,8 @@ fn make_arrangements(edit household: Household, week: Size) {
     }
 
     // The loop hasn't reached this plan's sources yet.
-    prove has_support(household, plan) == has_support(start, plan) by { cases plan }
-    prove has_other_support(household, plan) == has_other_support(start, plan) by { cases plan }
+    prove has_support(household, plan) == has_support(start, plan)
+    prove has_other_support(household, plan) == has_other_support(start, plan)
     if household.stage(plan) == :unheard and household.is_supported(plan) {
       if rests_on_bulbs_plans(household, plan) { household.begun_on_bulb.add(plan) }
       household.move_to(plan, :under_way, week)

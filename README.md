@@ -26,7 +26,8 @@ Node 22.15 or later to serve or test.
 - A promise uses expected coins, up to the last one that's left, and costs a twentieth of its sum in
   real wine money. If the work is finished on that promise alone, a quarter of the sum is due in
   spring, and what the chest can't pay is a debt. A plan that has real coins set aside is paid for
-  in full, and any promise for it is then off the books.
+  in full, and any promise for it is then off the books, though it still counts toward what "had
+  been promised" once the market has turned.
 - A week passes once every request has had an answer. One that was put off can be granted at a later
   dinner, and one that was promised can be backed with coins until it's done.
 - A plan is done once it has had its weeks. Whatever survives the crash is finished by spring, and
@@ -36,8 +37,8 @@ Node 22.15 or later to serve or test.
   Stripping the thatch for a roof that fell, and quitting the brewery, have verdicts of their own.
   So does losing a plan to a late promise, when the bulb then leaves that person no deed.
 - An answer can be taken back until the week passes. The winter is saved in the browser, and all
-  its tabs share it. One that has missed another's moves catches up at the next click, which does
-  nothing else.
+  its tabs share it. One that has missed another's moves catches up when it next tries to save,
+  and changes nothing.
 
 A request rests on a promise or on real coins. An arrangement begins the week after one of these
 holds:
@@ -63,7 +64,8 @@ These hold for every winter, whatever moves are played or saved.
 
 - A plan collapses only when none of its sources holds, and no plan goes on with none. No ring of
   plans can hold itself up.
-- Anything done stays done. An answer finishes nothing, so taking one back reverses no deed.
+- Anything done stays done. An answer finishes nothing, so taking one back reverses no deed. That
+  the page takes back nothing but answers is only tested.
 - Real coins come from savings and wages alone, and the bulb's price from the market alone. A
   promise takes only its wine money from the chest, and paying with coins takes nothing from the
   bulb.

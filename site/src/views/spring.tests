@@ -169,3 +169,33 @@ test "the fortune didn't only raise hopes if its promise cost Maritge her stall"
     == ["The fortune undid what was already begun, and left nothing in its place."]
   expect tab.attribute(css(".maritge [data-mood]"), "data-mood") == "sad"
 }
+
+test "the fortune gave and took if its promise taught Pieter a trade and ended his voyage" {
+  tab = spring_after([(2, :apprenticeship, :promise)], last_week: 8)
+  expect tab.has_text(css(".chapter.pieter"), "Pieter has told the recruiter")
+  expect tab.texts(css(".pieter .verdict"))
+    == ["The fortune gave with one hand, and took with the other."]
+  expect tab.attribute(css(".pieter [data-mood]"), "data-mood") == "calm"
+}
+
+test "the fortune gave and took even if the plan that it promised late collapsed too" {
+  tab = spring_after([(0, :apprenticeship, :promise), (3, :shop, :promise)])
+  expect tab.texts(css(".maritge li")) == [
+    "All Haarlem is singing Maritge’s ballad. began with the bulb",
+    "The shop is to let again, with Maritge’s shelves in it.",
+    "Maritge has let the stall go, for the sake of the shop.",
+  ]
+  expect tab.texts(css(".maritge .verdict"))
+    == ["The fortune gave with one hand, and took with the other."]
+  expect tab.texts(css(".pieter .verdict")) == ["The fortune was imaginary. All of this is not."]
+}
+
+test "the fortune gave nothing if the trade wasn't learned in time" {
+  expect spring_after([(2, :apprenticeship, :promise)]).texts(css(".pieter .verdict"))
+    == ["The fortune undid what was already begun, and left nothing in its place."]
+}
+
+test "the fortune took nothing if the late yes came from the chest" {
+  tab = spring_after([(2, :apprenticeship, :fund)], last_week: 8)
+  expect tab.texts(css(".pieter .verdict")) == ["None of this is owed to the bulb."]
+}

@@ -114,7 +114,7 @@ spec fn is_fair(verdict: Verdict, household: Household, person: Person) -> Bool 
   was_uprooted = any plan: Plan { plan.owner == person and fell_to_a_promise(household, plan) }
   lost_roof = bulb_left(household, person, :thatch, :done) and household.stage(:roof) != :done
   left_job = bulb_left(household, person, :notice, :done)
-  is_usual = not lost_roof and not left_job
+  is_usual = not lost_roof and not left_job and not was_uprooted
   match verdict {
     :untouched => not has_gift and not has_loss and not has_deed
     :self_made => not has_gift and not has_loss and has_deed

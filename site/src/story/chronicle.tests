@@ -85,8 +85,8 @@ test "each chapter has its person's promises and costs, less any that are still 
   expect unpaid == plain.debt
 }
 
-// This watches the winter as it's played, so it doesn't depend on which plans are marked.
-test "no verdict says that the fortune did no harm to someone whose safe plan a promise ended" (
+// This watches the winter as it's played, so it doesn't depend on how the chronicle finds a loss.
+test "a verdict tells of a plan that a promise ended just if one did, and of any deed it left" (
   seed: u16,
   last_week: LastWeek,
 ) {
@@ -100,7 +100,10 @@ test "no verdict says that the fortune did no harm to someone whose safe plan a 
     }
   }
 
-  for person in harmed {
-    expect chapter_of(game.household, person).verdict is not :untouched | :self_made | :let_down
+  for person in Person.all {
+    words = chapter_of(game.household, person).verdict.words
+    has_gift = bulbs_plans(game.household, :done).any(plan => plan.owner == person)
+    expect words.contains("gave with one hand, and took") == (harmed.has(person) and has_gift)
+    expect words.contains("undid what was already begun") == (harmed.has(person) and not has_gift)
   }
 }

@@ -35,7 +35,9 @@ Node 22.15 or later to serve or test.
 - A plan began with the bulb if it was granted with a promise, or arranged only on the strength of
   such plans. A person's verdict says whether those left them a deed, a collapse, both or neither.
   Stripping the thatch for a roof that fell, and quitting the brewery, have verdicts of their own.
-  So does losing a plan to a late promise, when the bulb then leaves that person no deed.
+  Losing a plan to a late promise has two: the fortune "gave with one hand, and took with the other"
+  if that person has a deed that began with the bulb, and otherwise it "undid what was already
+  begun". A late yes from the chest isn't the fortune's doing.
 - An answer can be taken back until the week passes. The winter is saved in the browser, and all
   its tabs share it. One that has missed another's moves catches up when it next tries to save,
   and changes nothing.
@@ -84,8 +86,8 @@ These hold for every winter, whatever moves are played or saved.
 - A plan is marked as begun with the bulb just when it's granted with a promise, or arranged with no
   support but such plans.
 - Each person's chapter has all of their deeds, losses and put-off requests, and nobody else's. Its
-  verdict fits what became of the plans that began with the bulb, and doesn't say that the fortune
-  only raised hopes if a promise ended another of their plans.
+  verdict fits what became of the plans that began with the bulb. If the bulb left them a deed or a
+  collapse, it also tells whether a promise ended another of their plans.
 - Starting a winter, making a move, replaying a save and working out how each plan stands all come
   to an end, without a panic.
 

@@ -10,6 +10,7 @@ pub table Verdict | words: Str                                       | mood: Moo
   mixed           | "The fortune promised more, but it left something real." | :calm
   let_down        | "The fortune raised hopes, and that is all it did." | :sad
   uprooted        | "The fortune undid what was already begun, and left nothing in its place." | :sad
+  gave_and_took   | "The fortune gave with one hand, and took with the other." | :calm
   self_made       | "None of this is owed to the bulb."              | :glad
   roofless        | "The fortune took the old roof, and never brought the new one." | :sad
   jobless         | "The fortune cost him a steady job, and found him no other." | :sad
@@ -77,8 +78,9 @@ fn verdict_of(household: Household, person: Person, plans: [Plan]) -> Verdict {
     return if household.stage(:carting) == :done { :freed } else { :jobless }
   }
 
-  if has_ruins and deeds.is_empty() and plans.any(plan => was_ended_by_promise(household, plan)) {
-    return :uprooted
+  if plans.any(plan => was_ended_by_promise(household, plan)) {
+    if not deeds.is_empty() { return :gave_and_took }
+    if has_ruins { return :uprooted }
   }
 
   usual_verdict(not deeds.is_empty(), has_ruins, plans.any(plan => household.stage(plan) == :done))
@@ -120,6 +122,7 @@ spec fn is_fair(verdict: Verdict, household: Household, person: Person) -> Bool 
     :self_made => not has_gift and not has_loss and has_deed
     :let_down => not has_gift and has_loss and not was_uprooted
     :uprooted => not has_gift and has_loss and was_uprooted
+    :gave_and_took => has_gift and was_uprooted
     :gained => has_gift and not has_loss and is_usual
     :mixed => has_gift and has_loss and is_usual
     :roofless => lost_roof

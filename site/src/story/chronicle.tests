@@ -10,7 +10,11 @@ const late_grants: List<(List<Grant>, Person, Verdict)> = [
   // Coins end the voyage, and the promise is for something else.
   ([(1, :apprenticeship, :fund), (5, :press, :promise)], :pieter, :let_down),
   // The trade is learned in time.
-  ([(1, :apprenticeship, :promise)], :pieter, :gained),
+  ([(1, :apprenticeship, :promise)], :pieter, :gave_and_took),
+  // It's the promise that ends the stall, though coins then finish the shop.
+  ([(2, :shop, :promise), (2, :shop, :fund)], :maritge, :gave_and_took),
+  // Coins end the stall, and the ballad comes of a promise to someone else.
+  ([(0, :apprenticeship, :promise), (2, :shop, :fund)], :maritge, :gained),
 ]
 
 test "a late roof leaves Trijn worse off than none, unless coins rescue it" {
@@ -36,7 +40,7 @@ test "a deed and a collapse from the bulb are a mixed verdict, and either alone 
   expect chapter_of(played([(6, :house, :promise)], 8).household, :lijsbet).verdict == :let_down
 }
 
-test "a late promise uproots only if it ends a plan, and then comes to nothing" {
+test "a late promise is blamed only if it ends a plan, and uproots only if it leaves no deed" {
   (grants, person, verdict) = each(late_grants)
   expect chapter_of(played(grants, 8).household, person).verdict == verdict
 }

@@ -89,13 +89,13 @@ test "each person gets their own verdict, face and sums" {
     "The fortune was imaginary. All of this is not.",
     "The fortune never came near.",
     "The fortune promised more, but it left something real.",
-    "The fortune was imaginary. All of this is not.",
+    "The fortune gave with one hand, and took with the other.",
     "The fortune promised more, but it left something real.",
     "The fortune was imaginary. All of this is not.",
   ]
   expect Person.all.map(
     person => tab.attribute(css(".{person.name} [data-mood]"), "data-mood") else ""
-  ) == ["glad", "calm", "calm", "glad", "calm", "glad"]
+  ) == ["glad", "calm", "calm", "calm", "calm", "glad"]
   expect tab.texts(css(".chapter .expected-coins"))
     == ["0", "0", "1,000", "160", "0", "80"].map(coins => "ƒ{coins} promised")
   expect tab.texts(css(".chapter .real-coins"))

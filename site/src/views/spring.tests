@@ -3,6 +3,8 @@ import ../playing {
   after_clicking, fund, in_busy_winter, next_week, not_yet, promise, put_off_until,
   put_off_until_crash, spring_after,
 }
+import ../rules/game { LastWeek }
+import ../rules/winters { Grant }
 
 with test_tabs
 
@@ -198,4 +200,23 @@ test "the fortune gave nothing if the trade wasn't learned in time" {
 test "the fortune took nothing if the late yes came from the chest" {
   tab = spring_after([(2, :apprenticeship, :fund)], last_week: 8)
   expect tab.texts(css(".pieter .verdict")) == ["None of this is owed to the bulb."]
+}
+
+const tallies: List<(List<Grant>, LastWeek, List<Int>)> = [
+  ([(2, :apprenticeship, :promise)], 8, [5, 0, 3, 2]),
+  ([(2, :apprenticeship, :promise)], 6, [2, 3, 3, 2]),
+  ([(2, :apprenticeship, :fund)], 8, [0, 0, 8, 2]),
+  ([(0, :wedding, :promise), (1, :wedding, :fund)], 6, [5, 0, 3, 0]),
+]
+
+test "the opening's last figure is what was begun without the bulb and lost, even if that's 0" {
+  (grants, last_week, figures) = each(tallies)
+  tab = spring_after(grants, last_week)
+  expect tab.texts(css(".tally dd")) == figures.map(count => "{count}")
+  expect tab.texts(css(".tally dt")) == [
+    "begun with the bulb, and done",
+    "begun with the bulb, and lost",
+    "begun without it, and done",
+    "begun without it, and lost",
+  ]
 }

@@ -1,10 +1,11 @@
 import test_tabs { BrowserTab, css }
 import ../playing {
-  after_clicking, fund, in_busy_winter, next_week, not_yet, promise, put_off_until,
+  after_clicking, after_moves, fund, in_busy_winter, next_week, not_yet, promise, put_off_until,
   put_off_until_crash, spring_after,
 }
 import ../rules/game { LastWeek }
-import ../rules/winters { Grant }
+import ../rules/plain_winter { PlainWinter }
+import ../rules/winters { Grant, random_moves }
 
 with test_tabs
 
@@ -219,4 +220,19 @@ test "the opening's last figure is what was begun without the bulb and lost, eve
     "begun without it, and done",
     "begun without it, and lost",
   ]
+}
+
+test "the opening's figures add up to the plans that were ever under way" {
+  set_time_limit(120s)
+  seed = each(0..12)
+  last_week: LastWeek = 6 + seed % 3
+  moves = random_moves(seed, last_week, reluctance: seed % 4 * 2)
+  var plain = PlainWinter(last_week + 1), begun = Set<Plan>()
+  for move in moves {
+    plain.play(move)
+    for plan in Plan.all.filter(plan => plain.of(plan).stage == :under_way) { begun.add(plan) }
+  }
+
+  figures = after_moves(moves, last_week).texts(css(".tally dd"))
+  expect figures.sum(figure => figure.to_int() else panic("not a number")) == begun.size
 }

@@ -38,6 +38,8 @@ Node 22.15 or later to serve or test.
   Losing a plan to a late promise has two: the fortune "gave with one hand, and took with the other"
   if that person has a deed that began with the bulb, and otherwise it "undid what was already
   begun". A late yes from the chest isn't the fortune's doing.
+- The chronicle opens with four figures: the plans that were begun with the bulb and without it,
+  each as done or lost.
 - An answer can be taken back until the week passes. The winter is saved in the browser, and all
   its tabs share it. One that has missed another's moves catches up when it next tries to save,
   and changes nothing.
@@ -85,6 +87,7 @@ These hold for every winter, whatever moves are played or saved.
 - The plans that are marked as falling with the bulb are just those that a crash would take now.
 - A plan is marked as begun with the bulb just when it's granted with a promise, or arranged with no
   support but such plans.
+- The opening's four figures count every plan that was ever begun, each once and in its right place.
 - Each person's chapter has all of their deeds, losses and put-off requests, and nobody else's. Its
   verdict fits what became of the plans that began with the bulb. If the bulb left them a deed or a
   collapse, it also tells whether a promise ended another of their plans.
@@ -96,7 +99,7 @@ of the rates. They take five things from the game's tables as given: each plan's
 its weeks, the dinner at which it's asked for, and the bulb's prices.
 
 The proofs stop at these values. None covers what the page draws or saves, or says that drawing it
-can't panic, and the claims about a chapter hold only if working it out doesn't.
+can't panic, and the claims about the chronicle hold only if working it out doesn't.
 
 ## What's only tested
 

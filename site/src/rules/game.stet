@@ -7,7 +7,7 @@ import ./plans { Plan, requests_in }
 import ./purse { Purse }
 import ./rulebook {
   begins_with_bulb, came_in, has_support, is_after_crash, is_after_spring, is_answered,
-  is_week_later, may_answer, time_takes_no_support,
+  is_week_later, may_answer, time_takes_no_support, was_begun,
 }
 import ./seasons
 
@@ -31,6 +31,15 @@ pub type Game {
     every plan: Plan {
       if (old @household).stage(plan) == :done { @household.stage(plan) == :done }
     }
+  }
+  // A plan that has begun is never forgotten, and by spring it's either done or lost.
+  claim every method {
+    every plan: Plan {
+      if was_begun(old @household, plan) { was_begun(@household, plan) }
+    }
+  }
+  claim if @week == @last_week + 2 {
+    every plan: Plan { @household.stage(plan) != :under_way }
   }
   // A plan collapses only when it has lost every source of support.
   claim every method {

@@ -60,6 +60,10 @@ spec fn stands(household: Household, plan: Plan, counts_bulb: Bool) -> Bool {
     and (counts_bulb or not household.begun_on_bulb.has(plan))
 }
 
+pub spec fn was_begun(household: Household, plan: Plan) -> Bool {
+  household.stage(plan) is :under_way | :done | :collapsed
+}
+
 // Whether a plan was arranged because you'd said not yet, and was ended by a promise on the bulb.
 pub spec fn fell_to_a_promise(household: Household, plan: Plan) -> Bool {
   household.stage(plan) == :collapsed and match plan {

@@ -1,8 +1,9 @@
 // What the winter came to for each person, and how much of that was the bulb's doing.
 import ./moods { Mood }
+import ../rules/game { Game }
 import ../rules/household { Household, Stage }
 import ../rules/plans { Person, Plan, sources_of }
-import ../rules/rulebook { fell_to_a_promise }
+import ../rules/rulebook { fell_to_a_promise, was_begun }
 
 pub table Verdict | words: Str                                       | mood: Mood {
   untouched       | "The fortune never came near."                   | :calm
@@ -15,6 +16,35 @@ pub table Verdict | words: Str                                       | mood: Moo
   roofless        | "The fortune took the old roof, and never brought the new one." | :sad
   jobless         | "The fortune cost him a steady job, and found him no other." | :sad
   freed           | "The fortune lured him out of the brewery, and into work he likes." | :glad
+}
+
+// The opening's figures, which part the plans by whether they began with the bulb.
+pub data Tally { bulb_done: Int, bulb_lost: Int, other_done: Int, other_lost: Int }
+
+pub fn tally_of(game: Game) -> Tally {
+  claim result.bulb_done == count_of(game.household, :done, true)
+    and result.bulb_lost == count_of(game.household, :collapsed, true)
+    and result.other_done == count_of(game.household, :done, false)
+    and result.other_lost == count_of(game.household, :collapsed, false)
+
+  // No plan that was begun is left out, or counted twice.
+  claim if game.phase() == :spring {
+    result.bulb_done + result.bulb_lost + result.other_done + result.other_lost
+      == Plan.all.count(plan => was_begun(game.household, plan))
+  }
+
+  var tally = Tally { bulb_done: 0, bulb_lost: 0, other_done: 0, other_lost: 0 }
+  for plan in Plan.all {
+    match (game.household.begun_on_bulb.has(plan), game.household.stage(plan)) {
+      (true, :done) => tally.bulb_done += 1
+      (true, :collapsed) => tally.bulb_lost += 1
+      (false, :done) => tally.other_done += 1
+      (false, :collapsed) => tally.other_lost += 1
+      else => {}
+    }
+  }
+
+  tally
 }
 
 pub data Chapter {
@@ -53,7 +83,7 @@ fn plans_of(household: Household, person: Person) -> List<Plan> {
 }
 
 // The plans that the bulb set going, and that came to this stage.
-pub fn bulbs_plans(household: Household, stage: Stage) -> List<Plan> {
+fn bulbs_plans(household: Household, stage: Stage) -> List<Plan> {
   claim every plan: Plan {
     result.has(plan) == (household.stage(plan) == stage and household.begun_on_bulb.has(plan))
   }
@@ -133,4 +163,10 @@ spec fn is_fair(verdict: Verdict, household: Household, person: Person) -> Bool 
 
 spec fn bulb_left(household: Household, person: Person, plan: Plan, stage: Stage) -> Bool {
   plan.owner == person and household.begun_on_bulb.has(plan) and household.stage(plan) == stage
+}
+
+spec fn count_of(household: Household, stage: Stage, is_bulbs: Bool) -> Int {
+  Plan.all.count(
+    plan => household.stage(plan) == stage and household.begun_on_bulb.has(plan) == is_bulbs
+  )
 }

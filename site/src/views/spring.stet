@@ -5,7 +5,7 @@ import ./tulip { TulipIcon }
 import ../rules/plans { Person, Plan }
 import ../state
 import ../story/calendar { guilders }
-import ../story/chronicle { Chapter, bulbs_plans, chapter_of }
+import ../story/chronicle { Chapter, chapter_of, tally_of }
 import ../story/outcomes { outcome }
 
 pub view Chronicle() {
@@ -21,7 +21,7 @@ pub view Chronicle() {
 
 view Opening() {
   household = state.household
-  bulbs_deeds = bulbs_plans(household, :done).size
+  tally = tally_of(state.winter)
 
   <section class="opening">
     <p class="eyebrow">"April 1637"</p>
@@ -31,14 +31,14 @@ view Opening() {
       "tulip. It never brought in a single coin, and this is what it did."
     </p>
     <dl class="tally">
-      <div class="finished"><dt>"begun with the bulb, and done"</dt><dd>"{bulbs_deeds}"</dd></div>
-      <div class="fallen">
-        <dt>"begun with the bulb, and lost"</dt><dd>"{bulbs_plans(household, :collapsed).size}"</dd>
+      <div class="finished">
+        <dt>"begun with the bulb, and done"</dt><dd>"{tally.bulb_done}"</dd>
       </div>
+      <div class="fallen"><dt>"begun with the bulb, and lost"</dt><dd>"{tally.bulb_lost}"</dd></div>
       <div class="standing">
-        <dt>"begun without it, and done"</dt>
-        <dd>"{household.plans_at(:done).size - bulbs_deeds}"</dd>
+        <dt>"begun without it, and done"</dt><dd>"{tally.other_done}"</dd>
       </div>
+      <div class="fallen"><dt>"begun without it, and lost"</dt><dd>"{tally.other_lost}"</dd></div>
     </dl>
   </section>
 }

@@ -22,7 +22,7 @@ test "the chronicle credits the bulb only with what began from a promise" {
 
   // The bulb began the wedding, its four arrangements and Joris's notice. Coins began the trade and
   // its four, and a delay began the stall.
-  expect tab.texts(css(".tally dd")) == ["6", "3", "6"]
+  expect tab.texts(css(".tally dd")) == ["6", "3", "6", "0"]
   expect tab.count(css(".chapter li small")) == 6
   expect tab.texts(css(".chapter.lijsbet li")) == [
     "Lijsbet and Harmen are married. began with the bulb",
@@ -111,10 +111,10 @@ test "someone whom the bulb brought only a collapse is let down" {
   expect tab.attribute(css(".joris [data-mood]"), "data-mood") == "sad"
 }
 
-test "the opening doesn't blame the bulb for what a late yes undid" {
+test "the opening counts what a late yes undid apart from what began with the bulb" {
   tab = in_busy_winter(9)
   expect tab.count(css(".chapter li.collapsed")) == 4
-  expect tab.texts(css(".tally dd")) == ["12", "3", "1"]
+  expect tab.texts(css(".tally dd")) == ["12", "3", "1", "1"]
   expect tab.has_text(css(".opening"), "once worth ƒ5,200 has come up")
 }
 

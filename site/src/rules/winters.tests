@@ -18,6 +18,9 @@ pub const busy_winter: List<Grant> = [
   (4, :house, :promise),
 ]
 
+// Both are finished by the seventh dinner, which leaves ƒ50 and ƒ40 to pay in spring.
+pub const two_promises: List<Grant> = [(0, :wedding, :promise), (1, :apprenticeship, :promise)]
+
 // The moves up to the start of the week `until`. Requests that aren't granted are put off.
 pub fn moves_for(grants: [Grant], until: Int, last_week: LastWeek = 6) -> List<Move> {
   var game = Game(last_week), moves = List<Move>()

@@ -1,5 +1,7 @@
-import test_tabs { css }
-import ../playing { after_clicking, fund, next_week, not_yet, promise, spring_after }
+import test_tabs { BrowserTab, css }
+import ../playing { after_clicking, after_moves, fund, next_week, not_yet, promise, spring_after }
+import ../rules/game { LastWeek }
+import ../rules/winters { Grant, moves_for, two_promises }
 
 with test_tabs
 
@@ -19,4 +21,56 @@ test "spring counts a promise that coins have paid off among those that had been
   tab = spring_after([(2, :wedding, :promise), (3, :wedding, :fund)])
   expect tab.texts(css(".lijsbet .expected-coins")) == ["ƒ200 promised"]
   expect tab.texts(css(".count.expected dl")) == ["left to promise ƒ0 had been promised ƒ200"]
+}
+
+fn notice(tab: BrowserTab) -> List<Text> { tab.texts(css(".count.real .due")) }
+
+// What's said to be due as each dinner begins, at the crash and in spring.
+fn notices(grants: [Grant], last_week: LastWeek) -> List<Text> {
+  List.filled_by(
+    last_week + 3,
+    week => notice(after_moves(moves_for(grants, week, last_week), last_week)).join(""),
+  )
+}
+
+test "a promise is due from the dinner at which its work is finished, until spring" {
+  due = "ƒ40 due in spring"
+  expect notices([(2, :apprenticeship, :promise)], 8)
+    == ["", "", "", "", "", "", "", due, due, due, ""]
+}
+
+const nothing_due: List<(List<Grant>, LastWeek)> = [
+  ([(2, :apprenticeship, :promise)], 6),
+  ([(2, :apprenticeship, :fund)], 8),
+  ([(0, :wedding, :promise), (1, :wedding, :fund)], 6),
+]
+
+test "nothing is ever due for work that's unfinished, or that has coins set aside" {
+  (grants, last_week) = each(nothing_due)
+  expect notices(grants, last_week).all(words => words == "")
+}
+
+test "coins that are due can still be spent, and the notice then says what the chest lacks" {
+  (request, chest, lack) = each(("The family portrait", 2, 88), ("A home for Wim", 82, 8))
+  tab = after_moves(moves_for(two_promises, 6))
+  expect tab.texts(css(".count.real dd")) == ["ƒ342", "ƒ0", "ƒ18"]
+  expect notice(tab) == ["ƒ90 due in spring"]
+
+  for label in [not_yet, "The new roof", fund, request, fund] { tab.click(label) }
+  warning = "ƒ90 due in spring, ƒ{lack} more than the chest holds"
+  expect tab.texts(css(".count.real dd"))[0] == "ƒ{chest}" and notice(tab) == [warning]
+  tab.click(next_week)
+  expect tab.is_visible("Nobody bids.") and notice(tab) == [warning]
+}
+
+test "a chest that holds just what's due lacks nothing" {
+  // ƒ360 has come in, and the wine money and two jars take ƒ310 of it.
+  grants: List<Grant> = [
+    (0, :wedding, :promise),
+    (6, :manor, :promise),
+    (6, :portrait, :fund),
+    (6, :brother, :fund),
+  ]
+  tab = after_moves(moves_for(grants, 7))
+  expect tab.texts(css(".count.real dd"))[0] == "ƒ50" and notice(tab) == ["ƒ50 due in spring"]
 }

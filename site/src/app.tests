@@ -39,6 +39,10 @@ fn expect_shown(tab: BrowserTab, plain: PlainWinter) {
       if plain.has_crashed { ever_promised } else { plain.promised() },
     ].map(coins => "ƒ{coins.with_commas()}")
 
+  (due, lack) = (plain.due(), plain.due() - plain.chest)
+  warning = if lack > 0 { ", ƒ{lack} more than the chest holds" } else { "" }
+  expect tab.texts(css(".due")) == if due > 0 { ["ƒ{due} due in spring{warning}"] } else { [] }
+
   flowers = Plan.all.filter(plan => plain.of(plan).stage != :unheard)
   expect tab.count(css(".flower")) == flowers.size
   for plan in flowers {

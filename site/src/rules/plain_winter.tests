@@ -79,6 +79,13 @@ pub fn PlainWinter.set_aside(self) -> Int {
   Plan.all.filter(plan => @of(plan).was_funded and @of(plan).stage != :done).sum(plan => plan.cost)
 }
 
+// A quarter of each promise that work has been finished on, without coins set aside.
+pub fn PlainWinter.due(self) -> Int {
+  if @is_spring { return 0 }
+  finished = Plan.all.filter(plan => @of(plan).stage == :done and @of(plan).was_promised)
+  finished.filter(plan => not @of(plan).was_funded).sum(plan => plan.cost / 4)
+}
+
 pub fn PlainWinter.allows(self, move: Move) -> Bool {
   :answer(plan, answer) =
     move else return not @is_spring and @plans.all(each => each.stage != :asked)

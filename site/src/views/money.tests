@@ -1,7 +1,7 @@
 import test_tabs { BrowserTab, css }
 import ../playing { after_clicking, after_moves, fund, next_week, not_yet, promise, spring_after }
 import ../rules/game { LastWeek }
-import ../rules/winters { Grant, moves_for, two_promises }
+import ../rules/winters { Grant, moves_for, random_moves, two_promises }
 
 with test_tabs
 
@@ -73,4 +73,26 @@ test "a chest that holds just what's due lacks nothing" {
   ]
   tab = after_moves(moves_for(grants, 7))
   expect tab.texts(css(".count.real dd"))[0] == "ƒ50" and notice(tab) == ["ƒ50 due in spring"]
+}
+
+// The sum that comes after these words, or 0 if they aren't there.
+fn sum_after(words: Str, text: Str) -> Int {
+  (_, some(rest)) = text.cut_text("{words}ƒ") else return 0
+  rest.cut(' ').0.to_int() else panic("not a sum")
+}
+
+// This reads only the page, as a player would.
+test "spring takes no coin, and leaves no debt, that the crash didn't warn of" {
+  set_time_limit(120s)
+  seed = each(0..16)
+  moves = random_moves(seed, 8, reluctance: seed % 2)
+  tab = after_moves(moves[..moves.size - 2], last_week: 8)
+  warning = notice(tab).join("")
+  tab.click("Wait for spring")
+  lines = tab.texts(css(".accounts td")).chunks(4)
+  paid = lines
+    .filter(line => line[1].ends_with("toward the promise"))
+    .sum(line => line[3].to_int() else panic("not a sum"))
+  debt = sum_after("You still owe ", tab.texts(css(".accounts .prose"))[0])
+  expect (sum_after("", warning), sum_after(", ", warning)) == (paid + debt, debt)
 }

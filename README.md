@@ -28,6 +28,8 @@ Node 22.15 or later to serve or test.
   spring, and what the chest can't pay is a debt. A plan that has real coins set aside is paid for
   in full, and any promise for it is then off the books, though it still counts toward what "had
   been promised" once the market has turned.
+- Until spring, the real coins say what's due then for the work that's finished so far, and how much
+  more that is than the chest holds, if it's more. Those coins stay in the chest, and can be spent.
 - A week passes once every request has had an answer. One that was put off can be granted at a later
   dinner, and one that was promised can be backed with coins until it's done.
 - A plan is done once it has had its weeks. Whatever survives the crash is finished by spring, and
@@ -79,6 +81,9 @@ These hold for every winter, whatever moves are played or saved.
   plan doesn't collapse, and the crash changes no real coin.
 - Spring takes exactly a quarter of each promise that work was finished on, and what the chest lacks
   is the debt. There's no debt before spring, or while the chest has a coin.
+- What's due during the winter is a quarter of each such promise so far. At the crash it's exactly
+  what spring then takes from the chest plus what's still owed, and what the chest is said to lack
+  is exactly the debt.
 - A move is allowed just when the rules say so, down to the last coin, and one that isn't changes
   nothing. Until spring, some move is always allowed.
 - No request goes ahead without a yes. An arrangement begins the week after one of its sources
@@ -109,8 +114,8 @@ moves again, and also these:
 
 - The weeks that a plan still needs, and how each of its stems stands.
 - What each chapter says was promised and spent, and what had been promised in all.
-- That a save's moves are all replayed in order, and that the page then shows the right coins and
-  the right standing for each flower. A saved move that wasn't allowed leaves no trace.
+- That a save's moves are all replayed in order, and that the page then shows the right coins, what's
+  due, and the right standing for each flower. A saved move that wasn't allowed leaves no trace.
 
 Examples check the rest:
 

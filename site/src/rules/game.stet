@@ -1,13 +1,13 @@
 // One winter, played a move at a time. The rules of the brief are claimed here.
 import json { Json }
 import ./answers { Answer }
-import ./bulb { Bulb }
+import ./bulb { Bulb, settlement }
 import ./household { Household }
 import ./plans { Plan, requests_in }
 import ./purse { Purse }
 import ./rulebook {
   begins_with_bulb, came_in, has_support, is_after_crash, is_after_spring, is_answered,
-  is_week_later, may_answer, time_takes_no_support, was_begun,
+  is_week_later, may_answer, owed, time_takes_no_support, was_begun,
 }
 import ./seasons
 
@@ -99,6 +99,17 @@ pub fn Game.weeks_left(self, plan: Plan) -> Int {
   seasons.due_week(@household, plan) - min(@week, @last_week)
 }
 
+// What spring will ask of the chest for the work that's finished so far. The coins stay in the
+// chest until then, and can still be spent.
+pub fn Game.due(self) -> Int {
+  claim result == if @week == @last_week + 2 { 0 } else { owed(@household) }
+
+  if @phase() == :spring { return 0 }
+  seasons.finished_on_promise(@household).sum(plan => settlement(plan))
+}
+
+pub fn Game.shortfall(self) -> Int { max(@due() - @household.purse.chest, 0) }
+
 pub fn Game.allows(self, move: Move) -> Bool {
   claim never panics
   claim result == match move {
@@ -132,6 +143,12 @@ pub fn Game.play(edit self, move: Move) {
   }
 
   claim if @phase() == :crash { identical(@household.purse, before.purse) }
+
+  // Spring holds no surprise. What was due at the crash is paid from the chest or is still owed.
+  claim if old @phase() == :crash and @phase() == :spring {
+    old @due() == before.purse.chest - @household.purse.chest + @household.debt
+      and old @shortfall() == @household.debt
+  }
 
   // No request goes ahead without your yes.
   claim every plan: Plan {

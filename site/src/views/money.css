@@ -3,6 +3,7 @@
 .count {
   display: grid;
   grid-template-columns: auto minmax(0, 1fr);
+  align-content: start;
   align-items: center;
   gap: 0 1.25rem;
   padding: 0.45rem 0.9rem;
@@ -21,6 +22,9 @@ dl div { display: flex; gap: 0.3rem }
 dt { order: 1; color: var(--faint-ink); font-weight: 400 }
 dd { font-weight: 700 }
 
+.due { grid-column: 1 / -1; margin-top: 0.3rem; padding-top: 0.25rem; border-top: 1px solid var(--rule); font-size: 0.85rem }
+.due strong { color: var(--owed) }
+
 .bar { display: flex; height: 1rem; overflow: hidden; border-radius: 4px }
 .bar span { transition: flex-grow 0.5s }
 .in-chest { background: currentColor }
@@ -34,7 +38,8 @@ circle { fill: currentColor }
 
 @media (width < 40rem) {
   .money { gap: 0.5rem }
-  .count { grid-template-columns: 1fr; align-content: start; padding-inline: 0.6rem }
+  .count { grid-template-columns: 1fr; padding-inline: 0.6rem }
   .bar, svg { display: none }
-  dl { flex-direction: column; font-size: 0.78rem; line-height: 1.3 }
+  dl { flex-direction: column }
+  dl, .due { font-size: 0.78rem; line-height: 1.3 }
 }

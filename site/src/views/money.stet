@@ -25,7 +25,20 @@ view RealCoins() {
       <Figure label="set aside" coins={purse.set_aside()}/>
       <Figure label="spent" coins={purse.spent()}/>
     </dl>
+    <DueNotice/>
   </section>
+}
+
+view DueNotice() {
+  (due, shortfall) = (state.winter.due(), state.winter.shortfall())
+
+  if due == 0 { return }
+  <p class="due">
+    "{guilders(due)} due in spring"
+    if shortfall > 0 {
+      ", " <strong>"{guilders(shortfall)} more than the chest holds"</strong>
+    }
+  </p>
 }
 
 view ExpectedCoins() {

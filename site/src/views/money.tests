@@ -1,6 +1,6 @@
 import test_tabs { BrowserTab, css }
 import ../playing { after_clicking, after_moves, fund, next_week, not_yet, promise, spring_after }
-import ../rules/game { LastWeek }
+import ../rules/game { LastWeek, allowed_moves }
 import ../rules/winters { Grant, moves_for, random_moves, two_promises }
 
 with test_tabs
@@ -85,8 +85,8 @@ fn sum_after(words: Str, text: Str) -> Int {
 test "spring takes no coin, and leaves no debt, that the crash didn't warn of" {
   set_time_limit(120s)
   seed = each(0..16)
-  moves = random_moves(seed, 8, reluctance: seed % 2)
-  tab = after_moves(moves[..moves.size - 2], last_week: 8)
+  moves = allowed_moves(8, random_moves(seed, 8, reluctance: seed % 2))
+  tab = after_moves(moves[..moves.size - 1], last_week: 8)
   warning = notice(tab).join("")
   tab.click("Wait for spring")
   lines = tab.texts(css(".accounts td")).chunks(4)

@@ -5,7 +5,7 @@ import ../playing {
 }
 import ../rules/game { LastWeek }
 import ../rules/plain_winter { PlainWinter }
-import ../rules/winters { Grant, random_moves }
+import ../rules/winters { Grant, random_moves, two_promises }
 
 with test_tabs
 
@@ -235,4 +235,42 @@ test "the opening's figures add up to the plans that were ever under way" {
 
   figures = after_moves(moves, last_week).texts(css(".tally dd"))
   expect figures.sum(figure => figure.to_int() else panic("not a number")) == begun.size
+}
+
+test "the chest pays the earlier request first, and each chapter says what's still owed" {
+  grants: List<Grant> = [(6, :roof, :fund), (6, :portrait, :fund)]
+  tab = spring_after(two_promises + grants)
+  expect tab.texts(css(".lijsbet footer span"))
+    == ["ƒ200 promised", "ƒ12 really spent", "ƒ48 still owed"]
+  expect tab.texts(css(".pieter footer span"))
+    == ["ƒ160 promised", "ƒ8 really spent", "ƒ40 still owed"]
+  expect tab.count(css(".still-owed")) == 2
+  expect tab.has_text(css(".accounts"), "You still owe ƒ88 for")
+}
+
+test "someone whose sum was paid in full has nothing still owed" {
+  grants: List<Grant> = [(6, :roof, :fund), (6, :brother, :fund)]
+  tab = spring_after(two_promises + grants)
+  expect tab.texts(css(".lijsbet footer span")) == ["ƒ200 promised", "ƒ60 really spent"]
+  expect tab.texts(css(".pieter footer span"))
+    == ["ƒ160 promised", "ƒ40 really spent", "ƒ8 still owed"]
+  expect tab.count(css(".still-owed")) == 1
+}
+
+test "no chapter has anything still owed if the chest could pay" {
+  tab = spring_after([(2, :apprenticeship, :promise)], last_week: 8)
+  expect not tab.screen().contains("still owed")
+}
+
+test "the order of payment is that of the requests, and not of the promises or the deeds" {
+  // The trade is promised and finished first. The chest is left with ƒ42, for sums of ƒ50 and ƒ40.
+  tab = spring_after(
+    [
+      (0, :apprenticeship, :promise), (1, :wedding, :promise), (7, :shop, :fund),
+      (7, :brother, :fund),
+    ],
+    last_week: 7,
+  )
+  expect tab.texts(css(".lijsbet .still-owed, .pieter .still-owed"))
+    == ["ƒ8 still owed", "ƒ40 still owed"]
 }

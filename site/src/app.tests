@@ -2,7 +2,7 @@ import test_tabs { BrowserTab, css, open_tab }
 import ./playing { after_clicking, after_moves, fund, promise, put_off_until_crash }
 import ./rules/game { LastWeek }
 import ./rules/plain_winter { PlainWinter }
-import ./rules/plans { Plan }
+import ./rules/plans { Person, Plan }
 import ./rules/winters { random_moves }
 
 with test_tabs
@@ -42,6 +42,14 @@ fn expect_shown(tab: BrowserTab, plain: PlainWinter) {
   (due, lack) = (plain.due(), plain.due() - plain.chest)
   warning = if lack > 0 { ", ƒ{lack} more than the chest holds" } else { "" }
   expect tab.texts(css(".due")) == if due > 0 { ["ƒ{due} due in spring{warning}"] } else { [] }
+
+  if plain.is_spring {
+    for person in Person.all {
+      owed = Plan.all.filter(plan => plan.owner == person).sum(plan => plain.of(plan).unpaid)
+      expect tab.texts(css(".{person.name} .still-owed"))
+        == if owed > 0 { ["ƒ{owed} still owed"] } else { [] }
+    }
+  }
 
   flowers = Plan.all.filter(plan => plain.of(plan).stage != :unheard)
   expect tab.count(css(".flower")) == flowers.size

@@ -42,6 +42,7 @@ pub data PlainPlan {
   was_promised: Bool = false,
   was_funded: Bool = false,
   is_bulbs_doing: Bool = false,
+  unpaid: Int = 0,
 }
 
 pub data PlainWinter {
@@ -173,9 +174,15 @@ fn PlainWinter.bring_spring(edit self) {
   @is_spring = true
   for plan in Plan.all {
     if @of(plan).stage == :under_way { @of(plan).stage = :done }
-    if @of(plan).stage == :done and not @of(plan).was_funded { @chest -= plan.cost / 4 }
   }
 
-  @debt = max(-@chest, 0)
-  @chest += @debt
+  for week in 0..@dinners {
+    for plan in requests_in(week) {
+      if @of(plan).stage != :done or @of(plan).was_funded { continue }
+      @chest -= plan.cost / 4
+      @of(plan).unpaid = max(-@chest, 0)
+      @chest += @of(plan).unpaid
+      @debt += @of(plan).unpaid
+    }
+  }
 }

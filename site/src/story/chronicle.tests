@@ -64,10 +64,10 @@ test "each chapter has its person's promises and costs, less any that are still 
 ) {
   moves = random_moves(seed, last_week, reluctance: each(0, 6))
   household = replay(last_week, moves).household
-  var plain = PlainWinter(last_week + 1), unpaid = 0
+  var plain = PlainWinter(last_week + 1)
   for move in moves { plain.play(move) }
   for person in Person.all {
-    var promised = 0, paid = 0, due = 0
+    var promised = 0, paid = 0
     for plan in Plan.all.filter(plan => plan.owner == person) {
       if plain.of(plan).was_promised {
         promised += plan.cost
@@ -77,16 +77,13 @@ test "each chapter has its person's promises and costs, less any that are still 
       if plain.of(plan).was_funded {
         paid += plan.cost
       } else if plain.of(plan).stage == :done {
-        due += plan.cost / 4
+        paid += plan.cost / 4 - plain.of(plan).unpaid
       }
     }
 
     chapter = chapter_of(household, person)
-    expect chapter.promised == promised and paid <= chapter.spent <= paid + due
-    unpaid += paid + due - chapter.spent
+    expect chapter.promised == promised and chapter.spent == paid
   }
-
-  expect unpaid == plain.debt
 }
 
 // This watches the winter as it's played, so it doesn't depend on how the chronicle finds a loss.

@@ -82,7 +82,7 @@ fn sum_after(words: Str, text: Str) -> Int {
 }
 
 // This reads only the page, as a player would.
-test "spring takes no coin, and leaves no debt, that the crash didn't warn of" {
+test "the crash warns of all that spring takes or leaves owing, and the chapters have every debt" {
   set_time_limit(120s)
   seed = each(0..16)
   moves = allowed_moves(8, random_moves(seed, 8, reluctance: seed % 2))
@@ -95,4 +95,5 @@ test "spring takes no coin, and leaves no debt, that the crash didn't warn of" {
     .sum(line => line[3].to_int() else panic("not a sum"))
   debt = sum_after("You still owe ", tab.texts(css(".accounts .prose"))[0])
   expect (sum_after("", warning), sum_after(", ", warning)) == (paid + debt, debt)
+  expect tab.texts(css(".chapter .still-owed")).sum(words => sum_after("", words)) == debt
 }

@@ -30,6 +30,8 @@ Node 22.15 or later to serve or test.
   been promised" once the market has turned.
 - Until spring, the real coins say what's due then for the work that's finished so far, and how much
   more that is than the chest holds, if it's more. Those coins stay in the chest, and can be spent.
+- In spring the chest pays what's due in the order in which the requests were first made. A
+  person's chapter says what's still owed for them, if anything is.
 - A week passes once every request has had an answer. One that was put off can be granted at a later
   dinner, and one that was promised can be backed with coins until it's done.
 - A plan is done once it has had its weeks. Whatever survives the crash is finished by spring, and
@@ -80,7 +82,8 @@ These hold for every winter, whatever moves are played or saved.
 - Coins that are set aside cover a plan's whole price, and are spent just when it's done. Such a
   plan doesn't collapse, and the crash changes no real coin.
 - Spring takes exactly a quarter of each promise that work was finished on, and what the chest lacks
-  is the debt. There's no debt before spring, or while the chest has a coin.
+  is the debt. Each request gets what the earlier ones have left. There's no debt before spring, or
+  while the chest has a coin.
 - What's due during the winter is a quarter of each such promise so far. At the crash it's exactly
   what spring then takes from the chest plus what's still owed, and what the chest is said to lack
   is exactly the debt.
@@ -96,6 +99,8 @@ These hold for every winter, whatever moves are played or saved.
 - Each person's chapter has all of their deeds, losses and put-off requests, and nobody else's. Its
   verdict fits what became of the plans that began with the bulb. If the bulb left them a deed or a
   collapse, it also tells whether a promise ended another of their plans.
+- A chapter's debt is what was left unpaid for that person's requests, and the chapters' debts add
+  up to the account book's.
 - Starting a winter, making a move, replaying a save and working out how each plan stands all come
   to an end, without a panic.
 
@@ -115,7 +120,9 @@ moves again, and also these:
 - The weeks that a plan still needs, and how each of its stems stands.
 - What each chapter says was promised and spent, and what had been promised in all.
 - That a save's moves are all replayed in order, and that the page then shows the right coins, what's
-  due, and the right standing for each flower. A saved move that wasn't allowed leaves no trace.
+  due, each chapter's debt and the right standing for each flower. A saved move that wasn't allowed
+  leaves no trace.
+- That the account book's lines toward promises, and its debt, add up to what the crash showed.
 
 Examples check the rest:
 

@@ -1,7 +1,7 @@
 // One winter, played a move at a time. The rules of the brief are claimed here.
 import json { Json }
 import ./answers { Answer }
-import ./bulb { Bulb, settlement }
+import ./bulb { Bulb }
 import ./household { Household }
 import ./plans { Plan, requests_in }
 import ./purse { Purse }
@@ -70,7 +70,11 @@ pub type Game {
   claim came_in(@household.purse) == 240 + 20 * min(@week, @last_week)
   claim @household.bulb.peak == seasons.price_in(min(@week, @last_week))
   // Nobody is in debt before spring, or while there's a coin in the chest.
-  claim if @household.debt > 0 { @week == @last_week + 2 and @household.purse.chest == 0 }
+  claim if @week < @last_week + 2 {
+    @household.debts.is_empty()
+  } else {
+    @household.debt() == 0 or @household.purse.chest == 0
+  }
 
 pub fn Game.new(last_week: LastWeek) -> Game {
   claim never panics
@@ -105,7 +109,7 @@ pub fn Game.due(self) -> Int {
   claim result == if @week == @last_week + 2 { 0 } else { owed(@household) }
 
   if @phase() == :spring { return 0 }
-  seasons.finished_on_promise(@household).sum(plan => settlement(plan))
+  Plan.all.sum(plan => seasons.due_for(@household, plan))
 }
 
 pub fn Game.shortfall(self) -> Int { max(@due() - @household.purse.chest, 0) }
@@ -146,8 +150,8 @@ pub fn Game.play(edit self, move: Move) {
 
   // Spring holds no surprise. What was due at the crash is paid from the chest or is still owed.
   claim if old @phase() == :crash and @phase() == :spring {
-    old @due() == before.purse.chest - @household.purse.chest + @household.debt
-      and old @shortfall() == @household.debt
+    old @due() == before.purse.chest - @household.purse.chest + @household.debt()
+      and old @shortfall() == @household.debt()
   }
 
   // No request goes ahead without your yes.

@@ -17,12 +17,14 @@ pub data Household {
   bulb: Bulb,
   // The requests that began with a promise, and the arrangements that grew only from those.
   begun_on_bulb: Set<Plan> = Set(),
-  // What the chest couldn't settle in spring.
-  debt: Size = 0,
+  // What the chest couldn't settle of each promise in spring.
+  debts: Map<Plan, Size> = Map(),
 }
 
 pub fn Household.stage(self, plan: Plan) -> Stage { @progress.get(plan)?.stage else :unheard }
 pub fn Household.since(self, plan: Plan) -> Size { @progress.get(plan)?.since else 0 }
+pub fn Household.debt_on(self, plan: Plan) -> Size { @debts.get(plan) else 0 }
+pub fn Household.debt(self) -> Int { Plan.all.sum(plan => @debt_on(plan)) }
 
 pub fn Household.plans_at(self, stage: Stage) -> List<Plan> {
   claim every plan: Plan { result.has(plan) == (@stage(plan) == stage) }

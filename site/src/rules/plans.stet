@@ -65,6 +65,15 @@ claim every week: Int {
   every plan in requests_in(week) { plan.is_request() }
 }
 
+// The requests are listed in the order in which they're made, which is the one that spring pays in.
+claim every week in 0..9 {
+  every later in (week + 1)..9 {
+    every plan in requests_in(week) {
+      every other in requests_in(later) { Int(plan) < Int(other) }
+    }
+  }
+}
+
 // A plan can rest on a promise against the bulb, on real coins, on another plan, or on the fact
 // that you have put another plan off.
 pub type Source = bulb | coins | plan(Plan) | delay(Plan)

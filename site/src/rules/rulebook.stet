@@ -119,28 +119,30 @@ pub spec fn is_answered(
 
 // A promise takes only its wine money from the chest, and a jar takes nothing from the bulb.
 spec fn is_charged(before: Household, now: Household, plan: Plan, answer: Answer) -> Bool {
-  now.debt == before.debt and came_in(now.purse) == came_in(before.purse) and match answer {
-    :promise => now.purse.chest == before.purse.chest - plan.cost / 20
-      and identical(now.purse.jars, before.purse.jars)
-      and now.bulb.peak == before.bulb.peak
-      and now.bulb.has_crashed == before.bulb.has_crashed
-      and every other: Plan {
-        now.bulb.promises.has(other) == (other == plan or before.bulb.promises.has(other))
-      }
-    :fund => now.purse.chest == before.purse.chest - plan.cost
-      and identical(now.bulb, before.bulb)
-      and every other: Plan {
-        now.purse.jars.has(other) == (other == plan or before.purse.jars.has(other))
-      }
-    :postpone => has_same_coins(before, now)
-  }
+  identical(now.debts, before.debts)
+    and came_in(now.purse) == came_in(before.purse)
+    and match answer {
+      :promise => now.purse.chest == before.purse.chest - plan.cost / 20
+        and identical(now.purse.jars, before.purse.jars)
+        and now.bulb.peak == before.bulb.peak
+        and now.bulb.has_crashed == before.bulb.has_crashed
+        and every other: Plan {
+          now.bulb.promises.has(other) == (other == plan or before.bulb.promises.has(other))
+        }
+      :fund => now.purse.chest == before.purse.chest - plan.cost
+        and identical(now.bulb, before.bulb)
+        and every other: Plan {
+          now.purse.jars.has(other) == (other == plan or before.purse.jars.has(other))
+        }
+      :postpone => has_same_coins(before, now)
+    }
 }
 
 // A week adds its wages to the chest, whatever the bulb is worth, and brings no plan down.
 pub spec fn is_week_later(before: Household, now: Household, week: Int) -> Bool {
   now.purse.chest == before.purse.chest + 20
     and came_in(now.purse) == came_in(before.purse) + 20
-    and now.debt == before.debt
+    and identical(now.debts, before.debts)
     and has_paid_bills(before, now)
     and every plan: Plan {
       has_reached(before, now, plan, stage_after_week(before, plan, week), week)
@@ -161,7 +163,7 @@ spec fn stage_after_week(before: Household, plan: Plan, week: Int) -> Stage {
 pub spec fn is_after_crash(before: Household, now: Household, week: Int) -> Bool {
   has_lost_the_bulb(before, now)
     and identical(now.bulb.promises, before.bulb.promises)
-    and now.debt == before.debt
+    and identical(now.debts, before.debts)
     and every plan: Plan { has_stood_or_fallen(before, now, plan, week) }
 }
 
@@ -178,7 +180,8 @@ pub spec fn has_lost_the_bulb(before: Household, now: Household) -> Bool {
 pub spec fn is_after_spring(before: Household, now: Household, week: Int) -> Bool {
   now.purse.chest == max(before.purse.chest - owed(before), 0)
     and came_in(now.purse) == came_in(before.purse)
-    and now.debt == before.debt + max(owed(before) - before.purse.chest, 0)
+    and now.debt() == max(owed(before) - before.purse.chest, 0)
+    and (every plan: Plan { now.debt_on(plan) == left_unpaid(before, plan) })
     and has_paid_bills(before, now)
     and every plan: Plan {
       stage = before.stage(plan)
@@ -186,13 +189,21 @@ pub spec fn is_after_spring(before: Household, now: Household, week: Int) -> Boo
     }
 }
 
-// A quarter of each promise that's still on the books for finished work.
-pub spec fn owed(household: Household) -> Int {
-  Plan.all.sum(plan => if household.stage(plan) == :done and household.bulb.promises.has(plan) {
+pub spec fn owed(household: Household) -> Int { Plan.all.sum(plan => owed_for(household, plan)) }
+
+// A quarter of a promise that's still on the books for finished work.
+pub spec fn owed_for(household: Household, plan: Plan) -> Int {
+  if household.stage(plan) == :done and household.bulb.promises.has(plan) {
     plan.cost / 4
   } else {
     0
-  })
+  }
+}
+
+// A request gets what the earlier ones have left in the chest.
+pub spec fn left_unpaid(household: Household, plan: Plan) -> Int {
+  earlier = Plan.all[..Int(plan)].sum(other => owed_for(household, other))
+  max(owed_for(household, plan) - max(household.purse.chest - earlier, 0), 0)
 }
 
 // A jar is emptied when its plan is done, and only that takes a promise off the books.
@@ -209,7 +220,7 @@ pub spec fn came_in(purse: Purse) -> Int { purse.book.sum(entry => entry.receive
 pub spec fn has_same_coins(before: Household, now: Household) -> Bool {
   identical(now.purse, before.purse)
     and identical(now.bulb, before.bulb)
-    and now.debt == before.debt
+    and identical(now.debts, before.debts)
 }
 
 // Whether a plan is now at this stage, and dated this week just if that's a change.

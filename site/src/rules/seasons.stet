@@ -4,7 +4,7 @@ import ./household { Household }
 import ./plans { Plan, requests_in, sources_of }
 import ./rulebook {
   begins_with_bulb, came_in, has_other_support, has_paid_bills, has_reached, has_same_coins,
-  has_support, is_after_spring, is_week_later, owed,
+  has_support, is_after_spring, is_week_later, left_unpaid, owed, owed_for,
 }
 
 pub const weekly_wages = 20
@@ -99,7 +99,8 @@ fn finish_work(edit household: Household, week: Size, is_spring: Bool = false) {
 
 spec fn has_only_paid_bills(start: Household, now: Household) -> Bool {
   has_paid_bills(start, now)
-    and (now.purse.chest, now.debt) == (start.purse.chest, start.debt)
+    and now.purse.chest == start.purse.chest
+    and identical(now.debts, start.debts)
     and came_in(now.purse) == came_in(start.purse)
     and (now.bulb.peak, now.bulb.has_crashed) == (start.bulb.peak, start.bulb.has_crashed)
 }
@@ -174,33 +175,65 @@ pub fn bring_spring(edit household: Household, week: Size) {
   }
 
   proved require every plan: Plan { not household.is_stranded(plan) }
+  proved require household.debts.is_empty()
   claim is_after_spring(old household, household, week)
   claim (household.bulb.peak, household.bulb.has_crashed)
     == old (household.bulb.peak, household.bulb.has_crashed)
 
   finish_work(edit household, week, is_spring: true)
-  prove owed(household) == owed(old household)
-  spec start = household
-  notes = finished_on_promise(household)
-  for at, plan in notes {
-    invariant household.purse.chest
-      == max(start.purse.chest - notes[..at].sum(note => note.cost / 4), 0)
-    invariant household.debt
-      == start.debt + max(notes[..at].sum(note => note.cost / 4) - start.purse.chest, 0)
 
-    paid = min(settlement(plan), household.purse.chest)
+  // What's finished only now had a jar, so it adds nothing to what's owed.
+  prove every plan: Plan { owed_for(household, plan) == owed_for(old household, plan) }
+  prove owed(household) == owed(old household)
+  prove every plan: Plan {
+    left_unpaid(household, plan) == left_unpaid(old household, plan)
+  } by {
+    sum_same(
+      Plan.all[..Int(plan)],
+      other => owed_for(household, other),
+      other => owed_for(old household, other),
+    )
+  }
+
+  settle_promises(edit household, week)
+}
+
+// The chest pays in the order in which the requests were made.
+fn settle_promises(edit household: Household, week: Size) {
+  spec start = old household
+  proved require household.debts.is_empty()
+  claim household.purse.chest == max(start.purse.chest - owed(start), 0)
+  claim household.debt() == max(owed(start) - start.purse.chest, 0)
+  claim every plan: Plan { household.debt_on(plan) == left_unpaid(start, plan) }
+  claim came_in(household.purse) == came_in(start.purse)
+    and identical(household.purse.jars, start.purse.jars)
+
+  for at, plan in Plan.all {
+    invariant household.purse.chest
+      == max(start.purse.chest - Plan.all[..at].sum(other => owed_for(start, other)), 0)
+    invariant household.debt()
+      == max(Plan.all[..at].sum(other => owed_for(start, other)) - start.purse.chest, 0)
+    invariant every other: Plan {
+      household.debt_on(other) == if Int(other) < at { left_unpaid(start, other) } else { 0 }
+    }
+
+    spec before = household
+    due = due_for(household, plan)
+    paid = min(due, household.purse.chest)
     if paid > 0 { household.purse.pay(week, :note(plan), paid) }
-    household.debt += settlement(plan) - paid
+    if paid < due { household.debts[plan] = due - paid }
+    proof sum_differs_at(
+      Plan.all,
+      at,
+      other => before.debt_on(other),
+      other => household.debt_on(other),
+    )
   }
 }
 
-pub fn finished_on_promise(household: Household) -> List<Plan> {
-  claim result.sum(note => note.cost / 4) == owed(household)
+pub fn due_for(household: Household, plan: Plan) -> Size {
+  claim result == owed_for(household, plan)
 
-  proof filter_sum(
-    Plan.all,
-    plan => household.stage(plan) == :done and household.bulb.promises.has(plan),
-    note => note.cost / 4,
-  )
-  Plan.all.filter(plan => household.stage(plan) == :done and household.bulb.promises.has(plan))
+  is_due = household.stage(plan) == :done and household.bulb.promises.has(plan)
+  if is_due { settlement(plan) } else { 0 }
 }

@@ -27,13 +27,13 @@ test "the same wedding collapses in a short winter and is held in a longer one" 
 test "spring settles finished work at a quarter, and owes nothing for what fell" {
   household = played([(0, :wedding, :promise), (2, :coach, :promise)], 8).household
   expect (household.stage(:wedding), household.stage(:coach)) == (:done, :collapsed)
-  expect (household.purse.chest, household.debt) == (240 + 6 * 20 - 10 - 20 - 50, 0)
+  expect (household.purse.chest, household.debt()) == (240 + 6 * 20 - 10 - 20 - 50, 0)
 }
 
 test "what the chest can't settle is a debt, and the deed stands" {
   grants: List<Grant> = [(0, :wedding, :promise), (6, :shop, :fund), (6, :brother, :fund)]
   household = played(grants, 8).household
-  expect (household.purse.chest, household.debt) == (0, 20)
+  expect (household.purse.chest, household.debt()) == (0, 20)
   expect household.stage(each(Plan.wedding, Plan.shop, Plan.brother)) == :done
 }
 

@@ -55,7 +55,7 @@ fn expect_same(game: Game, plain: PlainWinter) {
   (purse, bulb) = (household.purse, household.bulb)
   expect every_move().filter(move => game.allows(move))
     == every_move().filter(move => plain.allows(move))
-  expect (purse.chest, purse.set_aside(), household.debt)
+  expect (purse.chest, purse.set_aside(), household.debt())
     == (plain.chest, plain.set_aside(), plain.debt)
   expect (bulb.price(), bulb.promised()) == (plain.price(), plain.promised())
   expect household.at_risk() == Plan.all.filter(plan => plain.is_adrift(plan, true))
@@ -132,5 +132,5 @@ test "only savings and wages come in, and each plan costs what its answers said"
   spring = states[states.size - 1].household
   income = 240 + 20 * last_week
   expect spring.purse.received() == income
-  expect (spring.purse.chest, spring.debt) == (max(income - cost, 0), max(cost - income, 0))
+  expect (spring.purse.chest, spring.debt()) == (max(income - cost, 0), max(cost - income, 0))
 }

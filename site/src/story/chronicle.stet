@@ -54,10 +54,12 @@ pub data Chapter {
   plans: List<Plan>,
   promised: Int,
   spent: Int,
+  owed: Int,
 }
 
 pub fn chapter_of(household: Household, person: Person) -> Chapter {
   claim result.person == person and is_fair(result.verdict, household, person)
+  claim result.owed == debt_for(household, person)
 
   claim every plan: Plan {
     result.plans.has(plan) == is_in_chapter(household, person, plan)
@@ -70,8 +72,14 @@ pub fn chapter_of(household: Household, person: Person) -> Chapter {
     verdict: verdict_of(household, person, plans),
     promised: plans.filter(plan => household.begun_on_bulb.has(plan)).sum(plan => plan.cost),
     spent: entries.sum(entry => entry.spent),
+    owed: Plan.all.filter(plan => plan.owner == person).sum(plan => household.debt_on(plan)),
     plans,
   }
+}
+
+// Every guilder of the account book's debt is in just one chapter.
+pub proof fn debts_add_up(household: Household) {
+  claim Person.all.sum(person => debt_for(household, person)) == household.debt()
 }
 
 fn plans_of(household: Household, person: Person) -> List<Plan> {
@@ -169,4 +177,8 @@ spec fn count_of(household: Household, stage: Stage, is_bulbs: Bool) -> Int {
   Plan.all.count(
     plan => household.stage(plan) == stage and household.begun_on_bulb.has(plan) == is_bulbs
   )
+}
+
+spec fn debt_for(household: Household, person: Person) -> Int {
+  Plan.all.sum(plan => if plan.owner == person { household.debt_on(plan) } else { 0 })
 }

@@ -25,8 +25,8 @@ pub view Accounts() {
     <p class="prose">
       "{guilders(purse.received())} came in and {guilders(purse.spent())} went out, which leaves "
       "{guilders(purse.chest)} in the chest. "
-      if state.household.debt > 0 {
-        "You still owe {guilders(state.household.debt)} for work that was finished."
+      if state.household.debt() > 0 {
+        "You still owe {guilders(state.household.debt())} for work that was finished."
       } else {
         "You owe nothing."
       }

@@ -26,7 +26,9 @@ li { display: flex; align-items: start; gap: 0.5rem; margin: 0; color: var(--fai
 li.done { color: var(--ink) }
 li small { padding: 0 0.4rem; border: 1px dashed; border-radius: 1rem; color: var(--expected); font: 0.7rem var(--font-sans); white-space: nowrap }
 
-footer { display: flex; justify-content: space-between; padding-top: 0.5rem; border-top: 1px solid var(--rule); font-size: 0.85rem; font-weight: 600 }
+footer { display: flex; flex-wrap: wrap; justify-content: end; gap: 0 0.75rem; padding-top: 0.5rem; border-top: 1px solid var(--rule); font-size: 0.85rem; font-weight: 600 }
+footer .expected-coins { margin-inline-end: auto }
+.still-owed { color: var(--owed) }
 
 @media (width < 40rem) {
   .tally { display: grid; grid-template-columns: 1fr 1fr; gap: 0.6rem 1rem }

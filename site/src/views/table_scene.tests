@@ -1,5 +1,8 @@
 import test_tabs { css }
-import ../playing { after_clicking, next_week, not_yet, promise }
+import ../playing { after_clicking, after_moves, next_week, not_yet, promise }
+import ../rules/answers { Answer }
+import ../rules/plans { Plan }
+import ../rules/winters { moves_for }
 
 test "the asker stands, and those who were answered show it" with test_tabs {
   tab = after_clicking([promise, not_yet])
@@ -21,4 +24,24 @@ test "backing the wedding gets a reply of its own, which a reload keeps" with te
   expect second != thanks and second[0].starts_with("Lijsbet: ")
   tab.reload()
   expect tab.texts(css(".reply")) == second
+}
+
+// The reply to the last of these answers, at a seventh dinner before which all was put off.
+fn reply_after(plan: Plan, answers: [Answer]) -> Text {
+  moves = moves_for([], 6) + answers.map(answer => :answer(plan, answer))
+  after_moves(moves).texts(css(".reply")).join("")
+}
+
+// The chest can never both pay the wine money and back a dearer request.
+test "a first yes of either kind gets the same thanks, and no other reply is heard twice"
+    with test_tabs {
+  var heard = Set<Text>()
+  for plan in Plan.all.filter(plan => plan.is_request() and plan.cost < 400) {
+    thanks = reply_after(plan, [:promise])
+    expect reply_after(plan, [:fund]) == thanks
+    for words in [thanks, reply_after(plan, [:promise, :fund])] {
+      expect words.starts_with("{plan.owner.title}: “") and not heard.has(words)
+      heard.add(words)
+    }
+  }
 }

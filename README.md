@@ -33,7 +33,8 @@ Node 22.15 or later to serve or test.
 - In spring the chest pays what's due in the order in which the requests were first made. A
   person's chapter says what's still owed for them, if anything is.
 - A week passes once every request has had an answer. One that was put off can be granted at a later
-  dinner, and one that was promised can be backed with coins until it's done.
+  dinner, and one that was promised can be backed with coins until it's done. Backing it gets a
+  reply of its own.
 - A plan is done once it has had its weeks. Whatever survives the crash is finished by spring, and
   nothing new begins after it.
 - A plan began with the bulb if it was granted with a promise, or arranged only on the strength of
@@ -128,8 +129,9 @@ Examples check the rest:
 
 - That every flower of a few random winters opens, with its own title and standing.
 - Whose each plan is, and that every request is made once, by the seventh dinner.
-- The news, the crash's figures, the chronicle's words and faces, the lines of the account book, and
-  which roof and keepsakes are in the spring picture. How the pictures look was judged by eye.
+- The news, the replies, the crash's figures, the chronicle's words and faces, the lines of the
+  account book, and which roof and keepsakes are in the spring picture. How the pictures look was
+  judged by eye.
 - Saving, a full device, two tabs at once, and taking an answer back. The compiler checks that every
   save goes through the one function that looks for a newer one.
 - That a winter can have seven, eight or nine dinners, and that the seventh doesn't tell which. The

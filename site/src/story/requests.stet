@@ -1,5 +1,6 @@
 // What people say when they ask, and when they're answered. Only requests have these lines.
 import ../rules/answers { Answer }
+import ../rules/household { Household }
 import ../rules/plans { Plan }
 
 pub table plea(plan: Plan) -> Str {
@@ -16,8 +17,13 @@ pub table plea(plan: Plan) -> Str {
   else            => ""
 }
 
-pub fn reply(plan: Plan, answer: Answer) -> Str {
-  if answer == :postpone { sigh(plan) } else { thanks(plan) }
+// The household is as the answer has left it.
+pub fn reply(household: Household, plan: Plan, answer: Answer) -> Text {
+  match answer {
+    :postpone => sigh(plan)
+    :fund if household.bulb.promises.has(plan) => relief(plan)
+    :promise | :fund => thanks(plan)
+  }
 }
 
 table thanks(plan: Plan) -> Str {
@@ -31,6 +37,21 @@ table thanks(plan: Plan) -> Str {
   :house          => "Eleven windows. I shall look out of them all."
   :press          => "You shall have your name in capitals."
   :manor          => "I’ve always felt that I was meant to have swans."
+  else            => ""
+}
+
+// For real coins behind a plan that was already promised.
+table relief(plan: Plan) -> Str {
+  :wedding        => "Real coins! Now Harmen’s mother can stop counting our spoons."
+  :apprenticeship => "In silver? The printer may even learn my name."
+  :roof           => "That’s better. I never cared to sleep under a tulip."
+  :shop           => "Then I’ll have the sign done in paint, and not in chalk."
+  :brother        => "Then it’s certain? I hadn’t dared to make up his bed."
+  :coach          => "Ready money? How quaint. Don’t let the neighbours hear."
+  :portrait       => "If we’re paying in silver, he can leave out the wrinkles too."
+  :house          => "Then I shall measure for curtains. Eleven pairs."
+  :press          => "Real money! I’ll print you a receipt, with a border."
+  :manor          => "Since you insist on paying, I shall have the moat deepened."
   else            => ""
 }
 

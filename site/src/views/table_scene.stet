@@ -24,7 +24,7 @@ pub view TableScene() {
     <p class="reply" role="status">
       if state.last_move is some(:answer(plan, answer)) {
         <b>"{plan.owner.title}: "</b>
-        "“{reply(plan, answer)}”"
+        "“{reply(state.household, plan, answer)}”"
       } else if state.household.bulb.has_crashed {
         "Nobody is hungry."
       } else {

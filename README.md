@@ -49,23 +49,51 @@ Node 22.15 or later to serve or test.
   its tabs share it. One that has missed another's moves catches up when it next tries to save,
   and changes nothing.
 
-A request rests on a promise or on real coins. An arrangement begins the week after one of these
-holds:
+These prices and weeks are rules too, and the tests read them from the three tables here.
 
-| Arrangement | Rests on | Leads to |
+| Dinner | 1 | 2 | 3 | 4 | 5 | 6 | 7 | 8 | 9 |
+|-|-|-|-|-|-|-|-|-|-|
+| The bulb | ƒ240 | ƒ400 | ƒ640 | ƒ1,000 | ƒ1,600 | ƒ2,500 | ƒ3,800 | ƒ5,200 | ƒ6,700 |
+
+A request rests on a promise or on real coins. They're made in this order:
+
+| Request | Price | Weeks | Dinner |
+|-|-|-|-|
+| The wedding | ƒ200 | 6 | 1 |
+| The apprenticeship | ƒ160 | 5 | 1 |
+| The new roof | ƒ180 | 5 | 1 |
+| The linen shop | ƒ240 | 7 | 2 |
+| A home for Wim | ƒ80 | 4 | 3 |
+| The gilded coach | ƒ400 | 9 | 3 |
+| The family portrait | ƒ160 | 4 | 4 |
+| The canal house | ƒ800 | 8 | 5 |
+| The printing press | ƒ200 | 5 | 6 |
+| The country manor | ƒ1,200 | 10 | 7 |
+
+An arrangement begins the week after one of its sources holds:
+
+| Arrangement | Weeks | Rests on |
 |-|-|-|
-| Taming a mare | the coach | a carter's round |
-| Quitting the brewery | the coach or the manor | |
-| Learning to dance | the manor or the canal house | a second courtship |
-| Carving a bedstead | the canal house or the wedding | a bridal quilt |
-| Learning lace | the wedding being put off | a lace school |
-| Ending a feud | the wedding or the portrait | Aagje's long visit |
-| Stripping the thatch | the roof | |
-| An attic bedroom | the roof or a home for Wim | Aagje's long visit |
-| A market stall | the shop being put off | |
-| Learning to read | the shop or the apprenticeship | teaching the orphans |
-| Signing on for the Indies | the apprenticeship being put off | learning the stars |
-| A tulip pamphlet | the apprenticeship or the press | a ballad for the fair |
+| Taming a mare | 4 | the coach |
+| Quitting the brewery | 2 | the coach or the manor |
+| Learning to dance | 3 | the manor or the canal house |
+| Carving a bedstead | 7 | the canal house or the wedding |
+| Learning lace | 3 | the wedding being put off |
+| Ending a feud | 3 | the wedding or the portrait |
+| Stripping the thatch | 1 | the roof |
+| An attic bedroom | 6 | the roof or a home for Wim |
+| A market stall | 5 | the shop being put off |
+| Learning to read | 3 | the shop or the apprenticeship |
+| Signing on for the Indies | 4 | the apprenticeship being put off |
+| A tulip pamphlet | 7 | the apprenticeship or the press |
+| A carter’s round | 4 | taming a mare |
+| A second courtship | 4 | learning to dance |
+| A bridal quilt | 7 | carving a bedstead |
+| A lace school | 4 | learning lace |
+| Aagje’s long visit | 6 | ending a feud or an attic bedroom |
+| Teaching the orphans | 5 | learning to read |
+| Learning the stars | 2 | signing on for the Indies |
+| A ballad for the fair | 6 | a tulip pamphlet |
 
 ## What's proved
 
@@ -107,7 +135,7 @@ These hold for every winter, whatever moves are played or saved.
 
 The claims judge the game by rules/rulebook.stet, which has its own copy of every plan's sources and
 of the rates. They take five things from the game's tables as given: each plan's owner, its price,
-its weeks, the dinner at which it's asked for, and the bulb's prices.
+its weeks, the dinner at which it's asked for, and the bulb's prices. Tests pin all five.
 
 The proofs stop at these values. None covers what the page draws or saves, or says that drawing it
 can't panic, and the claims about the chronicle hold only if working it out doesn't.
@@ -128,7 +156,7 @@ moves again, and also these:
 Examples check the rest:
 
 - That every flower of a few random winters opens, with its own title and standing.
-- Whose each plan is, and that every request is made once, by the seventh dinner.
+- Whose each plan is, and that every price, number of weeks and dinner is the one listed above.
 - The news, the replies, the crash's figures, the chronicle's words and faces, the lines of the
   account book, and which roof and keepsakes are in the spring picture. How the pictures look was
   judged by eye.

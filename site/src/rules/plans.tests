@@ -1,4 +1,7 @@
 import ./plain_winter { arranged_instead_of, held_up_by }
+import ./seasons { price_in }
+
+const readme: Str = embed "../../../README.md"
 
 test "each request is made once by the seventh dinner, and no arrangement ever is" {
   var made = List<Plan>()
@@ -35,4 +38,37 @@ test "each plan belongs to the person whose story it is" {
     [:shop, :dancing, :stall, :suitor, :ballad],
     [:brother, :attic, :reading, :teaching],
   ]
+}
+
+// The cells of README.md's table whose first column has this heading, a row at a time.
+fn listed(heading: Str) -> List<List<Text>> {
+  block = readme.split_text("\n\n").list().first_where(block => block.starts_with("| {heading} |"))
+    else panic("README.md has no table of that")
+  block.lines()[2..]
+    .map(line => line[2..line.size - 2].split_text(" | ").list().map(cell => copy cell))
+}
+
+test "the bulb's price at each dinner is the one that README.md lists" {
+  prices = List.filled_by(9, week => "ƒ{price_in(week).with_commas()}")
+  expect listed("Dinner") == [["The bulb"] + prices]
+}
+
+test "each request has the price, weeks and dinner that README.md lists, in the same order" {
+  var rows = List<List<Text>>()
+  for week in 0..9 {
+    for plan in requests_in(week) {
+      rows.push([plan.title, "ƒ{plan.cost.with_commas()}", "{plan.weeks}", "{week + 1}"])
+    }
+  }
+
+  expect listed("Request") == rows
+
+  // The table hears a dinner's requests, and spring pays them, in the plans' own order.
+  expect rows.map(row => row[0])
+    == Plan.all.filter(plan => plan.is_request()).map(plan => copy plan.title)
+}
+
+test "each arrangement has the weeks that README.md lists" {
+  expect listed("Arrangement").map(row => "{row[0]}: {row[1]}")
+    == Plan.all.filter(plan => not plan.is_request()).map(plan => "{plan.title}: {plan.weeks}")
 }

@@ -92,3 +92,19 @@ test "putting a request off never holds out a later dinner that doesn't come" {
   expect terms.size == 1
   expect week < last_week or not terms[0].contains("later dinner")
 }
+
+test "the bulb stands at ƒ6,700 at the ninth dinner" {
+  tab = after_moves(moves_for([], 8, last_week: 8), last_week: 8)
+  expect tab.has_text(css("hgroup .eyebrow"), "Dinner 9")
+  expect tab.texts(css(".count.expected b")) == ["ƒ6,700"]
+}
+
+test "the canal house sets Maritge dancing a week later, and courting the week after that" {
+  tab = after_moves(moves_for([(4, :house, :promise)], 5, last_week: 8), last_week: 8)
+  expect tab.name_of(css("[data-plan=dancing]"))
+    == "Learning to dance: Falls with the bulb, 3 weeks to go"
+  expect tab.count(css("[data-plan=suitor]")) == 0
+  put_off_until(tab, "Sunday, 25 January")
+  expect tab.name_of(css("[data-plan=suitor]"))
+    == "A second courtship: Falls with the bulb, 4 weeks to go"
+}

@@ -70,6 +70,9 @@ A request rests on a promise or on real coins. They're made in this order:
 | The printing press | ƒ200 | 5 | 6 |
 | The country manor | ƒ1,200 | 10 | 7 |
 
+The canal house and the manor can't be finished, nor the coach or the press on a promise alone.
+That's the intended trap, and the page gives no warning of it.
+
 An arrangement begins the week after one of its sources holds:
 
 | Arrangement | Weeks | Rests on |
@@ -157,6 +160,8 @@ Examples check the rest:
 
 - That every flower of a few random winters opens, with its own title and standing.
 - Whose each plan is, and that every price, number of weeks and dinner is the one listed above.
+- That the four traps fall even when they're promised at once in the longest winter, and which of
+  them coins can finish.
 - The news, the replies, the crash's figures, the chronicle's words and faces, the lines of the
   account book, and which roof and keepsakes are in the spring picture. How the pictures look was
   judged by eye.

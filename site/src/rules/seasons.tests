@@ -56,3 +56,13 @@ test "Aagje’s visit outlasts the peace if there's an attic for her" {
   expect (household.stage(:peace), household.stage(:visit)) == (:collapsed, :under_way)
   expect played(grants[..1], 7).household.stage(:visit) == :collapsed
 }
+
+test "no winter is long enough for a trap, and only the coach and the press are within the chest" {
+  (week, plan) = each((2, Plan.coach), (4, Plan.house), (5, Plan.press), (6, Plan.manor))
+  expect played([(week, plan, :promise)], 10, last_week: 8).household.stage(plan) == :collapsed
+
+  var richest = played([], 8, last_week: 8)
+  richest.play(:answer(plan, :fund))
+  for _ in 0..2 { richest.play(:go_on) }
+  expect (richest.household.stage(plan) == :done) == (plan is :coach | :press)
+}

@@ -93,6 +93,11 @@ test "putting a request off never holds out a later dinner that doesn't come" {
   expect week < last_week or not terms[0].contains("later dinner")
 }
 
+test "a wedding that's backed at the second dinner is still done at the seventh" {
+  tab = after_moves(moves_for([(0, :wedding, :promise), (1, :wedding, :fund)], 6))
+  expect tab.texts(css(".news li")).has("Lijsbet and Harmen are married.")
+}
+
 test "the bulb stands at ƒ6,700 at the ninth dinner" {
   tab = after_moves(moves_for([], 8, last_week: 8), last_week: 8)
   expect tab.has_text(css("hgroup .eyebrow"), "Dinner 9")

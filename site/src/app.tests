@@ -3,7 +3,7 @@ import ./playing { after_clicking, after_moves, fund, promise, put_off_until_cra
 import ./rules/game { LastWeek }
 import ./rules/plain_winter { PlainWinter }
 import ./rules/plans { Person, Plan }
-import ./rules/winters { random_moves }
+import ./rules/winters { Grant, moves_for, random_moves, two_promises }
 
 with test_tabs
 
@@ -16,6 +16,20 @@ test "every screen fits a phone" {
   expect not tab.overflows_horizontally(css("html"))
   tab.click("Wait for spring")
   expect not tab.overflows_horizontally(css("html"))
+}
+
+test "what's due, the opening's four figures and a chapter's debt all fit a phone" {
+  set_time_limit(120s)
+  grants: List<Grant> = [(4, :house, :promise), (6, :roof, :fund), (6, :brother, :fund)]
+  tab = after_moves(moves_for(two_promises + grants, 7))
+  tab.resize(320, 640)
+  expect tab.has_text(css(".due"), "more than the chest holds")
+  expect not tab.overflows_horizontally(css(".count.real"))
+  tab.click("Wait for spring")
+  expect tab.is_visible(css(".lijsbet .still-owed"))
+  for part in ["html", ".tally", ".chapter.lijsbet"] {
+    expect not tab.overflows_horizontally(css(part))
+  }
 }
 
 test "clicking at random never breaks the page" {

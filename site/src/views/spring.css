@@ -32,4 +32,5 @@ footer .expected-coins { margin-inline-end: auto }
 
 @media (width < 40rem) {
   .tally { display: grid; grid-template-columns: 1fr 1fr; gap: 0.6rem 1rem }
+  .tally dt { max-width: 7.5rem; margin-inline: auto }
 }

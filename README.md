@@ -49,7 +49,7 @@ Node 22.15 or later to serve or test.
   its tabs share it. One that has missed another's moves catches up when it next tries to save,
   and changes nothing.
 
-These prices and weeks are rules too, and the tests read them from the three tables here.
+These prices, weeks and dinners are rules too, and the tests read them from the three tables here.
 
 | Dinner | 1 | 2 | 3 | 4 | 5 | 6 | 7 | 8 | 9 |
 |-|-|-|-|-|-|-|-|-|-|
@@ -151,15 +151,17 @@ moves again, and also these:
 
 - The weeks that a plan still needs, and how each of its stems stands.
 - What each chapter says was promised and spent, and what had been promised in all.
-- That a save's moves are all replayed in order, and that the page then shows the right coins, what's
-  due, each chapter's debt and the right standing for each flower. A saved move that wasn't allowed
-  leaves no trace.
+- That a save's moves are all replayed in order, and that the page then shows the right coins,
+  what's due, each chapter's debt and the right standing for each flower. A saved move that wasn't
+  allowed leaves no trace.
 - That the account book's lines toward promises, and its debt, add up to what the crash showed.
 
 Examples check the rest:
 
 - That every flower of a few random winters opens, with its own title and standing.
 - Whose each plan is, and that every price, number of weeks and dinner is the one listed above.
+- That the requests of one dinner are made in the order that's listed, which is the one that spring
+  pays them in. The order between dinners is proved.
 - That the four traps fall even when they're promised at once in the longest winter, and which of
   them coins can finish.
 - The news, the replies, the crash's figures, the chronicle's words and faces, the lines of the

@@ -63,7 +63,7 @@ test "each request has the price, weeks and dinner that README.md lists, in the 
 
   expect listed("Request") == rows
 
-  // The table hears a dinner's requests, and spring pays them, in the plans' own order.
+  // A dinner hears its requests, and spring pays them, in the plans' own order.
   expect rows.map(row => row[0])
     == Plan.all.filter(plan => plan.is_request()).map(plan => copy plan.title)
 }

@@ -6,8 +6,9 @@ price soars, and everyone at dinner knows what it will buy.
 Answer each request with a promise on the bulb, with real coins, or with "not yet". People make
 arrangements of their own on the strength of each answer, and every plan grows in the garden as a
 tulip, with a stem from each thing that holds it up. Choose a flower to see its sources, to grant it
-late, or to back it with coins. After the seventh, eighth or ninth dinner the market turns, and in
-spring a chronicle tells what the imaginary fortune really did for each person.
+late, or to back it with coins. From the fourth dinner a stranger will buy quarters of the bulb, for
+a little real money now, or more if you dare to wait. After the seventh, eighth or ninth dinner the
+market turns, and in spring a chronicle tells what the imaginary fortune really did for each person.
 
 It's written in Stet, whose pages are experimental. It has been tried only in Chromium, and needs
 Node 22.15 or later to serve or test.
@@ -22,7 +23,15 @@ Node 22.15 or later to serve or test.
 - A plan can rest on a promise, on real coins, on another plan that's under way or done, or on
   another plan being put off. Any one of its sources is enough. So a late yes can bring down what
   was arranged because you'd said not yet.
-- The only real coins are ƒ240 of savings, and ƒ20 of wages at each dinner after the first.
+- The only real coins are ƒ240 of savings, ƒ20 of wages at each dinner after the first, and earnest
+  money.
+- From the fourth dinner until the market turns, the stranger offers to buy a quarter of the bulb,
+  at a quarter of that dinner's price. He pays a fifth of that into the chest as earnest money, and
+  never pays the rest. You can sell more than once a dinner, even while a request waits, though a
+  double click sells only once. A sale begins, finishes and ends no plan.
+- The expected coins are what your unsold quarters are worth. The chart, the crash and the chronicle
+  give the whole bulb's price. A sale is refused if it would leave your part worth less than the
+  promises on the books, and the last quarter is never sold.
 - A promise uses expected coins, up to the last one that's left, and costs a twentieth of its sum in
   real wine money. If the work is finished on that promise alone, a quarter of the sum is due in
   spring, and what the chest can't pay is a debt. A plan that has real coins set aside is paid for
@@ -37,17 +46,21 @@ Node 22.15 or later to serve or test.
   reply of its own.
 - A plan is done once it has had its weeks. Whatever survives the crash is finished by spring, and
   nothing new begins after it.
-- A plan began with the bulb if it was granted with a promise, or arranged only on the strength of
-  such plans. A person's verdict says whether those left them a deed, a collapse, both or neither.
-  Stripping the thatch for a roof that fell, and quitting the brewery, have verdicts of their own.
-  Losing a plan to a late promise has two: the fortune "gave with one hand, and took with the other"
-  if that person has a deed that began with the bulb, and otherwise it "undid what was already
-  begun". A late yes from the chest isn't the fortune's doing.
-- The chronicle opens with four figures: the plans that were begun with the bulb and without it,
-  each as done or lost.
-- An answer can be taken back until the week passes. The winter is saved in the browser, and all
-  its tabs share it. One that has missed another's moves catches up when it next tries to save,
-  and changes nothing.
+- A plan began with the bulb if it was granted with a promise or with earnest money, or arranged
+  only on the strength of such plans. A first yes from the chest uses earnest money if savings and
+  wages so far are less than all that's been spent and set aside, its own price included. That's
+  settled at the yes. Such a plan is safe from the crash, and is in no "promised" figure.
+- A person's verdict says whether the plans that began with the bulb left them a deed, a collapse,
+  both or neither. Stripping the thatch for a roof that fell, and quitting the brewery, have
+  verdicts of their own. Losing a plan to a late yes that began with the bulb has two: the fortune
+  "gave with one hand, and took with the other" if that person has a deed that began with the bulb,
+  and otherwise it "undid what was already begun". A late yes that savings and wages covered isn't
+  the fortune's doing.
+- The chronicle opens with any earnest money and the rest that was never paid, and then four
+  figures: the plans that were begun with the bulb and without it, each as done or lost.
+- Answers and sales can be taken back, latest first, until the week passes. The winter is saved in
+  the browser, and all its tabs share it. One that has missed another's moves catches up when it
+  next tries to save, and changes nothing.
 
 These prices, weeks and dinners are rules too, and the tests read them from the three tables here.
 
@@ -70,8 +83,9 @@ A request rests on a promise or on real coins. They're made in this order:
 | The printing press | ƒ200 | 5 | 6 |
 | The country manor | ƒ1,200 | 10 | 7 |
 
-The canal house and the manor can't be finished, nor the coach or the press on a promise alone.
-That's the intended trap, and the page gives no warning of it.
+The coach, the canal house, the press and the manor can't be finished on a promise alone. That's the
+intended trap, and the page gives no warning of it. Real coins can finish all four, though the canal
+house and the manor only with earnest money.
 
 An arrangement begins the week after one of its sources holds:
 

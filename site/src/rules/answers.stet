@@ -34,6 +34,7 @@ pub fn give(edit household: Household, plan: Plan, answer: Answer, week: Size) {
   match answer {
     :promise => {
       household.bulb.promise(plan)
+      household.once_promised.add(plan)
       household.begun_on_bulb.add(plan)
       household.purse.pay(week, :wine_money(plan), wine_money(plan))
       household.move_to(plan, :under_way, week)

@@ -84,7 +84,9 @@ pub fn Game.new(last_week: LastWeek) -> Game {
     result.household.stage(plan) == if requests_in(0).has(plan) { :asked } else { :unheard }
   }
 
-  claim every plan: Plan { not result.household.begun_on_bulb.has(plan) }
+  claim every plan: Plan {
+    not result.household.begun_on_bulb.has(plan) and not result.household.once_promised.has(plan)
+  }
 
   var household = Household { purse: Purse(), bulb: Bulb(seasons.price_in(0)) }
   household.purse.receive(0, :savings, savings)
@@ -170,6 +172,14 @@ pub fn Game.play(edit self, move: Move) {
         == (before.begun_on_bulb.has(plan)
           or move == :answer(plan, :promise)
           or (move == :go_on and @week <= @last_week and begins_with_bulb(before, plan)))
+    }
+  }
+
+  // Only a promise makes a plan count as promised, and nothing undoes that.
+  claim if old @allows(move) {
+    every plan: Plan {
+      @household.once_promised.has(plan)
+        == (before.once_promised.has(plan) or move == :answer(plan, :promise))
     }
   }
 

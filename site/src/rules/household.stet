@@ -15,6 +15,8 @@ pub data Household {
   progress: Map<Plan, Progress> = Map(),
   purse: Purse,
   bulb: Bulb,
+  // This includes the promises that have been paid off, and so are no longer on the bulb's books.
+  once_promised: Set<Plan> = Set(),
   // The requests that began with a promise, and the arrangements that grew only from those.
   begun_on_bulb: Set<Plan> = Set(),
   // What the chest couldn't settle of each promise in spring.
@@ -32,9 +34,8 @@ pub fn Household.plans_at(self, stage: Stage) -> List<Plan> {
   Plan.all.filter(plan => @stage(plan) == stage)
 }
 
-// This includes the promises that have been paid off, and so are no longer on the bulb's books.
 pub fn Household.ever_promised(self) -> Int {
-  Plan.all.filter(plan => @begun_on_bulb.has(plan)).sum(plan => plan.cost)
+  Plan.all.filter(plan => @once_promised.has(plan)).sum(plan => plan.cost)
 }
 
 pub fn Household.move_to(edit self, plan: Plan, stage: Stage, week: Size) {

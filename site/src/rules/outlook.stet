@@ -49,7 +49,7 @@ fn footing_of(household: Household, at_risk: [Plan], plan: Plan, source: Source)
   match source {
     :bulb if holds => :hoped
     :bulb if household.bulb.promises.has(plan) => :lost
-    :bulb if household.begun_on_bulb.has(plan) => :paid_off
+    :bulb if household.once_promised.has(plan) => :paid_off
     :coins if holds or household.purse.book.any(entry => entry.reason == :bill(plan)) => :real
     :plan(other) if holds => if at_risk.has(other) { :hoped } else { :real }
     :plan(other) if household.stage(other) == :collapsed => :lost

@@ -67,9 +67,10 @@ fn expect_same(game: Game, plain: PlainWinter) {
   }
 
   for plan in Plan.all {
-    PlainPlan { stage, weeks_worked, is_bulbs_doing, .. } = plain.of(plan)
+    PlainPlan { stage, weeks_worked, was_promised, is_bulbs_doing, .. } = plain.of(plan)
     expect (plan, household.stage(plan), household.begun_on_bulb.has(plan))
       == (plan, stage, is_bulbs_doing)
+    expect (plan, household.once_promised.has(plan)) == (plan, was_promised)
     if stage == :under_way { expect game.weeks_left(plan) == plan.weeks - weeks_worked }
   }
 }

@@ -70,7 +70,7 @@ pub fn chapter_of(household: Household, person: Person) -> Chapter {
   Chapter {
     person,
     verdict: verdict_of(household, person, plans),
-    promised: plans.filter(plan => household.begun_on_bulb.has(plan)).sum(plan => plan.cost),
+    promised: plans.filter(plan => household.once_promised.has(plan)).sum(plan => plan.cost),
     spent: entries.sum(entry => entry.spent),
     owed: Plan.all.filter(plan => plan.owner == person).sum(plan => household.debt_on(plan)),
     plans,

@@ -67,6 +67,7 @@ These prices, weeks and dinners are rules too, and the tests read them from the 
 | Dinner | 1 | 2 | 3 | 4 | 5 | 6 | 7 | 8 | 9 |
 |-|-|-|-|-|-|-|-|-|-|
 | The bulb | ƒ240 | ƒ400 | ƒ640 | ƒ1,000 | ƒ1,600 | ƒ2,500 | ƒ3,800 | ƒ5,200 | ƒ6,700 |
+| Earnest money | none | none | none | ƒ50 | ƒ80 | ƒ125 | ƒ190 | ƒ260 | ƒ335 |
 
 A request rests on a promise or on real coins. They're made in this order:
 

@@ -38,9 +38,9 @@ test "clicking at random never breaks the page" {
 }
 
 fn expect_shown(tab: BrowserTab, plain: PlainWinter) {
-  earned = 240 + 20 * plain.weeks_passed
+  earned = 240 + 20 * plain.weeks_passed + plain.earnest
   spent = earned - plain.chest - plain.set_aside()
-  unpromised = if plain.has_crashed { 0 } else { plain.price() - plain.promised() }
+  unpromised = if plain.has_crashed { 0 } else { plain.expected() - plain.promised() }
   ever_promised = Plan.all.filter(plan => plain.of(plan).was_promised).sum(plan => plan.cost)
   expect tab.texts(css(".count b, .count dd"))
     == [
@@ -48,7 +48,7 @@ fn expect_shown(tab: BrowserTab, plain: PlainWinter) {
       plain.chest,
       plain.set_aside(),
       spent,
-      plain.price(),
+      plain.expected(),
       unpromised,
       if plain.has_crashed { ever_promised } else { plain.promised() },
     ].map(coins => "ƒ{coins.with_commas()}")

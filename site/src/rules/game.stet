@@ -6,10 +6,11 @@ import ./household { Household }
 import ./plans { Plan, requests_in }
 import ./purse { Purse }
 import ./rulebook {
-  begins_with_bulb, came_in, has_support, is_after_crash, is_after_spring, is_answered,
-  is_week_later, may_answer, owed, time_takes_no_support, was_begun,
+  begins_with_bulb, came_in, has_support, is_after_crash, is_after_spring, is_answered, earnest_of,
+  is_sold, is_week_later, may_answer, may_sell, owed, time_takes_no_support, was_begun,
 }
 import ./seasons
+import ./stranger
 
 pub const savings = 240
 
@@ -17,7 +18,7 @@ pub const savings = 240
 pub type LastWeek = Int where 6 <= it <= 8
 
 pub type Phase = dinner | crash | spring
-pub type Move = answer(Plan, Answer) | go_on
+pub type Move = answer(Plan, Answer) | go_on | sell
 pub Move is Json
 
 // The crash counts as the week after the last dinner, and spring as the one after that.
@@ -66,8 +67,8 @@ pub type Game {
     if @household.stage(plan) == :asked { plan.is_request() and @week <= @last_week }
   }
   claim @week <= @last_week + 2 and @household.bulb.has_crashed == (@week > @last_week)
-  // Real coins come from savings and wages alone, and expected coins from the market alone.
-  claim came_in(@household.purse) == 240 + 20 * min(@week, @last_week)
+  // Real coins come only from savings, wages and earnest money, and the price only from the market.
+  claim came_in(@household.purse) == 240 + 20 * min(@week, @last_week) + earnest_of(@household)
   claim @household.bulb.peak == seasons.price_in(min(@week, @last_week))
   // Nobody is in debt before spring, or while there's a coin in the chest.
   claim if @week < @last_week + 2 {
@@ -80,6 +81,7 @@ pub fn Game.new(last_week: LastWeek) -> Game {
   claim never panics
   claim terminates
   claim result.week == 0 and result.last_week == last_week and result.household.purse.chest == 240
+  claim result.household.bulb.sales.is_empty()
   claim every plan: Plan {
     result.household.stage(plan) == if requests_in(0).has(plan) { :asked } else { :unheard }
   }
@@ -116,16 +118,20 @@ pub fn Game.due(self) -> Int {
 
 pub fn Game.shortfall(self) -> Int { max(@due() - @household.purse.chest, 0) }
 
+pub fn Game.has_offer(self) -> Bool { @phase() == :dinner and @week >= stranger.first_week }
+
 pub fn Game.allows(self, move: Move) -> Bool {
   claim never panics
   claim result == match move {
     :answer(plan, answer) => @week <= @last_week and may_answer(@household, plan, answer)
     :go_on => @week < @last_week + 2 and every plan: Plan { @household.stage(plan) != :asked }
+    :sell => 3 <= @week <= @last_week and may_sell(@household)
   }
 
   match move {
     :answer(plan, answer) => @phase() == :dinner and answers.is_allowed(@household, plan, answer)
     :go_on => @phase() != :spring and @household.plans_at(:asked).is_empty()
+    :sell => @has_offer() and @household.bulb.can_spare_quarter()
   }
 }
 
@@ -149,6 +155,9 @@ pub fn Game.play(edit self, move: Move) {
   }
 
   claim if @phase() == :crash { identical(@household.purse, before.purse) }
+
+  // Only a sale changes what has been sold, so nobody loses a quarter that they didn't sell.
+  claim if move != :sell { @household.bulb.sales == before.bulb.sales }
 
   // Spring holds no surprise. What was due at the crash is paid from the chest or is still owed.
   claim if old @phase() == :crash and @phase() == :spring {
@@ -189,6 +198,7 @@ pub fn Game.play(edit self, move: Move) {
     match move {
       :answer(plan, answer) =>
         @week == old @week and is_answered(before, @household, plan, answer, @week)
+      :sell => @week == old @week and is_sold(before, @household)
       :go_on => @week == old @week + 1
         and if @week <= @last_week {
           is_week_later(before, @household, @week)
@@ -203,6 +213,7 @@ pub fn Game.play(edit self, move: Move) {
   if not @allows(move) { return }
   match move {
     :answer(plan, answer) => answers.give(edit @household, plan, answer, @week)
+    :sell => stranger.sell_quarter(edit @household, @week)
     :go_on => {
       phase = @phase_in(@week + 1)
       @week += 1

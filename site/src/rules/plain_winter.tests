@@ -53,6 +53,8 @@ pub data PlainWinter {
   plans: List<PlainPlan>,
   chest: Int = 240,
   debt: Int = 0,
+  quarters: Int = 4,
+  earnest: Int = 0,
 }
 
 pub fn PlainWinter.new(dinners: Int) -> PlainWinter {
@@ -66,6 +68,8 @@ pub fn PlainWinter.of(self, plan: Plan) -> edit PlainPlan { @plans[Int(plan)] }
 pub fn PlainWinter.price(self) -> Int {
   if @has_crashed { 0 } else { price_in(@weeks_passed) }
 }
+
+pub fn PlainWinter.expected(self) -> Int { @price() / 4 * @quarters }
 
 // A promise is off the books once its work has been paid for in full.
 pub fn PlainWinter.is_on_the_books(self, plan: Plan) -> Bool {
@@ -88,6 +92,11 @@ pub fn PlainWinter.due(self) -> Int {
 }
 
 pub fn PlainWinter.allows(self, move: Move) -> Bool {
+  if move == :sell {
+    is_offered = @weeks_passed + 1 >= 4 and not @has_crashed
+    return is_offered and @quarters > 1 and @expected() - @price() / 4 >= @promised()
+  }
+
   :answer(plan, answer) =
     move else return not @is_spring and @plans.all(each => each.stage != :asked)
 
@@ -95,7 +104,7 @@ pub fn PlainWinter.allows(self, move: Move) -> Bool {
   match (@of(plan).stage, answer) {
     (:asked, :postpone) => true
     (:asked | :postponed, :promise) =>
-      @promised() + plan.cost <= @price() and @chest * 20 >= plan.cost
+      @promised() + plan.cost <= @expected() and @chest * 20 >= plan.cost
     (:asked | :postponed | :under_way, :fund) => not @of(plan).was_funded and @chest >= plan.cost
     else => false
   }
@@ -113,6 +122,11 @@ pub fn PlainWinter.play(edit self, move: Move) {
       @of(plan).stage = :under_way
       @of(plan).was_funded = true
       @chest -= plan.cost
+    }
+    :sell => {
+      @quarters -= 1
+      @earnest += @price() / 20
+      @chest += @price() / 20
     }
     :go_on if @has_crashed => @bring_spring()
     :go_on if @weeks_passed + 1 == @dinners => @has_crashed = true

@@ -1,5 +1,6 @@
 import ./plain_winter { arranged_instead_of, held_up_by }
 import ./seasons { price_in }
+import ./winters { played }
 
 const readme: Str = embed "../../../README.md"
 
@@ -48,9 +49,17 @@ fn listed(heading: Str) -> List<List<Text>> {
     .map(line => line[2..line.size - 2].split_text(" | ").list().map(cell => copy cell))
 }
 
-test "the bulb's price at each dinner is the one that README.md lists" {
+test "the bulb's price and the earnest money at each dinner are those that README.md lists" {
   prices = List.filled_by(9, week => "ƒ{price_in(week).with_commas()}")
-  expect listed("Dinner") == [["The bulb"] + prices]
+  offers = List.filled_by(9, week => {
+    var game = played([], week, last_week: 8)
+    chest = game.household.purse.chest
+    game.play(:sell)
+    paid = game.household.purse.chest - chest
+    if paid == 0 { "none" } else { "ƒ{paid}" }
+  })
+
+  expect listed("Dinner") == [["The bulb"] + prices, ["Earnest money"] + offers]
 }
 
 test "each request has the price, weeks and dinner that README.md lists, in the same order" {

@@ -80,7 +80,8 @@ pub spec fn may_answer(household: Household, plan: Plan, answer: Answer) -> Bool
   chest = household.purse.chest
   plan.cost > 0 and match answer {
     :promise => is_open
-      and household.bulb.promises.values().sum() + plan.cost <= household.bulb.peak
+      and 4 * (household.bulb.promises.values().sum() + plan.cost)
+        <= (4 - household.bulb.sales.size) * household.bulb.peak
       and plan.cost / 20 <= chest
     :fund => (is_open or household.stage(plan) == :under_way)
       and not household.purse.jars.has(plan)
@@ -88,6 +89,28 @@ pub spec fn may_answer(household: Household, plan: Plan, answer: Answer) -> Bool
     :postpone => household.stage(plan) == :asked
   }
 }
+
+// Whether the quarters that a sale would leave are at least one, and cover every promise.
+pub spec fn may_sell(household: Household) -> Bool {
+  left = 3 - household.bulb.sales.size
+  left >= 1 and 4 * household.bulb.promises.values().sum() <= left * household.bulb.peak
+}
+
+// A sale is for exactly a quarter of the bulb's price, and puts exactly a fifth of that in the
+// chest. It touches no plan, promise or jar.
+pub spec fn is_sold(before: Household, now: Household) -> Bool {
+  price = before.bulb.peak / 4
+  now.bulb.sales == before.bulb.sales + [price]
+    and now.purse.chest == before.purse.chest + price / 5
+    and came_in(now.purse) == came_in(before.purse) + price / 5
+    and (now.bulb.peak, now.bulb.has_crashed) == (before.bulb.peak, before.bulb.has_crashed)
+    and identical(now.progress, before.progress)
+    and identical(now.bulb.promises, before.bulb.promises)
+    and identical(now.purse.jars, before.purse.jars)
+    and identical(now.debts, before.debts)
+}
+
+pub spec fn earnest_of(household: Household) -> Int { household.bulb.sales.sum(price => price / 5) }
 
 // Whether an arrangement begins next week, and only on the strength of the bulb's plans.
 pub spec fn begins_with_bulb(before: Household, plan: Plan) -> Bool {

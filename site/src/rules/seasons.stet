@@ -21,6 +21,9 @@ pub table price_in(week: Int) -> Size {
   else => 6700
 }
 
+// Neither a quarter of the bulb nor the earnest money for it loses anything to rounding.
+claim every week: Int { price_in(week) % 20 == 0 }
+
 pub fn due_week(household: Household, plan: Plan) -> Int { household.since(plan) + plan.weeks }
 
 // Takes the household from one Sunday to the next, which is that of `week`.

@@ -57,7 +57,7 @@ test "Aagje’s visit outlasts the peace if there's an attic for her" {
   expect played(grants[..1], 7).household.stage(:visit) == :collapsed
 }
 
-test "no winter is long enough for a trap, and only the coach and the press are within the chest" {
+test "no winter is long enough for a trap, and wages reach only the coach and the press" {
   (week, plan) = each((2, Plan.coach), (4, Plan.house), (5, Plan.press), (6, Plan.manor))
   expect played([(week, plan, :promise)], 10, last_week: 8).household.stage(plan) == :collapsed
 

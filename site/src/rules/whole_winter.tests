@@ -5,6 +5,7 @@ import ./household { Household }
 import ./outlook { Footing, Support, outlooks_of }
 import ./plain_winter { PlainPlan, PlainWinter, arranged_instead_of, held_up_by }
 import ./plans { Plan, Source }
+import ./seasons { price_in }
 import ./winters { every_move, random_moves }
 
 // Plays allowed moves at random, and returns the game before and after each of them.
@@ -57,7 +58,8 @@ fn expect_same(game: Game, plain: PlainWinter) {
     == every_move().filter(move => plain.allows(move))
   expect (purse.chest, purse.set_aside(), household.debt())
     == (plain.chest, plain.set_aside(), plain.debt)
-  expect (bulb.price(), bulb.promised()) == (plain.price(), plain.promised())
+  expect (bulb.price(), bulb.expected(), bulb.promised())
+    == (plain.price(), plain.expected(), plain.promised())
   expect household.at_risk() == Plan.all.filter(plan => plain.is_adrift(plan, true))
   for outlook in outlooks_of(household) {
     for Support { source, footing } in outlook.supports {
@@ -116,7 +118,7 @@ test "just the grounded plans are done by spring, and the rest were shown as at 
   expect spring.plans_at(:under_way) == [] and spring.purse.set_aside() == 0
 }
 
-test "only savings and wages come in, and each plan costs what its answers said" (
+test "only savings, wages and earnest money come in, and each plan costs what its answers said" (
   seed: u16,
   last_week: LastWeek,
 ) {
@@ -131,7 +133,12 @@ test "only savings and wages come in, and each plan costs what its answers said"
   }
 
   spring = states[states.size - 1].household
-  income = 240 + 20 * last_week
+  var income = 240 + 20 * last_week
+  for at in 1..states.size {
+    was_sale = states[at].household.bulb.sales.size > states[at - 1].household.bulb.sales.size
+    if was_sale { income += price_in(states[at].week) / 20 }
+  }
+
   expect spring.purse.received() == income
   expect (spring.purse.chest, spring.debt()) == (max(income - cost, 0), max(cost - income, 0))
 }

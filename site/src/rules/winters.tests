@@ -21,10 +21,20 @@ pub const busy_winter: List<Grant> = [
 // Both are finished by the seventh dinner, which leaves ƒ50 and ƒ40 to pay in spring.
 pub const two_promises: List<Grant> = [(0, :wedding, :promise), (1, :apprenticeship, :promise)]
 
-// The moves up to the start of the week `until`. Requests that aren't granted are put off.
-pub fn moves_for(grants: [Grant], until: Int, last_week: LastWeek = 6) -> List<Move> {
+// The moves up to the start of the week `until`. Requests that aren't granted are put off. `sales`
+// has the week of each sale, which comes before that week's answers.
+pub fn moves_for(
+  grants: [Grant],
+  until: Int,
+  last_week: LastWeek = 6,
+  sales: [Int] = [],
+) -> List<Move> {
   var game = Game(last_week), moves = List<Move>()
   for week in 0..until {
+    for when in sales {
+      if when == week { make(edit game, edit moves, :sell) }
+    }
+
     for (when, plan, answer) in grants {
       if when == week { make(edit game, edit moves, :answer(plan, answer)) }
     }
@@ -45,12 +55,12 @@ fn make(edit game: Game, edit moves: List<Move>, move: Move) {
   moves.push(move)
 }
 
-pub fn played(grants: [Grant], until: Int, last_week: LastWeek = 6) -> Game {
-  replay(last_week, moves_for(grants, until, last_week))
+pub fn played(grants: [Grant], until: Int, last_week: LastWeek = 6, sales: [Int] = []) -> Game {
+  replay(last_week, moves_for(grants, until, last_week, sales))
 }
 
 pub fn every_move() -> List<Move> {
-  var moves: List<Move> = [:go_on]
+  var moves: List<Move> = [:go_on, :sell]
   for plan in Plan.all {
     for answer in Answer.all { moves.push(:answer(plan, answer)) }
   }

@@ -56,6 +56,7 @@ fn describe(reason: Reason) -> Text {
   match reason {
     :savings => "Savings"
     :wages => "Wages put by"
+    :earnest_money => "A quarter of the bulb, earnest money"
     :wine_money(plan) => "{plan.title}, wine money"
     :bill(plan) => "{plan.title}, paid in full"
     :note(plan) => "{plan.title}, toward the promise"

@@ -45,7 +45,7 @@ view ExpectedCoins() {
   bulb = state.household.bulb
 
   <section class="count expected" aria-label="Expected coins">
-    <h2>"Expected coins" <b>{guilders(bulb.price())}</b></h2>
+    <h2>"Expected coins" <b>{guilders(bulb.expected())}</b></h2>
     <PriceChart/>
     <dl>
       <Figure label="left to promise" coins={bulb.unpromised()}/>

@@ -28,8 +28,8 @@ pub fn after_moves(moves: List<Move>, last_week: LastWeek = 6) -> BrowserTab {
   tab
 }
 
-pub fn spring_after(grants: [Grant], last_week: LastWeek = 6) -> BrowserTab {
-  after_moves(moves_for(grants, last_week + 2, last_week), last_week)
+pub fn spring_after(grants: [Grant], last_week: LastWeek = 6, sales: [Int] = []) -> BrowserTab {
+  after_moves(moves_for(grants, last_week + 2, last_week, sales), last_week)
 }
 
 // The busy winter's crash is week 8, and its spring is week 9.

@@ -43,8 +43,15 @@ pub fn give(edit household: Household, plan: Plan, answer: Answer, week: Size) {
       household.purse.fill_jar(plan)
 
       // Work that has begun doesn't start over.
-      if household.stage(plan) != :under_way { household.move_to(plan, :under_way, week) }
+      if household.stage(plan) == :under_way { return }
+      if has_used_earnest_money(household) { household.begun_on_bulb.add(plan) }
+      household.move_to(plan, :under_way, week)
     }
     :postpone => household.move_to(plan, :postponed, week)
   }
+}
+
+// Savings and wages go first, so the earnest money is whole for as long as the chest holds that much.
+fn has_used_earnest_money(household: Household) -> Bool {
+  household.purse.chest < household.bulb.earnest_paid()
 }

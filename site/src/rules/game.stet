@@ -7,7 +7,7 @@ import ./plans { Plan, requests_in }
 import ./purse { Purse }
 import ./rulebook {
   begins_with_bulb, came_in, has_support, is_after_crash, is_after_spring, is_answered, earnest_of,
-  is_sold, is_week_later, may_answer, may_sell, owed, time_takes_no_support, was_begun,
+  is_sold, is_week_later, may_answer, may_sell, needs_earnest_money, owed, time_takes_no_support, was_begun,
 }
 import ./seasons
 import ./stranger
@@ -180,8 +180,14 @@ pub fn Game.play(edit self, move: Move) {
       @household.begun_on_bulb.has(plan)
         == (before.begun_on_bulb.has(plan)
           or move == :answer(plan, :promise)
+          or (move == :answer(plan, :fund) and needs_earnest_money(before, plan, @week))
           or (move == :go_on and @week <= @last_week and begins_with_bulb(before, plan)))
     }
+  }
+
+  // Until something is sold, the bulb gets no credit for a yes from the chest.
+  claim if before.bulb.sales.is_empty() and move is :answer(_, :fund) {
+    every plan: Plan { @household.begun_on_bulb.has(plan) == before.begun_on_bulb.has(plan) }
   }
 
   // Only a promise makes a plan count as promised, and nothing undoes that.

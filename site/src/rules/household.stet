@@ -17,7 +17,8 @@ pub data Household {
   bulb: Bulb,
   // This includes the promises that have been paid off, and so are no longer on the bulb's books.
   once_promised: Set<Plan> = Set(),
-  // The requests that began with a promise, and the arrangements that grew only from those.
+  // The requests that began with a promise or with earnest money, and the arrangements that grew
+  // only from those.
   begun_on_bulb: Set<Plan> = Set(),
   // What the chest couldn't settle of each promise in spring.
   debts: Map<Plan, Size> = Map(),

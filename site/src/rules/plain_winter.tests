@@ -84,6 +84,12 @@ pub fn PlainWinter.set_aside(self) -> Int {
   Plan.all.filter(plan => @of(plan).was_funded and @of(plan).stage != :done).sum(plan => plan.cost)
 }
 
+// All that has been spent or set aside, at any dinner.
+fn PlainWinter.laid_out(self) -> Int {
+  Plan.all.filter(plan => @of(plan).was_promised).sum(plan => plan.cost / 20)
+    + Plan.all.filter(plan => @of(plan).was_funded).sum(plan => plan.cost)
+}
+
 // A quarter of each promise that work has been finished on, without coins set aside.
 pub fn PlainWinter.due(self) -> Int {
   if @is_spring { return 0 }
@@ -119,6 +125,10 @@ pub fn PlainWinter.play(edit self, move: Move) {
       @chest -= plan.cost / 20
     }
     :answer(plan, :fund) => {
+      if @of(plan).stage != :under_way {
+        @of(plan).is_bulbs_doing = 240 + 20 * @weeks_passed < @laid_out() + plan.cost
+      }
+
       @of(plan).stage = :under_way
       @of(plan).was_funded = true
       @chest -= plan.cost

@@ -64,8 +64,9 @@ pub spec fn was_begun(household: Household, plan: Plan) -> Bool {
   household.stage(plan) is :under_way | :done | :collapsed
 }
 
-// Whether a plan was arranged because you'd said not yet, and was ended by a promise on the bulb.
-pub spec fn fell_to_a_promise(household: Household, plan: Plan) -> Bool {
+// Whether a plan was arranged because you'd said not yet, and was ended by a yes that began with
+// the bulb.
+pub spec fn fell_to_the_fortune(household: Household, plan: Plan) -> Bool {
   household.stage(plan) == :collapsed and match plan {
     :lace => household.begun_on_bulb.has(:wedding)
     :stall => household.begun_on_bulb.has(:shop)
@@ -111,6 +112,13 @@ pub spec fn is_sold(before: Household, now: Household) -> Bool {
 }
 
 pub spec fn earnest_of(household: Household) -> Int { household.bulb.sales.sum(price => price / 5) }
+
+// Whether a yes from the chest would be a request's first, and more than savings and wages cover.
+pub spec fn needs_earnest_money(before: Household, plan: Plan, week: Int) -> Bool {
+  spent = before.purse.book.sum(entry => entry.spent)
+  before.stage(plan) is :asked | :postponed
+    and 240 + 20 * week < spent + before.purse.jars.values().sum() + plan.cost
+}
 
 // Whether an arrangement begins next week, and only on the strength of the bulb's plans.
 pub spec fn begins_with_bulb(before: Household, plan: Plan) -> Bool {

@@ -1,5 +1,5 @@
 import ./plans { Plan }
-import ./winters { played }
+import ./winters { Grant, played }
 
 test "a sale brings a twentieth of the bulb's price, and leaves a quarter less to promise" {
   var game = played([(0, :wedding, :promise)], 3)
@@ -37,4 +37,17 @@ test "earnest money can finish the canal house and the manor" {
   plan = each(Plan.house, Plan.manor)
   spring = played([(8, plan, :fund)], 10, last_week: 8, sales: [8, 8, 8])
   expect spring.household.stage(plan) == :done
+}
+
+test "whether a yes began with the bulb is settled then, whatever is earned or sold later" {
+  grants: List<Grant> = [(3, :brother, :fund), (3, :shop, :fund)]
+  household = played(grants, 10, last_week: 8, sales: [3, 8]).household
+  expect not household.begun_on_bulb.has(:brother) and household.begun_on_bulb.has(:shop)
+}
+
+test "wine money counts toward what savings and wages have paid for" {
+  grants: List<Grant> = [(4, :portrait, :fund), (4, :apprenticeship, :fund)]
+  wine: List<Grant> = [(4, :brother, :promise)]
+  expect not played(grants, 5, sales: [4]).household.begun_on_bulb.has(:apprenticeship)
+  expect played(wine + grants, 5, sales: [4]).household.begun_on_bulb.has(:apprenticeship)
 }

@@ -3,7 +3,7 @@ import ./moods { Mood }
 import ../rules/game { Game }
 import ../rules/household { Household, Stage }
 import ../rules/plans { Person, Plan, sources_of }
-import ../rules/rulebook { fell_to_a_promise, was_begun }
+import ../rules/rulebook { fell_to_the_fortune, was_begun }
 
 pub table Verdict | words: Str                                       | mood: Mood {
   untouched       | "The fortune never came near."                   | :calm
@@ -116,7 +116,7 @@ fn verdict_of(household: Household, person: Person, plans: [Plan]) -> Verdict {
     return if household.stage(:carting) == :done { :freed } else { :jobless }
   }
 
-  if plans.any(plan => was_ended_by_promise(household, plan)) {
+  if plans.any(plan => was_ended_by_fortune(household, plan)) {
     if not deeds.is_empty() { return :gave_and_took }
     if has_ruins { return :uprooted }
   }
@@ -125,8 +125,8 @@ fn verdict_of(household: Household, person: Person, plans: [Plan]) -> Verdict {
 }
 
 // A late yes ends what was arranged on the delay, so the bulb can ruin a plan that it didn't begin.
-fn was_ended_by_promise(household: Household, plan: Plan) -> Bool {
-  claim result == fell_to_a_promise(household, plan)
+fn was_ended_by_fortune(household: Household, plan: Plan) -> Bool {
+  claim result == fell_to_the_fortune(household, plan)
 
   household.stage(plan) == :collapsed
     and sources_of(plan)
@@ -151,7 +151,10 @@ spec fn is_fair(verdict: Verdict, household: Household, person: Person) -> Bool 
   has_deed = any plan: Plan { plan.owner == person and household.stage(plan) == :done }
   has_gift = any plan: Plan { bulb_left(household, person, plan, :done) }
   has_loss = any plan: Plan { bulb_left(household, person, plan, :collapsed) }
-  was_uprooted = any plan: Plan { plan.owner == person and fell_to_a_promise(household, plan) }
+  was_uprooted = any plan: Plan {
+    plan.owner == person and fell_to_the_fortune(household, plan)
+  }
+
   lost_roof = bulb_left(household, person, :thatch, :done) and household.stage(:roof) != :done
   left_job = bulb_left(household, person, :notice, :done)
   is_usual = not lost_roof and not left_job and not was_uprooted

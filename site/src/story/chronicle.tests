@@ -87,15 +87,18 @@ test "each chapter has its person's promises and costs, less any that are still 
 }
 
 // This watches the winter as it's played, so it doesn't depend on how the chronicle finds a loss.
-test "a verdict tells of a plan that a promise ended just if one did, and of any deed it left" (
+test "a verdict tells of a plan that the fortune ended just if it did, and of any deed it left" (
   seed: u16,
   last_week: LastWeek,
 ) {
   var game = Game(last_week), harmed = Set<Person>()
-  for move in random_moves(seed, last_week, reluctance: each(2, 6)) {
+  for move in random_moves(seed, last_week, reluctance: each(1, 2, 6)) {
     under_way = game.household.plans_at(:under_way)
     game.play(move)
-    if move is not :answer(_, :promise) { continue }
+    purse = game.household.purse
+    is_beyond_wages = purse.spent() + purse.set_aside() > 240 + 20 * game.week
+    is_fortunes = move is :answer(_, :promise) or (move is :answer(_, :fund) and is_beyond_wages)
+    if not is_fortunes { continue }
     for plan in under_way {
       if game.household.stage(plan) == :collapsed { harmed.add(plan.owner) }
     }

@@ -1,7 +1,7 @@
 import test_tabs { css, role }
 import ../playing {
   after_clicking, after_moves, fund, in_busy_winter, next_week, not_yet, promise,
-  put_off_until_crash,
+  put_off_until_crash, spring_after,
 }
 import ../rules/winters { random_moves }
 
@@ -93,4 +93,12 @@ test "every flower of a random winter opens, with its own title and standing" {
     expect tab.texts(css("dialog h2, dialog .standing")).join(": ") == label
     tab.click("Close")
   }
+}
+
+test "a plan that began with earnest money rests on real coins, and on no promise" {
+  tab = spring_after([(6, :house, :fund)], sales: [6, 6, 6])
+  tab.click(css("[data-plan=house]"))
+  expect tab.texts(css(".sources li"))
+    == ["A promise on the bulb not given", "Real coins from the chest holds"]
+  expect tab.count(css("[data-stems=house] .stem")) == 1
 }

@@ -5,7 +5,7 @@ import ../playing {
 }
 import ../rules/game { LastWeek }
 import ../rules/plain_winter { PlainWinter }
-import ../rules/winters { Grant, random_moves, two_promises }
+import ../rules/winters { Grant, moves_for, random_moves, two_promises }
 
 with test_tabs
 
@@ -273,4 +273,41 @@ test "the order of payment is that of the requests, and not of the promises or t
   )
   expect tab.texts(css(".lijsbet .still-owed, .pieter .still-owed"))
     == ["ƒ8 still owed", "ƒ40 still owed"]
+}
+
+test "only the yes that savings and wages didn't cover began with the bulb" {
+  grants: List<Grant> = [(6, :wedding, :fund), (6, :apprenticeship, :fund), (6, :roof, :fund)]
+  moves = moves_for(grants, 7, sales: [6])
+  eve = after_moves(moves[..moves.size - 1])
+  for plan in [Plan.wedding, :apprenticeship, :roof] {
+    expect eve.name_of(css("[data-plan={plan.name}]")).contains("Safe from a crash")
+  }
+
+  tab = spring_after(grants, sales: [6])
+  expect tab.texts(css(".lijsbet .verdict, .pieter .verdict"))
+    == ["None of this is owed to the bulb.", "None of this is owed to the bulb."]
+  expect tab.texts(css(".trijn .verdict")) == ["The fortune was imaginary. All of this is not."]
+  expect tab.texts(css(".chapter li:has(small)"))
+    == ["The roof is tiled, and Trijn sleeps dry. began with the bulb"]
+  expect tab.texts(css(".tally dd")) == ["1", "0", "7", "0"]
+}
+
+test "the fortune gave and took if earnest money opened the shop and ended the stall" {
+  tab = spring_after([(3, :brother, :fund), (3, :shop, :fund)], sales: [3])
+  expect tab.name_of(css("[data-plan=stall]")) == "A market stall: Collapsed"
+  expect tab.texts(css(".chapter li:has(small)")) == [
+    "The shop is open, with Maritge’s name over the door. began with the bulb",
+    "Neel can read. began with the bulb",
+    "Nine orphans can write their names, because of Neel. began with the bulb",
+  ]
+  expect tab.texts(css(".maritge .verdict"))
+    == ["The fortune gave with one hand, and took with the other."]
+  expect tab.texts(css(".tally dd")) == ["3", "0", "7", "1"]
+}
+
+test "a week later, wages cover the same shop, and the sale gets no credit" {
+  tab = spring_after([(4, :brother, :fund), (4, :shop, :fund)], sales: [4])
+  expect tab.count(css(".chapter li small")) == 0
+  expect tab.texts(css(".maritge .verdict")) == ["None of this is owed to the bulb."]
+  expect tab.texts(css(".tally dd")) == ["0", "0", "10", "1"]
 }

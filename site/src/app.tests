@@ -57,6 +57,10 @@ fn expect_shown(tab: BrowserTab, plain: PlainWinter) {
   warning = if lack > 0 { ", ƒ{lack} more than the chest holds" } else { "" }
   expect tab.texts(css(".due")) == if due > 0 { ["ƒ{due} due in spring{warning}"] } else { [] }
 
+  expect tab.texts(css(".quarters"))
+    == if plain.quarters < 4 { ["{plain.quarters} of 4 quarters yours"] } else { [] }
+  expect tab.count(css(".choice.sell:enabled")) == Int(plain.allows(:sell))
+
   if plain.is_spring {
     for person in Person.all {
       owed = Plan.all.filter(plan => plan.owner == person).sum(plan => plain.of(plan).unpaid)

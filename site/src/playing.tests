@@ -7,6 +7,8 @@ import ./rules/winters { Grant, busy_winter, moves_for }
 pub const promise = "Yes, when the tulip sells"
 pub const fund = "Yes, from the chest"
 pub const not_yet = "Not yet"
+pub const sell = "Sell a quarter"
+pub const take_back = "Take that back"
 pub const next_week = "Let the week pass"
 
 // Opens a new winter, and clicks each of these in turn.

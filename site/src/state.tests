@@ -1,7 +1,7 @@
 import test_tabs { css, open_tab }
 import ./playing {
   after_clicking, after_moves, fund, next_week, not_yet, promise, put_off_until,
-  put_off_until_crash, save_of,
+  put_off_until_crash, save_of, sell,
 }
 import ./rules/plain_winter { PlainWinter }
 import ./rules/winters { moves_for, random_moves }
@@ -138,6 +138,7 @@ fn ways_to_save() -> List<(List<Move>?, List<Text>)> {
     ([], ["Start over", "Give it up"]),
     ([:answer(:wedding, :fund)], ["Take that back"]),
     (moves_for([], 1)[..3], [next_week]),
+    (moves_for([], 3), [sell]),
     (moves_for([], 7), ["Wait for spring"]),
     (moves_for([], 8), ["Play another winter"]),
   ]
@@ -182,9 +183,34 @@ test "moves that weren't allowed leave no trace on the page, even after taking a
   screens = [copy all_moves, allowed].map(save => {
     tab = after_moves(save, last_week: 7)
     before = tab.screen()
-    if allowed.last() is some(:answer(_, _)) { tab.click("Take that back") }
+    if allowed.last() is some(:answer(_, _) | :sell) { tab.click("Take that back") }
     (before, tab.screen())
   })
 
   expect screens[0] == screens[1]
+}
+
+test "two tabs can't sell more than three quarters between them" {
+  first = after_moves(moves_for([], 3))
+  second = open_tab("/")
+  for tab in [first, second, first] { tab.click(sell) }
+  expect first.is_disabled(sell) and second.is_disabled(sell)
+  expect second.texts(css(".count.real b, .quarters")) == ["ƒ450", "1 of 4 quarters yours"]
+}
+
+test "a winter that was saved before there were sales still loads, and can go on to one" {
+  tab = open_tab("/")
+  tab.store(
+    :local,
+    "winter",
+    `{"last_week":7,"moves":[{"answer":["wedding","promise"]},`
+      + `{"answer":["apprenticeship","fund"]},{"answer":["roof","postpone"]},"go_on",`
+      + `{"answer":["shop","postpone"]},"go_on",{"answer":["brother","postpone"]},`
+      + `{"answer":["coach","promise"]},"go_on"]}`,
+  )
+  expect tab.texts(css(".count b, .count dd"))
+    == ["ƒ300", "ƒ110", "ƒ160", "ƒ30", "ƒ1,000", "ƒ400", "ƒ600"]
+  tab.click(sell)
+  expect tab.texts(css(".count b, .count dd"))
+    == ["ƒ350", "ƒ160", "ƒ160", "ƒ30", "ƒ750", "ƒ150", "ƒ600"]
 }

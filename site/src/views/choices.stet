@@ -4,6 +4,7 @@ import ../rules/bulb { settlement, wine_money }
 import ../rules/game { Move }
 import ../rules/household { Household }
 import ../rules/plans { Plan, sources_of }
+import ../rules/stranger { offer }
 import ../state
 import ../story/calendar { guilders }
 
@@ -38,6 +39,15 @@ view Choice(plan: Plan, answer: Answer, label: Str) {
   </MoveButton>
 }
 
+pub view Sale() {
+  label = "Sell a quarter"
+
+  <MoveButton move={:sell} class="choice sell" aria-label={label} aria-description={sale_terms(state.household)}>
+    <strong>{label}</strong>
+    <small>{sale_terms(state.household)}</small>
+  </MoveButton>
+}
+
 // The second half of a double click is ignored, since it would land on the next question.
 pub view MoveButton(move: Move, children: view(), ...button) {
   <button
@@ -63,5 +73,17 @@ fn terms(household: Household, plan: Plan, answer: Answer) -> Text {
     :fund if plan.cost > chest => "The chest holds only {guilders(chest)}."
     :fund => "Sets aside {guilders(plan.cost)} in real coins. No crash can touch it."
     :postpone => "You can still say yes until the market turns."
+  }
+}
+
+// What a sale would bring, or why it's refused.
+fn sale_terms(household: Household) -> Text {
+  bulb = household.bulb
+  if bulb.quarters_kept() == 1 { return "The last quarter stays yours." }
+  if bulb.can_spare_quarter() {
+    "{guilders(offer(household))} of earnest money now, yours to keep."
+  } else {
+    left = guilders(bulb.worth_after_sale())
+    "{guilders(bulb.promised())} is promised, and your part would be worth only {left}."
   }
 }

@@ -1,5 +1,5 @@
 // The business of one Sunday dinner: each request in turn, and then the way to the next week.
-import ./choices { Choices, MoveButton }
+import ./choices { Choices, MoveButton, Sale }
 import ./news { News }
 import ./tulip { TulipIcon }
 import ../rules/game { LastWeek }
@@ -24,6 +24,7 @@ pub view Dinner() {
     <LooseEnds title="Put off, and still hoping" standing={:postponed}/>
     <LooseEnds title="Resting on the bulb alone" standing={:at_risk}/>
   }
+  if state.winter.has_offer() { <Offer/> }
   if not state.changed.is_empty() { <h3 class="eyebrow">"This week"</h3> }
   <News plans={state.changed}/>
 }
@@ -38,6 +39,16 @@ view Request(plan: Plan) {
     <p class="plea">"“{plea(plan)}”"</p>
     <Choices plan={plan}/>
   </article>
+}
+
+view Offer() {
+  price = guilders(state.household.bulb.quarter_price())
+
+  <section class="offer">
+    <h3 class="eyebrow">"The stranger at the garden wall"</h3>
+    <p class="aside">"“{price} a quarter, for June. A fifth of it down.”"</p>
+    <Sale/>
+  </section>
 }
 
 // The requests that you might want to come back to before the week passes.

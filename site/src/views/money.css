@@ -22,7 +22,7 @@ dl div { display: flex; gap: 0.3rem }
 dt { order: 1; color: var(--faint-ink); font-weight: 400 }
 dd { font-weight: 700 }
 
-.due { grid-column: 1 / -1; margin-top: 0.3rem; padding-top: 0.25rem; border-top: 1px solid var(--rule); font-size: 0.85rem }
+.due, .quarters { grid-column: 1 / -1; margin-top: 0.3rem; padding-top: 0.25rem; border-top: 1px solid var(--rule); font-size: 0.85rem }
 .due strong { color: var(--owed) }
 
 .bar { display: flex; height: 1rem; overflow: hidden; border-radius: 4px }
@@ -41,5 +41,5 @@ circle { fill: currentColor }
   .count { grid-template-columns: 1fr; padding-inline: 0.6rem }
   .bar, svg { display: none }
   dl { flex-direction: column }
-  dl, .due { font-size: 0.78rem; line-height: 1.3 }
+  dl, .due, .quarters { font-size: 0.78rem; line-height: 1.3 }
 }

@@ -55,6 +55,9 @@ view ExpectedCoins() {
         <Figure label="promised" coins={bulb.promised()}/>
       }
     </dl>
+    if not bulb.sales.is_empty() {
+      <p class="quarters">"{bulb.quarters_kept()} of 4 quarters yours"</p>
+    }
   </section>
 }
 

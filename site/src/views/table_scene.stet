@@ -1,9 +1,11 @@
-// The family at dinner. Whoever is asking stands up, and whoever was last answered replies.
+// The family at dinner. Whoever is asking stands up, whoever was last answered replies, and
+// somebody remarks on a sale.
 import ./sitter { Sitter }
 import ../rules/plans { Person }
 import ../state
 import ../story/calendar { gossip }
 import ../story/moods { mood_of }
+import ../story/remarks { remark }
 import ../story/requests { reply }
 
 pub view TableScene() {
@@ -25,6 +27,10 @@ pub view TableScene() {
       if state.last_move is some(:answer(plan, answer)) {
         <b>"{plan.owner.title}: "</b>
         "“{reply(state.household, plan, answer)}”"
+      } else if state.last_move is some(:sell) {
+        (person, words) = remark(state.household.bulb.sales.size)
+        <b>"{person.title}: "</b>
+        "“{words}”"
       } else if state.household.bulb.has_crashed {
         "Nobody is hungry."
       } else {

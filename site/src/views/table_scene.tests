@@ -1,6 +1,7 @@
 import test_tabs { css }
-import ../playing { after_clicking, after_moves, next_week, not_yet, promise }
+import ../playing { after_clicking, after_moves, next_week, not_yet, promise, sell }
 import ../rules/answers { Answer }
+import ../rules/game { Move }
 import ../rules/plans { Plan }
 import ../rules/winters { moves_for }
 
@@ -26,22 +27,31 @@ test "backing the wedding gets a reply of its own, which a reload keeps" with te
   expect tab.texts(css(".reply")) == second
 }
 
-// The reply to the last of these answers, at a seventh dinner before which all was put off.
+// The reply to the last of these answers, at a ninth dinner before which all was put off. Three
+// sales have filled the chest, so that even the manor can be backed.
 fn reply_after(plan: Plan, answers: [Answer]) -> Text {
-  moves = moves_for([], 6) + answers.map(answer => :answer(plan, answer))
-  after_moves(moves).texts(css(".reply")).join("")
+  sales: List<Move> = [:sell, :sell, :sell]
+  moves = moves_for([], 8, last_week: 8) + sales + answers.map(answer => :answer(plan, answer))
+  after_moves(moves, last_week: 8).texts(css(".reply")).join("")
 }
 
-// The chest can never both pay the wine money and back a dearer request.
 test "a first yes of either kind gets the same thanks, and no other reply is heard twice"
     with test_tabs {
   var heard = Set<Text>()
-  for plan in Plan.all.filter(plan => plan.is_request() and plan.cost < 400) {
+  for plan in Plan.all.filter(plan => plan.is_request()) {
     thanks = reply_after(plan, [:promise])
     expect reply_after(plan, [:fund]) == thanks
     for words in [thanks, reply_after(plan, [:promise, :fund])] {
       expect words.starts_with("{plan.owner.title}: “") and not heard.has(words)
       heard.add(words)
     }
+  }
+}
+
+test "somebody else remarks on each sale" with test_tabs {
+  tab = after_moves(moves_for([], 3))
+  for person in ["Trijn", "Joris", "Neel"] {
+    tab.click(sell)
+    expect tab.texts(css(".reply"))[0].starts_with("{person}: “")
   }
 }

@@ -1,0 +1,159 @@
+// Winters with sales to the stranger, played on the page.
+import test_tabs { BrowserTab, css }
+import ./playing {
+  after_moves, fund, next_week, not_yet, promise, put_off_until, put_off_until_crash, sell,
+  take_back,
+}
+import ./rules/game { LastWeek }
+import ./rules/winters { Grant, moves_for, two_promises }
+
+with test_tabs
+
+fn at_dinner(dinner: Int, grants: [Grant] = [], last_week: LastWeek = 6) -> BrowserTab {
+  after_moves(moves_for(grants, dinner - 1, last_week), last_week)
+}
+
+fn click_all(tab: BrowserTab, labels: [Str]) {
+  for label in labels { tab.click(label) }
+}
+
+fn text_of(tab: BrowserTab, selector: Str) -> Text { tab.texts(css(selector)).join(" | ") }
+fn chest(tab: BrowserTab) -> Text { tab.texts(css(".count.real dd"))[0] }
+fn left_to_promise(tab: BrowserTab) -> Text { tab.texts(css(".count.expected dd"))[0] }
+fn expected(tab: BrowserTab) -> Text { text_of(tab, ".count.expected b, .quarters") }
+fn terms(tab: BrowserTab) -> Text { text_of(tab, ".sell small") }
+
+fn go_to_spring(tab: BrowserTab) {
+  put_off_until_crash(tab)
+  tab.click("Wait for spring")
+}
+
+test "three quarters are sold at three dinners, each at that dinner's price" {
+  tab = at_dinner(3)
+  expect not tab.is_visible(sell)
+  put_off_until(tab, "Sunday, 4 January")
+  expect (chest(tab), expected(tab)) == ("ƒ300", "ƒ1,000")
+  expect text_of(tab, ".offer p") == "“ƒ250 a quarter, for June. A fifth of it down.”"
+  expect terms(tab) == "ƒ50 of earnest money now, yours to keep."
+  tab.click(sell)
+  expect (chest(tab), expected(tab)) == ("ƒ350", "ƒ750 | 3 of 4 quarters yours")
+
+  for (sunday, earnest) in [("Sunday, 11 January", 80), ("Sunday, 25 January", 190)] {
+    put_off_until(tab, sunday)
+    expect terms(tab) == "ƒ{earnest} of earnest money now, yours to keep."
+    tab.click(sell)
+  }
+
+  expect (chest(tab), expected(tab)) == ("ƒ680", "ƒ950 | 1 of 4 quarters yours")
+  expect tab.is_disabled(sell) and terms(tab) == "The last quarter stays yours."
+
+  put_off_until_crash(tab)
+  expect tab.has_text(css(".paper"), "your bulb was worth ƒ3,800.") and not tab.is_visible(sell)
+  tab.click("Wait for spring")
+  lines = tab.texts(css(".accounts td")).chunks(4).map(line => line.join(" | "))
+  expect lines.filter(line => line.contains("earnest")) == [
+    "4 January | A quarter of the bulb, earnest money | 50 | 0",
+    "11 January | A quarter of the bulb, earnest money | 80 | 0",
+    "25 January | A quarter of the bulb, earnest money | 190 | 0",
+  ]
+  expect text_of(tab, ".tally dd") == "0 | 0 | 5 | 0" and not tab.is_visible(sell)
+}
+
+test "a sale is refused until the quarters that it leaves would cover the promises" {
+  tab = at_dinner(5)
+  click_all(tab, [promise, sell, sell])
+  expect (chest(tab), left_to_promise(tab)) == ("ƒ440", "ƒ0") and tab.is_disabled(sell)
+  expect terms(tab) == "ƒ800 is promised, and your part would be worth only ƒ400."
+
+  tab.click(next_week)
+  expect left_to_promise(tab) == "ƒ450" and tab.is_disabled(sell)
+  expect terms(tab) == "ƒ800 is promised, and your part would be worth only ƒ625."
+
+  put_off_until(tab, "Sunday, 25 January")
+  tab.click(sell)
+  expect terms(tab) == "The last quarter stays yours."
+}
+
+test "a sale can be made while a request waits, and taken back until the week passes" {
+  tab = at_dinner(5)
+  click_all(tab, [sell, sell, sell])
+  expect text_of(tab, ".request h3") == "The canal house" and tab.is_disabled(promise)
+  expect text_of(tab, ".promise small") == "The bulb has only ƒ400 left to promise."
+
+  tab.reload()
+  tab.click(take_back)
+  expect chest(tab) == "ƒ480"
+  click_all(tab, [promise, next_week])
+  expect tab.is_disabled(take_back)
+}
+
+test "sales and answers are taken back latest first" {
+  tab = at_dinner(5)
+  var screens = List<Text>()
+  for label in [sell, promise, sell] {
+    screens.push(tab.screen())
+    tab.click(label)
+  }
+
+  for screen in screens.reversed() {
+    tab.click(take_back)
+    expect tab.screen() == screen
+  }
+}
+
+test "earnest money can back the promised canal house" {
+  tab = at_dinner(7, [(4, :house, :promise)])
+  click_all(tab, [not_yet, sell, sell, sell, "The canal house", "Back it with real coins"])
+  expect chest(tab) == "ƒ90"
+  tab.click(next_week)
+  expect text_of(tab, ".tally .fallen dd") == "0"
+
+  tab.click("Wait for spring")
+  expect tab.has_text(css(".chapter.lijsbet"), "Lijsbet has the keys")
+  expect text_of(tab, ".lijsbet footer span") == "ƒ800 promised | ƒ840 really spent"
+  expect text_of(tab, ".tally dd") == "5 | 0 | 5 | 0"
+}
+
+test "only the ninth dinner's earnest money buys the manor, which was never promised" {
+  tab = at_dinner(8, last_week: 8)
+  click_all(tab, [sell, sell, sell, "The country manor"])
+  expect chest(tab) == "ƒ1,160" and tab.is_disabled(fund)
+  click_all(tab, ["Close", take_back, take_back, take_back, next_week, sell, sell, sell])
+  expect chest(tab) == "ƒ1,405"
+
+  click_all(tab, ["The country manor", fund])
+  go_to_spring(tab)
+  expect text_of(tab, ".joris li.done")
+    == "Joris is lord of forty acres and a moat. began with the bulb"
+  expect text_of(tab, ".joris .verdict, .joris footer span")
+    == "The fortune was imaginary. All of this is not. | ƒ0 promised | ƒ1,200 really spent"
+  expect text_of(tab, ".count.expected dl") == "left to promise ƒ0 had been promised ƒ0"
+  expect text_of(tab, ".tally dd") == "1 | 0 | 5 | 0"
+}
+
+test "a later sale can cover what's due, and changes no plan's beginning" {
+  tab = at_dinner(7, two_promises)
+  click_all(tab, [not_yet, "The new roof", fund, "The family portrait", fund])
+  expect text_of(tab, ".due") == "ƒ90 due in spring, ƒ88 more than the chest holds"
+  tab.click(sell)
+  expect (chest(tab), text_of(tab, ".due")) == ("ƒ192", "ƒ90 due in spring")
+
+  go_to_spring(tab)
+  lines = tab.texts(css(".trijn li"))
+  expect lines.has("The roof is tiled, and Trijn sleeps dry.")
+  expect lines.has("The portrait is hung. Everyone in it looks rich.")
+  expect tab.has_text(css(".accounts"), "leaves ƒ102 in the chest. You owe nothing.")
+}
+
+test "the chart still draws the whole bulb's price" {
+  tab = at_dinner(6)
+  points = tab.attribute(css(".count polyline"), "points")
+  tab.click(sell)
+  expect tab.attribute(css(".count polyline"), "points") == points
+}
+
+test "a double click sells only one quarter" {
+  tab = at_dinner(4)
+  tab.double_click(sell)
+  expect expected(tab) == "ƒ750 | 3 of 4 quarters yours"
+}

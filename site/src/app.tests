@@ -62,6 +62,9 @@ fn expect_shown(tab: BrowserTab, plain: PlainWinter) {
   expect tab.count(css(".choice.sell:enabled")) == Int(plain.allows(:sell))
 
   if plain.is_spring {
+    sums = "ƒ{plain.earnest.with_commas()} of earnest money, and the stranger never came back with "
+      + "the other ƒ{(4 * plain.earnest).with_commas()}."
+    expect tab.has_text(css(".opening"), if plain.quarters < 4 { sums } else { "a single coin" })
     for person in Person.all {
       owed = Plan.all.filter(plan => plan.owner == person).sum(plan => plain.of(plan).unpaid)
       expect tab.texts(css(".{person.name} .still-owed"))

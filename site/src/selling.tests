@@ -56,6 +56,10 @@ test "three quarters are sold at three dinners, each at that dinner's price" {
     "11 January | A quarter of the bulb, earnest money | 80 | 0",
     "25 January | A quarter of the bulb, earnest money | 190 | 0",
   ]
+  expect text_of(tab, ".opening .aside")
+    == "The bulb that was once worth ƒ3,800 has come up. It is a very nice tulip. It brought in "
+      + "ƒ320 of earnest money, and the stranger never came back with the other ƒ1,280. This is "
+      + "what it did."
   expect text_of(tab, ".tally dd") == "0 | 0 | 5 | 0" and not tab.is_visible(sell)
 }
 
@@ -111,6 +115,10 @@ test "earnest money can back the promised canal house" {
   tab.click("Wait for spring")
   expect tab.has_text(css(".chapter.lijsbet"), "Lijsbet has the keys")
   expect text_of(tab, ".lijsbet footer span") == "ƒ800 promised | ƒ840 really spent"
+  expect tab.has_text(
+    css(".opening"),
+    "ƒ570 of earnest money, and the stranger never came back with the other ƒ2,280.",
+  )
   expect text_of(tab, ".tally dd") == "5 | 0 | 5 | 0"
 }
 

@@ -10,6 +10,7 @@ with test_tabs
 
 test "a winter begins at the welcome, and survives a reload" {
   tab = open_tab("/")
+  expect tab.has_text(css(".paper"), "From the fourth dinner, a stranger will buy")
   tab.click("Sit down to dinner")
   tab.click(promise)
   tab.reload()

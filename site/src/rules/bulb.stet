@@ -42,6 +42,7 @@ pub fn Bulb.quarter_price(self) -> Size { @peak / 4 }
 pub fn Bulb.worth_after_sale(self) -> Int { @worth_of(@quarters_kept() - 1) }
 
 pub fn Bulb.earnest_paid(self) -> Int { @sales.sum(earnest_money) }
+pub fn Bulb.never_paid(self) -> Int { @sales.sum() - @earnest_paid() }
 
 pub fn Bulb.can_spare_quarter(self) -> Bool {
   @quarters_kept() > 1 and @promised() <= @worth_after_sale()

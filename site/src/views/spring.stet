@@ -20,15 +20,20 @@ pub view Chronicle() {
 }
 
 view Opening() {
-  household = state.household
+  bulb = state.household.bulb
   tally = tally_of(state.winter)
 
   <section class="opening">
     <p class="eyebrow">"April 1637"</p>
     <h2 tabindex="-1" autofocus>"The Spring Chronicle"</h2>
     <p class="aside">
-      "The bulb that was once worth {guilders(household.bulb.peak)} has come up. It is a very nice "
-      "tulip. It never brought in a single coin, and this is what it did."
+      "The bulb that was once worth {guilders(bulb.peak)} has come up. It is a very nice tulip. "
+      if bulb.sales.is_empty() {
+        "It never brought in a single coin, and this is what it did."
+      } else {
+        "It brought in {guilders(bulb.earnest_paid())} of earnest money, and the stranger never "
+        "came back with the other {guilders(bulb.never_paid())}. This is what it did."
+      }
     </p>
     <dl class="tally">
       <div class="finished">

@@ -311,3 +311,10 @@ test "a week later, wages cover the same shop, and the sale gets no credit" {
   expect tab.texts(css(".maritge .verdict")) == ["None of this is owed to the bulb."]
   expect tab.texts(css(".tally dd")) == ["0", "0", "10", "1"]
 }
+
+test "without a sale, the opening says that the bulb never brought in a coin" {
+  expect spring_after(two_promises).texts(css(".opening .aside")) == [
+    "The bulb that was once worth ƒ3,800 has come up. It is a very nice tulip. It never brought "
+      + "in a single coin, and this is what it did.",
+  ]
+}

@@ -1,5 +1,8 @@
 import test_tabs { css }
-import ../playing { after_clicking, fund, in_busy_winter, next_week, not_yet, promise }
+import ../playing {
+  after_clicking, after_moves, fund, in_busy_winter, next_week, not_yet, promise, sell, take_back,
+}
+import ../rules/winters { moves_for }
 
 with test_tabs
 
@@ -30,4 +33,18 @@ test "a plan that outlasts one of its sources keeps a withered stem from it" {
   tab = in_busy_winter(8)
   expect tab.count(css("[data-stems=bed] .real")) == 1
   expect tab.count(css("[data-stems=bed] .lost")) == 1
+}
+
+test "the stranger is at the wall from the fourth dinner until the crash" {
+  week = each(0..=8)
+  expect after_moves(moves_for([], week)).count(css(".stranger")) == Int(3 <= week <= 6)
+}
+
+test "each sold quarter is marked on the bulb, until the sale is taken back" {
+  tab = after_moves(moves_for([], 3))
+  expect tab.count(css(".bed .sold")) == 0
+  for (label, marks) in [(sell, 1), (sell, 2), (sell, 3), (take_back, 2)] {
+    tab.click(label)
+    expect tab.count(css(".bed .sold")) == marks
+  }
 }

@@ -4,6 +4,7 @@ import ../rules/plans { Plan, Source }
 pub const soil = 535
 pub const bulb_x = 400
 pub const chest_x = 600
+pub const stranger_x = 302
 
 // Requests are the lowest row, and each arrangement stands above its sources. A place is the foot
 // of a flower's head.

@@ -1,4 +1,4 @@
-// The scenery of the garden: Haarlem by night, and what lies under the snow.
+// The scenery of the garden: Haarlem on a winter night or a spring day, and what lies in the soil.
 import ./garden_layout { bulb_x, chest_x, soil, stranger_x }
 import ../state
 
@@ -14,12 +14,16 @@ pub view Backdrop() {
 view Sky() {
   <g aria-hidden="true">
     <linearGradient id="sky" x2="0" y2="1">
-      <stop offset="0" stop-color="#151932"/>
-      <stop offset="0.7" stop-color="#222a4e"/>
-      <stop offset="1" stop-color="#3d3f66"/>
+      <stop class="high" offset="0"/>
+      <stop class="middle" offset="0.7"/>
+      <stop class="low" offset="1"/>
     </linearGradient>
     <rect x="-500" width="2000" height={soil} fill="url(#sky)"/>
-    <path d="M650 36a28 28 0 1 0 24 44a25 25 0 0 1 -24 -44Z" fill="#f4ecd0" opacity="0.8"/>
+    if state.winter.phase() == :spring {
+      <circle class="sun" cx="650" cy="64" r="30"/>
+    } else {
+      <path class="moon" d="M650 36a28 28 0 1 0 24 44a25 25 0 0 1 -24 -44Z"/>
+    }
   </g>
 }
 
@@ -31,9 +35,9 @@ view Ground() {
     <rect class="wall" x="-500" y="-22" width="2000" height="22"/>
     <rect x="-500" y="-22" width="2000" height="22" fill="url(#bricks)"/>
     <rect class="coping" x="-500" y="-24" width="2000" height="3"/>
-    <rect x="-500" width="2000" height="200" fill="#261c17"/>
+    <rect class="soil" x="-500" width="2000" height="200"/>
     for drift in -5..15 {
-      <path d="M{drift * 100} -1q25 -6 50 -2t51 2v7q-26 5 -51 1t-50 -1Z" fill="#b9c0da"/>
+      <path class="grass-or-snow" d="M{drift * 100} -1q25 -6 50 -2t51 2v7q-26 5 -51 1t-50 -1Z"/>
     }
   </g>
 }
@@ -52,17 +56,17 @@ view Stranger() {
 }
 
 view Skyline() {
-  <g fill="#1d2340" transform="translate(0 -8)" aria-hidden="true">
+  <g class="skyline" transform="translate(0 -8)" aria-hidden="true">
     for block in -3..9 {
       <g transform="translate({block * 170} 0)">
         <path d="M0 0v-34h6v-8h6v-8h10v8h6v8h6v6l18 -20l18 20v-14h7q2 -14 10 -14t10 14h7v18h12l14 -16h26l15 16v24Z"/>
-        <path d="M{14 + (block * 2).floor_mod(3) * 35} -22h5v8h-5Z" fill="#e0ad56" opacity="0.55"/>
+        <path class="window" d="M{14 + (block * 2).floor_mod(3) * 35} -22h5v8h-5Z"/>
       </g>
     }
     // These are St Bavo’s tower and a windmill.
     <path d="M486 0v-92h4v-26h4v-20q-5 -7 5 -15v-14h2v14q10 8 5 15v20h4v26h4v92Z"/>
     <path d="M92 0l8 -84q8 -12 16 0l8 84Z"/>
-    <path d="M80 -114l56 56m0 -56l-56 56" stroke="#1d2340" stroke-width="6"/>
+    <path d="M80 -114l56 56m0 -56l-56 56" stroke="currentColor" stroke-width="6"/>
   </g>
 }
 

@@ -7,7 +7,7 @@ import ../state
 import ../story/status { standing_name, status_of }
 
 pub view Garden() {
-  <figure class="garden dark">
+  <figure class="garden">
     <div class="scroller">
       <svg class="bed" viewBox="0 0 1000 640" role="group" aria-label="The garden of plans">
         <Backdrop/>
@@ -16,14 +16,14 @@ pub view Garden() {
         for outlook in state.outlooks {
           (x, y) = place(outlook.plan)
           <g transform="translate({x} {y})" style.--delay="{state.fall_delay(outlook.plan)}ms">
-            if outlook.standing == :unheard {
+            if outlook.standing != :unheard {
+              <Flower outlook={outlook}/>
+            } else if state.winter.phase() != :spring {
               <path
                 class="star"
                 d="M0 -25L1.4 -21.4L5 -20L1.4 -18.6L0 -15L-1.4 -18.6L-5 -20L-1.4 -21.4Z"
                 style.animation-delay="{x * -37}ms"
               />
-            } else {
-              <Flower outlook={outlook}/>
             }
           </g>
         }

@@ -48,3 +48,10 @@ test "each sold quarter is marked on the bulb, until the sale is taken back" {
     expect tab.count(css(".bed .sold")) == marks
   }
 }
+
+test "the moon and stars last through the crash, and spring has the sun" {
+  (week, is_day) = each((6, false), (7, false), (8, true))
+  tab = after_moves(moves_for([], week))
+  expect (tab.count(css(".sun")), tab.count(css(".moon"))) == (Int(is_day), Int(not is_day))
+  expect (tab.count(css(".star")) == 0) == is_day
+}

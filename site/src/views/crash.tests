@@ -1,7 +1,9 @@
-import test_tabs { css }
+import test_tabs { BrowserTab, css }
 import ../playing {
-  after_clicking, fund, in_busy_winter, next_week, not_yet, promise, put_off_until_crash,
+  after_clicking, after_moves, fund, in_busy_winter, next_week, not_yet, promise,
+  put_off_until_crash,
 }
+import ../rules/winters { Grant, moves_for }
 
 with test_tabs
 
@@ -39,4 +41,37 @@ test "the crash counts only its own collapses, and names the day and the last pr
   expect tab.texts(css(".tally dd")) == ["3", "7", "6"]
   expect tab.is_visible("Tuesday, 3 February")
   expect tab.has_text(css(".paper"), "your bulb was worth ƒ5,200.")
+}
+
+// Plays the last dinner's last click in a window of this size.
+fn crash_at_size(grants: [Grant], width: Int, height: Int) -> BrowserTab {
+  moves = moves_for(grants, 7)
+  tab = after_moves(moves[..moves.size - 1])
+  tab.resize(width, height)
+  tab.click(next_week)
+  tab
+}
+
+// These fall at the garden's left, at its right, and at both ends.
+const doomed: List<List<Grant>> = [
+  [(6, :manor, :promise)],
+  [(6, :press, :promise)],
+  [(6, :coach, :promise), (6, :press, :promise)],
+]
+
+test "on a phone, the crash brings the garden and every falling flower into view" {
+  set_time_limit(120s)
+  (width, height) = each((360, 740), (740, 360))
+  tab = crash_at_size(each(doomed), width, height)
+  flowers = tab.bounding_boxes(css(".flower.collapsed .tulip"))
+  expect not flowers.is_empty()
+  for box in flowers { expect box.x >= 0.0 and box.x + box.width <= F64(width) }
+
+  bed = tab.bounding_box(css(".bed"))
+  expect bed.y >= 0.0 and bed.y + bed.height <= F64(height)
+}
+
+test "on a wide screen, where the garden is beside the table, the crash scrolls nothing" {
+  set_time_limit(120s)
+  expect crash_at_size(doomed[0], 1366, 700).bounding_box(css("h1")).y >= 0.0
 }

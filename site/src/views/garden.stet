@@ -1,16 +1,31 @@
 // Every plan as a tulip, on one stem for each source that has held it up.
 import ./backdrop { Backdrop, BuriedMoney }
-import ./garden_layout { place, stem_path, two_lines }
+import ./garden_layout { place, stem_path, strip_around, two_lines }
 import ./tulip { Tulip, TulipIcon }
 import ../rules/outlook { Outlook, Standing }
 import ../state
 import ../story/status { standing_name, status_of }
 
 pub view Garden() {
-  <figure class="garden">
+  live is_crash = state.winter.phase() == :crash
+
+  // Where the garden isn't beside the table, the plans would fall out of sight.
+  task show_the_crash {
+    run while @is_crash
+
+    await next_draw()
+    if not Window.matches_media("(width < 62rem)") { return }
+    Window.scroll_into_view("falling")
+    Window.scroll_to("garden")
+  }
+
+  (left, width) = strip_around(state.crashed)
+
+  <figure id="garden" class="garden" class.crash={@is_crash} style.--falling-width="{width}">
     <div class="scroller">
       <svg class="bed" viewBox="0 0 1000 640" role="group" aria-label="The garden of plans">
         <Backdrop/>
+        if @is_crash { <rect id="falling" x={left} width={width} height="640" fill="none"/> }
         for outlook in state.outlooks { <Stems outlook={outlook}/> }
         <BuriedMoney/>
         for outlook in state.outlooks {

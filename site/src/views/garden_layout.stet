@@ -41,6 +41,19 @@ pub table place(plan: Plan) -> (Int, Int) {
   :ballad         => (942, 72)
 }
 
+// The left edge and the width of the strip of garden that has the bulb and all of these flowers.
+pub fn strip_around(plans: [Plan]) -> (Int, Int) {
+  var left = bulb_x, right = bulb_x
+  for plan in plans {
+    left = min(left, place(plan).0)
+    right = max(right, place(plan).0)
+  }
+
+  (left - 50, right - left + 100)
+}
+
+expect strip_around([:shop, :house]) == (204, 590)
+
 // The SVG path from a source to the plan that it holds up.
 pub fn stem_path(source: Source, plan: Plan) -> Text {
   (x, y) = place(plan)

@@ -44,7 +44,12 @@ view Ground() {
 
 // He looks over the wall, and holds up a purse.
 view Stranger() {
-  <g class="stranger" transform="translate({stranger_x} -22)" role="img" aria-label="The stranger at the garden wall">
+  <g
+    class="stranger"
+    transform="translate({stranger_x} -22)"
+    role="img"
+    aria-label="The stranger at the garden wall"
+  >
     <path class="cloak" d="M-22 0Q-22 -20 -8 -24H8Q22 -20 22 0ZM12 -18l17 3l-2 8l-13 -1Z"/>
     <ellipse cy="-31" rx="9" ry="11" fill="#f0c7a0"/>
     <path d="M-4 -32v0.5M5 -32v0.5" stroke="#45281c" stroke-width="2.2" stroke-linecap="round"/>

@@ -42,7 +42,12 @@ view Choice(plan: Plan, answer: Answer, label: Str) {
 pub view Sale() {
   label = "Sell a quarter"
 
-  <MoveButton move={:sell} class="choice sell" aria-label={label} aria-description={sale_terms(state.household)}>
+  <MoveButton
+    move={:sell}
+    class="choice sell"
+    aria-label={label}
+    aria-description={sale_terms(state.household)}
+  >
     <strong>{label}</strong>
     <small>{sale_terms(state.household)}</small>
   </MoveButton>

@@ -25,7 +25,9 @@ pub view Garden() {
     <div class="scroller">
       <svg class="bed" viewBox="0 0 1000 640" role="group" aria-label="The garden of plans">
         <Backdrop/>
-        if @is_crash { <rect id="falling" x={left} width={width} height="640" fill="none"/> }
+        if @is_crash {
+          <rect id="falling" x={left} width={width} height="640" fill="none"/>
+        }
         for outlook in state.outlooks { <Stems outlook={outlook}/> }
         <BuriedMoney/>
         for outlook in state.outlooks {

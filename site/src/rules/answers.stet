@@ -3,7 +3,7 @@ import json { Json }
 import ./bulb { wine_money }
 import ./household { Household }
 import ./plans { Plan }
-import ./rulebook { is_answered }
+import ./rulebook { came_in, earnest_of, is_answered, needs_earnest_money }
 
 pub type Answer = promise | fund | postpone
 pub Answer is Json
@@ -26,9 +26,18 @@ pub fn is_allowed(household: Household, plan: Plan, answer: Answer) -> Bool {
 
 pub fn give(edit household: Household, plan: Plan, answer: Answer, week: Size) {
   proved require is_allowed(household, plan, answer)
+  proved require came_in(household.purse) == 240 + 20 * week + earnest_of(household)
+  proved require 0 <= earnest_of(household) <= 3 * 335
   claim is_answered(old household, household, plan, answer, week)
   claim every other: Plan {
     other == plan or household.stage(other) == old household.stage(other)
+  }
+
+  spec is_bulbs =
+    answer == :promise or (answer == :fund and needs_earnest_money(old household, plan, week))
+  claim every other: Plan {
+    household.begun_on_bulb.has(other)
+      == (old household.begun_on_bulb.has(other) or (other == plan and is_bulbs))
   }
 
   match answer {
@@ -51,7 +60,8 @@ pub fn give(edit household: Household, plan: Plan, answer: Answer, week: Size) {
   }
 }
 
-// Savings and wages go first, so the earnest money is whole for as long as the chest holds that much.
+// Savings and wages go first, so the earnest money is whole for as long as the chest holds that
+// much.
 fn has_used_earnest_money(household: Household) -> Bool {
   household.purse.chest < household.bulb.earnest_paid()
 }

@@ -7,7 +7,8 @@ import ./plans { Plan, requests_in }
 import ./purse { Purse }
 import ./rulebook {
   begins_with_bulb, came_in, has_support, is_after_crash, is_after_spring, is_answered, earnest_of,
-  is_sold, is_week_later, may_answer, may_sell, needs_earnest_money, owed, time_takes_no_support, was_begun,
+  is_sold, is_week_later, may_answer, may_sell, needs_earnest_money, owed, sale_takes_no_support,
+  time_takes_no_support, was_begun,
 }
 import ./seasons
 import ./stranger
@@ -69,6 +70,7 @@ pub type Game {
   claim @week <= @last_week + 2 and @household.bulb.has_crashed == (@week > @last_week)
   // Real coins come only from savings, wages and earnest money, and the price only from the market.
   claim came_in(@household.purse) == 240 + 20 * min(@week, @last_week) + earnest_of(@household)
+  claim 0 <= earnest_of(@household) <= 335 * @household.bulb.sales.size
   claim @household.bulb.peak == seasons.price_in(min(@week, @last_week))
   // Nobody is in debt before spring, or while there's a coin in the chest.
   claim if @week < @last_week + 2 {
@@ -187,7 +189,9 @@ pub fn Game.play(edit self, move: Move) {
 
   // Until something is sold, the bulb gets no credit for a yes from the chest.
   claim if before.bulb.sales.is_empty() and move is :answer(_, :fund) {
-    every plan: Plan { @household.begun_on_bulb.has(plan) == before.begun_on_bulb.has(plan) }
+    every plan: Plan {
+      @household.begun_on_bulb.has(plan) == before.begun_on_bulb.has(plan)
+    }
   }
 
   // Only a promise makes a plan count as promised, and nothing undoes that.
@@ -219,7 +223,12 @@ pub fn Game.play(edit self, move: Move) {
   if not @allows(move) { return }
   match move {
     :answer(plan, answer) => answers.give(edit @household, plan, answer, @week)
-    :sell => stranger.sell_quarter(edit @household, @week)
+    :sell => {
+      stranger.sell_quarter(edit @household, @week)
+      prove every plan: Plan { not @household.is_tottering(plan) } by {
+        sale_takes_no_support(before, @household)
+      }
+    }
     :go_on => {
       phase = @phase_in(@week + 1)
       @week += 1
@@ -235,6 +244,10 @@ pub fn Game.play(edit self, move: Move) {
         time_takes_no_support(before, @household, @week)
       }
     }
+  }
+
+  prove every plan: Plan {
+    if @household.stage(plan) == :asked { plan.is_request() and @week <= @last_week }
   }
 
   // A jar holds its plan up, so unraveling strands none.

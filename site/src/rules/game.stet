@@ -70,8 +70,9 @@ pub type Game {
   claim @week <= @last_week + 2 and @household.bulb.has_crashed == (@week > @last_week)
   // Real coins come only from savings, wages and earnest money, and the price only from the market.
   claim came_in(@household.purse) == 240 + 20 * min(@week, @last_week) + earnest_of(@household)
-  claim 0 <= earnest_of(@household) <= 335 * @household.bulb.sales.size
   claim @household.bulb.peak == seasons.price_in(min(@week, @last_week))
+  // No sale brings more than one at the ninth dinner, so the chest can't overflow.
+  claim 0 <= earnest_of(@household) <= 335 * @household.bulb.sales.size
   // Nobody is in debt before spring, or while there's a coin in the chest.
   claim if @week < @last_week + 2 {
     @household.debts.is_empty()

@@ -290,7 +290,7 @@ pub proof fn time_takes_no_support(before: Household, now: Household, week: Int)
 // Nor does a sale, since every promise stays on the books.
 pub proof fn sale_takes_no_support(before: Household, now: Household) {
   require is_sold(before, now)
-  claim every plan: Plan { has_support(now, plan) == has_support(before, plan) } by { cases plan }
+  claim every plan: Plan { has_support(now, plan) == has_support(before, plan) }
 }
 
 // A crash can end in only one way, since each plan's fate follows from those of the plans before

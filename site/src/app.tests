@@ -32,6 +32,16 @@ test "what's due, the opening's four figures and a chapter's debt all fit a phon
   }
 }
 
+test "a refused sale and the quarters that are left fit a phone" {
+  set_time_limit(120s)
+  tab = after_moves(moves_for([(4, :house, :promise)], 5, sales: [4, 4]))
+  tab.resize(320, 640)
+  expect tab.has_text(css(".sell"), "is promised") and tab.is_visible("2 of 4 quarters yours")
+  for part in ["html", ".count.expected", ".sell"] {
+    expect not tab.overflows_horizontally(css(part))
+  }
+}
+
 test "clicking at random never breaks the page" {
   set_time_limit(120s)
   open_tab("/").run_random_steps(150)

@@ -318,3 +318,20 @@ test "without a sale, the opening says that the bulb never brought in a coin" {
       + "in a single coin, and this is what it did.",
   ]
 }
+
+test "a book that sales have made too long for one page has the rest on a second" {
+  grants: List<Grant> = [
+    (2, :roof, :promise), (2, :brother, :promise), (3, :portrait, :promise), (4, :shop, :promise),
+    (4, :coach, :promise), (5, :press, :promise), (7, :house, :promise), (8, :shop, :fund),
+    (8, :coach, :fund), (8, :press, :fund),
+  ]
+  tab = spring_after(two_promises + grants, last_week: 8, sales: [8, 8])
+  var lines = tab.texts(css(".accounts td")).chunks(4).map(line => line.join(" "))
+  tab.click(css(".accounts button", text: "2"))
+  lines += tab.texts(css(".accounts td")).chunks(4).map(line => line.join(" "))
+
+  // These are the savings, eight weeks' wages, nine rounds of wine, two sales, three bills, and the
+  // three settlements that the last ƒ109 reach.
+  expect lines.size == 26
+  expect lines.count(line => line.contains("earnest money 335")) == 2
+}

@@ -61,6 +61,8 @@ Node 22.15 or later to serve or test.
 - Answers and sales can be taken back, latest first, until the week passes. The winter is saved in
   the browser, and all its tabs share it. One that has missed another's moves catches up when it
   next tries to save, and changes nothing.
+- On a narrow screen, the crash moves the garden above the table and scrolls to it. Its legend is
+  hidden then, and it shrinks if the falling flowers wouldn't all fit.
 
 These prices, weeks and dinners are rules too, and the tests read them from the three tables here.
 
@@ -119,13 +121,16 @@ These hold for every winter, whatever moves are played or saved.
 
 - A plan collapses only when none of its sources holds, and no plan goes on with none. No ring of
   plans can hold itself up.
-- Anything done stays done. An answer finishes nothing, so taking one back reverses no deed. That
-  the page takes back nothing but answers is only tested.
-- Real coins come from savings and wages alone, and the bulb's price from the market alone. A
-  promise takes only its wine money from the chest, and paying with coins takes nothing from the
-  bulb.
+- Anything done stays done. An answer or a sale finishes nothing, so taking one back reverses no
+  deed. That the page takes back nothing else is only tested.
+- Real coins come only from savings, wages and earnest money, and the bulb's price only from the
+  market. A promise takes only its wine money from the chest, and paying with coins takes nothing
+  from the bulb.
 - Every real coin that came in is in the chest, set aside or spent, and none of those is negative.
-  The promises never add up to more than the bulb's highest price.
+- No part of the bulb counts twice. At every dinner, the promises on the books are at most what the
+  unsold quarters are worth, and at least one quarter is unsold.
+- A sale is for a quarter of that dinner's price, and puts a fifth of that in the chest. It begins,
+  finishes and ends no plan, and changes no promise. No other move changes what has been sold.
 - Coins that are set aside cover a plan's whole price, and are spent just when it's done. Such a
   plan doesn't collapse, and the crash changes no real coin.
 - Spring takes exactly a quarter of each promise that work was finished on, and what the chest lacks
@@ -140,12 +145,14 @@ These hold for every winter, whatever moves are played or saved.
   holds, and work is done once it has had its weeks. The crash begins and finishes nothing, and
   spring finishes all that survived it.
 - The plans that are marked as falling with the bulb are just those that a crash would take now.
-- A plan is marked as begun with the bulb just when it's granted with a promise, or arranged with no
-  support but such plans.
+- A plan is marked as begun with the bulb just when it's granted with a promise, or with a first yes
+  from the chest that savings and wages don't cover, or is arranged with no support but such plans.
+  Until something is sold, no yes from the chest is marked so. Only a promise marks a plan as
+  promised.
 - The opening's four figures count every plan that was ever begun, each once and in its right place.
 - Each person's chapter has all of their deeds, losses and put-off requests, and nobody else's. Its
   verdict fits what became of the plans that began with the bulb. If the bulb left them a deed or a
-  collapse, it also tells whether a promise ended another of their plans.
+  collapse, it also tells whether a yes that began with the bulb ended another of their plans.
 - A chapter's debt is what was left unpaid for that person's requests, and the chapters' debts add
   up to the account book's.
 - Starting a winter, making a move, replaying a save and working out how each plan stands all come
@@ -167,8 +174,8 @@ moves again, and also these:
 - The weeks that a plan still needs, and how each of its stems stands.
 - What each chapter says was promised and spent, and what had been promised in all.
 - That a save's moves are all replayed in order, and that the page then shows the right coins,
-  what's due, each chapter's debt and the right standing for each flower. A saved move that wasn't
-  allowed leaves no trace.
+  the quarters that are left, the opening's earnest money, what's due, each chapter's debt and the
+  right standing for each flower. A saved move that wasn't allowed leaves no trace.
 - That the account book's lines toward promises, and its debt, add up to what the crash showed.
 
 Examples check the rest:
@@ -179,11 +186,14 @@ Examples check the rest:
   pays them in. The order between dinners is proved.
 - That the four traps fall even when they're promised at once in the longest winter, and which of
   them coins can finish.
-- The news, the replies, the crash's figures, the chronicle's words and faces, the lines of the
-  account book, and which roof and keepsakes are in the spring picture. How the pictures look was
-  judged by eye.
-- Saving, a full device, two tabs at once, and taking an answer back. The compiler checks that every
-  save goes through the one function that looks for a newer one.
+- The news, the replies, the stranger's terms and refusals, the crash's figures, the chronicle's
+  words and faces, and the lines of the account book.
+- When the stranger, the sold quarters and the sun are drawn, and which roof and keepsakes are in
+  the spring picture. How the pictures look was judged by eye.
+- That on a phone the crash brings the garden and its falling flowers into view.
+- Saving, a save from before there were sales, a full device, two tabs at once, and taking back an
+  answer or a sale. The compiler checks that every save goes through the one function that looks for
+  a newer one.
 - That a winter can have seven, eight or nine dinners, and that the seventh doesn't tell which. The
   number is in the save, for anyone who looks.
 

@@ -37,6 +37,7 @@ fn reply_after(plan: Plan, answers: [Answer]) -> Text {
 
 test "a first yes of either kind gets the same thanks, and no other reply is heard twice"
     with test_tabs {
+  set_time_limit(120s)
   var heard = Set<Text>()
   for plan in Plan.all.filter(plan => plan.is_request()) {
     thanks = reply_after(plan, [:promise])

@@ -6,9 +6,10 @@ price soars, and everyone at dinner knows what it will buy.
 Answer each request with a promise on the bulb, with real coins, or with "not yet". People make
 arrangements of their own on the strength of each answer, and every plan grows in the garden as a
 tulip, with a stem from each thing that holds it up. Choose a flower to see its sources, to grant it
-late, or to back it with coins. From the fourth dinner a stranger will buy quarters of the bulb, for
-a little real money now, or more if you dare to wait. After the seventh, eighth or ninth dinner the
-market turns, and in spring a chronicle tells what the imaginary fortune really did for each person.
+late, to back it with coins, or to call off its promise. From the fourth dinner a stranger will buy
+quarters of the bulb, for a little real money now, or more if you dare to wait. After the seventh,
+eighth or ninth dinner the market turns, and in spring a chronicle tells what the imaginary fortune
+really did for each person.
 
 It's written in Stet, whose pages are experimental. It has been tried only in Chromium, and needs
 Node 22.15 or later to serve or test.
@@ -44,6 +45,16 @@ Node 22.15 or later to serve or test.
 - A week passes once every request has had an answer. One that was put off can be granted at a later
   dinner, and one that was promised can be backed with coins until it's done. Backing it gets a
   reply of its own.
+- At any dinner, even while a request waits, a promise can be called off from its flower. It comes
+  off the books at once, and no real coin moves, so the wine money is gone. The plan falls as it
+  would have at the crash, with whatever rested only on it, and the person who asked replies.
+- Calling off is final. The request can't be granted again, nothing is arranged on it as on a "not
+  yet", and what its yes had ended stays ended. The promise still counts toward what "had been
+  promised" and in its person's chapter, and the chronicle treats the losses like any other. The
+  crash counts as "collapsed" only what falls that day.
+- A promise that has been backed with coins can be called off too, with a different reply. That
+  frees the bulb, and the plan goes on, since its coins still hold it up. A promise for finished
+  work can't be called off, since the deed stays done and its quarter is due.
 - A plan is done once it has had its weeks. Whatever survives the crash is finished by spring, and
   nothing new begins after it.
 - A plan began with the bulb if it was granted with a promise or with earnest money, or arranged
@@ -58,9 +69,9 @@ Node 22.15 or later to serve or test.
   the fortune's doing.
 - The chronicle opens with any earnest money and the rest that was never paid, and then four
   figures: the plans that were begun with the bulb and without it, each as done or lost.
-- Answers and sales can be taken back, latest first, until the week passes. The winter is saved in
-  the browser, and all its tabs share it. One that has missed another's moves catches up when it
-  next tries to save, and changes nothing.
+- Answers, sales and calling off can be taken back, latest first, until the week passes. The winter
+  is saved in the browser, and all its tabs share it. One that has missed another's moves catches up
+  when it next tries to save, and changes nothing.
 - On a narrow screen, the crash moves the garden above the table and scrolls to it. Its legend is
   hidden then, and it shrinks if the falling flowers wouldn't all fit.
 

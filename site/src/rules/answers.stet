@@ -60,6 +60,17 @@ pub fn give(edit household: Household, plan: Plan, answer: Answer, week: Size) {
   }
 }
 
+// Once the work is finished, its promise is owed.
+pub fn can_call_off(household: Household, plan: Plan) -> Bool {
+  household.stage(plan) == :under_way and household.bulb.promises.has(plan)
+}
+
+// The plan is left to whatever else holds it up, as it would be at the crash.
+pub fn call_off(edit household: Household, plan: Plan) {
+  household.bulb.release(plan)
+  household.called_off.add(plan)
+}
+
 // Savings and wages go first, so the earnest money is whole for as long as the chest holds that
 // much.
 fn has_used_earnest_money(household: Household) -> Bool {

@@ -7,8 +7,8 @@ import ./plans { Plan, requests_in }
 import ./purse { Purse }
 import ./rulebook {
   begins_with_bulb, came_in, has_support, is_after_crash, is_after_spring, is_answered, earnest_of,
-  is_sold, is_week_later, may_answer, may_sell, needs_earnest_money, owed, sale_takes_no_support,
-  time_takes_no_support, was_begun,
+  is_called_off, is_sold, is_week_later, may_answer, may_call_off, may_sell, needs_earnest_money,
+  owed, sale_takes_no_support, time_takes_no_support, was_begun,
 }
 import ./seasons
 import ./stranger
@@ -19,7 +19,7 @@ pub const savings = 240
 pub type LastWeek = Int where 6 <= it <= 8
 
 pub type Phase = dinner | crash | spring
-pub type Move = answer(Plan, Answer) | go_on | sell
+pub type Move = answer(Plan, Answer) | go_on | sell | call_off(Plan)
 pub Move is Json
 
 // The crash counts as the week after the last dinner, and spring as the one after that.
@@ -129,12 +129,14 @@ pub fn Game.allows(self, move: Move) -> Bool {
     :answer(plan, answer) => @week <= @last_week and may_answer(@household, plan, answer)
     :go_on => @week < @last_week + 2 and every plan: Plan { @household.stage(plan) != :asked }
     :sell => 3 <= @week <= @last_week and may_sell(@household)
+    :call_off(plan) => @week <= @last_week and may_call_off(@household, plan)
   }
 
   match move {
     :answer(plan, answer) => @phase() == :dinner and answers.is_allowed(@household, plan, answer)
     :go_on => @phase() != :spring and @household.plans_at(:asked).is_empty()
     :sell => @has_offer() and @household.bulb.can_spare_quarter()
+    :call_off(plan) => @phase() == :dinner and answers.can_call_off(@household, plan)
   }
 }
 
@@ -210,6 +212,7 @@ pub fn Game.play(edit self, move: Move) {
       :answer(plan, answer) =>
         @week == old @week and is_answered(before, @household, plan, answer, @week)
       :sell => @week == old @week and is_sold(before, @household)
+      :call_off(plan) => @week == old @week and is_called_off(before, @household, plan, @week)
       :go_on => @week == old @week + 1
         and if @week <= @last_week {
           is_week_later(before, @household, @week)
@@ -224,6 +227,7 @@ pub fn Game.play(edit self, move: Move) {
   if not @allows(move) { return }
   match move {
     :answer(plan, answer) => answers.give(edit @household, plan, answer, @week)
+    :call_off(plan) => answers.call_off(edit @household, plan)
     :sell => {
       stranger.sell_quarter(edit @household, @week)
       prove every plan: Plan { not @household.is_tottering(plan) } by {

@@ -1,4 +1,4 @@
-import ./winters { played }
+import ./winters { Grant, played }
 
 test "a promise uses expected coins, and only its wine money is real" {
   var game = Game(6)
@@ -66,4 +66,35 @@ test "wine money can take the last coin in the chest" {
   expect game.household.purse.chest == 20
   game.play(:answer(:coach, :promise))
   expect (game.household.stage(:coach), game.household.purse.chest) == (:under_way, 0)
+}
+
+test "calling off frees the bulb, and brings down just what rested only on that promise" {
+  var game = played([(0, :wedding, :promise), (4, :house, :promise)], 5)
+  purse = copy game.household.purse
+  game.play(:call_off(:house))
+  expect game.household.plans_at(:collapsed) == [:house, :dancing]
+  expect game.household.stage(:bed) == :under_way
+  expect (game.household.bulb.promised(), game.household.purse) == (200, purse)
+}
+
+test "a request that was called off takes no other move" (answer: Answer) {
+  var game = Game(6)
+  game.play(:answer(:roof, :promise))
+  game.play(:call_off(:roof))
+  expect not game.allows(:answer(:roof, answer)) and not game.allows(:call_off(:roof))
+}
+
+test "only a promise for unfinished work can be called off, and only at a dinner" {
+  grants: List<Grant> = [(0, :roof, :promise), (0, :wedding, :fund), (2, :coach, :promise)]
+  (week, plans): (Int, List<Plan>) = each((4, [:roof, :coach]), (5, [:coach]), (7, []), (8, []))
+  game = played(grants, week)
+  expect Plan.all.filter(plan => game.allows(:call_off(plan))) == plans
+}
+
+test "a plan that's backed with coins goes on when its promise is called off" {
+  var game = played([(0, :wedding, :promise), (0, :wedding, :fund)], 2)
+  game.play(:call_off(:wedding))
+  expect game.household.plans_at(:collapsed) == []
+  expect (game.household.bulb.promised(), game.household.purse.set_aside()) == (0, 200)
+  expect not game.allows(:call_off(:wedding)) and not game.allows(:answer(:wedding, :promise))
 }

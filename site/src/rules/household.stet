@@ -15,8 +15,10 @@ pub data Household {
   progress: Map<Plan, Progress> = Map(),
   purse: Purse,
   bulb: Bulb,
-  // This includes the promises that have been paid off, and so are no longer on the bulb's books.
+  // This includes the promises that have been paid off or called off, and so are no longer on the
+  // bulb's books.
   once_promised: Set<Plan> = Set(),
+  called_off: Set<Plan> = Set(),
   // The requests that began with a promise or with earnest money, and the arrangements that grew
   // only from those.
   begun_on_bulb: Set<Plan> = Set(),

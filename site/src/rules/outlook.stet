@@ -6,7 +6,7 @@ pub type Standing = unheard | asked | postponed | at_risk | safe | done | collap
 
 // A source is real if it would outlast a crash, and hoped for if it holds only until then. A
 // promise is paid off once its plan has been finished with real coins.
-pub type Footing = real | hoped | lost | paid_off | absent
+pub type Footing = real | hoped | lost | paid_off | called_off | absent
 
 pub data Support { key source: Source, footing: Footing }
 pub data Outlook { key plan: Plan, standing: Standing, supports: List<Support> }
@@ -49,6 +49,7 @@ fn footing_of(household: Household, at_risk: [Plan], plan: Plan, source: Source)
   match source {
     :bulb if holds => :hoped
     :bulb if household.bulb.promises.has(plan) => :lost
+    :bulb if household.called_off.has(plan) => :called_off
     :bulb if household.once_promised.has(plan) => :paid_off
     :coins if holds or household.purse.book.any(entry => entry.reason == :bill(plan)) => :real
     :plan(other) if holds => if at_risk.has(other) { :hoped } else { :real }

@@ -40,6 +40,7 @@ pub data PlainPlan {
   stage: Stage = :unheard,
   weeks_worked: Int = 0,
   was_promised: Bool = false,
+  was_called_off: Bool = false,
   was_funded: Bool = false,
   is_bulbs_doing: Bool = false,
   unpaid: Int = 0,
@@ -71,9 +72,11 @@ pub fn PlainWinter.price(self) -> Int {
 
 pub fn PlainWinter.expected(self) -> Int { @price() / 4 * @quarters }
 
-// A promise is off the books once its work has been paid for in full.
+// A promise is off the books once it's called off, or its work has been paid for in full.
 pub fn PlainWinter.is_on_the_books(self, plan: Plan) -> Bool {
-  @of(plan).was_promised and not (@of(plan).was_funded and @of(plan).stage == :done)
+  @of(plan).was_promised
+    and not @of(plan).was_called_off
+    and not (@of(plan).was_funded and @of(plan).stage == :done)
 }
 
 pub fn PlainWinter.promised(self) -> Int {
@@ -101,6 +104,10 @@ pub fn PlainWinter.allows(self, move: Move) -> Bool {
   if move == :sell {
     is_offered = @weeks_passed + 1 >= 4 and not @has_crashed
     return is_offered and @quarters > 1 and @expected() - @price() / 4 >= @promised()
+  }
+
+  if move is :call_off(promised) {
+    return not @has_crashed and @is_on_the_books(promised) and @of(promised).stage != :done
   }
 
   :answer(plan, answer) =
@@ -133,6 +140,7 @@ pub fn PlainWinter.play(edit self, move: Move) {
       @of(plan).was_funded = true
       @chest -= plan.cost
     }
+    :call_off(plan) => @of(plan).was_called_off = true
     :sell => {
       @quarters -= 1
       @earnest += @price() / 20
@@ -152,7 +160,7 @@ pub fn PlainWinter.play(edit self, move: Move) {
 pub fn PlainWinter.is_adrift(self, plan: Plan, is_bulb_worthless: Bool) -> Bool {
   @of(plan).stage == :under_way
     and not @of(plan).was_funded
-    and (is_bulb_worthless or not @of(plan).was_promised)
+    and (is_bulb_worthless or not @is_on_the_books(plan))
     and not @is_instead_of_something(plan)
     and @standing_under(plan).all(source => @is_adrift(source, is_bulb_worthless))
 }

@@ -111,6 +111,26 @@ pub spec fn is_sold(before: Household, now: Household) -> Bool {
     and identical(now.debts, before.debts)
 }
 
+// Whether a promise can be called off at a dinner.
+pub spec fn may_call_off(household: Household, plan: Plan) -> Bool {
+  household.bulb.promises.has(plan) and household.stage(plan) is not :done | :collapsed
+}
+
+// Calling off takes one promise off the books, and moves no real coin. Its plan falls unless it has
+// a jar, and so do just those others that are left with no support.
+pub spec fn is_called_off(before: Household, now: Household, plan: Plan, week: Int) -> Bool {
+  identical(now.purse, before.purse)
+    and identical(now.debts, before.debts)
+    and (now.bulb.peak, now.bulb.has_crashed) == (before.bulb.peak, before.bulb.has_crashed)
+    and now.bulb.promises.values().sum() == before.bulb.promises.values().sum() - plan.cost
+    and now.stage(plan) == (if before.purse.jars.has(plan) { :under_way } else { :collapsed })
+    and every other: Plan {
+      falls = before.stage(other) == :under_way and not has_support(now, other)
+      has_reached(before, now, other, if falls { :collapsed } else { before.stage(other) }, week)
+        and now.bulb.promises.has(other) == (other != plan and before.bulb.promises.has(other))
+    }
+}
+
 pub spec fn earnest_of(household: Household) -> Int { household.bulb.sales.sum(price => price / 5) }
 
 // Whether a yes from the chest would be a request's first, and more than savings and wages cover.
@@ -237,7 +257,7 @@ pub spec fn left_unpaid(household: Household, plan: Plan) -> Int {
   max(owed_for(household, plan) - max(household.purse.chest - earlier, 0), 0)
 }
 
-// A jar is emptied when its plan is done, and only that takes a promise off the books.
+// A jar is emptied when its plan is done, and time takes a promise off the books only then.
 pub spec fn has_paid_bills(before: Household, now: Household) -> Bool {
   every plan: Plan {
     is_paid = before.purse.jars.has(plan) and now.stage(plan) == :done

@@ -6,14 +6,14 @@ import ./outlook { Footing, Support, outlooks_of }
 import ./plain_winter { PlainPlan, PlainWinter, arranged_instead_of, held_up_by }
 import ./plans { Plan, Source }
 import ./seasons { price_in }
-import ./winters { every_move, random_moves }
+import ./winters { every_move, moves_of_player, random_moves }
 
 // Plays allowed moves at random, and returns the game before and after each of them.
 fn random_winter(seed: Int, last_week: LastWeek) -> List<Game> {
   var rng = random.new(u64(seed)), game = Game(last_week)
   var states: List<Game> = [game]
   while game.phase() != :spring {
-    moves = every_move().filter(move => game.allows(move))
+    moves = moves_of_player(seed).filter(move => game.allows(move))
     game.play(moves[rng.below(moves.size)])
     states.push(game)
   }
@@ -36,6 +36,7 @@ fn plain_footing(plain: PlainWinter, plan: Plan, source: Source) -> Footing {
   match source {
     :coins => if plain.of(plan).was_funded { :real } else { :absent }
     :bulb if not plain.of(plan).was_promised => :absent
+    :bulb if plain.of(plan).was_called_off => :called_off
     :bulb if not plain.is_on_the_books(plan) => :paid_off
     :bulb => if plain.has_crashed { :lost } else { :hoped }
     :plan(other) => match plain.of(other).stage {

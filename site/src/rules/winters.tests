@@ -63,16 +63,22 @@ pub fn every_move() -> List<Move> {
   var moves: List<Move> = [:go_on, :sell]
   for plan in Plan.all {
     for answer in Answer.all { moves.push(:answer(plan, answer)) }
+    moves.push(:call_off(plan))
   }
 
   moves
+}
+
+// A random player who can call promises off keeps few until they're due, so half of them never do.
+pub fn moves_of_player(seed: Int) -> List<Move> {
+  every_move().filter(move => seed % 2 == 1 or move is not :call_off(_))
 }
 
 // A whole winter's moves, of which every second one may not be allowed. A player who picks evenly
 // soon grants everything, so one with more reluctance is likelier to stall.
 pub fn random_moves(seed: Int, last_week: LastWeek, reluctance: Int = 2) -> List<Move> {
   var rng = random.new(u64(seed)), plain = PlainWinter(last_week + 1), made = List<Move>()
-  moves = every_move()
+  moves = moves_of_player(seed)
   while not plain.is_spring {
     allowed = moves.filter(move => plain.allows(move))
     stalling = allowed.filter(move => move is :go_on | :answer(_, :postpone))

@@ -33,9 +33,10 @@ pub fn source_name(source: Source) -> Text {
 }
 
 pub table footing_name(footing: Footing) -> Str {
-  :real     => "holds"
-  :hoped    => "holds until a crash"
-  :lost     => "lost"
-  :paid_off => "paid off"
-  :absent   => "not given"
+  :real       => "holds"
+  :hoped      => "holds until a crash"
+  :lost       => "lost"
+  :paid_off   => "paid off"
+  :called_off => "called off"
+  :absent     => "not given"
 }

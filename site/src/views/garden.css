@@ -10,7 +10,7 @@
 .stem { fill: none; stroke-linecap: round; animation: appear 1s; transition: all 0.9s var(--delay, 0s) }
 .stem.real { stroke: light-dark(#b9821a, #dcae4c); stroke-width: 3 }
 .stem.hoped { stroke: #b9a3ff; stroke-width: 2.2; stroke-dasharray: 6 6 }
-.stem:is(.lost, .paid_off) { stroke: #96775e; stroke-width: 2.2; stroke-dasharray: 1 5 }
+.stem:is(.lost, .paid_off, .called_off) { stroke: #96775e; stroke-width: 2.2; stroke-dasharray: 1 5 }
 
 .flower { outline: none; cursor: pointer; animation: sprout 0.8s }
 .reach { fill: transparent }

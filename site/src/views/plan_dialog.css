@@ -5,4 +5,4 @@ li { display: flex; justify-content: space-between; align-items: baseline; gap: 
 small { color: var(--faint-ink); text-align: end }
 .real small { color: var(--real); font-weight: 700 }
 .hoped small { color: var(--expected); font-weight: 700 }
-.lost small { color: var(--fallen); font-weight: 700 }
+:is(.lost, .called_off) small { color: var(--fallen); font-weight: 700 }

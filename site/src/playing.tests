@@ -1,6 +1,6 @@
 // Helpers for the page tests.
 import json
-import test_tabs { BrowserTab, open_tab }
+import test_tabs { BrowserTab, css, open_tab }
 import ./rules/game { LastWeek, Move }
 import ./rules/winters { Grant, busy_winter, moves_for }
 
@@ -8,6 +8,7 @@ pub const promise = "Yes, when the tulip sells"
 pub const fund = "Yes, from the chest"
 pub const not_yet = "Not yet"
 pub const sell = "Sell a quarter"
+pub const call_off = "Call off the promise"
 pub const take_back = "Take that back"
 pub const next_week = "Let the week pass"
 
@@ -46,3 +47,20 @@ pub fn put_off_until(tab: BrowserTab, heading: Str) {
     tab.click(if tab.is_visible(not_yet) { not_yet } else { next_week })
   }
 }
+
+pub fn go_to_spring(tab: BrowserTab) {
+  put_off_until_crash(tab)
+  tab.click("Wait for spring")
+}
+
+pub fn at_dinner(dinner: Int, grants: [Grant] = [], last_week: LastWeek = 6) -> BrowserTab {
+  after_moves(moves_for(grants, dinner - 1, last_week), last_week)
+}
+
+pub fn click_all(tab: BrowserTab, labels: [Str]) {
+  for label in labels { tab.click(label) }
+}
+
+pub fn text_of(tab: BrowserTab, selector: Str) -> Text { tab.texts(css(selector)).join(" | ") }
+pub fn chest(tab: BrowserTab) -> Text { tab.texts(css(".count.real dd"))[0] }
+pub fn left_to_promise(tab: BrowserTab) -> Text { tab.texts(css(".count.expected dd"))[0] }

@@ -1,32 +1,15 @@
 // Winters with sales to the stranger, played on the page.
 import test_tabs { BrowserTab, css }
 import ./playing {
-  after_moves, fund, next_week, not_yet, promise, put_off_until, put_off_until_crash, sell,
-  take_back,
+  at_dinner, chest, click_all, fund, go_to_spring, left_to_promise, next_week, not_yet, promise,
+  put_off_until, put_off_until_crash, sell, take_back, text_of,
 }
-import ./rules/game { LastWeek }
-import ./rules/winters { Grant, moves_for, two_promises }
+import ./rules/winters { two_promises }
 
 with test_tabs
 
-fn at_dinner(dinner: Int, grants: [Grant] = [], last_week: LastWeek = 6) -> BrowserTab {
-  after_moves(moves_for(grants, dinner - 1, last_week), last_week)
-}
-
-fn click_all(tab: BrowserTab, labels: [Str]) {
-  for label in labels { tab.click(label) }
-}
-
-fn text_of(tab: BrowserTab, selector: Str) -> Text { tab.texts(css(selector)).join(" | ") }
-fn chest(tab: BrowserTab) -> Text { tab.texts(css(".count.real dd"))[0] }
-fn left_to_promise(tab: BrowserTab) -> Text { tab.texts(css(".count.expected dd"))[0] }
 fn expected(tab: BrowserTab) -> Text { text_of(tab, ".count.expected b, .quarters") }
 fn terms(tab: BrowserTab) -> Text { text_of(tab, ".sell small") }
-
-fn go_to_spring(tab: BrowserTab) {
-  put_off_until_crash(tab)
-  tab.click("Wait for spring")
-}
 
 test "three quarters are sold at three dinners, each at that dinner's price" {
   tab = at_dinner(3)

@@ -22,8 +22,8 @@ pub live household = @winter.household
 pub live outlooks = outlooks_of(@household)
 pub live last_move: Move? = @made.last()
 
-// Nothing gets done during a dinner, so taking back an answer or a sale reverses no deed.
-pub live can_take_back = @last_move is some(:answer(_, _) | :sell)
+// Nothing gets done during a dinner, so taking back a move that was made at one reverses no deed.
+pub live can_take_back = @last_move is some(:answer(_, _) | :sell | :call_off(_))
 
 // The plans that began, ended or fell this week.
 pub live changed = Plan.all.filter(

@@ -1,6 +1,6 @@
 import test_tabs { css, open_tab }
 import ./playing {
-  after_clicking, after_moves, fund, next_week, not_yet, promise, put_off_until,
+  after_clicking, after_moves, call_off, fund, next_week, not_yet, promise, put_off_until,
   put_off_until_crash, save_of, sell,
 }
 import ./rules/plain_winter { PlainWinter }
@@ -138,6 +138,7 @@ fn ways_to_save() -> List<(List<Move>?, List<Text>)> {
     ([], [not_yet]),
     ([], ["Start over", "Give it up"]),
     ([:answer(:wedding, :fund)], ["Take that back"]),
+    ([:answer(:wedding, :promise)], [css("[data-plan=wedding]"), call_off]),
     (moves_for([], 1)[..3], [next_week]),
     (moves_for([], 3), [sell]),
     (moves_for([], 7), ["Wait for spring"]),
@@ -184,7 +185,7 @@ test "moves that weren't allowed leave no trace on the page, even after taking a
   screens = [copy all_moves, allowed].map(save => {
     tab = after_moves(save, last_week: 7)
     before = tab.screen()
-    if allowed.last() is some(:answer(_, _) | :sell) { tab.click("Take that back") }
+    if allowed.last() is some(:answer(_, _) | :sell | :call_off(_)) { tab.click("Take that back") }
     (before, tab.screen())
   })
 

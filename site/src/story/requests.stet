@@ -26,6 +26,10 @@ pub fn reply(household: Household, plan: Plan, answer: Answer) -> Text {
   }
 }
 
+pub fn reply_to_calling_off(household: Household, plan: Plan) -> Text {
+  if household.purse.jars.has(plan) { shrug(plan) } else { reproach(plan) }
+}
+
 table thanks(plan: Plan) -> Str {
   :wedding        => "I must tell Harmen. He’s been standing in the lane since noon."
   :apprenticeship => "I’ll have ink to the elbows, you’ll see."
@@ -66,5 +70,35 @@ table sigh(plan: Plan) -> Str {
   :house          => "They’d only have needed washing."
   :press          => "Somebody with no ideas will get it."
   :manor          => "It’s quite a small moat."
+  else            => ""
+}
+
+// For a promise that's called off, and takes its plan with it.
+table reproach(plan: Plan) -> Str {
+  :wedding        => "We drank to it. You can go out to the lane and tell Harmen yourself."
+  :apprenticeship => "But I’ve told everyone. I’ve even got the apron."
+  :roof           => "I brought you up to keep your word. Go and ask the poor for my bucket."
+  :shop           => "I had been practising my name, for the door."
+  :brother        => "You’ll have to tell him. I can’t. He’s been counting the nights."
+  :coach          => "My own flesh and blood! I had already begun waving to people."
+  :portrait       => "Then you’ll have to remember me from memory, with both chins."
+  :house          => "I wish you’d said no. I had chosen which window was mine."
+  :press          => "You shall have your name in very small type."
+  :manor          => "And what am I to say to the swans?"
+  else            => ""
+}
+
+// For a promise that's called off when real coins will see its plan through.
+table shrug(plan: Plan) -> Str {
+  :wedding        => "Keep your tulip, then. Harmen’s mother only ever believed in the coins."
+  :apprenticeship => "So long as the silver stays put, the printer needn’t know."
+  :roof           => "Take your word back, by all means. It’s the coins that will keep me dry."
+  :shop           => "No matter. It’s my name over the door, and not the tulip’s."
+  :brother        => "But the coins are still his? Oh, you did frighten me."
+  :coach          => "A coach bought with nothing but money. How very ordinary."
+  :portrait       => "He’ll have his silver. He can leave the tulip out of the picture."
+  :house          => "The coins are still there? Then I’ll go on hemming curtains."
+  :press          => "I’ll print a correction. The press is coming either way."
+  :manor          => "Withdraw it, then. The swans prefer cash."
   else            => ""
 }

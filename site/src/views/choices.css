@@ -20,6 +20,7 @@
 .choice small { color: var(--faint-ink); font-size: 0.8rem; font-weight: 400 }
 .choice.promise { border: 1.5px dashed var(--expected); background: #8a6be01a }
 .choice:is(.fund, .sell) { border-color: var(--real); background: #e0a52826 }
+.choice.call-off { border-color: var(--fallen) }
 .choice:enabled:hover { box-shadow: 0 2px 8px #0003; translate: 0 -1px }
 .choice:disabled { border-color: var(--rule); background: none; opacity: 0.7 }
 .choice:disabled strong { color: var(--faint-ink); font-weight: 400 }

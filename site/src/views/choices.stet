@@ -20,6 +20,7 @@ pub view Choices(plan: Plan) {
     if stage == :under_way and plan.is_request() and not state.household.purse.jars.has(plan) {
       <Choice plan={plan} answer={:fund} label="Back it with real coins"/>
     }
+    if state.winter.allows(:call_off(plan)) { <CallOff plan={plan}/> }
     for other in state.household.plans_at(:under_way) {
       if not sources_of(other).has(:delay(plan)) { continue }
       <p class="aside">"A yes would end this, and whatever rests only on it: {other.title}."</p>
@@ -28,28 +29,33 @@ pub view Choices(plan: Plan) {
 }
 
 view Choice(plan: Plan, answer: Answer, label: Str) {
-  <MoveButton
+  <TermsButton
     move={:answer(plan, answer)}
     class="choice {answer.name}"
-    aria-label={label}
-    aria-description={terms(state.household, plan, answer)}
-  >
-    <strong>{label}</strong>
-    <small>{terms(state.household, plan, answer)}</small>
-  </MoveButton>
+    label={label}
+    detail={terms(state.household, plan, answer)}
+  />
+}
+
+view CallOff(plan: Plan) {
+  (freed, wine) = (guilders(plan.cost), guilders(wine_money(plan)))
+
+  <TermsButton
+    move={:call_off(plan)}
+    class="choice call-off"
+    label="Call off the promise"
+    detail="Frees {freed} of the bulb. The {wine} of wine money is gone."
+  />
 }
 
 pub view Sale() {
-  label = "Sell a quarter"
+  <TermsButton move={:sell} class="choice sell" label="Sell a quarter" detail={sale_terms(state.household)}/>
+}
 
-  <MoveButton
-    move={:sell}
-    class="choice sell"
-    aria-label={label}
-    aria-description={sale_terms(state.household)}
-  >
+view TermsButton(move: Move, label: Str, detail: Str, ...button) {
+  <MoveButton move={move} aria-label={label} aria-description={detail} ...>
     <strong>{label}</strong>
-    <small>{sale_terms(state.household)}</small>
+    <small>{detail}</small>
   </MoveButton>
 }
 

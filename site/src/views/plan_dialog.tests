@@ -1,6 +1,6 @@
 import test_tabs { css, role }
 import ../playing {
-  after_clicking, after_moves, fund, in_busy_winter, next_week, not_yet, promise,
+  after_clicking, after_moves, call_off, fund, in_busy_winter, next_week, not_yet, promise,
   put_off_until_crash, spring_after,
 }
 import ../rules/winters { random_moves }
@@ -65,10 +65,11 @@ test "a request lists what was arranged while it was put off" {
 }
 
 test "a plan that has its coins isn't offered them again" {
-  (plan, offers) = each(("wedding", 1), ("brother", 0))
+  (plan, offers): (Str, List<Text>) =
+    each(("wedding", ["Back it with real coins", call_off]), ("brother", [call_off]))
   tab = in_busy_winter(4)
   tab.click(css("[data-plan={plan}]"))
-  expect tab.count(css("dialog .choice")) == offers
+  expect tab.texts(css("dialog .choice strong")) == offers
 }
 
 test "a promise that coins have paid off is still shown as having been given" {

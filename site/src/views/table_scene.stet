@@ -6,7 +6,7 @@ import ../state
 import ../story/calendar { gossip }
 import ../story/moods { mood_of }
 import ../story/remarks { remark }
-import ../story/requests { reply }
+import ../story/requests { reply, reply_to_calling_off }
 
 pub view TableScene() {
   speaker = state.household.plans_at(:asked).first()?.owner
@@ -27,6 +27,9 @@ pub view TableScene() {
       if state.last_move is some(:answer(plan, answer)) {
         <b>"{plan.owner.title}: "</b>
         "“{reply(state.household, plan, answer)}”"
+      } else if state.last_move is some(:call_off(plan)) {
+        <b>"{plan.owner.title}: "</b>
+        "“{reply_to_calling_off(state.household, plan)}”"
       } else if state.last_move is some(:sell) {
         (person, words) = remark(state.household.bulb.sales.size)
         <b>"{person.title}: "</b>

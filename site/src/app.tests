@@ -42,6 +42,15 @@ test "a refused sale and the quarters that are left fit a phone" {
   }
 }
 
+test "the button that calls off a promise fits a phone" {
+  set_time_limit(120s)
+  tab = after_moves(moves_for([(6, :manor, :promise)], 7, last_week: 7), last_week: 7)
+  tab.resize(320, 640)
+  tab.click("The country manor")
+  expect tab.has_text(css(".call-off"), "Frees ƒ1,200 of the bulb. The ƒ60 of wine money is gone.")
+  for part in ["dialog", ".call-off"] { expect not tab.overflows_horizontally(css(part)) }
+}
+
 test "clicking at random never breaks the page" {
   set_time_limit(120s)
   open_tab("/").run_random_steps(150)

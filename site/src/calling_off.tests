@@ -1,8 +1,8 @@
 // Winters in which a promise is called off, played on the page.
 import test_tabs { BrowserTab, css }
 import ./playing {
-  at_dinner, call_off, chest, click_all, go_to_spring, left_to_promise, next_week, not_yet,
-  take_back, text_of,
+  at_dinner, call_off, chest, click_all, go_to_spring, left_to_promise, next_week, not_yet, promise,
+  put_off_until, put_off_until_crash, sell, take_back, text_of,
 }
 import ./rules/plans { Plan }
 
@@ -61,4 +61,98 @@ test "there's no button for finished work, a yes from the chest, an arrangement 
   tab = at_dinner(6, [(0, :roof, :promise), (0, :wedding, :fund)])
   tab.click(flower(each(Plan.roof, Plan.wedding, Plan.attic, Plan.shop, Plan.press)))
   expect tab.is_visible("Close") and not tab.is_visible(call_off)
+}
+
+test "calling off while a request waits lets a refused sale go through" {
+  tab = at_dinner(5)
+  click_all(tab, [promise, sell, sell, next_week])
+  expect tab.is_disabled(sell) and (chest(tab), left_to_promise(tab)) == ("ƒ460", "ƒ450")
+
+  tab.click(flower(:house))
+  expect text_of(tab, ".call-off small") == "Frees ƒ800 of the bulb. The ƒ40 of wine money is gone."
+  tab.click(call_off)
+  expect text_of(tab, ".request h3") == "The printing press"
+  expect collapsed(tab) == [:house, :dancing, :bed]
+  expect (chest(tab), left_to_promise(tab)) == ("ƒ460", "ƒ1,250")
+  tab.click(sell)
+  expect chest(tab) == "ƒ585"
+
+  put_off_until_crash(tab)
+  expect text_of(tab, ".tally .fallen dd") == "0"
+  expect text_of(tab, ".count.expected dl") == "left to promise ƒ0 had been promised ƒ800"
+  tab.click("Wait for spring")
+  expect text_of(tab, ".lijsbet footer span") == "ƒ800 promised | ƒ40 really spent"
+  expect text_of(tab, ".tally dd") == "0 | 3 | 5 | 0"
+}
+
+test "a promise that's called off at its own dinner is final, and isn't a not yet" {
+  tab = at_dinner(1)
+  tab.click(promise)
+  expect left_to_promise(tab) == "ƒ40"
+  click_all(tab, [flower(:wedding), call_off, promise])
+  expect (chest(tab), left_to_promise(tab)) == ("ƒ222", "ƒ80")
+
+  for sunday in ["Sunday, 14 December", "Sunday, 21 December", "Sunday, 25 January"] {
+    put_off_until(tab, sunday)
+    tab.click(flower(:wedding))
+    expect tab.count(css("dialog .choice")) == 0
+    tab.click("Close")
+  }
+
+  put_off_until_crash(tab)
+  expect tab.count(flower(:lace)) == 0 and text_of(tab, ".due") == "ƒ40 due in spring"
+  expect text_of(tab, ".count.expected dl") == "left to promise ƒ0 had been promised ƒ360"
+  tab.click("Wait for spring")
+  expect chest(tab) == "ƒ302" and text_of(tab, ".tally dd") == "5 | 1 | 1 | 0"
+}
+
+test "what a yes had ended stays ended when it's called off" {
+  tab = at_dinner(5, [(3, :shop, :promise)])
+  expect collapsed(tab) == [:stall]
+  click_all(tab, [flower(:shop), call_off])
+  expect collapsed(tab) == [:shop, :stall, :reading]
+
+  go_to_spring(tab)
+  expect text_of(tab, ".maritge .verdict")
+    == "The fortune undid what was already begun, and left nothing in its place."
+  expect text_of(tab, ".maritge footer span") == "ƒ240 promised | ƒ12 really spent"
+  expect text_of(tab, ".tally dd") == "0 | 2 | 4 | 1"
+}
+
+test "a new source revives nothing that fell, and nothing is called off at the crash or in spring" {
+  fallen: List<Plan> = [:wedding, :bed, :peace, :quilt, :visit]
+  tab = at_dinner(3, [(0, :wedding, :promise)])
+  click_all(tab, [flower(:wedding), call_off])
+  expect collapsed(tab) == fallen
+  put_off_until(tab, "Sunday, 11 January")
+  click_all(tab, [promise, next_week])
+  expect collapsed(tab) == fallen
+
+  put_off_until_crash(tab)
+  expect text_of(tab, ".tally dd") == "3 | 1 | 2"
+  tab.click(flower(:house))
+  expect not tab.is_visible(call_off)
+  click_all(tab, ["Close", "Wait for spring"])
+  expect text_of(tab, ".lijsbet footer span") == "ƒ1,000 promised | ƒ50 really spent"
+  expect text_of(tab, ".tally dd") == "0 | 8 | 3 | 0"
+  tab.click(flower(:house))
+  expect not tab.is_visible(call_off)
+}
+
+test "another promise goes on, and the crash doesn't count what fell on the Sunday before" {
+  tab = at_dinner(7, [(2, :coach, :promise), (4, :house, :promise)])
+  click_all(tab, [flower(:house), call_off])
+  expect collapsed(tab) == [:house, :dancing, :bed, :suitor, :quilt]
+  expect text_of(tab, ".count.expected dl") == "left to promise ƒ3,400 promised ƒ400"
+
+  put_off_until_crash(tab)
+  expect tab.texts(css(".news li")) == [
+    "The coach will never be more than its wheels.",
+    "The mare has gone back to the dealer, still biting.",
+    "Without a mare, Joris has nothing to cart with.",
+  ]
+  expect text_of(tab, ".tally .fallen dd") == "3"
+  expect text_of(tab, ".count.expected dl") == "left to promise ƒ0 had been promised ƒ1,200"
+  tab.click("Wait for spring")
+  expect text_of(tab, ".tally dd") == "1 | 8 | 5 | 0"
 }

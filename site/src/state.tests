@@ -216,3 +216,12 @@ test "a winter that was saved before there were sales still loads, and can go on
   expect tab.texts(css(".count b, .count dd"))
     == ["ƒ350", "ƒ160", "ƒ160", "ƒ30", "ƒ750", "ƒ150", "ƒ600"]
 }
+
+test "two tabs can't call off one promise twice, or back it once it's called off" {
+  first = after_moves([:answer(:wedding, :promise)])
+  second = open_tab("/")
+  for tab in [first, second] { tab.click(css("[data-plan=wedding]")) }
+  second.click(call_off)
+  expect not first.is_visible(call_off) and not first.is_visible("Back it with real coins")
+  expect first.texts(css(".count dd")) == ["ƒ230", "ƒ0", "ƒ10", "ƒ240", "ƒ0"]
+}

@@ -49,7 +49,12 @@ view CallOff(plan: Plan) {
 }
 
 pub view Sale() {
-  <TermsButton move={:sell} class="choice sell" label="Sell a quarter" detail={sale_terms(state.household)}/>
+  <TermsButton
+    move={:sell}
+    class="choice sell"
+    label="Sell a quarter"
+    detail={sale_terms(state.household)}
+  />
 }
 
 view TermsButton(move: Move, label: Str, detail: Str, ...button) {

@@ -67,6 +67,10 @@ pub fn can_call_off(household: Household, plan: Plan) -> Bool {
 
 // The plan is left to whatever else holds it up, as it would be at the crash.
 pub fn call_off(edit household: Household, plan: Plan) {
+  proved require can_call_off(household, plan)
+  claim household.bulb.promises.values().sum()
+    == old household.bulb.promises.values().sum() - plan.cost
+
   household.bulb.release(plan)
   household.called_off.add(plan)
 }

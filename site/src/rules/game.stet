@@ -43,6 +43,17 @@ pub type Game {
   claim if @week == @last_week + 2 {
     every plan: Plan { @household.stage(plan) != :under_way }
   }
+  // Nothing that has collapsed comes back, and nor does a promise that was called off.
+  claim every method {
+    every plan: Plan {
+      if (old @household).stage(plan) == :collapsed { @household.stage(plan) == :collapsed }
+    }
+  }
+  claim every plan: Plan {
+    if @household.called_off.has(plan) {
+      was_begun(@household, plan) and not @household.bulb.promises.has(plan)
+    }
+  }
   // A plan collapses only when it has lost every source of support.
   claim every method {
     every plan: Plan {
@@ -84,7 +95,7 @@ pub fn Game.new(last_week: LastWeek) -> Game {
   claim never panics
   claim terminates
   claim result.week == 0 and result.last_week == last_week and result.household.purse.chest == 240
-  claim result.household.bulb.sales.is_empty()
+  claim result.household.bulb.sales.is_empty() and result.household.called_off.is_empty()
   claim every plan: Plan {
     result.household.stage(plan) == if requests_in(0).has(plan) { :asked } else { :unheard }
   }
@@ -205,6 +216,13 @@ pub fn Game.play(edit self, move: Move) {
     }
   }
 
+  // Only calling off makes a promise count as called off, and no later move undoes that.
+  claim if old @allows(move) {
+    every plan: Plan {
+      @household.called_off.has(plan) == (before.called_off.has(plan) or move == :call_off(plan))
+    }
+  }
+
   // Each move does just what the rulebook says, to every plan and to each kind of coin.
   claim @last_week == old @last_week
   claim if old @allows(move) {
@@ -268,7 +286,17 @@ pub fn Game.play(edit self, move: Move) {
     }
   }
 
+  prove every plan: Plan {
+    if @household.called_off.has(plan) {
+      was_begun(@household, plan) and not @household.bulb.promises.has(plan)
+    }
+  } by {
+    cases move
+  }
+
   @household.unravel(@week)
+  prove if move is :answer(plan, answer) { is_answered(before, @household, plan, answer, @week) }
+  prove if move is :call_off(plan) { is_called_off(before, @household, plan, @week) }
 }
 
 // Any saved list of moves can be replayed to its end.

@@ -334,3 +334,36 @@ pub proof fn crash_has_one_outcome(
     if Int(plan) < count { has_support(one, plan) == has_support(other, plan) }
   }
 }
+
+// Nobody gets out of paying for finished work by calling a promise off.
+pub proof fn calling_off_cancels_nothing_owed(
+  before: Household,
+  now: Household,
+  plan: Plan,
+  week: Int,
+) {
+  require may_call_off(before, plan) and is_called_off(before, now, plan, week)
+  claim every other: Plan { owed_for(now, other) == owed_for(before, other) }
+}
+
+// Calling off brings down no plan that would have outlasted a crash.
+pub proof fn calling_off_spares_the_safe(
+  before: Household,
+  now: Household,
+  crashed: Household,
+  called_off: Plan,
+  week: Int,
+  count: Size,
+) {
+  require not before.bulb.has_crashed and is_called_off(before, now, called_off, week)
+  require has_lost_the_bulb(before, crashed)
+  claim every plan: Plan {
+    if Int(plan) < count and now.stage(plan) == :collapsed { crashed.stage(plan) == :collapsed }
+  }
+
+  if count == 0 { return }
+  calling_off_spares_the_safe(before, now, crashed, called_off, week, count - 1)
+  prove every plan: Plan {
+    if Int(plan) < count and has_support(crashed, plan) { has_support(now, plan) }
+  }
+}

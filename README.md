@@ -132,8 +132,9 @@ These hold for every winter, whatever moves are played or saved.
 
 - A plan collapses only when none of its sources holds, and no plan goes on with none. No ring of
   plans can hold itself up.
-- Anything done stays done. An answer or a sale finishes nothing, so taking one back reverses no
-  deed. That the page takes back nothing else is only tested.
+- Anything done stays done, and anything collapsed stays collapsed. An answer, a sale or calling off
+  finishes nothing, so taking one back reverses no deed. That the page takes back nothing else is
+  only tested.
 - Real coins come only from savings, wages and earnest money, and the bulb's price only from the
   market. A promise takes only its wine money from the chest, and paying with coins takes nothing
   from the bulb.
@@ -142,6 +143,12 @@ These hold for every winter, whatever moves are played or saved.
   unsold quarters are worth, and at least one quarter is unsold.
 - A sale is for a quarter of that dinner's price, and puts a fifth of that in the chest. It begins,
   finishes and ends no plan, and changes no promise. No other move changes what has been sold.
+- Calling off takes exactly that promise's sum off the books, moves no real coin and changes no
+  other promise. Its plan falls at once unless it has coins set aside, and so do just those others
+  that are left with no support.
+- Calling off brings down no plan that would have outlasted a crash, and cancels nothing that's due
+  for finished work. A promise that was called off is never on the books again, and its plan is
+  still marked as promised.
 - Coins that are set aside cover a plan's whole price, and are spent just when it's done. Such a
   plan doesn't collapse, and the crash changes no real coin.
 - Spring takes exactly a quarter of each promise that work was finished on, and what the chest lacks
@@ -179,8 +186,8 @@ can't panic, and the claims about the chronicle hold only if working it out does
 ## What's only tested
 
 Random winters are compared, after every move, with a plain account that has a third copy of the
-sources and takes the same five things as given. That checks the game's coins, plans and allowed
-moves again, and also these:
+sources and takes the same five things as given. Promises can be called off in half of them. That
+checks the game's coins, plans and allowed moves again, and also these:
 
 - The weeks that a plan still needs, and how each of its stems stands.
 - What each chapter says was promised and spent, and what had been promised in all.
@@ -199,12 +206,13 @@ Examples check the rest:
   them coins can finish.
 - The news, the replies, the stranger's terms and refusals, the crash's figures, the chronicle's
   words and faces, and the lines of the account book.
+- Which flowers offer to call off a promise, and the sums that the button gives.
 - When the stranger, the sold quarters and the sun are drawn, and which roof and keepsakes are in
   the spring picture. How the pictures look was judged by eye.
 - That on a phone the crash brings the garden and its falling flowers into view.
 - Saving, a save from before there were sales, a full device, two tabs at once, and taking back an
-  answer or a sale. The compiler checks that every save goes through the one function that looks for
-  a newer one.
+  answer, a sale or calling off. The compiler checks that every save goes through the one function
+  that looks for a newer one.
 - That a winter can have seven, eight or nine dinners, and that the seventh doesn't tell which. The
   number is in the save, for anyone who looks.
 

@@ -128,13 +128,15 @@ An arrangement begins the week after one of its sources holds:
 
 ## What's proved
 
-These hold for every winter, whatever moves are played or saved.
+These hold for every winter, whatever moves are played or saved. A move is an answer, a sale,
+calling off, or going on to the next week. "Take that back" isn't one: it replays the winter without
+its last move, so it can bring back a plan or a promise.
 
 - A plan collapses only when none of its sources holds, and no plan goes on with none. No ring of
   plans can hold itself up.
-- Anything done stays done, and anything collapsed stays collapsed. An answer, a sale or calling off
-  finishes nothing, so taking one back reverses no deed. That the page takes back nothing else is
-  only tested.
+- Anything done stays done. Anything collapsed stays collapsed, even if it gains a source later.
+- An answer, a sale or calling off finishes nothing, so taking one back reverses no deed. That the
+  page takes back nothing else is only tested.
 - Real coins come only from savings, wages and earnest money, and the bulb's price only from the
   market. A promise takes only its wine money from the chest, and paying with coins takes nothing
   from the bulb.
@@ -146,28 +148,27 @@ These hold for every winter, whatever moves are played or saved.
 - Calling off takes exactly that promise's sum off the books, moves no real coin and changes no
   other promise. Its plan falls at once unless it has coins set aside, and so do just those others
   that are left with no support.
-- Calling off brings down no plan that would have outlasted a crash, and cancels nothing that's due
-  for finished work. A promise that was called off is never on the books again, and its plan is
-  still marked as promised.
+- Calling off brings down only plans that a crash at that moment would take, though they might have
+  been finished before the real one. It cancels nothing that's due for finished work.
+- A promise that was called off is never on the books again. A plan counts as having been promised
+  just if it ever was, even if that was called off. The sums of those promises are only tested.
 - Coins that are set aside cover a plan's whole price, and are spent just when it's done. Such a
   plan doesn't collapse, and the crash changes no real coin.
-- Spring takes exactly a quarter of each promise that work was finished on, and what the chest lacks
-  is the debt. Each request gets what the earlier ones have left. There's no debt before spring, or
-  while the chest has a coin.
-- What's due during the winter is a quarter of each such promise so far. At the crash it's exactly
-  what spring then takes from the chest plus what's still owed, and what the chest is said to lack
-  is exactly the debt.
+- For work that was finished on a promise alone, exactly a quarter of its sum is due. Spring pays
+  that from the chest, earlier requests first, and what the chest lacks is the debt. There's no debt
+  before spring, or while the chest has a coin.
+- During the winter, what's due in spring counts just the work that's finished so far. At the crash
+  it's exactly what spring will ask for, and what the chest is said to lack is exactly the debt.
 - A move is allowed just when the rules say so, down to the last coin, and one that isn't changes
   nothing. Until spring, some move is always allowed.
-- No request goes ahead without a yes. An arrangement begins the week after one of its sources
-  holds, and work is done once it has had its weeks. The crash begins and finishes nothing, and
-  spring finishes all that survived it.
+- No request goes ahead without a yes. An arrangement begins at the next dinner if one of its
+  sources holds as the week passes, and work is done once it has had its weeks. The crash begins and
+  finishes nothing, and spring finishes all that survived it.
 - The plans that are marked as falling with the bulb are just those that a crash would take now.
-- A plan is marked as begun with the bulb just when it's granted with a promise, or with a first yes
-  from the chest that savings and wages don't cover, or is arranged with no support but such plans.
-  Until something is sold, no yes from the chest is marked so. Only a promise marks a plan as
-  promised.
-- The opening's four figures count every plan that was ever begun, each once and in its right place.
+- A request counts as begun with the bulb just if its first yes was a promise, or took more from the
+  chest than savings and wages covered, which can't happen before a sale. An arrangement counts just
+  if it rested only on such plans when it began.
+- The chronicle's four figures count every plan that was begun, each once and in its right place.
 - Each person's chapter has all of their deeds, losses and put-off requests, and nobody else's. Its
   verdict fits what became of the plans that began with the bulb. If the bulb left them a deed or a
   collapse, it also tells whether a yes that began with the bulb ended another of their plans.
@@ -180,8 +181,10 @@ The claims judge the game by rules/rulebook.stet, which has its own copy of ever
 of the rates. They take five things from the game's tables as given: each plan's owner, its price,
 its weeks, the dinner at which it's asked for, and the bulb's prices. Tests pin all five.
 
-The proofs stop at these values. None covers what the page draws or saves, or says that drawing it
-can't panic, and the claims about the chronicle hold only if working it out doesn't.
+No proof covers what the page draws or saves, or the words that it uses. So it's proved which plans
+and which verdict a chapter has, but not that its sentences are true, or that a flower's stems and
+list of sources are right. Nor is it proved that drawing the page or working out the chronicle can't
+panic.
 
 ## What's only tested
 

@@ -70,3 +70,54 @@ the notice that it couldn't save, and press "Not yet".
   gives just the two sums, as the ticket asked. It can be taken back until the week passes.
 - **On a phone, the reply to calling off is out of sight.** In the ticket's case 2 at 360 by 640,
   Joris's reply was some 450 px above the screen, and the page stayed where it was.
+
+## 2027-01-09, a second review, of 20dcb04
+
+The code is the same as above, so those three bugs are still open. I looked where that review
+didn't.
+
+### What I tried
+
+All of it was on the site that `stet release` builds, in Chromium.
+
+- I played 150 random winters by the page's buttons, with sales, late yeses and backing, and no
+  calling off. The account book's lines always added up to its totals and to the chapters' "really
+  spent". I read each verdict beside the lines that came with it, and found no new contradiction.
+- I watched the crash at widths from 360 to 1,366 px, and looked at dialogs on short screens, the
+  account book on phones and its sorting, and a system that's set to dark.
+- I tried blocked storage, storage cleared by another tab, the Back button, a frozen tab, a restart
+  of the browser, and two tabs that answer at the same instant, 25 times. The tabs always agreed,
+  and the winter could be played without storage, after a notice.
+- I held Enter down on eight controls, and double-clicked a dialog's "Close" while "Play another
+  winter" lay under it. None made a second move or lost the winter.
+
+### Bugs
+
+I found one, and it's small. It changes no coin and no plan.
+
+**1. On a tablet held sideways, plans fall out of sight at the crash.**
+
+Make the window 1,024 by 768. Promise the press at dinner 6, say "Not yet" to everything else, and
+go on to the crash.
+
+- Right: the press and the pamphlet are seen to fall, as they are at 991 px and at 1,160 px.
+  SPEC.md's game is about discovering which plans survive, and on a narrower screen README.md has
+  the garden shrink so that every falling flower fits.
+- Seen: the table says "2 collapsed" and tells of both, but no flower in view falls. The garden's
+  right fifth, with all of Pieter's plans, is cut off until you scroll it sideways, and the crash
+  doesn't scroll it. Both flowers are wholly hidden from 992 to 1,100 px, and still cut at 1,140.
+  A 1,366 px laptop that's zoomed to 125% is in that range too.
+
+### For the owner to decide
+
+- **On a phone, the account book can seem to have no sums.** Sell a quarter, and go on to spring at
+  390 px. Only "Date" and "Item" are in view. A swipe sideways brings the guilders and hides the
+  dates, but the scroll bar is below the last line.
+- **"Play another winter" erases the chronicle at one click.** "Start over" asks first, but this
+  doesn't, and nothing brings the winter back. The button is just above the garden, so it comes
+  before the reader has seen the account book.
+- **A double click on "Take that back" takes back two moves,** though a double click on an answer or
+  a sale makes only one. Both can be made again by hand.
+- **On a phone held sideways, a flower's dialog opens past its title.** Promise the wedding, and
+  choose its flower at dinner 5, at 844 by 390. "Call off the promise" is in view, but the name of
+  the plan isn't until you scroll up.

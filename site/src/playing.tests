@@ -2,6 +2,7 @@
 import json
 import test_tabs { BrowserTab, css, open_tab }
 import ./rules/game { LastWeek, Move }
+import ./rules/plans { Plan }
 import ./rules/winters { Grant, busy_winter, moves_for }
 
 pub const promise = "Yes, when the tulip sells"
@@ -61,6 +62,7 @@ pub fn click_all(tab: BrowserTab, labels: [Str]) {
   for label in labels { tab.click(label) }
 }
 
+pub fn flower(plan: Plan) -> Text { css("[data-plan={plan.name}]") }
 pub fn text_of(tab: BrowserTab, selector: Str) -> Text { tab.texts(css(selector)).join(" | ") }
 pub fn chest(tab: BrowserTab) -> Text { tab.texts(css(".count.real dd"))[0] }
 pub fn left_to_promise(tab: BrowserTab) -> Text { tab.texts(css(".count.expected dd"))[0] }

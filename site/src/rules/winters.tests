@@ -22,17 +22,22 @@ pub const busy_winter: List<Grant> = [
 pub const two_promises: List<Grant> = [(0, :wedding, :promise), (1, :apprenticeship, :promise)]
 
 // The moves up to the start of the week `until`. Requests that aren't granted are put off. `sales`
-// has the week of each sale, which comes before that week's answers.
+// has the week of each sale. That and calling off come before the week's answers.
 pub fn moves_for(
   grants: [Grant],
   until: Int,
   last_week: LastWeek = 6,
   sales: [Int] = [],
+  called_off: [(Int, Plan)] = [],
 ) -> List<Move> {
   var game = Game(last_week), moves = List<Move>()
   for week in 0..until {
     for when in sales {
       if when == week { make(edit game, edit moves, :sell) }
+    }
+
+    for (when, plan) in called_off {
+      if when == week { make(edit game, edit moves, :call_off(plan)) }
     }
 
     for (when, plan, answer) in grants {

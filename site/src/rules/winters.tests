@@ -3,7 +3,7 @@ import random
 import ./answers { Answer }
 import ./game { Game, LastWeek, Move, replay }
 import ./plain_winter { PlainWinter }
-import ./plans { Plan }
+import ./plans { Plan, requests_in }
 
 // The week in which to give an answer to a plan.
 pub type Grant = (Int, Plan, Answer)
@@ -62,6 +62,23 @@ fn make(edit game: Game, edit moves: List<Move>, move: Move) {
 
 pub fn played(grants: [Grant], until: Int, last_week: LastWeek = 6, sales: [Int] = []) -> Game {
   replay(last_week, moves_for(grants, until, last_week, sales))
+}
+
+// A nine-dinner winter in which one request is promised and called off two weeks later, and another
+// is promised as soon after that as it can be. Random players seldom do that to the later requests.
+pub fn change_of_heart(first: Plan, second: Plan) -> List<Move> {
+  regret = week_of(first) + 2
+  grants: List<Grant> =
+    [(week_of(first), first, :promise), (max(regret, week_of(second)), second, :promise)]
+  moves_for(grants, 10, last_week: 8, called_off: [(regret, first)])
+}
+
+fn week_of(request: Plan) -> Int {
+  for week in 0..9 {
+    if requests_in(week).has(request) { return week }
+  }
+
+  panic("every request is made")
 }
 
 pub fn every_move() -> List<Move> {

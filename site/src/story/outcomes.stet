@@ -1,4 +1,5 @@
-// A line for each way that a plan can go. Each has to be true whichever source held the plan up.
+// A line for each way that a plan can go. Each has to be true whichever source held the plan up,
+// and whichever comes after it has fallen.
 import ../rules/household { Stage }
 import ../rules/plans { Plan }
 
@@ -92,16 +93,16 @@ table ruin(plan: Plan) -> Str {
   :manor          => "The swans of Heemstede will never know Joris."
   :mare           => "The mare has gone back to the dealer, still biting."
   :notice         => "Joris has taken back his notice, just in time."
-  :dancing        => "With nowhere to dance, Maritge has given up her lessons."
-  :bed            => "The bedstead has three legs, and nowhere to stand."
+  :dancing        => "Maritge has given up her dancing lessons, halfway through the pavane."
+  :bed            => "Lijsbet has put away her chisels. The bedstead has three legs."
   :lace           => "Lijsbet has dropped her bobbins to plan a wedding."
-  :peace          => "With nothing to boast of, Trijn has stopped writing."
+  :peace          => "Trijn has had to eat her words, and has stopped writing to Aagje."
   :thatch         => "The old thatch has been hastily put back."
   :attic          => "The lumber has gone back up to the attic."
   :stall          => "Maritge has let the stall go, for the sake of the shop."
-  :reading        => "The papers are gone. Neel had got as far as M."
+  :reading        => "Neel has given up her letters. She had got as far as M."
   :sea            => "Pieter has told the recruiter that he’d rather be a printer."
-  :pamphlet       => "Pieter has plenty to say, and nothing to print it on."
+  :pamphlet       => "Pieter has given up his pamphlet, in the middle of a sentence."
   :carting        => "Without a mare, Joris has nothing to cart with."
   :suitor         => "With no lessons, the dancing master has no excuse to call."
   :quilt          => "With no bed to cover, the quilt is back in the rag bag."

@@ -10,12 +10,7 @@ const denials: List<(Text, List<Plan>)> = [
   ("never be more than its wheels", [:coach]),
   ("never know Joris", [:manor]),
   ("gone back to the dealer", [:mare]),
-  ("nowhere to dance", [:manor, :house]),
-  ("nowhere to stand", [:house, :wedding]),
-  ("nothing to boast of", [:wedding, :portrait]),
   ("gone back up to the attic", [:attic]),
-  ("papers are gone", [:shop, :apprenticeship]),
-  ("nothing to print it on", [:apprenticeship, :press]),
   ("Without a mare, Joris has nothing to cart with", [:mare, :coach]),
   ("no lessons, the dancing master has no excuse to call", [:dancing, :suitor]),
   ("no bed to cover", [:bed]),

@@ -1,6 +1,9 @@
 // Winters in which a plan falls, and another of its sources comes afterward.
 import test_tabs { BrowserTab, css }
-import ./playing { after_moves, chest, flower, text_of }
+import ./playing {
+  after_moves, at_dinner, call_off, chest, click_all, flower, fund, promise, put_off_until_crash,
+  text_of,
+}
 import ./rules/plans { Plan }
 import ./rules/winters { Grant, moves_for }
 
@@ -53,4 +56,57 @@ test "the shop is open, and Neel's papers aren't said to be gone" {
   expect tab.has_text(css(".maritge li.done"), "The shop is open")
   expect (chest(tab), text_of(tab, ".tally dd")) == ("ƒ112", "0 | 3 | 3 | 0")
   expect_told(tab, :reading, "Neel has given up her letters. She had got as far as M.")
+}
+
+// The class of each stem that leads to a flower.
+fn stems_of(tab: BrowserTab, plan: Plan) -> List<Text> {
+  stems = "[data-stems={plan.name}] .stem"
+  List.filled_by(
+    tab.count(css(stems)),
+    at => tab.attribute(css("{stems}:nth-child({at + 1})"), "class") else "",
+  )
+}
+
+test "the press came too late for the pamphlet, whose one stem is the dead one" {
+  moves = moves_for([(0, :apprenticeship, :promise), (5, :press, :fund)], spring, called_off: [
+    (1, :apprenticeship),
+  ])
+  granted = moves.find(:answer(:press, :fund)) else panic("the press is granted")
+  tab = after_moves(moves[..each(granted + 1, moves.size)])
+  expect at_flower(tab, :pamphlet, ".standing, .sources li")
+    == "Collapsed | The apprenticeship lost | The printing press came too late"
+  expect stems_of(tab, :pamphlet) == ["stem lost"]
+  expect tab.attribute(css("[data-stems=pamphlet] .stem"), "d")
+    == "M842 408C842 337 950 371 950 291V246"
+}
+
+test "the portrait came too late for the feud" {
+  tab = page_in(spring, [(0, :wedding, :promise), (3, :portrait, :fund)], 1)
+  expect at_flower(tab, :peace, ".sources li")
+    == "The wedding lost | The family portrait came too late"
+}
+
+test "a source comes too late even at the dinner at which the plan fell" {
+  tab = at_dinner(2, [(0, :apprenticeship, :promise)])
+  click_all(tab, [flower(:apprenticeship), call_off, fund])
+  expect at_flower(tab, :reading, ".standing, .sources li")
+    == "Collapsed | The linen shop came too late | The apprenticeship lost"
+}
+
+test "a source that comes just before the other is called off is in time" {
+  tab = at_dinner(2, [(0, :apprenticeship, :promise)])
+  click_all(tab, [fund, flower(:apprenticeship), call_off])
+  expect at_flower(tab, :reading, ".sources li") == "The linen shop holds | The apprenticeship lost"
+  expect stems_of(tab, :reading) == ["stem real", "stem lost"]
+}
+
+test "a promised source that came too late is lost once it falls in its turn" {
+  tab = page_in(4, [(0, :wedding, :promise)], 2)
+  tab.click(promise)
+  expect at_flower(tab, :bed, ".sources li") == "The canal house came too late | The wedding lost"
+  expect stems_of(tab, :bed) == ["stem lost"]
+
+  put_off_until_crash(tab)
+  expect at_flower(tab, :bed, ".sources li") == "The canal house lost | The wedding lost"
+  expect stems_of(tab, :bed) == ["stem lost", "stem lost"]
 }

@@ -107,6 +107,9 @@ fn expect_shown(tab: BrowserTab, plain: PlainWinter) {
     }
 
     expect tab.name_of(css("[data-plan={plan.name}]")) == "{plan.title}: {status}"
+    if plain.of(plan).stage == :collapsed {
+      expect tab.count(css("[data-stems={plan.name}] .stem:not(.lost, .called_off)")) == 0
+    }
   }
 }
 

@@ -1,8 +1,8 @@
 // Winters in which a promise is called off, played on the page.
 import test_tabs { BrowserTab, css }
 import ./playing {
-  at_dinner, call_off, chest, click_all, flower, go_to_spring, left_to_promise, next_week, not_yet, promise,
-  put_off_until, put_off_until_crash, sell, take_back, text_of,
+  at_dinner, call_off, chest, click_all, flower, go_to_spring, left_to_promise, next_week, not_yet,
+  promise, put_off_until, put_off_until_crash, sell, take_back, text_of,
 }
 import ./rules/plans { Plan }
 

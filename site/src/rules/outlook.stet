@@ -24,6 +24,17 @@ pub fn outlooks_of(household: Household) -> List<Outlook> {
     }
   }
 
+  // Nothing is said to hold up a collapsed plan, and whatever holds up any other is said to.
+  claim every plan: Plan {
+    every support in result[Int(plan)].supports {
+      if household.stage(plan) == :collapsed {
+        support.footing is not :real | :hoped
+      } else if household.holds(support.source, plan) {
+        support.footing is :real | :hoped
+      }
+    }
+  }
+
   at_risk = household.at_risk()
   Plan.all.map(plan => Outlook {
     plan,

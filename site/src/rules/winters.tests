@@ -68,8 +68,10 @@ pub fn played(grants: [Grant], until: Int, last_week: LastWeek = 6, sales: [Int]
 // is promised as soon after that as it can be. Random players seldom do that to the later requests.
 pub fn change_of_heart(first: Plan, second: Plan) -> List<Move> {
   regret = week_of(first) + 2
-  grants: List<Grant> =
-    [(week_of(first), first, :promise), (max(regret, week_of(second)), second, :promise)]
+  grants: List<Grant> = [
+    (week_of(first), first, :promise),
+    (max(regret, week_of(second)), second, :promise),
+  ]
   moves_for(grants, 10, last_week: 8, called_off: [(regret, first)])
 }
 

@@ -55,7 +55,9 @@ Node 22.15 or later to serve or test.
 - A promise that has been backed with coins can be called off too, with a different reply. That
   frees the bulb, and the plan goes on, since its coins still hold it up. A promise for finished
   work can't be called off, since the deed stays done and its quarter is due.
-- A fallen plan's line never says that someone lacks what they have or are getting.
+- A source that comes after a plan has fallen doesn't bring it back. While that source is under way
+  or done, the flower lists it as "came too late", and has no stem from it. If it falls in its turn,
+  it's "lost". A fallen plan's line never says that someone lacks what they have or are getting.
 - A plan is done once it has had its weeks. Whatever survives the crash is finished by spring, and
   nothing new begins after it.
 - A plan began with the bulb if it was granted with a promise or with earnest money, or arranged

@@ -5,8 +5,9 @@ import ./plans { Plan, Source, sources_of }
 pub type Standing = unheard | asked | postponed | at_risk | safe | done | collapsed
 
 // A source is real if it would outlast a crash, and hoped for if it holds only until then. A
-// promise is paid off once its plan has been finished with real coins.
-pub type Footing = real | hoped | lost | paid_off | called_off | absent
+// promise is paid off once its plan has been finished with real coins. A source is too late if its
+// plan had already collapsed, since nothing brings that back.
+pub type Footing = real | hoped | too_late | lost | paid_off | called_off | absent
 
 pub data Support { key source: Source, footing: Footing }
 pub data Outlook { key plan: Plan, standing: Standing, supports: List<Support> }
@@ -35,6 +36,16 @@ pub fn outlooks_of(household: Household) -> List<Outlook> {
     }
   }
 
+  // A plan is too late for another just while it's under way or done, and that one has collapsed.
+  claim every plan: Plan {
+    every support in result[Int(plan)].supports {
+      if support.source is :plan(other) {
+        (support.footing == :too_late)
+          == (household.stage(plan) == :collapsed and household.stage(other) is :under_way | :done)
+      }
+    }
+  }
+
   at_risk = household.at_risk()
   Plan.all.map(plan => Outlook {
     plan,
@@ -57,12 +68,14 @@ fn standing_of(household: Household, at_risk: [Plan], plan: Plan) -> Standing {
 
 fn footing_of(household: Household, at_risk: [Plan], plan: Plan, source: Source) -> Footing {
   holds = household.holds(source, plan)
+    or (source == :coins and household.purse.book.any(entry => entry.reason == :bill(plan)))
+  if holds and household.stage(plan) == :collapsed { return :too_late }
   match source {
     :bulb if holds => :hoped
     :bulb if household.bulb.promises.has(plan) => :lost
     :bulb if household.called_off.has(plan) => :called_off
     :bulb if household.once_promised.has(plan) => :paid_off
-    :coins if holds or household.purse.book.any(entry => entry.reason == :bill(plan)) => :real
+    :coins if holds => :real
     :plan(other) if holds => if at_risk.has(other) { :hoped } else { :real }
     :plan(other) if household.stage(other) == :collapsed => :lost
     :delay(_) if holds => :real

@@ -42,6 +42,7 @@ fn plain_footing(plain: PlainWinter, plan: Plan, source: Source) -> Footing {
     :plan(other) => match plain.of(other).stage {
       :unheard | :asked | :postponed => :absent
       :collapsed => :lost
+      _ if plain.of(plan).stage == :collapsed => :too_late
       else => if plain.is_adrift(other, true) { :hoped } else { :real }
     }
     :delay(other) => match plain.of(other).stage {

@@ -35,6 +35,7 @@ pub fn source_name(source: Source) -> Text {
 pub table footing_name(footing: Footing) -> Str {
   :real       => "holds"
   :hoped      => "holds until a crash"
+  :too_late   => "came too late"
   :lost       => "lost"
   :paid_off   => "paid off"
   :called_off => "called off"

@@ -54,7 +54,7 @@ view Stems(outlook: Outlook) {
   if outlook.standing == :unheard { return }
   <g data-stems={outlook.plan.name} style.--delay="{state.fall_delay(outlook.plan)}ms">
     for support in outlook.supports {
-      if support.footing == :absent { continue }
+      if support.footing is :absent | :too_late { continue }
       <path class="stem {support.footing.name}" d={stem_path(support.source, outlook.plan)}/>
     }
   </g>

@@ -3,6 +3,7 @@ import ../playing {
   after_clicking, after_moves, fund, in_busy_winter, next_week, not_yet, promise,
   put_off_until_crash,
 }
+import ../rules/plans { Plan }
 import ../rules/winters { Grant, moves_for }
 
 with test_tabs
@@ -74,4 +75,25 @@ test "on a phone, the crash brings the garden and every falling flower into view
 test "on a wide screen, where the garden is beside the table, the crash scrolls nothing" {
   set_time_limit(120s)
   expect crash_at_size(doomed[0], 1366, 700).bounding_box(css("h1")).y >= 0.0
+}
+
+// The flowers' names and heads are measured as they end up, once they've fallen.
+fn expect_in_view(tab: BrowserTab, plans: [Plan]) {
+  tab.set_reduced_motion(true)
+  garden = tab.bounding_box(css(".scroller"))
+  for plan in plans {
+    box = tab.bounding_box(css(".collapsed[data-plan={plan.name}]"))
+    is_in_view = garden.x <= box.x and box.x + box.width <= garden.x + garden.width
+    expect (plan, is_in_view) == (plan, true)
+  }
+}
+
+test "on a tablet held sideways, the flowers that fall at both ends of the garden are in view" {
+  set_time_limit(120s)
+  grants: List<Grant> = [(2, :coach, :promise), (5, :press, :promise)]
+  tab = crash_at_size(grants, each(1024, 992, 1100, 1140), 768)
+  expect tab.texts(css(".tally .fallen dd")) == ["5"]
+  expect_in_view(tab, [:coach, :mare, :carting, :press, :pamphlet])
+  bed = tab.bounding_box(css(".bed"))
+  expect bed.y >= 0.0 and bed.y + bed.height <= 768.0
 }

@@ -1,10 +1,10 @@
-import test_tabs { BrowserTab, css }
+import test_tabs { BrowserTab, css, open_tab }
 import ../playing {
   after_clicking, after_moves, fund, in_busy_winter, next_week, not_yet, promise,
-  put_off_until_crash,
+  put_off_until_crash, save_of,
 }
 import ../rules/plans { Plan }
-import ../rules/winters { Grant, moves_for }
+import ../rules/winters { Grant, moves_for, played }
 
 with test_tabs
 
@@ -83,8 +83,7 @@ fn expect_in_view(tab: BrowserTab, plans: [Plan]) {
   garden = tab.bounding_box(css(".scroller"))
   for plan in plans {
     box = tab.bounding_box(css(".collapsed[data-plan={plan.name}]"))
-    is_in_view = garden.x <= box.x and box.x + box.width <= garden.x + garden.width
-    expect (plan, is_in_view) == (plan, true)
+    expect garden.x <= box.x and box.x + box.width <= garden.x + garden.width
   }
 }
 
@@ -96,4 +95,32 @@ test "on a tablet held sideways, the flowers that fall at both ends of the garde
   expect_in_view(tab, [:coach, :mare, :carting, :press, :pamphlet])
   bed = tab.bounding_box(css(".bed"))
   expect bed.y >= 0.0 and bed.y + bed.height <= 768.0
+}
+
+// These go past the widest window in which the garden scrolls, and have both sides of the width at
+// which it moves beside the table.
+const widths: List<Int> = List.filled_by(12, step => 360 + step * 80) + [991, 992, 1920]
+
+test "at any width, every falling flower is in view, wherever the garden had been scrolled to" {
+  set_time_limit(240s)
+  grants = each(doomed)
+  moves = moves_for(grants, 7)
+  tab = open_tab("/")
+  for width in widths {
+    tab.store(:local, "winter", save_of(moves[..moves.size - 1], 6))
+    tab.resize(width, 768)
+    tab.scroll_by(css(".scroller"), if grants[0].1 == :press { -1000.0 } else { 1000.0 }, 0.0)
+    tab.click(next_week)
+    expect_in_view(tab, played(grants, 7).household.plans_at(:collapsed))
+  }
+}
+
+test "the falling flowers stay in view when the screen is turned, or the window is resized" {
+  set_time_limit(240s)
+  grants = each(doomed)
+  tab = crash_at_size(grants, 740, 360)
+  for width in widths + widths.reversed() {
+    tab.resize(width, 740)
+    expect_in_view(tab, played(grants, 7).household.plans_at(:collapsed))
+  }
 }

@@ -75,8 +75,10 @@ Node 22.15 or later to serve or test.
 - Answers, sales and calling off can be taken back, latest first, until the week passes. The winter
   is saved in the browser, and all its tabs share it. One that has missed another's moves catches up
   when it next tries to save, and changes nothing.
-- On a narrow screen, the crash moves the garden above the table and scrolls to it. Its legend is
-  hidden then, and it shrinks if the falling flowers wouldn't all fit.
+- At any width from 360 px up, every flower that falls at the crash is within the garden's visible
+  width. Beside the table, the garden shrinks if it must to be seen whole. On a narrow screen, the
+  crash moves it above the table and scrolls to it, and does so again if the width changes. Its
+  legend is hidden then, and it shrinks if the falling flowers wouldn't all fit.
 
 These prices, weeks and dinners are rules too, and the tests read them from the three tables here.
 

@@ -27,8 +27,11 @@ figcaption { display: flex; flex-wrap: wrap; justify-content: center; gap: 0 0.9
 figcaption p { width: 100%; padding: 0.15rem 0.5rem; text-align: center }
 figcaption span { display: flex; align-items: center; gap: 0.15rem }
 
-/* At the crash the garden comes before the table, with room below it for the news. It shrinks just
-   as far as it must for every falling flower to fit the screen. */
+/* At the crash, a garden that's beside the table is shown whole. */
+.crash .bed { min-width: 0 }
+
+/* Otherwise it comes before the table, with room below it for the news. It shrinks just as far as
+   it must for every falling flower to fit the screen. */
 @media (width < 62rem) {
   .crash { order: -1; scroll-margin-top: 0.5rem }
   .crash .bed { min-width: min(44rem, 100% * 1000 / var(--falling-width)); max-height: calc(100dvh - 1rem) }

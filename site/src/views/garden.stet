@@ -9,14 +9,21 @@ import ../story/status { standing_name, status_of }
 pub view Garden() {
   live is_crash = state.winter.phase() == :crash
 
-  // Where the garden isn't beside the table, the plans would fall out of sight.
+  // Where the garden isn't beside the table, the plans would fall out of sight. A new width can
+  // hide them again, but a phone's height also changes when it's merely scrolled.
   task show_the_crash {
     run while @is_crash
 
     await next_draw()
-    if not Window.matches_media("(width < 62rem)") { return }
-    Window.scroll_into_view("falling")
-    Window.scroll_to("garden")
+    loop {
+      if Window.matches_media("(width < 62rem)") {
+        Window.scroll_into_view("falling")
+        Window.scroll_to("garden")
+      }
+
+      window_width = Window.size().0
+      while Window.size().0 == window_width { await Window.wait_for(["resize"]) }
+    }
   }
 
   (left, width) = strip_around(state.crashed)

@@ -1,0 +1,36 @@
+import test_tabs { BrowserTab, css }
+import ../playing { spring_after }
+
+with test_tabs
+
+fn lines_shown(tab: BrowserTab) -> List<Text> { tab.texts(css(".accounts tbody tr")) }
+
+fn expect_no_sideways_scrolling(tab: BrowserTab, width: Int) {
+  for cell in tab.bounding_boxes(css(".accounts td")) {
+    expect 0.0 <= cell.x and cell.x + cell.width <= F64(width)
+  }
+
+  expect not tab.overflows_horizontally(css("html, .accounts td"))
+}
+
+test "on a phone, each line has its date, its item and its sums in view, and can be sorted" {
+  set_time_limit(120s)
+  width = each(360, 390)
+  tab = spring_after([(0, :apprenticeship, :promise)], sales: [3])
+  tab.resize(width, 740)
+  expect tab.has_text(css(".accounts"), "ƒ410 came in and ƒ48 went out")
+  lines = lines_shown(tab)
+  expect lines.size == 10
+  expect lines[5] == "4 January A quarter of the bulb, earnest money 50 0"
+  expect lines[9] == "April The apprenticeship, toward the promise 0 40"
+  expect_no_sideways_scrolling(tab, width)
+
+  // A card shows each cell's label above it.
+  expect tab.count(css(".accounts td:nth-child(3)[data-label='Guilders in']")) == 10
+  expect tab.count(css(".accounts td:nth-child(4)[data-label='Guilders out']")) == 10
+
+  tab.type("Sort by", "Guilders out, descending")
+  expect lines_shown(tab)[..2] == [lines[9], lines[1]]
+  tab.type("Sort by", "Default order")
+  expect lines_shown(tab) == lines
+}

@@ -3,7 +3,7 @@ import json
 import test_tabs { BrowserTab, css, open_tab }
 import ./rules/game { LastWeek, Move }
 import ./rules/plans { Plan }
-import ./rules/winters { Grant, busy_winter, moves_for }
+import ./rules/winters { Grant, busy_winter, moves_for, two_promises }
 
 pub const promise = "Yes, when the tulip sells"
 pub const fund = "Yes, from the chest"
@@ -39,6 +39,16 @@ pub fn spring_after(grants: [Grant], last_week: LastWeek = 6, sales: [Int] = [])
 // The busy winter's crash is week 8, and its spring is week 9.
 pub fn in_busy_winter(week: Int) -> BrowserTab {
   after_moves(moves_for(busy_winter, week, last_week: 7), last_week: 7)
+}
+
+// A spring whose account book has every kind of line, and too many for one page.
+pub fn with_two_page_book() -> BrowserTab {
+  grants: List<Grant> = [
+    (2, :roof, :promise), (2, :brother, :promise), (3, :portrait, :promise), (4, :shop, :promise),
+    (4, :coach, :promise), (5, :press, :promise), (7, :house, :promise), (8, :shop, :fund),
+    (8, :coach, :fund), (8, :press, :fund),
+  ]
+  spring_after(two_promises + grants, last_week: 8, sales: [8, 8])
 }
 
 pub fn put_off_until_crash(tab: BrowserTab) { put_off_until(tab, "Nobody bids.") }

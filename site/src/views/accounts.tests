@@ -1,5 +1,5 @@
 import test_tabs { BrowserTab, css }
-import ../playing { spring_after }
+import ../playing { spring_after, with_two_page_book }
 
 with test_tabs
 
@@ -33,4 +33,21 @@ test "on a phone, each line has its date, its item and its sums in view, and can
   expect lines_shown(tab)[..2] == [lines[9], lines[1]]
   tab.type("Sort by", "Default order")
   expect lines_shown(tab) == lines
+}
+
+test "at any width, no line of a long book needs scrolling sideways, on either page" {
+  set_time_limit(240s)
+  tab = with_two_page_book()
+  for page in ["1", "2"] {
+    tab.resize(1280, 800)
+    tab.click(css(".accounts button", text: page))
+    lines = lines_shown(tab)
+
+    // The rows stop being cards at about 640 px, where a table has the least room.
+    for width in List.filled_by(12, step => 360 + step * 40) + [639, 641, 1920] {
+      tab.resize(width, 800)
+      expect lines_shown(tab) == lines
+      expect_no_sideways_scrolling(tab, width)
+    }
+  }
 }

@@ -1,7 +1,7 @@
 import test_tabs { BrowserTab, css }
 import ../playing {
   after_clicking, after_moves, fund, in_busy_winter, next_week, not_yet, promise, put_off_until,
-  put_off_until_crash, spring_after,
+  put_off_until_crash, spring_after, with_two_page_book,
 }
 import ../rules/game { LastWeek }
 import ../rules/plain_winter { PlainWinter }
@@ -320,12 +320,7 @@ test "without a sale, the opening says that the bulb never brought in a coin" {
 }
 
 test "a book that sales have made too long for one page has the rest on a second" {
-  grants: List<Grant> = [
-    (2, :roof, :promise), (2, :brother, :promise), (3, :portrait, :promise), (4, :shop, :promise),
-    (4, :coach, :promise), (5, :press, :promise), (7, :house, :promise), (8, :shop, :fund),
-    (8, :coach, :fund), (8, :press, :fund),
-  ]
-  tab = spring_after(two_promises + grants, last_week: 8, sales: [8, 8])
+  tab = with_two_page_book()
   var lines = tab.texts(css(".accounts td")).chunks(4).map(line => line.join(" "))
   tab.click(css(".accounts button", text: "2"))
   lines += tab.texts(css(".accounts td")).chunks(4).map(line => line.join(" "))

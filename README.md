@@ -79,6 +79,9 @@ Node 22.15 or later to serve or test.
   width. Beside the table, the garden shrinks if it must to be seen whole. On a narrow screen, the
   crash moves it above the table and scrolls to it, and does so again if the width changes. Its
   legend is hidden then, and it shrinks if the falling flowers wouldn't all fit.
+- At any width from 360 px up, each line of the account book shows its date, its item and the
+  guilders in and out, with no scrolling sideways. On a narrow screen the lines are cards, with a
+  "Sort by" menu above them.
 
 These prices, weeks and dinners are rules too, and the tests read them from the three tables here.
 

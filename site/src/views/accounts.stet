@@ -31,7 +31,7 @@ pub view Accounts() {
         "You owe nothing."
       }
     </p>
-    <data_table.Table table={@book} label="The account book" cards={false}/>
+    <data_table.Table table={@book} label="The account book"/>
     if @book.page_count > 1 { <data_table.Footer table={@book}/> }
   </section>
 }

@@ -43,8 +43,8 @@ test "at any width, no line of a long book needs scrolling sideways, on either p
     tab.click(css(".accounts button", text: page))
     lines = lines_shown(tab)
 
-    // The rows stop being cards at about 640 px, where a table has the least room.
-    for width in List.filled_by(12, step => 360 + step * 40) + [639, 641, 1920] {
+    // The cards become a table at 769 px.
+    for width in List.filled_by(12, step => 360 + step * 40) + [768, 769, 1920] {
       tab.resize(width, 800)
       expect lines_shown(tab) == lines
       expect_no_sideways_scrolling(tab, width)

@@ -1,7 +1,7 @@
 import test_tabs { css, open_tab }
 import ./playing {
-  after_clicking, after_moves, call_off, fund, next_week, not_yet, promise, put_off_until,
-  put_off_until_crash, save_of, sell,
+  after_clicking, after_moves, call_off, click_all, flower, fund, next_week, not_yet, promise,
+  put_off_until, put_off_until_crash, save_of, sell, text_of,
 }
 import ./rules/plain_winter { PlainWinter }
 import ./rules/winters { moves_for, random_moves }
@@ -224,4 +224,26 @@ test "two tabs can't call off one promise twice, or back it once it's called off
   second.click(call_off)
   expect not first.is_visible(call_off) and not first.is_visible("Back it with real coins")
   expect first.texts(css(".count dd")) == ["ƒ230", "ƒ0", "ƒ10", "ƒ240", "ƒ0"]
+}
+
+test "a tab whose save failed catches up with another's moves, and then saves its own" {
+  first = open_tab("/")
+  first.click("Sit down to dinner")
+  second = open_tab("/")
+  first.set_storage_full(true)
+  first.click(promise)
+  first.set_storage_full(false)
+  click_all(second, [not_yet, not_yet, not_yet, next_week])
+
+  click_all(first, ["Dismiss", not_yet])
+  for tab in [first, second] {
+    expect text_of(tab, ".paper h2, .request h3") == "Sunday, 21 December | The linen shop"
+    expect text_of(tab, ".count dd") == "ƒ260 | ƒ0 | ƒ0 | ƒ400 | ƒ0"
+  }
+
+  first.click(not_yet)
+  first.reload()
+  for tab in [first, second] {
+    expect tab.name_of(flower(:shop)) == "The linen shop: Put off"
+  }
 }

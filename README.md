@@ -74,7 +74,9 @@ Node 22.15 or later to serve or test.
   figures: the plans that were begun with the bulb and without it, each as done or lost.
 - Answers, sales and calling off can be taken back, latest first, until the week passes. The winter
   is saved in the browser, and all its tabs share it. One that has missed another's moves catches up
-  when it next tries to save, and changes nothing.
+  when it next tries to save, and changes nothing. That goes for a tab whose own save failed too,
+  which then drops its unsaved moves. If no other tab has saved meanwhile, a winter that was played
+  on a full device is saved whole at the first move for which there's room.
 - At any width from 360 px up, every flower that falls at the crash is within the garden's visible
   width. Beside the table, the garden shrinks if it must to be seen whole. On a narrow screen, the
   crash moves it above the table and scrolls to it, and does so again if the width changes. Its

@@ -11,8 +11,13 @@ import ./rules/plans { Plan }
 data Saved { last_week: LastWeek? = none, moves: List<Move> = [] }
 Saved is Json
 
-live saved = storage.slot("winter", Saved {}, on.outside_change: close_dialogs())
+const slot_key = "winter"
+
+live saved = storage.slot(slot_key, Saved {}, on.outside_change: close_dialogs())
 pub var opened_plan: Plan? = none
+
+// What the device held when this tab last tried to save.
+var last_found: Text? = none
 
 pub live has_begun = @saved.value.last_week is not none
 live last_week: LastWeek = @saved.value.last_week else 6
@@ -38,10 +43,21 @@ pub fn outlook_of(plan: Plan) -> Outlook { @outlooks[Int(plan)] }
 // The crash is shown one plan at a time, each after its sources. This is in milliseconds.
 pub fn fall_delay(plan: Plan) -> Int { @crashed.find(plan).map(at => 900 + at * 450) else 0 }
 
-// A tab that was frozen may have missed another's saves. It then changes nothing, and catches up.
+// A tab may have missed another's saves, if it was frozen or its own last save failed. It then
+// changes nothing, and catches up.
 fn save(new: Saved) {
-  shown = @saved.value
-  @saved.change(it => if it == shown { it = copy new })
+  found = Storage.get(:local, slot_key)
+  if not @saved.has_failed {
+    shown = @saved.value
+    @saved.change(it => if it == shown { it = copy new })
+  } else if found == @last_found {
+    @saved.set(new)
+  } else {
+    // After a failure, a slot takes another tab's winter only by being set to it.
+    @saved.set(json.try_decode<Saved>(found else "") else Saved {})
+  }
+
+  @last_found = found
 }
 
 // The first of these begins the winter, by choosing its last week.

@@ -247,3 +247,47 @@ test "a tab whose save failed catches up with another's moves, and then saves it
     expect tab.name_of(flower(:shop)) == "The linen shop: Put off"
   }
 }
+
+test "no control of a tab whose save failed changes a newer save, even on a device that's full" {
+  set_time_limit(120s)
+  tab = after_moves([])
+  tab.set_storage_full(true)
+  click_all(tab, [promise, "Dismiss"])
+  tab.set_storage_full(false)
+  newer = save_of(newer_moves(), 8)
+  tab.store(:local, "winter", newer)
+  tab.set_storage_full(each(false, true))
+  labels: List<List<Text>> = [
+    [not_yet],
+    ["Take that back"],
+    ["Start over", "Give it up"],
+    [flower(:wedding), call_off],
+  ]
+  click_all(tab, each(labels))
+  expect tab.stored(:local, "winter") == newer
+  expect tab.screen() == open_tab("/").screen()
+}
+
+test "a tab whose save failed begins again if the save has gone, and says so if it fails again" {
+  tab = after_moves([])
+  tab.set_storage_full(true)
+  click_all(tab, [promise, "Dismiss"])
+  tab.set_storage_full(false)
+  replacement: Text? = each(none, some("\{\}"), some("not a save"))
+  tab.store(:local, "winter", replacement)
+  has_room = each(true, false)
+  tab.set_storage_full(not has_room)
+  tab.click(not_yet)
+  tab.set_storage_full(true)
+  click_all(tab, ["Sit down to dinner", fund])
+
+  // There's one notice for each run of failures.
+  if has_room {
+    expect tab.is_visible("Your changes couldn't be saved on this device.")
+  }
+
+  tab.set_storage_full(false)
+  tab.click(not_yet)
+  tab.reload()
+  expect text_of(tab, ".request h3, .count.real dd") == "The new roof | ƒ40 | ƒ200 | ƒ0"
+}

@@ -1,4 +1,5 @@
 // Two tabs on a device that's sometimes full, against a plain account of README.md's rule.
+import random
 import test_tabs { BrowserTab, open_tab }
 import ./playing { after_moves, chest, next_week, not_yet, promise, save_of, take_back, text_of }
 import ./rules/game { Move, replay }
@@ -9,7 +10,19 @@ with test_tabs
 type Side = left | right
 type Control = says_not_yet | says_yes | takes_back
 type Step = press(Side, Control) | reload(Side) | fill_or_free
-type Steps = List<Step> where it.size <= 12
+
+// A reload drops a tab's unsaved moves, so it's rare.
+fn random_steps(seed: Int) -> List<Step> {
+  var rng = random.new(u64(seed))
+  List.filled_by(40, _ => {
+    side = Side.all[rng.below(2)]
+    match rng.below(12) {
+      0 => :reload(side)
+      1..=3 => :fill_or_free
+      else => :press(side, Control.all[rng.below(3)])
+    }
+  })
+}
 
 // `known` is the save as the tab last knew it, so it has unsaved moves if it shows any others.
 data PlainTab { shown: List<Move> = [], known: List<Move> = [] }
@@ -36,14 +49,21 @@ fn PlainDevice.save(edit self, side: Side, moves: List<Move>) {
 }
 
 // The button to click after these moves, and the moves that it would save. Where the control isn't
-// on offer, the winter just goes on.
+// on offer, the winter just goes on, as far as its last dinner.
 fn button_for(control: Control, moves: List<Move>) -> (Text, List<Move>) {
   if control == :takes_back and moves.last() is some(:answer(_, _)) {
     return (take_back, moves[..moves.size - 1])
   }
 
   game = replay(6, moves)
-  plan = game.household.plans_at(:asked).first() else return (next_week, moves + [:go_on])
+  plan = game.household.plans_at(:asked).first() else {
+    return if game.week < 6 {
+      (next_week, moves + [:go_on])
+    } else {
+      button_for(:takes_back, moves)
+    }
+  }
+
   if control == :says_yes and game.allows(:answer(plan, :promise)) {
     (promise, moves + [:answer(plan, :promise)])
   } else {
@@ -58,13 +78,11 @@ fn expect_showing(tab: BrowserTab, moves: [Move]) {
   expect chest(tab) == guilders(game.household.purse.chest)
 }
 
-test "a move is saved if there's room, unless its tab is behind, which then catches up" (
-  steps: Steps,
-) {
+test "a move is saved if there's room, unless its tab is behind, which then catches up" {
   set_time_limit(120s)
   tabs = [after_moves([]), open_tab("/")]
   var device = PlainDevice {}
-  for step in steps {
+  for step in random_steps(each(0..20)) {
     match step {
       :press(side, control) => {
         (label, moves) = button_for(control, device.tabs[Int(side)].shown)

@@ -175,6 +175,9 @@ its last move, so it can bring back a plan or a promise.
   sources holds as the week passes, and work is done once it has had its weeks. The crash begins and
   finishes nothing, and spring finishes all that survived it.
 - The plans that are marked as falling with the bulb are just those that a crash would take now.
+- No source is marked as holding up a collapsed plan, and each source that holds up any other plan
+  is marked as holding. One plan is marked as too late for another just while it's under way or
+  done, and the other has collapsed. The other marks, such as "lost", are only tested.
 - A request counts as begun with the bulb just if its first yes was a promise, or took more from the
   chest than savings and wages covered, which can't happen before a sale. An arrangement counts just
   if it rested only on such plans when it began.
@@ -193,8 +196,8 @@ its weeks, the dinner at which it's asked for, and the bulb's prices. Tests pin 
 
 No proof covers what the page draws or saves, or the words that it uses. So it's proved which plans
 and which verdict a chapter has, but not that its sentences are true, or that a flower's stems and
-list of sources are right. Nor is it proved that drawing the page or working out the chronicle can't
-panic.
+list of sources follow their marks. Nor is it proved that drawing the page or working out the
+chronicle can't panic.
 
 ## What's only tested
 
@@ -206,8 +209,17 @@ checks the game's coins, plans and allowed moves again, and also these:
 - What each chapter says was promised and spent, and what had been promised in all.
 - That a save's moves are all replayed in order, and that the page then shows the right coins,
   the quarters that are left, the opening's earnest money, what's due, each chapter's debt and the
-  right standing for each flower. A saved move that wasn't allowed leaves no trace.
+  right standing for each flower, with only dead stems for a collapsed one. A saved move that wasn't
+  allowed leaves no trace.
 - That the account book's lines toward promises, and its debt, add up to what the crash showed.
+
+Two more rules are tried on many cases:
+
+- No plan's line denies a plan that's under way or done, in random winters, or when any request is
+  called off and any other is promised. What each line denies is listed by hand, and a line that
+  has a word such as "no" or "without" has to be on that list.
+- Two tabs that answer, take back and reload at random, on a device that's sometimes full, save and
+  catch up as the rules say.
 
 Examples check the rest:
 
@@ -222,10 +234,11 @@ Examples check the rest:
 - Which flowers offer to call off a promise, and the sums that the button gives.
 - When the stranger, the sold quarters and the sun are drawn, and which roof and keepsakes are in
   the spring picture. How the pictures look was judged by eye.
-- That on a phone the crash brings the garden and its falling flowers into view.
-- Saving, a save from before there were sales, a full device, two tabs at once, and taking back an
-  answer, a sale or calling off. The compiler checks that every save goes through the one function
-  that looks for a newer one.
+- That on a phone the crash brings the garden into view. That its falling flowers, and the account
+  book's lines, need no scrolling sideways, at 15 widths from 360 to 1,920 px.
+- Saving, a save from before there were sales, a full device, two tabs at once, those last two
+  together, and taking back an answer, a sale or calling off. The compiler checks that every save
+  goes through the one function that looks for a newer one.
 - That a winter can have seven, eight or nine dinners, and that the seventh doesn't tell which. The
   number is in the save, for anyone who looks.
 

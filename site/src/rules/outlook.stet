@@ -25,6 +25,10 @@ pub fn outlooks_of(household: Household) -> List<Outlook> {
     }
   }
 
+  claim every plan: Plan {
+    result[Int(plan)].supports.map(support => support.source) == sources_of(plan)
+  }
+
   // Nothing is said to hold up a collapsed plan, and whatever holds up any other is said to.
   claim every plan: Plan {
     every support in result[Int(plan)].supports {

@@ -3,7 +3,7 @@ import ./playing { after_clicking, after_moves, fund, promise, put_off_until_cra
 import ./rules/game { LastWeek }
 import ./rules/plain_winter { PlainWinter }
 import ./rules/plans { Person, Plan }
-import ./rules/winters { Grant, moves_for, random_moves, two_promises }
+import ./rules/winters { Decision, moves_for, random_moves, two_promises }
 
 with test_tabs
 
@@ -20,8 +20,12 @@ test "every screen fits a phone" {
 
 test "what's due, the opening's four figures and a chapter's debt all fit a phone" {
   set_time_limit(120s)
-  grants: List<Grant> = [(4, :house, :promise), (6, :roof, :fund), (6, :brother, :fund)]
-  tab = after_moves(moves_for(two_promises + grants, 7))
+  decisions: List<Decision> = [
+    :promise(:house, dinner: 5),
+    :fund(:roof, dinner: 7),
+    :fund(:brother, dinner: 7),
+  ]
+  tab = after_moves(moves_for(two_promises + decisions, 7))
   tab.resize(320, 640)
   expect tab.has_text(css(".due"), "more than the chest holds")
   expect not tab.overflows_horizontally(css(".count.real"))
@@ -34,7 +38,7 @@ test "what's due, the opening's four figures and a chapter's debt all fit a phon
 
 test "a refused sale and the quarters that are left fit a phone" {
   set_time_limit(120s)
-  tab = after_moves(moves_for([(4, :house, :promise)], 5, sales: [4, 4]))
+  tab = after_moves(moves_for([:sell(dinner: 5), :sell(dinner: 5), :promise(:house, dinner: 5)], 5))
   tab.resize(320, 640)
   expect tab.has_text(css(".sell"), "is promised") and tab.is_visible("2 of 4 quarters yours")
   for part in ["html", ".count.expected", ".sell"] {
@@ -44,7 +48,7 @@ test "a refused sale and the quarters that are left fit a phone" {
 
 test "the button that calls off a promise fits a phone" {
   set_time_limit(120s)
-  tab = after_moves(moves_for([(6, :manor, :promise)], 7, last_week: 7), last_week: 7)
+  tab = after_moves(moves_for([:promise(:manor, dinner: 7)], 7, last_week: 7), last_week: 7)
   tab.resize(320, 640)
   tab.click("The country manor")
   expect tab.has_text(css(".call-off"), "Frees ƒ1,200 of the bulb. The ƒ60 of wine money is gone.")

@@ -3,7 +3,7 @@ import json
 import test_tabs { BrowserTab, css, open_tab }
 import ./rules/game { LastWeek, Move }
 import ./rules/plans { Plan }
-import ./rules/winters { Grant, busy_winter, moves_for, two_promises }
+import ./rules/winters { Decision, busy_winter, moves_for, two_promises }
 
 pub const promise = "Yes, when the tulip sells"
 pub const fund = "Yes, from the chest"
@@ -32,8 +32,8 @@ pub fn after_moves(moves: List<Move>, last_week: LastWeek = 6) -> BrowserTab {
   tab
 }
 
-pub fn spring_after(grants: [Grant], last_week: LastWeek = 6, sales: [Int] = []) -> BrowserTab {
-  after_moves(moves_for(grants, last_week + 2, last_week, sales), last_week)
+pub fn spring_after(decisions: [Decision], last_week: LastWeek = 6) -> BrowserTab {
+  after_moves(moves_for(decisions, last_week + 2, last_week), last_week)
 }
 
 // The busy winter's crash is week 8, and its spring is week 9.
@@ -43,12 +43,21 @@ pub fn in_busy_winter(week: Int) -> BrowserTab {
 
 // A spring whose account book has every kind of line, and too many for one page.
 pub fn with_two_page_book() -> BrowserTab {
-  grants: List<Grant> = [
-    (2, :roof, :promise), (2, :brother, :promise), (3, :portrait, :promise), (4, :shop, :promise),
-    (4, :coach, :promise), (5, :press, :promise), (7, :house, :promise), (8, :shop, :fund),
-    (8, :coach, :fund), (8, :press, :fund),
+  decisions: List<Decision> = [
+    :promise(:roof, dinner: 3),
+    :promise(:brother, dinner: 3),
+    :promise(:portrait, dinner: 4),
+    :promise(:shop, dinner: 5),
+    :promise(:coach, dinner: 5),
+    :promise(:press, dinner: 6),
+    :promise(:house, dinner: 8),
+    :sell(dinner: 9),
+    :sell(dinner: 9),
+    :fund(:shop, dinner: 9),
+    :fund(:coach, dinner: 9),
+    :fund(:press, dinner: 9),
   ]
-  spring_after(two_promises + grants, last_week: 8, sales: [8, 8])
+  spring_after(two_promises + decisions, last_week: 8)
 }
 
 pub fn put_off_until_crash(tab: BrowserTab) { put_off_until(tab, "Nobody bids.") }
@@ -64,8 +73,8 @@ pub fn go_to_spring(tab: BrowserTab) {
   tab.click("Wait for spring")
 }
 
-pub fn at_dinner(dinner: Int, grants: [Grant] = [], last_week: LastWeek = 6) -> BrowserTab {
-  after_moves(moves_for(grants, dinner - 1, last_week), last_week)
+pub fn at_dinner(dinner: Int, decisions: [Decision] = [], last_week: LastWeek = 6) -> BrowserTab {
+  after_moves(moves_for(decisions, dinner - 1, last_week), last_week)
 }
 
 pub fn click_all(tab: BrowserTab, labels: [Str]) {

@@ -89,7 +89,7 @@ test "sales and answers are taken back latest first" {
 }
 
 test "earnest money can back the promised canal house" {
-  tab = at_dinner(7, [(4, :house, :promise)])
+  tab = at_dinner(7, [:promise(:house, dinner: 5)])
   click_all(tab, [not_yet, sell, sell, sell, "The canal house", "Back it with real coins"])
   expect chest(tab) == "ƒ90"
   tab.click(next_week)

@@ -148,7 +148,7 @@ fn ways_to_save() -> List<(List<Move>?, List<Text>)> {
 
 // Between them, these would take each of those changes.
 fn newer_moves() -> List<Move> {
-  whole = moves_for([(0, :roof, :fund)], 9, last_week: 8)
+  whole = moves_for([:fund(:roof, dinner: 1)], 9, last_week: 8)
   whole[..each(0, 3, whole.size)]
 }
 

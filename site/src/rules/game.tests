@@ -1,4 +1,4 @@
-import ./winters { Grant, played }
+import ./winters { Decision, played }
 
 test "a promise uses expected coins, and only its wine money is real" {
   var game = Game(6)
@@ -36,7 +36,7 @@ test "a dinner doesn't end while someone is waiting for an answer" {
 }
 
 test "a promise needs real wine money, however much the bulb is worth" {
-  var game = played([(0, :wedding, :fund)], 2)
+  var game = played([:fund(:wedding, dinner: 1)], 2)
   expect game.allows(:answer(:coach, :promise))
   game.play(:answer(:brother, :fund))
   expect not game.allows(:answer(:coach, :promise))
@@ -48,28 +48,28 @@ test "nothing is granted after the crash, and nothing follows spring" (move: Mov
 }
 
 test "a promise can take exactly what's left of the bulb" {
-  var game = played([(0, :apprenticeship, :promise)], 1)
+  var game = played([:promise(:apprenticeship, dinner: 1)], 1)
   expect game.household.bulb.unpromised() == 240
   game.play(:answer(:shop, :promise))
   expect (game.household.stage(:shop), game.household.bulb.unpromised()) == (:under_way, 0)
 }
 
 test "a jar can take the last coin in the chest" {
-  var game = played([(0, :wedding, :fund)], 2)
+  var game = played([:fund(:wedding, dinner: 1)], 2)
   expect game.household.purse.chest == 80
   game.play(:answer(:brother, :fund))
   expect (game.household.stage(:brother), game.household.purse.chest) == (:under_way, 0)
 }
 
 test "wine money can take the last coin in the chest" {
-  var game = played([(0, :wedding, :fund), (2, :brother, :fund)], 3)
+  var game = played([:fund(:wedding, dinner: 1), :fund(:brother, dinner: 3)], 3)
   expect game.household.purse.chest == 20
   game.play(:answer(:coach, :promise))
   expect (game.household.stage(:coach), game.household.purse.chest) == (:under_way, 0)
 }
 
 test "calling off frees the bulb, and brings down just what rested only on that promise" {
-  var game = played([(0, :wedding, :promise), (4, :house, :promise)], 5)
+  var game = played([:promise(:wedding, dinner: 1), :promise(:house, dinner: 5)], 5)
   purse = copy game.household.purse
   game.play(:call_off(:house))
   expect game.household.plans_at(:collapsed) == [:house, :dancing]
@@ -85,14 +85,18 @@ test "a request that was called off takes no other move" (answer: Answer) {
 }
 
 test "only a promise for unfinished work can be called off, and only at a dinner" {
-  grants: List<Grant> = [(0, :roof, :promise), (0, :wedding, :fund), (2, :coach, :promise)]
+  decisions: List<Decision> = [
+    :promise(:roof, dinner: 1),
+    :fund(:wedding, dinner: 1),
+    :promise(:coach, dinner: 3),
+  ]
   (week, plans): (Int, List<Plan>) = each((4, [:roof, :coach]), (5, [:coach]), (7, []), (8, []))
-  game = played(grants, week)
+  game = played(decisions, week)
   expect Plan.all.filter(plan => game.allows(:call_off(plan))) == plans
 }
 
 test "a plan that's backed with coins goes on when its promise is called off" {
-  var game = played([(0, :wedding, :promise), (0, :wedding, :fund)], 2)
+  var game = played([:promise(:wedding, dinner: 1), :fund(:wedding, dinner: 1)], 2)
   game.play(:call_off(:wedding))
   expect game.household.plans_at(:collapsed) == []
   expect (game.household.bulb.promised(), game.household.purse.set_aside()) == (0, 200)

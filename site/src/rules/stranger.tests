@@ -1,8 +1,8 @@
 import ./plans { Plan }
-import ./winters { Grant, played }
+import ./winters { Decision, played }
 
 test "a sale brings a twentieth of the bulb's price, and leaves a quarter less to promise" {
-  var game = played([(0, :wedding, :promise)], 3)
+  var game = played([:promise(:wedding, dinner: 1)], 3)
   game.play(:sell)
   (purse, bulb) = (game.household.purse, game.household.bulb)
   expect (purse.chest, purse.received()) == (340, 350)
@@ -23,31 +23,41 @@ test "a sale may leave exactly what's promised, and no less" {
 }
 
 test "a promise that's backed with coins is still on the books, and stands in a sale's way" {
-  var game = played([(0, :wedding, :promise), (2, :brother, :promise), (2, :wedding, :fund)], 3)
+  var game = played(
+    [:promise(:wedding, dinner: 1), :promise(:brother, dinner: 3), :fund(:wedding, dinner: 3)],
+    3,
+  )
   for _ in 0..2 { game.play(:sell) }
   expect (game.household.bulb.promised(), game.household.bulb.expected()) == (280, 500)
   expect not game.allows(:sell)
 }
 
 test "the last quarter isn't sold, even with nothing promised" {
-  expect not played([], 4, sales: [3, 3, 3]).allows(:sell)
+  expect not played([:sell(dinner: 4), :sell(dinner: 4), :sell(dinner: 4)], 4).allows(:sell)
 }
 
 test "earnest money can finish the canal house and the manor" {
   plan = each(Plan.house, Plan.manor)
-  spring = played([(8, plan, :fund)], 10, last_week: 8, sales: [8, 8, 8])
+  sales = List.filled(3, Decision.sell(dinner: 9))
+  spring = played(sales + [:fund(plan, dinner: 9)], 10, last_week: 8)
   expect spring.household.stage(plan) == :done
 }
 
 test "whether a yes began with the bulb is settled then, whatever is earned or sold later" {
-  grants: List<Grant> = [(3, :brother, :fund), (3, :shop, :fund)]
-  household = played(grants, 10, last_week: 8, sales: [3, 8]).household
+  decisions: List<Decision> = [
+    :sell(dinner: 4),
+    :fund(:brother, dinner: 4),
+    :fund(:shop, dinner: 4),
+    :sell(dinner: 9),
+  ]
+  household = played(decisions, 10, last_week: 8).household
   expect not household.begun_on_bulb.has(:brother) and household.begun_on_bulb.has(:shop)
 }
 
 test "wine money counts toward what savings and wages have paid for" {
-  grants: List<Grant> = [(4, :portrait, :fund), (4, :apprenticeship, :fund)]
-  wine: List<Grant> = [(4, :brother, :promise)]
-  expect not played(grants, 5, sales: [4]).household.begun_on_bulb.has(:apprenticeship)
-  expect played(wine + grants, 5, sales: [4]).household.begun_on_bulb.has(:apprenticeship)
+  sale: List<Decision> = [:sell(dinner: 5)]
+  wine: List<Decision> = [:promise(:brother, dinner: 5)]
+  yeses: List<Decision> = [:fund(:portrait, dinner: 5), :fund(:apprenticeship, dinner: 5)]
+  expect not played(sale + yeses, 5).household.begun_on_bulb.has(:apprenticeship)
+  expect played(sale + wine + yeses, 5).household.begun_on_bulb.has(:apprenticeship)
 }

@@ -5,43 +5,36 @@ import ./game { Game, LastWeek, Move, replay }
 import ./plain_winter { PlainWinter }
 import ./plans { Plan, requests_in }
 
-// The week in which to give an answer to a plan.
-pub type Grant = (Int, Plan, Answer)
+// Something that the player does. The first dinner is 1, as it is on the page.
+pub type Decision =
+  | promise(Plan, dinner: Int)
+  | fund(Plan, dinner: Int)
+  | call_off(Plan, dinner: Int)
+  | sell(dinner: Int)
 
 // An eight-dinner winter with a bit of everything. A late yes ends Pieter's plan to go to sea,
 // Wim's promise is backed with coins, and the crash takes the house, the dancing and the courtship.
-pub const busy_winter: List<Grant> = [
-  (0, :wedding, :promise),
-  (1, :apprenticeship, :promise),
-  (2, :brother, :promise),
-  (3, :brother, :fund),
-  (4, :house, :promise),
+pub const busy_winter: List<Decision> = [
+  :promise(:wedding, dinner: 1),
+  :promise(:apprenticeship, dinner: 2),
+  :promise(:brother, dinner: 3),
+  :fund(:brother, dinner: 4),
+  :promise(:house, dinner: 5),
 ]
 
 // Both are finished by the seventh dinner, which leaves ƒ50 and ƒ40 to pay in spring.
-pub const two_promises: List<Grant> = [(0, :wedding, :promise), (1, :apprenticeship, :promise)]
+pub const two_promises: List<Decision> = [
+  :promise(:wedding, dinner: 1),
+  :promise(:apprenticeship, dinner: 2),
+]
 
-// The moves up to the start of the week `until`. Requests that aren't granted are put off. `sales`
-// has the week of each sale. That and calling off come before the week's answers.
-pub fn moves_for(
-  grants: [Grant],
-  until: Int,
-  last_week: LastWeek = 6,
-  sales: [Int] = [],
-  called_off: [(Int, Plan)] = [],
-) -> List<Move> {
+// The moves up to the start of the week `until`. A dinner's decisions are made in the order given,
+// and then the requests that are still waiting are put off.
+pub fn moves_for(decisions: [Decision], until: Int, last_week: LastWeek = 6) -> List<Move> {
   var game = Game(last_week), moves = List<Move>()
   for week in 0..until {
-    for when in sales {
-      if when == week { make(edit game, edit moves, :sell) }
-    }
-
-    for (when, plan) in called_off {
-      if when == week { make(edit game, edit moves, :call_off(plan)) }
-    }
-
-    for (when, plan, answer) in grants {
-      if when == week { make(edit game, edit moves, :answer(plan, answer)) }
+    for (dinner, move) in decisions.map(dinner_and_move) {
+      if dinner == week + 1 { make(edit game, edit moves, move) }
     }
 
     for plan in game.household.plans_at(:asked) {
@@ -54,30 +47,40 @@ pub fn moves_for(
   moves
 }
 
+fn dinner_and_move(decision: Decision) -> (Int, Move) {
+  match decision {
+    :promise(plan, dinner) => (dinner, :answer(plan, :promise))
+    :fund(plan, dinner) => (dinner, :answer(plan, :fund))
+    :call_off(plan, dinner) => (dinner, :call_off(plan))
+    :sell(dinner) => (dinner, :sell)
+  }
+}
+
 fn make(edit game: Game, edit moves: List<Move>, move: Move) {
   expect game.allows(move)
   game.play(move)
   moves.push(move)
 }
 
-pub fn played(grants: [Grant], until: Int, last_week: LastWeek = 6, sales: [Int] = []) -> Game {
-  replay(last_week, moves_for(grants, until, last_week, sales))
+pub fn played(decisions: [Decision], until: Int, last_week: LastWeek = 6) -> Game {
+  replay(last_week, moves_for(decisions, until, last_week))
 }
 
 // A nine-dinner winter in which one request is promised and called off two weeks later, and another
 // is promised as soon after that as it can be. Random players seldom do that to the later requests.
 pub fn change_of_heart(first: Plan, second: Plan) -> List<Move> {
-  regret = week_of(first) + 2
-  grants: List<Grant> = [
-    (week_of(first), first, :promise),
-    (max(regret, week_of(second)), second, :promise),
+  regret = dinner_of(first) + 2
+  decisions: List<Decision> = [
+    :promise(first, dinner: dinner_of(first)),
+    :call_off(first, dinner: regret),
+    :promise(second, dinner: max(regret, dinner_of(second))),
   ]
-  moves_for(grants, 10, last_week: 8, called_off: [(regret, first)])
+  moves_for(decisions, 10, last_week: 8)
 }
 
-fn week_of(request: Plan) -> Int {
+fn dinner_of(request: Plan) -> Int {
   for week in 0..9 {
-    if requests_in(week).has(request) { return week }
+    if requests_in(week).has(request) { return week + 1 }
   }
 
   panic("every request is made")

@@ -1,59 +1,60 @@
 import ../rules/game { Game, LastWeek, replay }
 import ../rules/plain_winter { PlainWinter }
-import ../rules/winters { Grant, played, random_moves }
+import ../rules/winters { Decision, played, random_moves }
 
-const late_grants: List<(List<Grant>, Person, Verdict)> = [
-  ([(2, :wedding, :promise)], :lijsbet, :uprooted),
-  ([(3, :apprenticeship, :promise)], :pieter, :uprooted),
+const late_yeses: List<(List<Decision>, Person, Verdict)> = [
+  ([:promise(:wedding, dinner: 3)], :lijsbet, :uprooted),
+  ([:promise(:apprenticeship, dinner: 4)], :pieter, :uprooted),
   // The lace has been learned by then.
-  ([(4, :wedding, :promise)], :lijsbet, :let_down),
+  ([:promise(:wedding, dinner: 5)], :lijsbet, :let_down),
   // Coins end the voyage, and the promise is for something else.
-  ([(1, :apprenticeship, :fund), (5, :press, :promise)], :pieter, :let_down),
+  ([:fund(:apprenticeship, dinner: 2), :promise(:press, dinner: 6)], :pieter, :let_down),
   // The trade is learned in time.
-  ([(1, :apprenticeship, :promise)], :pieter, :gave_and_took),
+  ([:promise(:apprenticeship, dinner: 2)], :pieter, :gave_and_took),
   // It's the promise that ends the stall, though coins then finish the shop.
-  ([(2, :shop, :promise), (2, :shop, :fund)], :maritge, :gave_and_took),
+  ([:promise(:shop, dinner: 3), :fund(:shop, dinner: 3)], :maritge, :gave_and_took),
   // Coins end the stall, and the ballad comes of a promise to someone else.
-  ([(0, :apprenticeship, :promise), (2, :shop, :fund)], :maritge, :gained),
+  ([:promise(:apprenticeship, dinner: 1), :fund(:shop, dinner: 3)], :maritge, :gained),
 ]
 
 test "a late roof leaves Trijn worse off than none, unless coins rescue it" {
-  late: List<Grant> = [(3, :roof, :promise)]
-  rescued: List<Grant> = [(3, :roof, :promise), (6, :roof, :fund)]
+  late: List<Decision> = [:promise(:roof, dinner: 4)]
+  rescued: List<Decision> = [:promise(:roof, dinner: 4), :fund(:roof, dinner: 7)]
   expect chapter_of(played([], 8).household, :trijn).verdict == :untouched
   expect chapter_of(played(late, 8).household, :trijn).verdict == :roofless
   expect chapter_of(played(rescued, 8).household, :trijn).verdict == :gained
 }
 
 test "the coach is never built, but what it does for Joris depends on the time that it had" {
-  early: List<Grant> = [(2, :coach, :promise)]
-  expect chapter_of(played([(6, :coach, :promise)], 8).household, :joris).verdict == :let_down
+  early: List<Decision> = [:promise(:coach, dinner: 3)]
+  expect chapter_of(played([:promise(:coach, dinner: 7)], 8).household, :joris).verdict == :let_down
   expect chapter_of(played(early, 8).household, :joris).verdict == :jobless
   expect chapter_of(played(early, 9, last_week: 7).household, :joris).verdict == :freed
 }
 
 test "a deed and a collapse from the bulb are a mixed verdict, and either alone is not" {
-  wedding: Grant = (0, :wedding, :promise)
-  house: Grant = (4, :house, :promise)
+  wedding: Decision = :promise(:wedding, dinner: 1)
+  house: Decision = :promise(:house, dinner: 5)
   expect chapter_of(played([wedding, house], 8).household, :lijsbet).verdict == :mixed
   expect chapter_of(played([wedding], 8).household, :lijsbet).verdict == :gained
-  expect chapter_of(played([(6, :house, :promise)], 8).household, :lijsbet).verdict == :let_down
+  expect chapter_of(played([:promise(:house, dinner: 7)], 8).household, :lijsbet).verdict
+    == :let_down
 }
 
 test "a late promise is blamed only if it ends a plan, and uproots only if it leaves no deed" {
-  (grants, person, verdict) = each(late_grants)
-  expect chapter_of(played(grants, 8).household, person).verdict == verdict
+  (decisions, person, verdict) = each(late_yeses)
+  expect chapter_of(played(decisions, 8).household, person).verdict == verdict
 }
 
 test "one person's collapse doesn't spoil another's verdict" {
-  household = played([(0, :wedding, :promise), (6, :manor, :promise)], 8).household
+  household = played([:promise(:wedding, dinner: 1), :promise(:manor, dinner: 7)], 8).household
   expect Person.all.map(person => chapter_of(household, person).verdict)
     == [:gained, :let_down, :gained, :self_made, :self_made, :untouched]
 }
 
 test "a chapter lists the deeds, then what collapsed, and then what was put off" {
-  grants: List<Grant> = [(0, :wedding, :promise), (3, :roof, :promise)]
-  chapter = chapter_of(played(grants, 8).household, :trijn)
+  decisions: List<Decision> = [:promise(:wedding, dinner: 1), :promise(:roof, dinner: 4)]
+  chapter = chapter_of(played(decisions, 8).household, :trijn)
   expect chapter.plans == [:peace, :thatch, :quilt, :visit, :roof, :portrait]
   expect (chapter.promised, chapter.spent) == (180, 9)
 }

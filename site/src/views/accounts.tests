@@ -16,7 +16,7 @@ fn expect_no_sideways_scrolling(tab: BrowserTab, width: Int) {
 test "on a phone, each line has its date, its item and its sums in view, and can be sorted" {
   set_time_limit(120s)
   width = each(360, 390)
-  tab = spring_after([(0, :apprenticeship, :promise)], sales: [3])
+  tab = spring_after([:promise(:apprenticeship, dinner: 1), :sell(dinner: 4)])
   tab.resize(width, 740)
   expect tab.has_text(css(".accounts"), "ƒ410 came in and ƒ48 went out")
   lines = lines_shown(tab)

@@ -11,7 +11,12 @@ fn pictured(tab: BrowserTab) -> List<Plan> {
 
 test "the picture has a keepsake for each of seven deeds" {
   tab = spring_after(
-    [(0, :wedding, :promise), (2, :brother, :promise), (3, :coach, :promise), (7, :shop, :fund)],
+    [
+      :promise(:wedding, dinner: 1),
+      :promise(:brother, dinner: 3),
+      :promise(:coach, dinner: 4),
+      :fund(:shop, dinner: 8),
+    ],
     last_week: 8,
   )
   expect pictured(tab) == keepsakes
@@ -19,11 +24,11 @@ test "the picture has a keepsake for each of seven deeds" {
 
 test "the picture has no keepsake of a plan that collapsed" {
   tab = spring_after([
-    (1, :wedding, :promise),
-    (1, :apprenticeship, :fund),
-    (2, :shop, :promise),
-    (3, :brother, :promise),
-    (3, :coach, :promise),
+    :promise(:wedding, dinner: 2),
+    :fund(:apprenticeship, dinner: 2),
+    :promise(:shop, dinner: 3),
+    :promise(:brother, dinner: 4),
+    :promise(:coach, dinner: 4),
   ])
   for plan in keepsakes {
     expect tab.count(css(".collapsed[data-plan={plan.name}]")) == 1

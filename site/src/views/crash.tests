@@ -4,7 +4,7 @@ import ../playing {
   put_off_until_crash, save_of,
 }
 import ../rules/plans { Plan }
-import ../rules/winters { Grant, moves_for, played }
+import ../rules/winters { Decision, moves_for, played }
 
 with test_tabs
 
@@ -45,8 +45,8 @@ test "the crash counts only its own collapses, and names the day and the last pr
 }
 
 // Plays the last dinner's last click in a window of this size.
-fn crash_at_size(grants: [Grant], width: Int, height: Int) -> BrowserTab {
-  moves = moves_for(grants, 7)
+fn crash_at_size(decisions: [Decision], width: Int, height: Int) -> BrowserTab {
+  moves = moves_for(decisions, 7)
   tab = after_moves(moves[..moves.size - 1])
   tab.resize(width, height)
   tab.click(next_week)
@@ -54,10 +54,10 @@ fn crash_at_size(grants: [Grant], width: Int, height: Int) -> BrowserTab {
 }
 
 // These fall at the garden's left, at its right, and at both ends.
-const doomed: List<List<Grant>> = [
-  [(6, :manor, :promise)],
-  [(6, :press, :promise)],
-  [(6, :coach, :promise), (6, :press, :promise)],
+const doomed: List<List<Decision>> = [
+  [:promise(:manor, dinner: 7)],
+  [:promise(:press, dinner: 7)],
+  [:promise(:coach, dinner: 7), :promise(:press, dinner: 7)],
 ]
 
 test "on a phone, the crash brings the garden and every falling flower into view" {
@@ -89,8 +89,8 @@ fn expect_in_view(tab: BrowserTab, plans: [Plan]) {
 
 test "on a tablet held sideways, the flowers that fall at both ends of the garden are in view" {
   set_time_limit(120s)
-  grants: List<Grant> = [(2, :coach, :promise), (5, :press, :promise)]
-  tab = crash_at_size(grants, each(1024, 992, 1100, 1140), 768)
+  decisions: List<Decision> = [:promise(:coach, dinner: 3), :promise(:press, dinner: 6)]
+  tab = crash_at_size(decisions, each(1024, 992, 1100, 1140), 768)
   expect tab.texts(css(".tally .fallen dd")) == ["5"]
   expect_in_view(tab, [:coach, :mare, :carting, :press, :pamphlet])
   bed = tab.bounding_box(css(".bed"))
@@ -103,24 +103,28 @@ const widths: List<Int> = List.filled_by(12, step => 360 + step * 80) + [991, 99
 
 test "at any width, every falling flower is in view, wherever the garden had been scrolled to" {
   set_time_limit(240s)
-  grants = each(doomed)
-  moves = moves_for(grants, 7)
+  decisions = each(doomed)
+  moves = moves_for(decisions, 7)
   tab = open_tab("/")
   for width in widths {
     tab.store(:local, "winter", save_of(moves[..moves.size - 1], 6))
     tab.resize(width, 768)
-    tab.scroll_by(css(".scroller"), if grants[0].1 == :press { -1000.0 } else { 1000.0 }, 0.0)
+    tab.scroll_by(
+      css(".scroller"),
+      if decisions[0] is :promise(:press, _) { -1000.0 } else { 1000.0 },
+      0.0,
+    )
     tab.click(next_week)
-    expect_in_view(tab, played(grants, 7).household.plans_at(:collapsed))
+    expect_in_view(tab, played(decisions, 7).household.plans_at(:collapsed))
   }
 }
 
 test "the falling flowers stay in view when the screen is turned, or the window is resized" {
   set_time_limit(240s)
-  grants = each(doomed)
-  tab = crash_at_size(grants, 740, 360)
+  decisions = each(doomed)
+  tab = crash_at_size(decisions, 740, 360)
   for width in widths + widths.reversed() {
     tab.resize(width, 740)
-    expect_in_view(tab, played(grants, 7).household.plans_at(:collapsed))
+    expect_in_view(tab, played(decisions, 7).household.plans_at(:collapsed))
   }
 }

@@ -94,7 +94,7 @@ test "putting a request off never holds out a later dinner that doesn't come" {
 }
 
 test "a wedding that's backed at the second dinner is still done at the seventh" {
-  tab = after_moves(moves_for([(0, :wedding, :promise), (1, :wedding, :fund)], 6))
+  tab = after_moves(moves_for([:promise(:wedding, dinner: 1), :fund(:wedding, dinner: 2)], 6))
   expect tab.texts(css(".news li")).has("Lijsbet and Harmen are married.")
 }
 
@@ -105,7 +105,7 @@ test "the bulb stands at ƒ6,700 at the ninth dinner" {
 }
 
 test "the canal house sets Maritge dancing a week later, and courting the week after that" {
-  tab = after_moves(moves_for([(4, :house, :promise)], 5, last_week: 8), last_week: 8)
+  tab = after_moves(moves_for([:promise(:house, dinner: 5)], 5, last_week: 8), last_week: 8)
   expect tab.name_of(css("[data-plan=dancing]"))
     == "Learning to dance: Falls with the bulb, 3 weeks to go"
   expect tab.count(css("[data-plan=suitor]")) == 0

@@ -1,7 +1,7 @@
 import test_tabs { BrowserTab, css }
 import ../playing { after_clicking, after_moves, fund, next_week, not_yet, promise, spring_after }
 import ../rules/game { LastWeek, allowed_moves }
-import ../rules/winters { Grant, moves_for, random_moves, two_promises }
+import ../rules/winters { Decision, moves_for, random_moves, two_promises }
 
 with test_tabs
 
@@ -18,7 +18,7 @@ test "the chart has a point for each Sunday so far" {
 }
 
 test "spring counts a promise that coins have paid off among those that had been made" {
-  tab = spring_after([(2, :wedding, :promise), (3, :wedding, :fund)])
+  tab = spring_after([:promise(:wedding, dinner: 3), :fund(:wedding, dinner: 4)])
   expect tab.texts(css(".lijsbet .expected-coins")) == ["ƒ200 promised"]
   expect tab.texts(css(".count.expected dl")) == ["left to promise ƒ0 had been promised ƒ200"]
 }
@@ -26,28 +26,28 @@ test "spring counts a promise that coins have paid off among those that had been
 fn notice(tab: BrowserTab) -> List<Text> { tab.texts(css(".count.real .due")) }
 
 // What's said to be due as each dinner begins, at the crash and in spring.
-fn notices(grants: [Grant], last_week: LastWeek) -> List<Text> {
+fn notices(decisions: [Decision], last_week: LastWeek) -> List<Text> {
   List.filled_by(
     last_week + 3,
-    week => notice(after_moves(moves_for(grants, week, last_week), last_week)).join(""),
+    week => notice(after_moves(moves_for(decisions, week, last_week), last_week)).join(""),
   )
 }
 
 test "a promise is due from the dinner at which its work is finished, until spring" {
   due = "ƒ40 due in spring"
-  expect notices([(2, :apprenticeship, :promise)], 8)
+  expect notices([:promise(:apprenticeship, dinner: 3)], 8)
     == ["", "", "", "", "", "", "", due, due, due, ""]
 }
 
-const nothing_due: List<(List<Grant>, LastWeek)> = [
-  ([(2, :apprenticeship, :promise)], 6),
-  ([(2, :apprenticeship, :fund)], 8),
-  ([(0, :wedding, :promise), (1, :wedding, :fund)], 6),
+const nothing_due: List<(List<Decision>, LastWeek)> = [
+  ([:promise(:apprenticeship, dinner: 3)], 6),
+  ([:fund(:apprenticeship, dinner: 3)], 8),
+  ([:promise(:wedding, dinner: 1), :fund(:wedding, dinner: 2)], 6),
 ]
 
 test "nothing is ever due for work that's unfinished, or that has coins set aside" {
-  (grants, last_week) = each(nothing_due)
-  expect notices(grants, last_week).all(words => words == "")
+  (decisions, last_week) = each(nothing_due)
+  expect notices(decisions, last_week).all(words => words == "")
 }
 
 test "coins that are due can still be spent, and the notice then says what the chest lacks" {
@@ -65,13 +65,13 @@ test "coins that are due can still be spent, and the notice then says what the c
 
 test "a chest that holds just what's due lacks nothing" {
   // ƒ360 has come in, and the wine money and two jars take ƒ310 of it.
-  grants: List<Grant> = [
-    (0, :wedding, :promise),
-    (6, :manor, :promise),
-    (6, :portrait, :fund),
-    (6, :brother, :fund),
+  decisions: List<Decision> = [
+    :promise(:wedding, dinner: 1),
+    :promise(:manor, dinner: 7),
+    :fund(:portrait, dinner: 7),
+    :fund(:brother, dinner: 7),
   ]
-  tab = after_moves(moves_for(grants, 7))
+  tab = after_moves(moves_for(decisions, 7))
   expect tab.texts(css(".count.real dd"))[0] == "ƒ50" and notice(tab) == ["ƒ50 due in spring"]
 }
 

@@ -97,7 +97,12 @@ test "every flower of a random winter opens, with its own title and standing" {
 }
 
 test "a plan that began with earnest money rests on real coins, and on no promise" {
-  tab = spring_after([(6, :house, :fund)], sales: [6, 6, 6])
+  tab = spring_after([
+    :sell(dinner: 7),
+    :sell(dinner: 7),
+    :sell(dinner: 7),
+    :fund(:house, dinner: 7),
+  ])
   tab.click(css("[data-plan=house]"))
   expect tab.texts(css(".sources li"))
     == ["A promise on the bulb not given", "Real coins from the chest holds"]

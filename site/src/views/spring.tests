@@ -5,7 +5,7 @@ import ../playing {
 }
 import ../rules/game { LastWeek }
 import ../rules/plain_winter { PlainWinter }
-import ../rules/winters { Grant, moves_for, random_moves, two_promises }
+import ../rules/winters { Decision, moves_for, random_moves, two_promises }
 
 with test_tabs
 
@@ -106,7 +106,7 @@ test "each person gets their own verdict, face and sums" {
 }
 
 test "someone whom the bulb brought only a collapse is let down" {
-  tab = spring_after([(6, :manor, :promise)])
+  tab = spring_after([:promise(:manor, dinner: 7)])
   expect tab.texts(css(".joris .verdict")) == ["The fortune raised hopes, and that is all it did."]
   expect tab.attribute(css(".joris [data-mood]"), "data-mood") == "sad"
 }
@@ -142,16 +142,16 @@ test "each line of the account book has its own day, plan and reason" {
 test "the account book leaves nothing out when every request was promised" {
   tab = spring_after(
     [
-      (0, :wedding, :promise),
-      (1, :apprenticeship, :promise),
-      (2, :roof, :promise),
-      (2, :brother, :promise),
-      (3, :portrait, :promise),
-      (4, :shop, :promise),
-      (4, :coach, :promise),
-      (5, :house, :promise),
-      (5, :press, :promise),
-      (6, :manor, :promise),
+      :promise(:wedding, dinner: 1),
+      :promise(:apprenticeship, dinner: 2),
+      :promise(:roof, dinner: 3),
+      :promise(:brother, dinner: 3),
+      :promise(:portrait, dinner: 4),
+      :promise(:shop, dinner: 5),
+      :promise(:coach, dinner: 5),
+      :promise(:house, dinner: 6),
+      :promise(:press, dinner: 6),
+      :promise(:manor, dinner: 7),
     ],
     last_week: 8,
   )
@@ -163,7 +163,7 @@ test "the account book leaves nothing out when every request was promised" {
 
 test "the fortune didn't only raise hopes if its promise cost Maritge her stall" {
   expect spring_after([]).has_text(css(".chapter.maritge"), "Maritge has a stall on Saturdays")
-  tab = spring_after([(3, :shop, :promise)])
+  tab = spring_after([:promise(:shop, dinner: 4)])
   expect tab.texts(css(".maritge li")) == [
     "The shop is to let again, with Maritge’s shelves in it.",
     "Maritge has let the stall go, for the sake of the shop.",
@@ -174,7 +174,7 @@ test "the fortune didn't only raise hopes if its promise cost Maritge her stall"
 }
 
 test "the fortune gave and took if its promise taught Pieter a trade and ended his voyage" {
-  tab = spring_after([(2, :apprenticeship, :promise)], last_week: 8)
+  tab = spring_after([:promise(:apprenticeship, dinner: 3)], last_week: 8)
   expect tab.has_text(css(".chapter.pieter"), "Pieter has told the recruiter")
   expect tab.texts(css(".pieter .verdict"))
     == ["The fortune gave with one hand, and took with the other."]
@@ -182,7 +182,7 @@ test "the fortune gave and took if its promise taught Pieter a trade and ended h
 }
 
 test "the fortune gave and took even if the plan that it promised late collapsed too" {
-  tab = spring_after([(0, :apprenticeship, :promise), (3, :shop, :promise)])
+  tab = spring_after([:promise(:apprenticeship, dinner: 1), :promise(:shop, dinner: 4)])
   expect tab.texts(css(".maritge li")) == [
     "All Haarlem is singing Maritge’s ballad. began with the bulb",
     "The shop is to let again, with Maritge’s shelves in it.",
@@ -194,25 +194,25 @@ test "the fortune gave and took even if the plan that it promised late collapsed
 }
 
 test "the fortune gave nothing if the trade wasn't learned in time" {
-  expect spring_after([(2, :apprenticeship, :promise)]).texts(css(".pieter .verdict"))
+  expect spring_after([:promise(:apprenticeship, dinner: 3)]).texts(css(".pieter .verdict"))
     == ["The fortune undid what was already begun, and left nothing in its place."]
 }
 
 test "the fortune took nothing if the late yes came from the chest" {
-  tab = spring_after([(2, :apprenticeship, :fund)], last_week: 8)
+  tab = spring_after([:fund(:apprenticeship, dinner: 3)], last_week: 8)
   expect tab.texts(css(".pieter .verdict")) == ["None of this is owed to the bulb."]
 }
 
-const tallies: List<(List<Grant>, LastWeek, List<Int>)> = [
-  ([(2, :apprenticeship, :promise)], 8, [5, 0, 3, 2]),
-  ([(2, :apprenticeship, :promise)], 6, [2, 3, 3, 2]),
-  ([(2, :apprenticeship, :fund)], 8, [0, 0, 8, 2]),
-  ([(0, :wedding, :promise), (1, :wedding, :fund)], 6, [5, 0, 3, 0]),
+const tallies: List<(List<Decision>, LastWeek, List<Int>)> = [
+  ([:promise(:apprenticeship, dinner: 3)], 8, [5, 0, 3, 2]),
+  ([:promise(:apprenticeship, dinner: 3)], 6, [2, 3, 3, 2]),
+  ([:fund(:apprenticeship, dinner: 3)], 8, [0, 0, 8, 2]),
+  ([:promise(:wedding, dinner: 1), :fund(:wedding, dinner: 2)], 6, [5, 0, 3, 0]),
 ]
 
 test "the opening's last figure is what was begun without the bulb and lost, even if that's 0" {
-  (grants, last_week, figures) = each(tallies)
-  tab = spring_after(grants, last_week)
+  (decisions, last_week, figures) = each(tallies)
+  tab = spring_after(decisions, last_week)
   expect tab.texts(css(".tally dd")) == figures.map(count => "{count}")
   expect tab.texts(css(".tally dt")) == [
     "begun with the bulb, and done",
@@ -238,8 +238,8 @@ test "the opening's figures add up to the plans that were ever under way" {
 }
 
 test "the chest pays the earlier request first, and each chapter says what's still owed" {
-  grants: List<Grant> = [(6, :roof, :fund), (6, :portrait, :fund)]
-  tab = spring_after(two_promises + grants)
+  decisions: List<Decision> = [:fund(:roof, dinner: 7), :fund(:portrait, dinner: 7)]
+  tab = spring_after(two_promises + decisions)
   expect tab.texts(css(".lijsbet footer span"))
     == ["ƒ200 promised", "ƒ12 really spent", "ƒ48 still owed"]
   expect tab.texts(css(".pieter footer span"))
@@ -249,8 +249,8 @@ test "the chest pays the earlier request first, and each chapter says what's sti
 }
 
 test "someone whose sum was paid in full has nothing still owed" {
-  grants: List<Grant> = [(6, :roof, :fund), (6, :brother, :fund)]
-  tab = spring_after(two_promises + grants)
+  decisions: List<Decision> = [:fund(:roof, dinner: 7), :fund(:brother, dinner: 7)]
+  tab = spring_after(two_promises + decisions)
   expect tab.texts(css(".lijsbet footer span")) == ["ƒ200 promised", "ƒ60 really spent"]
   expect tab.texts(css(".pieter footer span"))
     == ["ƒ160 promised", "ƒ40 really spent", "ƒ8 still owed"]
@@ -258,7 +258,7 @@ test "someone whose sum was paid in full has nothing still owed" {
 }
 
 test "no chapter has anything still owed if the chest could pay" {
-  tab = spring_after([(2, :apprenticeship, :promise)], last_week: 8)
+  tab = spring_after([:promise(:apprenticeship, dinner: 3)], last_week: 8)
   expect not tab.screen().contains("still owed")
 }
 
@@ -266,8 +266,10 @@ test "the order of payment is that of the requests, and not of the promises or t
   // The trade is promised and finished first. The chest is left with ƒ42, for sums of ƒ50 and ƒ40.
   tab = spring_after(
     [
-      (0, :apprenticeship, :promise), (1, :wedding, :promise), (7, :shop, :fund),
-      (7, :brother, :fund),
+      :promise(:apprenticeship, dinner: 1),
+      :promise(:wedding, dinner: 2),
+      :fund(:shop, dinner: 8),
+      :fund(:brother, dinner: 8),
     ],
     last_week: 7,
   )
@@ -276,14 +278,19 @@ test "the order of payment is that of the requests, and not of the promises or t
 }
 
 test "only the yes that savings and wages didn't cover began with the bulb" {
-  grants: List<Grant> = [(6, :wedding, :fund), (6, :apprenticeship, :fund), (6, :roof, :fund)]
-  moves = moves_for(grants, 7, sales: [6])
+  decisions: List<Decision> = [
+    :sell(dinner: 7),
+    :fund(:wedding, dinner: 7),
+    :fund(:apprenticeship, dinner: 7),
+    :fund(:roof, dinner: 7),
+  ]
+  moves = moves_for(decisions, 7)
   eve = after_moves(moves[..moves.size - 1])
   for plan in [Plan.wedding, :apprenticeship, :roof] {
     expect eve.name_of(css("[data-plan={plan.name}]")).contains("Safe from a crash")
   }
 
-  tab = spring_after(grants, sales: [6])
+  tab = spring_after(decisions)
   expect tab.texts(css(".lijsbet .verdict, .pieter .verdict"))
     == ["None of this is owed to the bulb.", "None of this is owed to the bulb."]
   expect tab.texts(css(".trijn .verdict")) == ["The fortune was imaginary. All of this is not."]
@@ -293,7 +300,7 @@ test "only the yes that savings and wages didn't cover began with the bulb" {
 }
 
 test "the fortune gave and took if earnest money opened the shop and ended the stall" {
-  tab = spring_after([(3, :brother, :fund), (3, :shop, :fund)], sales: [3])
+  tab = spring_after([:sell(dinner: 4), :fund(:brother, dinner: 4), :fund(:shop, dinner: 4)])
   expect tab.name_of(css("[data-plan=stall]")) == "A market stall: Collapsed"
   expect tab.texts(css(".chapter li:has(small)")) == [
     "The shop is open, with Maritge’s name over the door. began with the bulb",
@@ -306,7 +313,7 @@ test "the fortune gave and took if earnest money opened the shop and ended the s
 }
 
 test "a week later, wages cover the same shop, and the sale gets no credit" {
-  tab = spring_after([(4, :brother, :fund), (4, :shop, :fund)], sales: [4])
+  tab = spring_after([:sell(dinner: 5), :fund(:brother, dinner: 5), :fund(:shop, dinner: 5)])
   expect tab.count(css(".chapter li small")) == 0
   expect tab.texts(css(".maritge .verdict")) == ["None of this is owed to the bulb."]
   expect tab.texts(css(".tally dd")) == ["0", "0", "10", "1"]

@@ -1,6 +1,6 @@
 import ./plain_winter { arranged_instead_of, held_up_by }
 import ./seasons { price_in }
-import ./winters { played }
+import ./winters { game_at }
 
 const readme: Str = embed "../../../README.md"
 
@@ -52,7 +52,7 @@ fn listed(heading: Str) -> List<List<Text>> {
 test "the bulb's price and the earnest money at each dinner are those that README.md lists" {
   prices = List.filled_by(9, week => "ƒ{price_in(week).with_commas()}")
   offers = List.filled_by(9, week => {
-    var game = played([], week, last_week: 8)
+    var game = game_at(:dinner(week + 1), dinners: 9)
     chest = game.household.purse.chest
     game.play(:sell)
     paid = game.household.purse.chest - chest

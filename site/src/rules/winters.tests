@@ -5,7 +5,14 @@ import ./game { Game, LastWeek, Move, replay }
 import ./plain_winter { PlainWinter }
 import ./plans { Plan, requests_in }
 
-// Something that the player does. The first dinner is 1, as it is on the page.
+// How many dinners a winter has.
+pub type Dinners = Int where 7 <= it <= 9
+
+// The first dinner is 1, as it is on the page. `dinner` is before any move is made at it, and
+// `end_of_dinner` is once its requests are answered, before the week passes.
+pub type When = dinner(Int) | end_of_dinner(Int) | crash | spring
+
+// Something that the player does.
 pub type Decision =
   | promise(Plan, dinner: Int)
   | fund(Plan, dinner: Int)
@@ -28,23 +35,31 @@ pub const two_promises: List<Decision> = [
   :promise(:apprenticeship, dinner: 2),
 ]
 
-// The moves up to the start of the week `until`. A dinner's decisions are made in the order given,
-// and then the requests that are still waiting are put off.
-pub fn moves_for(decisions: [Decision], until: Int, last_week: LastWeek = 6) -> List<Move> {
-  var game = Game(last_week), moves = List<Move>()
-  for week in 0..until {
-    for (dinner, move) in decisions.map(dinner_and_move) {
-      if dinner == week + 1 { make(edit game, edit moves, move) }
+// A dinner's decisions are made in the order given, and then the requests that are still waiting
+// are put off. Those that come after `when` are left out.
+pub fn moves_until(when: When, decisions: [Decision] = [], dinners: Dinners = 7) -> List<Move> {
+  var game = Game(dinners - 1), moves = List<Move>()
+  for dinner in 1..=dinners {
+    if when == :dinner(dinner) { return moves }
+    for (its_dinner, move) in decisions.map(dinner_and_move) {
+      if its_dinner == dinner { make(edit game, edit moves, move) }
     }
 
     for plan in game.household.plans_at(:asked) {
       make(edit game, edit moves, :answer(plan, :postpone))
     }
 
+    if when == :end_of_dinner(dinner) { return moves }
     make(edit game, edit moves, :go_on)
   }
 
+  expect when is :crash | :spring
+  if when == :spring { make(edit game, edit moves, :go_on) }
   moves
+}
+
+pub fn moves_for(decisions: [Decision], until: Int, last_week: LastWeek = 6) -> List<Move> {
+  moves_until(every_time(last_week + 1)[until], decisions, last_week + 1)
 }
 
 fn dinner_and_move(decision: Decision) -> (Int, Move) {
@@ -62,8 +77,13 @@ fn make(edit game: Game, edit moves: List<Move>, move: Move) {
   moves.push(move)
 }
 
-pub fn played(decisions: [Decision], until: Int, last_week: LastWeek = 6) -> Game {
-  replay(last_week, moves_for(decisions, until, last_week))
+pub fn game_at(when: When, decisions: [Decision] = [], dinners: Dinners = 7) -> Game {
+  replay(dinners - 1, moves_until(when, decisions, dinners))
+}
+
+// The start of each dinner, then the crash, and then spring.
+pub fn every_time(dinners: Dinners = 7) -> List<When> {
+  List.filled_by(dinners, week => When.dinner(week + 1)) + [:crash, :spring]
 }
 
 // A nine-dinner winter in which one request is promised and called off two weeks later, and another
@@ -75,7 +95,7 @@ pub fn change_of_heart(first: Plan, second: Plan) -> List<Move> {
     :call_off(first, dinner: regret),
     :promise(second, dinner: max(regret, dinner_of(second))),
   ]
-  moves_for(decisions, 10, last_week: 8)
+  moves_until(:spring, decisions, dinners: 9)
 }
 
 fn dinner_of(request: Plan) -> Int {

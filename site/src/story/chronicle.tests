@@ -1,6 +1,6 @@
 import ../rules/game { Game, LastWeek, replay }
 import ../rules/plain_winter { PlainWinter }
-import ../rules/winters { Decision, played, random_moves }
+import ../rules/winters { Decision, game_at, random_moves }
 
 const late_yeses: List<(List<Decision>, Person, Verdict)> = [
   ([:promise(:wedding, dinner: 3)], :lijsbet, :uprooted),
@@ -20,41 +20,43 @@ const late_yeses: List<(List<Decision>, Person, Verdict)> = [
 test "a late roof leaves Trijn worse off than none, unless coins rescue it" {
   late: List<Decision> = [:promise(:roof, dinner: 4)]
   rescued: List<Decision> = [:promise(:roof, dinner: 4), :fund(:roof, dinner: 7)]
-  expect chapter_of(played([], 8).household, :trijn).verdict == :untouched
-  expect chapter_of(played(late, 8).household, :trijn).verdict == :roofless
-  expect chapter_of(played(rescued, 8).household, :trijn).verdict == :gained
+  expect chapter_of(game_at(:spring).household, :trijn).verdict == :untouched
+  expect chapter_of(game_at(:spring, late).household, :trijn).verdict == :roofless
+  expect chapter_of(game_at(:spring, rescued).household, :trijn).verdict == :gained
 }
 
 test "the coach is never built, but what it does for Joris depends on the time that it had" {
   early: List<Decision> = [:promise(:coach, dinner: 3)]
-  expect chapter_of(played([:promise(:coach, dinner: 7)], 8).household, :joris).verdict == :let_down
-  expect chapter_of(played(early, 8).household, :joris).verdict == :jobless
-  expect chapter_of(played(early, 9, last_week: 7).household, :joris).verdict == :freed
+  expect chapter_of(game_at(:spring, [:promise(:coach, dinner: 7)]).household, :joris).verdict
+    == :let_down
+  expect chapter_of(game_at(:spring, early).household, :joris).verdict == :jobless
+  expect chapter_of(game_at(:spring, early, dinners: 8).household, :joris).verdict == :freed
 }
 
 test "a deed and a collapse from the bulb are a mixed verdict, and either alone is not" {
   wedding: Decision = :promise(:wedding, dinner: 1)
   house: Decision = :promise(:house, dinner: 5)
-  expect chapter_of(played([wedding, house], 8).household, :lijsbet).verdict == :mixed
-  expect chapter_of(played([wedding], 8).household, :lijsbet).verdict == :gained
-  expect chapter_of(played([:promise(:house, dinner: 7)], 8).household, :lijsbet).verdict
+  expect chapter_of(game_at(:spring, [wedding, house]).household, :lijsbet).verdict == :mixed
+  expect chapter_of(game_at(:spring, [wedding]).household, :lijsbet).verdict == :gained
+  expect chapter_of(game_at(:spring, [:promise(:house, dinner: 7)]).household, :lijsbet).verdict
     == :let_down
 }
 
 test "a late promise is blamed only if it ends a plan, and uproots only if it leaves no deed" {
   (decisions, person, verdict) = each(late_yeses)
-  expect chapter_of(played(decisions, 8).household, person).verdict == verdict
+  expect chapter_of(game_at(:spring, decisions).household, person).verdict == verdict
 }
 
 test "one person's collapse doesn't spoil another's verdict" {
-  household = played([:promise(:wedding, dinner: 1), :promise(:manor, dinner: 7)], 8).household
+  household =
+    game_at(:spring, [:promise(:wedding, dinner: 1), :promise(:manor, dinner: 7)]).household
   expect Person.all.map(person => chapter_of(household, person).verdict)
     == [:gained, :let_down, :gained, :self_made, :self_made, :untouched]
 }
 
 test "a chapter lists the deeds, then what collapsed, and then what was put off" {
   decisions: List<Decision> = [:promise(:wedding, dinner: 1), :promise(:roof, dinner: 4)]
-  chapter = chapter_of(played(decisions, 8).household, :trijn)
+  chapter = chapter_of(game_at(:spring, decisions).household, :trijn)
   expect chapter.plans == [:peace, :thatch, :quilt, :visit, :roof, :portrait]
   expect (chapter.promised, chapter.spent) == (180, 9)
 }

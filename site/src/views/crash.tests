@@ -4,7 +4,7 @@ import ../playing {
   put_off_until_crash, save_of,
 }
 import ../rules/plans { Plan }
-import ../rules/winters { Decision, moves_for, played }
+import ../rules/winters { Decision, game_at, moves_for }
 
 with test_tabs
 
@@ -115,7 +115,7 @@ test "at any width, every falling flower is in view, wherever the garden had bee
       0.0,
     )
     tab.click(next_week)
-    expect_in_view(tab, played(decisions, 7).household.plans_at(:collapsed))
+    expect_in_view(tab, game_at(:crash, decisions).household.plans_at(:collapsed))
   }
 }
 
@@ -125,6 +125,6 @@ test "the falling flowers stay in view when the screen is turned, or the window 
   tab = crash_at_size(decisions, 740, 360)
   for width in widths + widths.reversed() {
     tab.resize(width, 740)
-    expect_in_view(tab, played(decisions, 7).household.plans_at(:collapsed))
+    expect_in_view(tab, game_at(:crash, decisions).household.plans_at(:collapsed))
   }
 }

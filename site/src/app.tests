@@ -1,9 +1,8 @@
 import test_tabs { BrowserTab, css, open_tab }
-import ./playing { after_clicking, after_moves, fund, promise, put_off_until_crash }
-import ./rules/game { LastWeek }
+import ./playing { after_clicking, fund, open_at, open_save, promise, put_off_until_crash }
 import ./rules/plain_winter { PlainWinter }
 import ./rules/plans { Person, Plan }
-import ./rules/winters { Decision, moves_for, random_moves, two_promises }
+import ./rules/winters { Decision, Dinners, random_moves, two_promises }
 
 with test_tabs
 
@@ -25,7 +24,7 @@ test "what's due, the opening's four figures and a chapter's debt all fit a phon
     :fund(:roof, dinner: 7),
     :fund(:brother, dinner: 7),
   ]
-  tab = after_moves(moves_for(two_promises + decisions, 7))
+  tab = open_at(:crash, two_promises + decisions)
   tab.resize(320, 640)
   expect tab.has_text(css(".due"), "more than the chest holds")
   expect not tab.overflows_horizontally(css(".count.real"))
@@ -38,7 +37,7 @@ test "what's due, the opening's four figures and a chapter's debt all fit a phon
 
 test "a refused sale and the quarters that are left fit a phone" {
   set_time_limit(120s)
-  tab = after_moves(moves_for([:sell(dinner: 5), :sell(dinner: 5), :promise(:house, dinner: 5)], 5))
+  tab = open_at(:dinner(6), [:sell(dinner: 5), :sell(dinner: 5), :promise(:house, dinner: 5)])
   tab.resize(320, 640)
   expect tab.has_text(css(".sell"), "is promised") and tab.is_visible("2 of 4 quarters yours")
   for part in ["html", ".count.expected", ".sell"] {
@@ -48,7 +47,7 @@ test "a refused sale and the quarters that are left fit a phone" {
 
 test "the button that calls off a promise fits a phone" {
   set_time_limit(120s)
-  tab = after_moves(moves_for([:promise(:manor, dinner: 7)], 7, last_week: 7), last_week: 7)
+  tab = open_at(:dinner(8), [:promise(:manor, dinner: 7)], dinners: 8)
   tab.resize(320, 640)
   tab.click("The country manor")
   expect tab.has_text(css(".call-off"), "Frees ƒ1,200 of the bulb. The ƒ60 of wine money is gone.")
@@ -120,12 +119,12 @@ fn expect_shown(tab: BrowserTab, plain: PlainWinter) {
 // The saves include moves that aren't allowed, as one that was written by hand might.
 test "the page shows the plain account's coins and plans, at any point in a saved winter" (
   seed: u16,
-  last_week: LastWeek,
+  dinners: Dinners,
 ) {
   set_time_limit(120s)
-  moves = random_moves(seed, last_week)
+  moves = random_moves(seed, dinners)
   saved = moves[..each(seed % moves.size, moves.size)]
-  var plain = PlainWinter(last_week + 1)
+  var plain = PlainWinter(dinners)
   for move in saved { plain.play(move) }
-  expect_shown(after_moves(saved, last_week), plain)
+  expect_shown(open_save(saved, dinners), plain)
 }

@@ -1,7 +1,7 @@
 // Winters in which a promise is called off, played on the page.
 import test_tabs { BrowserTab, css }
 import ./playing {
-  at_dinner, call_off, chest, click_all, flower, go_to_spring, left_to_promise, next_week, not_yet,
+  call_off, chest, click_all, flower, go_to_spring, left_to_promise, next_week, not_yet, open_at,
   promise, put_off_until, put_off_until_crash, sell, take_back, text_of,
 }
 import ./rules/plans { Plan }
@@ -13,7 +13,7 @@ fn collapsed(tab: BrowserTab) -> List<Plan> {
 }
 
 test "calling off gets a reply and makes the news, and can be taken back until the week passes" {
-  tab = at_dinner(5, [:promise(:coach, dinner: 3)])
+  tab = open_at(:dinner(5), [:promise(:coach, dinner: 3)])
   before = tab.screen()
   tab.click(flower(:coach))
   expect text_of(tab, ".call-off small") == "Frees ƒ400 of the bulb. The ƒ20 of wine money is gone."
@@ -42,7 +42,7 @@ test "calling off gets a reply and makes the news, and can be taken back until t
 }
 
 test "a backed plan loses only its promise, and is finished with its coins" {
-  tab = at_dinner(2, [:promise(:wedding, dinner: 1), :fund(:wedding, dinner: 1)])
+  tab = open_at(:dinner(2), [:promise(:wedding, dinner: 1), :fund(:wedding, dinner: 1)])
   click_all(tab, [flower(:wedding), call_off])
   expect tab.has_text(css(".reply"), "Lijsbet: “Keep your tulip, then.")
   expect (collapsed(tab), chest(tab), left_to_promise(tab)) == ([], "ƒ50", "ƒ400")
@@ -56,13 +56,13 @@ test "a backed plan loses only its promise, and is finished with its coins" {
 }
 
 test "there's no button for finished work, a yes from the chest, an arrangement or a not yet" {
-  tab = at_dinner(6, [:promise(:roof, dinner: 1), :fund(:wedding, dinner: 1)])
+  tab = open_at(:dinner(6), [:promise(:roof, dinner: 1), :fund(:wedding, dinner: 1)])
   tab.click(flower(each(Plan.roof, Plan.wedding, Plan.attic, Plan.shop, Plan.press)))
   expect tab.is_visible("Close") and not tab.is_visible(call_off)
 }
 
 test "calling off while a request waits lets a refused sale go through" {
-  tab = at_dinner(5)
+  tab = open_at(:dinner(5))
   click_all(tab, [promise, sell, sell, next_week])
   expect tab.is_disabled(sell) and (chest(tab), left_to_promise(tab)) == ("ƒ460", "ƒ450")
 
@@ -84,7 +84,7 @@ test "calling off while a request waits lets a refused sale go through" {
 }
 
 test "a promise that's called off at its own dinner is final, and isn't a not yet" {
-  tab = at_dinner(1)
+  tab = open_at(:dinner(1))
   tab.click(promise)
   expect left_to_promise(tab) == "ƒ40"
   click_all(tab, [flower(:wedding), call_off, promise])
@@ -105,7 +105,7 @@ test "a promise that's called off at its own dinner is final, and isn't a not ye
 }
 
 test "what a yes had ended stays ended when it's called off" {
-  tab = at_dinner(5, [:promise(:shop, dinner: 4)])
+  tab = open_at(:dinner(5), [:promise(:shop, dinner: 4)])
   expect collapsed(tab) == [:stall]
   click_all(tab, [flower(:shop), call_off])
   expect collapsed(tab) == [:shop, :stall, :reading]
@@ -119,7 +119,7 @@ test "what a yes had ended stays ended when it's called off" {
 
 test "a new source revives nothing that fell, and nothing is called off at the crash or in spring" {
   fallen: List<Plan> = [:wedding, :bed, :peace, :quilt, :visit]
-  tab = at_dinner(3, [:promise(:wedding, dinner: 1)])
+  tab = open_at(:dinner(3), [:promise(:wedding, dinner: 1)])
   click_all(tab, [flower(:wedding), call_off])
   expect collapsed(tab) == fallen
   put_off_until(tab, "Sunday, 11 January")
@@ -138,7 +138,7 @@ test "a new source revives nothing that fell, and nothing is called off at the c
 }
 
 test "another promise goes on, and the crash doesn't count what fell on the Sunday before" {
-  tab = at_dinner(7, [:promise(:coach, dinner: 3), :promise(:house, dinner: 5)])
+  tab = open_at(:dinner(7), [:promise(:coach, dinner: 3), :promise(:house, dinner: 5)])
   click_all(tab, [flower(:house), call_off])
   expect collapsed(tab) == [:house, :dancing, :bed, :suitor, :quilt]
   expect text_of(tab, ".count.expected dl") == "left to promise ƒ3,400 promised ƒ400"

@@ -1,7 +1,7 @@
 // Winters with sales to the stranger, played on the page.
 import test_tabs { BrowserTab, css }
 import ./playing {
-  at_dinner, chest, click_all, fund, go_to_spring, left_to_promise, next_week, not_yet, promise,
+  chest, click_all, fund, go_to_spring, left_to_promise, next_week, not_yet, open_at, promise,
   put_off_until, put_off_until_crash, sell, take_back, text_of,
 }
 import ./rules/winters { two_promises }
@@ -12,7 +12,7 @@ fn expected(tab: BrowserTab) -> Text { text_of(tab, ".count.expected b, .quarter
 fn terms(tab: BrowserTab) -> Text { text_of(tab, ".sell small") }
 
 test "three quarters are sold at three dinners, each at that dinner's price" {
-  tab = at_dinner(3)
+  tab = open_at(:dinner(3))
   expect not tab.is_visible(sell)
   put_off_until(tab, "Sunday, 4 January")
   expect (chest(tab), expected(tab)) == ("ƒ300", "ƒ1,000")
@@ -47,7 +47,7 @@ test "three quarters are sold at three dinners, each at that dinner's price" {
 }
 
 test "a sale is refused until the quarters that it leaves would cover the promises" {
-  tab = at_dinner(5)
+  tab = open_at(:dinner(5))
   click_all(tab, [promise, sell, sell])
   expect (chest(tab), left_to_promise(tab)) == ("ƒ440", "ƒ0") and tab.is_disabled(sell)
   expect terms(tab) == "ƒ800 is promised, and your part would be worth only ƒ400."
@@ -62,7 +62,7 @@ test "a sale is refused until the quarters that it leaves would cover the promis
 }
 
 test "a sale can be made while a request waits, and taken back until the week passes" {
-  tab = at_dinner(5)
+  tab = open_at(:dinner(5))
   click_all(tab, [sell, sell, sell])
   expect text_of(tab, ".request h3") == "The canal house" and tab.is_disabled(promise)
   expect text_of(tab, ".promise small") == "The bulb has only ƒ400 left to promise."
@@ -75,7 +75,7 @@ test "a sale can be made while a request waits, and taken back until the week pa
 }
 
 test "sales and answers are taken back latest first" {
-  tab = at_dinner(5)
+  tab = open_at(:dinner(5))
   var screens = List<Text>()
   for label in [sell, promise, sell] {
     screens.push(tab.screen())
@@ -89,7 +89,7 @@ test "sales and answers are taken back latest first" {
 }
 
 test "earnest money can back the promised canal house" {
-  tab = at_dinner(7, [:promise(:house, dinner: 5)])
+  tab = open_at(:dinner(7), [:promise(:house, dinner: 5)])
   click_all(tab, [not_yet, sell, sell, sell, "The canal house", "Back it with real coins"])
   expect chest(tab) == "ƒ90"
   tab.click(next_week)
@@ -106,7 +106,7 @@ test "earnest money can back the promised canal house" {
 }
 
 test "only the ninth dinner's earnest money buys the manor, which was never promised" {
-  tab = at_dinner(8, last_week: 8)
+  tab = open_at(:dinner(8), dinners: 9)
   click_all(tab, [sell, sell, sell, "The country manor"])
   expect chest(tab) == "ƒ1,160" and tab.is_disabled(fund)
   click_all(tab, ["Close", take_back, take_back, take_back, next_week, sell, sell, sell])
@@ -123,7 +123,7 @@ test "only the ninth dinner's earnest money buys the manor, which was never prom
 }
 
 test "a later sale can cover what's due, and changes no plan's beginning" {
-  tab = at_dinner(7, two_promises)
+  tab = open_at(:dinner(7), two_promises)
   click_all(tab, [not_yet, "The new roof", fund, "The family portrait", fund])
   expect text_of(tab, ".due") == "ƒ90 due in spring, ƒ88 more than the chest holds"
   tab.click(sell)
@@ -137,14 +137,14 @@ test "a later sale can cover what's due, and changes no plan's beginning" {
 }
 
 test "the chart still draws the whole bulb's price" {
-  tab = at_dinner(6)
+  tab = open_at(:dinner(6))
   points = tab.attribute(css(".count polyline"), "points")
   tab.click(sell)
   expect tab.attribute(css(".count polyline"), "points") == points
 }
 
 test "a double click sells only one quarter" {
-  tab = at_dinner(4)
+  tab = open_at(:dinner(4))
   tab.double_click(sell)
   expect expected(tab) == "ƒ750 | 3 of 4 quarters yours"
 }

@@ -1,10 +1,10 @@
 import test_tabs { css, open_tab }
 import ./playing {
-  after_clicking, after_moves, call_off, click_all, flower, fund, next_week, not_yet, promise,
-  put_off_until, put_off_until_crash, save_of, sell, text_of,
+  after_clicking, call_off, click_all, flower, fund, next_week, not_yet, open_at, open_save,
+  promise, put_off_until, put_off_until_crash, save_of, sell, text_of,
 }
 import ./rules/plain_winter { PlainWinter }
-import ./rules/winters { moves_for, random_moves }
+import ./rules/winters { moves_until, random_moves }
 
 with test_tabs
 
@@ -139,24 +139,24 @@ fn ways_to_save() -> List<(List<Move>?, List<Text>)> {
     ([], ["Start over", "Give it up"]),
     ([:answer(:wedding, :fund)], ["Take that back"]),
     ([:answer(:wedding, :promise)], [css("[data-plan=wedding]"), call_off]),
-    (moves_for([], 1)[..3], [next_week]),
-    (moves_for([], 3), [sell]),
-    (moves_for([], 7), ["Wait for spring"]),
-    (moves_for([], 8), ["Play another winter"]),
+    (moves_until(:end_of_dinner(1)), [next_week]),
+    (moves_until(:dinner(4)), [sell]),
+    (moves_until(:crash), ["Wait for spring"]),
+    (moves_until(:spring), ["Play another winter"]),
   ]
 }
 
 // Between them, these would take each of those changes.
 fn newer_moves() -> List<Move> {
-  whole = moves_for([:fund(:roof, dinner: 1)], 9, last_week: 8)
+  whole = moves_until(:crash, [:fund(:roof, dinner: 1)], dinners: 9)
   whole[..each(0, 3, whole.size)]
 }
 
 test "no control changes a save that its tab hasn't shown, and the tab then catches up" {
   set_time_limit(120s)
   (shown, labels) = each(ways_to_save())
-  newer = save_of(newer_moves(), 8)
-  tab = if shown is some(shown_moves) { after_moves(shown_moves) } else { open_tab("/") }
+  newer = save_of(newer_moves(), dinners: 9)
+  tab = if shown is some(shown_moves) { open_save(shown_moves) } else { open_tab("/") }
   tab.store(:local, "winter", newer, is_heard: false)
   for label in labels { tab.click(label) }
   expect tab.stored(:local, "winter") == newer
@@ -165,7 +165,7 @@ test "no control changes a save that its tab hasn't shown, and the tab then catc
 
 // A hand-written save can hold such a move, and so can one from a stale tab of an earlier version.
 test "a saved answer that wasn't allowed gets no reply, and isn't the one that's taken back" {
-  tab = after_moves([:answer(:wedding, :fund), :answer(:wedding, :postpone)])
+  tab = open_save([:answer(:wedding, :fund), :answer(:wedding, :postpone)])
   expect tab.has_text(css(".reply"), "I must tell Harmen.")
   tab.click("Take that back")
   expect tab.texts(css(".request h3")) == ["The wedding"]
@@ -174,7 +174,7 @@ test "a saved answer that wasn't allowed gets no reply, and isn't the one that's
 test "moves that weren't allowed leave no trace on the page, even after taking an answer back" {
   set_time_limit(120s)
   seed = each(0..30)
-  moves = random_moves(seed, 7)
+  moves = random_moves(seed, dinners: 8)
   all_moves = moves[..(seed * 7) % moves.size]
   var plain = PlainWinter(8), allowed = List<Move>()
   for move in all_moves {
@@ -183,7 +183,7 @@ test "moves that weren't allowed leave no trace on the page, even after taking a
   }
 
   screens = [copy all_moves, allowed].map(save => {
-    tab = after_moves(save, last_week: 7)
+    tab = open_save(save, dinners: 8)
     before = tab.screen()
     if allowed.last() is some(:answer(_, _) | :sell | :call_off(_)) { tab.click("Take that back") }
     (before, tab.screen())
@@ -193,7 +193,7 @@ test "moves that weren't allowed leave no trace on the page, even after taking a
 }
 
 test "two tabs can't sell more than three quarters between them" {
-  first = after_moves(moves_for([], 3))
+  first = open_at(:dinner(4))
   second = open_tab("/")
   for tab in [first, second, first] { tab.click(sell) }
   expect first.is_disabled(sell) and second.is_disabled(sell)
@@ -218,7 +218,7 @@ test "a winter that was saved before there were sales still loads, and can go on
 }
 
 test "two tabs can't call off one promise twice, or back it once it's called off" {
-  first = after_moves([:answer(:wedding, :promise)])
+  first = open_save([:answer(:wedding, :promise)])
   second = open_tab("/")
   for tab in [first, second] { tab.click(css("[data-plan=wedding]")) }
   second.click(call_off)
@@ -250,11 +250,11 @@ test "a tab whose save failed catches up with another's moves, and then saves it
 
 test "no control of a tab whose save failed changes a newer save, even on a device that's full" {
   set_time_limit(120s)
-  tab = after_moves([])
+  tab = open_at(:dinner(1))
   tab.set_storage_full(true)
   click_all(tab, [promise, "Dismiss"])
   tab.set_storage_full(false)
-  newer = save_of(newer_moves(), 8)
+  newer = save_of(newer_moves(), dinners: 9)
   tab.store(:local, "winter", newer)
   tab.set_storage_full(each(false, true))
   labels: List<List<Text>> = [
@@ -269,7 +269,7 @@ test "no control of a tab whose save failed changes a newer save, even on a devi
 }
 
 test "a tab whose save failed begins again if the save has gone, and says so if it fails again" {
-  tab = after_moves([])
+  tab = open_at(:dinner(1))
   tab.set_storage_full(true)
   click_all(tab, [promise, "Dismiss"])
   tab.set_storage_full(false)

@@ -1,7 +1,7 @@
 // Two tabs on a device that's sometimes full, against a plain account of README.md's rule.
 import random
 import test_tabs { BrowserTab, open_tab }
-import ./playing { after_moves, chest, next_week, not_yet, promise, save_of, take_back, text_of }
+import ./playing { chest, next_week, not_yet, open_at, promise, save_of, take_back, text_of }
 import ./rules/game { Move, replay }
 import ./story/calendar { guilders, sunday }
 
@@ -80,7 +80,7 @@ fn expect_showing(tab: BrowserTab, moves: [Move]) {
 
 test "a move is saved if there's room, unless its tab is behind, which then catches up" {
   set_time_limit(120s)
-  tabs = [after_moves([]), open_tab("/")]
+  tabs = [open_at(:dinner(1)), open_tab("/")]
   var device = PlainDevice {}
   for step in random_steps(each(0..20)) {
     match step {
@@ -99,7 +99,7 @@ test "a move is saved if there's room, unless its tab is behind, which then catc
       }
     }
 
-    expect tabs[0].stored(:local, "winter") == save_of(device.saved, 6)
+    expect tabs[0].stored(:local, "winter") == save_of(device.saved)
     for at, tab in tabs { expect_showing(tab, device.tabs[at].shown) }
   }
 }

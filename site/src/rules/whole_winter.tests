@@ -1,16 +1,16 @@
 // Plays random winters to the end, and checks each against a plain account of the rules.
 import random
-import ./game { Game, LastWeek }
+import ./game { Game }
 import ./household { Household }
 import ./outlook { Footing, Support, outlooks_of }
 import ./plain_winter { PlainPlan, PlainWinter, arranged_instead_of, held_up_by }
 import ./plans { Plan, Source }
 import ./seasons { price_in }
-import ./winters { every_move, moves_of_player, random_moves }
+import ./winters { Dinners, every_move, game_at, moves_of_player, random_moves }
 
 // Plays allowed moves at random, and returns the game before and after each of them.
-fn random_winter(seed: Int, last_week: LastWeek) -> List<Game> {
-  var rng = random.new(u64(seed)), game = Game(last_week)
+fn random_winter(seed: Int, dinners: Dinners) -> List<Game> {
+  var rng = random.new(u64(seed)), game = game_at(:dinner(1), dinners: dinners)
   var states: List<Game> = [game]
   while game.phase() != :spring {
     moves = moves_of_player(seed).filter(move => game.allows(move))
@@ -81,11 +81,11 @@ fn expect_same(game: Game, plain: PlainWinter) {
 
 test "the game agrees with the plain account after every move, allowed or not" (
   seed: u16,
-  last_week: LastWeek,
+  dinners: Dinners,
 ) {
-  var game = Game(last_week), plain = PlainWinter(last_week + 1)
+  var game = game_at(:dinner(1), dinners: dinners), plain = PlainWinter(dinners)
   expect_same(game, plain)
-  for move in random_moves(seed, last_week, reluctance: each(0, 2, 6)) {
+  for move in random_moves(seed, dinners, reluctance: each(0, 2, 6)) {
     game.play(move)
     plain.play(move)
     expect_same(game, plain)
@@ -94,10 +94,10 @@ test "the game agrees with the plain account after every move, allowed or not" (
 
 test "a source that has ever held a plan up is never said not to have been given" (
   seed: u16,
-  last_week: LastWeek,
+  dinners: Dinners,
 ) {
   var has_held = Set<(Plan, Source)>()
-  for game in random_winter(seed, last_week) {
+  for game in random_winter(seed, dinners) {
     for outlook in outlooks_of(game.household) {
       for Support { source, footing } in outlook.supports {
         if footing is :real | :hoped { has_held.add((outlook.plan, source)) }
@@ -109,9 +109,9 @@ test "a source that has ever held a plan up is never said not to have been given
 
 test "just the grounded plans are done by spring, and the rest were shown as at risk" (
   seed: u16,
-  last_week: LastWeek,
+  dinners: Dinners,
 ) {
-  states = random_winter(seed, last_week)
+  states = random_winter(seed, dinners)
   (eve, spring) = (states[states.size - 3].household, states[states.size - 1].household)
   doomed = eve.plans_at(:under_way).filter(plan => not is_grounded(eve, plan))
   expect eve.at_risk() == doomed
@@ -122,9 +122,9 @@ test "just the grounded plans are done by spring, and the rest were shown as at 
 
 test "only savings, wages and earnest money come in, and each plan costs what its answers said" (
   seed: u16,
-  last_week: LastWeek,
+  dinners: Dinners,
 ) {
-  states = random_winter(seed, last_week)
+  states = random_winter(seed, dinners)
   var cost = 0
   for plan in Plan.all {
     was_promised = states.any(game => game.household.bulb.promises.has(plan))
@@ -135,7 +135,7 @@ test "only savings, wages and earnest money come in, and each plan costs what it
   }
 
   spring = states[states.size - 1].household
-  var income = 240 + 20 * last_week
+  var income = 240 + 20 * (dinners - 1)
   for at in 1..states.size {
     was_sale = states[at].household.bulb.sales.size > states[at - 1].household.bulb.sales.size
     if was_sale { income += price_in(states[at].week) / 20 }

@@ -1,7 +1,7 @@
 // Helpers that play whole winters for the tests.
 import random
 import ./answers { Answer }
-import ./game { Game, LastWeek, Move, replay }
+import ./game { Game, Move, replay }
 import ./plain_winter { PlainWinter }
 import ./plans { Plan, requests_in }
 
@@ -35,6 +35,22 @@ pub const two_promises: List<Decision> = [
   :promise(:apprenticeship, dinner: 2),
 ]
 
+// Over nine dinners, this gives the account book every kind of line, and too many for one page.
+pub const two_page_book: List<Decision> = two_promises + [
+  :promise(:roof, dinner: 3),
+  :promise(:brother, dinner: 3),
+  :promise(:portrait, dinner: 4),
+  :promise(:shop, dinner: 5),
+  :promise(:coach, dinner: 5),
+  :promise(:press, dinner: 6),
+  :promise(:house, dinner: 8),
+  :sell(dinner: 9),
+  :sell(dinner: 9),
+  :fund(:shop, dinner: 9),
+  :fund(:coach, dinner: 9),
+  :fund(:press, dinner: 9),
+]
+
 // A dinner's decisions are made in the order given, and then the requests that are still waiting
 // are put off. Those that come after `when` are left out.
 pub fn moves_until(when: When, decisions: [Decision] = [], dinners: Dinners = 7) -> List<Move> {
@@ -56,10 +72,6 @@ pub fn moves_until(when: When, decisions: [Decision] = [], dinners: Dinners = 7)
   expect when is :crash | :spring
   if when == :spring { make(edit game, edit moves, :go_on) }
   moves
-}
-
-pub fn moves_for(decisions: [Decision], until: Int, last_week: LastWeek = 6) -> List<Move> {
-  moves_until(every_time(last_week + 1)[until], decisions, last_week + 1)
 }
 
 fn dinner_and_move(decision: Decision) -> (Int, Move) {
@@ -123,8 +135,8 @@ pub fn moves_of_player(seed: Int) -> List<Move> {
 
 // A whole winter's moves, of which every second one may not be allowed. A player who picks evenly
 // soon grants everything, so one with more reluctance is likelier to stall.
-pub fn random_moves(seed: Int, last_week: LastWeek, reluctance: Int = 2) -> List<Move> {
-  var rng = random.new(u64(seed)), plain = PlainWinter(last_week + 1), made = List<Move>()
+pub fn random_moves(seed: Int, dinners: Dinners = 7, reluctance: Int = 2) -> List<Move> {
+  var rng = random.new(u64(seed)), plain = PlainWinter(dinners), made = List<Move>()
   moves = moves_of_player(seed)
   while not plain.is_spring {
     allowed = moves.filter(move => plain.allows(move))

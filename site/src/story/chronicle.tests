@@ -1,6 +1,6 @@
-import ../rules/game { Game, LastWeek, replay }
+import ../rules/game { replay }
 import ../rules/plain_winter { PlainWinter }
-import ../rules/winters { Decision, game_at, random_moves }
+import ../rules/winters { Decision, Dinners, game_at, random_moves }
 
 const late_yeses: List<(List<Decision>, Person, Verdict)> = [
   ([:promise(:wedding, dinner: 3)], :lijsbet, :uprooted),
@@ -63,11 +63,11 @@ test "a chapter lists the deeds, then what collapsed, and then what was put off"
 
 test "each chapter has its person's promises and costs, less any that are still a debt" (
   seed: u16,
-  last_week: LastWeek,
+  dinners: Dinners,
 ) {
-  moves = random_moves(seed, last_week, reluctance: each(0, 6))
-  household = replay(last_week, moves).household
-  var plain = PlainWinter(last_week + 1)
+  moves = random_moves(seed, dinners, reluctance: each(0, 6))
+  household = replay(dinners - 1, moves).household
+  var plain = PlainWinter(dinners)
   for move in moves { plain.play(move) }
   for person in Person.all {
     var promised = 0, paid = 0
@@ -92,10 +92,10 @@ test "each chapter has its person's promises and costs, less any that are still 
 // This watches the winter as it's played, so it doesn't depend on how the chronicle finds a loss.
 test "a verdict tells of a plan that the fortune ended just if it did, and of any deed it left" (
   seed: u16,
-  last_week: LastWeek,
+  dinners: Dinners,
 ) {
-  var game = Game(last_week), harmed = Set<Person>()
-  for move in random_moves(seed, last_week, reluctance: each(1, 2, 6)) {
+  var game = game_at(:dinner(1), dinners: dinners), harmed = Set<Person>()
+  for move in random_moves(seed, dinners, reluctance: each(1, 2, 6)) {
     under_way = game.household.plans_at(:under_way)
     game.play(move)
     purse = game.household.purse

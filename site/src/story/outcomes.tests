@@ -1,5 +1,5 @@
-import ../rules/game { Game, LastWeek, Move }
-import ../rules/winters { change_of_heart, random_moves }
+import ../rules/game { Move }
+import ../rules/winters { Dinners, change_of_heart, game_at, random_moves }
 
 // Each phrase that says something is lacking, with the plans that would make it false.
 const denials: List<(Text, List<Plan>)> = [
@@ -30,8 +30,8 @@ test "every line that speaks of a lack has its phrase among the denials" {
   expect not words.any(word => words_of_lack.has(word))
 }
 
-fn expect_nothing_denied(moves: [Move], last_week: LastWeek) {
-  var game = Game(last_week)
+fn expect_nothing_denied(moves: [Move], dinners: Dinners) {
+  var game = game_at(:dinner(1), dinners: dinners)
   for move in moves {
     game.play(move)
     had = game.household.plans_at(:under_way) + game.household.plans_at(:done)
@@ -49,12 +49,12 @@ fn expect_nothing_denied(moves: [Move], last_week: LastWeek) {
 test "no line denies a plan that's under way or done, whichever request replaces another" {
   requests = Plan.all.filter(plan => plan.is_request())
   first = each(requests)
-  expect_nothing_denied(change_of_heart(first, each(requests.filter(plan => plan != first))), 8)
+  expect_nothing_denied(change_of_heart(first, each(requests.filter(plan => plan != first))), 9)
 }
 
 test "no line denies a plan that's under way or done, after any move of a random winter" (
   seed: u16,
-  last_week: LastWeek,
+  dinners: Dinners,
 ) {
-  expect_nothing_denied(random_moves(seed, last_week), last_week)
+  expect_nothing_denied(random_moves(seed, dinners), dinners)
 }

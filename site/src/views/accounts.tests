@@ -1,5 +1,6 @@
 import test_tabs { BrowserTab, css }
-import ../playing { spring_after, with_two_page_book }
+import ../playing { open_at }
+import ../rules/winters { two_page_book }
 
 with test_tabs
 
@@ -16,7 +17,7 @@ fn expect_no_sideways_scrolling(tab: BrowserTab, width: Int) {
 test "on a phone, each line has its date, its item and its sums in view, and can be sorted" {
   set_time_limit(120s)
   width = each(360, 390)
-  tab = spring_after([:promise(:apprenticeship, dinner: 1), :sell(dinner: 4)])
+  tab = open_at(:spring, [:promise(:apprenticeship, dinner: 1), :sell(dinner: 4)])
   tab.resize(width, 740)
   expect tab.has_text(css(".accounts"), "ƒ410 came in and ƒ48 went out")
   lines = lines_shown(tab)
@@ -37,7 +38,7 @@ test "on a phone, each line has its date, its item and its sums in view, and can
 
 test "at any width, no line of a long book needs scrolling sideways, on either page" {
   set_time_limit(240s)
-  tab = with_two_page_book()
+  tab = open_at(:spring, two_page_book, dinners: 9)
   for page in ["1", "2"] {
     tab.resize(1280, 800)
     tab.click(css(".accounts button", text: page))

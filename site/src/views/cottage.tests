@@ -1,5 +1,5 @@
 import test_tabs { BrowserTab, css }
-import ../playing { spring_after }
+import ../playing { open_at }
 
 with test_tabs
 
@@ -10,20 +10,21 @@ fn pictured(tab: BrowserTab) -> List<Plan> {
 }
 
 test "the picture has a keepsake for each of seven deeds" {
-  tab = spring_after(
+  tab = open_at(
+    :spring,
     [
       :promise(:wedding, dinner: 1),
       :promise(:brother, dinner: 3),
       :promise(:coach, dinner: 4),
       :fund(:shop, dinner: 8),
     ],
-    last_week: 8,
+    dinners: 9,
   )
   expect pictured(tab) == keepsakes
 }
 
 test "the picture has no keepsake of a plan that collapsed" {
-  tab = spring_after([
+  tab = open_at(:spring, [
     :promise(:wedding, dinner: 2),
     :fund(:apprenticeship, dinner: 2),
     :promise(:shop, dinner: 3),
@@ -38,5 +39,5 @@ test "the picture has no keepsake of a plan that collapsed" {
 }
 
 test "the picture has no keepsake of a plan that was put off or never thought of" {
-  expect pictured(spring_after([])) == [:stall, :sea]
+  expect pictured(open_at(:spring)) == [:stall, :sea]
 }

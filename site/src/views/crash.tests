@@ -1,10 +1,9 @@
 import test_tabs { BrowserTab, css, open_tab }
 import ../playing {
-  after_clicking, after_moves, fund, in_busy_winter, next_week, not_yet, promise,
-  put_off_until_crash, save_of,
+  after_clicking, fund, next_week, not_yet, open_at, promise, put_off_until_crash, save_of,
 }
 import ../rules/plans { Plan }
-import ../rules/winters { Decision, game_at, moves_for }
+import ../rules/winters { Decision, busy_winter, game_at, moves_until }
 
 with test_tabs
 
@@ -37,7 +36,7 @@ test "a survivor that needed a week on Sunday still needs it on the day of the c
 }
 
 test "the crash counts only its own collapses, and names the day and the last price" {
-  tab = in_busy_winter(8)
+  tab = open_at(:crash, busy_winter, dinners: 8)
   expect tab.count(css(".flower.collapsed")) == 4
   expect tab.texts(css(".tally dd")) == ["3", "7", "6"]
   expect tab.is_visible("Tuesday, 3 February")
@@ -46,8 +45,7 @@ test "the crash counts only its own collapses, and names the day and the last pr
 
 // Plays the last dinner's last click in a window of this size.
 fn crash_at_size(decisions: [Decision], width: Int, height: Int) -> BrowserTab {
-  moves = moves_for(decisions, 7)
-  tab = after_moves(moves[..moves.size - 1])
+  tab = open_at(:end_of_dinner(7), decisions)
   tab.resize(width, height)
   tab.click(next_week)
   tab
@@ -104,10 +102,9 @@ const widths: List<Int> = List.filled_by(12, step => 360 + step * 80) + [991, 99
 test "at any width, every falling flower is in view, wherever the garden had been scrolled to" {
   set_time_limit(240s)
   decisions = each(doomed)
-  moves = moves_for(decisions, 7)
   tab = open_tab("/")
   for width in widths {
-    tab.store(:local, "winter", save_of(moves[..moves.size - 1], 6))
+    tab.store(:local, "winter", save_of(moves_until(:end_of_dinner(7), decisions)))
     tab.resize(width, 768)
     tab.scroll_by(
       css(".scroller"),

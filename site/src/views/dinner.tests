@@ -1,8 +1,6 @@
 import test_tabs { css }
-import ../playing {
-  after_clicking, after_moves, fund, in_busy_winter, next_week, not_yet, promise, put_off_until,
-}
-import ../rules/winters { moves_for }
+import ../playing { after_clicking, fund, next_week, not_yet, open_at, promise, put_off_until }
+import ../rules/winters { busy_winter }
 
 with test_tabs
 
@@ -77,7 +75,7 @@ test "the last coins in the chest are offered, and then there's no wine money" {
 }
 
 test "the week’s news has the deeds that were finished" {
-  expect in_busy_winter(6).texts(css(".news li")) == [
+  expect open_at(:dinner(7), busy_winter, dinners: 8).texts(css(".news li")) == [
     "Lijsbet and Harmen are married.",
     "Pieter has learned to set type, and will never want for work.",
     "Wim has come home to Neel. He eats like a horse.",
@@ -86,26 +84,26 @@ test "the week’s news has the deeds that were finished" {
 }
 
 test "putting a request off never holds out a later dinner that doesn't come" {
-  (last_week, week) = (each(6..=8), each(0..=6))
-  tab = after_moves(moves_for([], week, last_week), last_week)
+  (dinners, dinner) = (each(7..=9), each(1..=7))
+  tab = open_at(:dinner(dinner), dinners: dinners)
   terms = tab.texts(css(".choice.postpone small"))
   expect terms.size == 1
-  expect week < last_week or not terms[0].contains("later dinner")
+  expect dinner < dinners or not terms[0].contains("later dinner")
 }
 
 test "a wedding that's backed at the second dinner is still done at the seventh" {
-  tab = after_moves(moves_for([:promise(:wedding, dinner: 1), :fund(:wedding, dinner: 2)], 6))
+  tab = open_at(:dinner(7), [:promise(:wedding, dinner: 1), :fund(:wedding, dinner: 2)])
   expect tab.texts(css(".news li")).has("Lijsbet and Harmen are married.")
 }
 
 test "the bulb stands at ƒ6,700 at the ninth dinner" {
-  tab = after_moves(moves_for([], 8, last_week: 8), last_week: 8)
+  tab = open_at(:dinner(9), dinners: 9)
   expect tab.has_text(css("hgroup .eyebrow"), "Dinner 9")
   expect tab.texts(css(".count.expected b")) == ["ƒ6,700"]
 }
 
 test "the canal house sets Maritge dancing a week later, and courting the week after that" {
-  tab = after_moves(moves_for([:promise(:house, dinner: 5)], 5, last_week: 8), last_week: 8)
+  tab = open_at(:dinner(6), [:promise(:house, dinner: 5)], dinners: 9)
   expect tab.name_of(css("[data-plan=dancing]"))
     == "Learning to dance: Falls with the bulb, 3 weeks to go"
   expect tab.count(css("[data-plan=suitor]")) == 0

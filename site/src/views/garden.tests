@@ -1,8 +1,6 @@
 import test_tabs { css }
-import ../playing {
-  after_clicking, after_moves, fund, in_busy_winter, next_week, not_yet, promise, sell, take_back,
-}
-import ../rules/winters { moves_for }
+import ../playing { after_clicking, fund, next_week, not_yet, open_at, promise, sell, take_back }
+import ../rules/winters { When, busy_winter, every_time }
 
 with test_tabs
 
@@ -30,18 +28,18 @@ test "a stem runs from each source that holds a plan up, and from no other" {
 }
 
 test "a plan that outlasts one of its sources keeps a withered stem from it" {
-  tab = in_busy_winter(8)
+  tab = open_at(:crash, busy_winter, dinners: 8)
   expect tab.count(css("[data-stems=bed] .real")) == 1
   expect tab.count(css("[data-stems=bed] .lost")) == 1
 }
 
 test "the stranger is at the wall from the fourth dinner until the crash" {
-  week = each(0..=8)
-  expect after_moves(moves_for([], week)).count(css(".stranger")) == Int(3 <= week <= 6)
+  when = each(every_time())
+  expect open_at(when).count(css(".stranger")) == Int(when is :dinner(4..=7))
 }
 
 test "each sold quarter is marked on the bulb, until the sale is taken back" {
-  tab = after_moves(moves_for([], 3))
+  tab = open_at(:dinner(4))
   expect tab.count(css(".bed .sold")) == 0
   for (label, marks) in [(sell, 1), (sell, 2), (sell, 3), (take_back, 2)] {
     tab.click(label)
@@ -50,8 +48,8 @@ test "each sold quarter is marked on the bulb, until the sale is taken back" {
 }
 
 test "the moon and stars last through the crash, and spring has the sun" {
-  (week, is_day) = each((6, false), (7, false), (8, true))
-  tab = after_moves(moves_for([], week))
+  (when, is_day) = each((When.dinner(7), false), (When.crash, false), (When.spring, true))
+  tab = open_at(when)
   expect (tab.count(css(".sun")), tab.count(css(".moon"))) == (Int(is_day), Int(not is_day))
   expect (tab.count(css(".star")) == 0) == is_day
 }

@@ -1,7 +1,7 @@
 import test_tabs { BrowserTab, css }
-import ../playing { after_clicking, after_moves, fund, next_week, not_yet, promise, spring_after }
-import ../rules/game { LastWeek, allowed_moves }
-import ../rules/winters { Decision, moves_for, random_moves, two_promises }
+import ../playing { after_clicking, fund, next_week, not_yet, open_at, open_save, promise }
+import ../rules/game { allowed_moves }
+import ../rules/winters { Decision, Dinners, every_time, random_moves, two_promises }
 
 with test_tabs
 
@@ -18,7 +18,7 @@ test "the chart has a point for each Sunday so far" {
 }
 
 test "spring counts a promise that coins have paid off among those that had been made" {
-  tab = spring_after([:promise(:wedding, dinner: 3), :fund(:wedding, dinner: 4)])
+  tab = open_at(:spring, [:promise(:wedding, dinner: 3), :fund(:wedding, dinner: 4)])
   expect tab.texts(css(".lijsbet .expected-coins")) == ["ƒ200 promised"]
   expect tab.texts(css(".count.expected dl")) == ["left to promise ƒ0 had been promised ƒ200"]
 }
@@ -26,33 +26,30 @@ test "spring counts a promise that coins have paid off among those that had been
 fn notice(tab: BrowserTab) -> List<Text> { tab.texts(css(".count.real .due")) }
 
 // What's said to be due as each dinner begins, at the crash and in spring.
-fn notices(decisions: [Decision], last_week: LastWeek) -> List<Text> {
-  List.filled_by(
-    last_week + 3,
-    week => notice(after_moves(moves_for(decisions, week, last_week), last_week)).join(""),
-  )
+fn notices(decisions: [Decision], dinners: Dinners) -> List<Text> {
+  every_time(dinners).map(when => notice(open_at(when, decisions, dinners)).join(""))
 }
 
 test "a promise is due from the dinner at which its work is finished, until spring" {
   due = "ƒ40 due in spring"
-  expect notices([:promise(:apprenticeship, dinner: 3)], 8)
+  expect notices([:promise(:apprenticeship, dinner: 3)], dinners: 9)
     == ["", "", "", "", "", "", "", due, due, due, ""]
 }
 
-const nothing_due: List<(List<Decision>, LastWeek)> = [
-  ([:promise(:apprenticeship, dinner: 3)], 6),
-  ([:fund(:apprenticeship, dinner: 3)], 8),
-  ([:promise(:wedding, dinner: 1), :fund(:wedding, dinner: 2)], 6),
+const nothing_due: List<(List<Decision>, Dinners)> = [
+  ([:promise(:apprenticeship, dinner: 3)], 7),
+  ([:fund(:apprenticeship, dinner: 3)], 9),
+  ([:promise(:wedding, dinner: 1), :fund(:wedding, dinner: 2)], 7),
 ]
 
 test "nothing is ever due for work that's unfinished, or that has coins set aside" {
-  (decisions, last_week) = each(nothing_due)
-  expect notices(decisions, last_week).all(words => words == "")
+  (decisions, dinners) = each(nothing_due)
+  expect notices(decisions, dinners).all(words => words == "")
 }
 
 test "coins that are due can still be spent, and the notice then says what the chest lacks" {
   (request, chest, lack) = each(("The family portrait", 2, 88), ("A home for Wim", 82, 8))
-  tab = after_moves(moves_for(two_promises, 6))
+  tab = open_at(:dinner(7), two_promises)
   expect tab.texts(css(".count.real dd")) == ["ƒ342", "ƒ0", "ƒ18"]
   expect notice(tab) == ["ƒ90 due in spring"]
 
@@ -71,7 +68,7 @@ test "a chest that holds just what's due lacks nothing" {
     :fund(:portrait, dinner: 7),
     :fund(:brother, dinner: 7),
   ]
-  tab = after_moves(moves_for(decisions, 7))
+  tab = open_at(:crash, decisions)
   expect tab.texts(css(".count.real dd"))[0] == "ƒ50" and notice(tab) == ["ƒ50 due in spring"]
 }
 
@@ -85,8 +82,8 @@ fn sum_after(words: Str, text: Str) -> Int {
 test "the crash warns of all that spring takes or leaves owing, and the chapters have every debt" {
   set_time_limit(120s)
   seed = each(0..16)
-  moves = allowed_moves(8, random_moves(seed, 8, reluctance: seed % 2))
-  tab = after_moves(moves[..moves.size - 1], last_week: 8)
+  moves = allowed_moves(8, random_moves(seed, dinners: 9, reluctance: seed % 2))
+  tab = open_save(moves[..moves.size - 1], dinners: 9)
   warning = notice(tab).join("")
   tab.click("Wait for spring")
   lines = tab.texts(css(".accounts td")).chunks(4)

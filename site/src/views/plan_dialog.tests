@@ -1,9 +1,9 @@
 import test_tabs { css, role }
 import ../playing {
-  after_clicking, after_moves, call_off, fund, in_busy_winter, next_week, not_yet, promise,
-  put_off_until_crash, spring_after,
+  after_clicking, call_off, fund, next_week, not_yet, open_at, open_save, promise,
+  put_off_until_crash,
 }
-import ../rules/winters { random_moves }
+import ../rules/winters { busy_winter, random_moves }
 
 with test_tabs
 
@@ -56,7 +56,7 @@ test "after the crash, a plan says which of its sources were lost and which hold
 }
 
 test "a request lists what was arranged while it was put off" {
-  tab = in_busy_winter(4)
+  tab = open_at(:dinner(5), busy_winter, dinners: 8)
   tab.click(css("[data-plan=shop]"))
   expect tab.texts(css(".dependents li")) == [
     "A market stall Safe from a crash, 3 weeks to go",
@@ -67,13 +67,13 @@ test "a request lists what was arranged while it was put off" {
 test "a plan that has its coins isn't offered them again" {
   (plan, offers): (Str, List<Text>) =
     each(("wedding", ["Back it with real coins", call_off]), ("brother", [call_off]))
-  tab = in_busy_winter(4)
+  tab = open_at(:dinner(5), busy_winter, dinners: 8)
   tab.click(css("[data-plan={plan}]"))
   expect tab.texts(css("dialog .choice strong")) == offers
 }
 
 test "a promise that coins have paid off is still shown as having been given" {
-  tab = in_busy_winter(9)
+  tab = open_at(:spring, busy_winter, dinners: 8)
   tab.click(css("[data-plan=brother]"))
   expect tab.texts(css(".sources li"))
     == ["A promise on the bulb paid off", "Real coins from the chest holds"]
@@ -84,8 +84,8 @@ test "a promise that coins have paid off is still shown as having been given" {
 test "every flower of a random winter opens, with its own title and standing" {
   set_time_limit(120s)
   seed = each(0..4)
-  moves = random_moves(seed, 8)
-  tab = after_moves(moves[..moves.size * (seed + 1) / 4], last_week: 8)
+  moves = random_moves(seed, dinners: 9)
+  tab = open_save(moves[..moves.size * (seed + 1) / 4], dinners: 9)
   for plan in Plan.all {
     flower = css("[data-plan={plan.name}]")
     if tab.count(flower) == 0 { continue }
@@ -97,7 +97,7 @@ test "every flower of a random winter opens, with its own title and standing" {
 }
 
 test "a plan that began with earnest money rests on real coins, and on no promise" {
-  tab = spring_after([
+  tab = open_at(:spring, [
     :sell(dinner: 7),
     :sell(dinner: 7),
     :sell(dinner: 7),

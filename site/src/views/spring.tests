@@ -1,11 +1,12 @@
 import test_tabs { BrowserTab, css }
 import ../playing {
-  after_clicking, after_moves, fund, in_busy_winter, next_week, not_yet, promise, put_off_until,
-  put_off_until_crash, spring_after, with_two_page_book,
+  after_clicking, fund, next_week, not_yet, open_at, open_save, promise, put_off_until,
+  put_off_until_crash,
 }
-import ../rules/game { LastWeek }
 import ../rules/plain_winter { PlainWinter }
-import ../rules/winters { Decision, moves_for, random_moves, two_promises }
+import ../rules/winters {
+  Decision, Dinners, busy_winter, random_moves, two_page_book, two_promises,
+}
 
 with test_tabs
 
@@ -87,7 +88,7 @@ test "a roof that was promised too late leaves bare rafters" {
 }
 
 test "each person gets their own verdict, face and sums" {
-  tab = in_busy_winter(9)
+  tab = open_at(:spring, busy_winter, dinners: 8)
   expect tab.texts(css(".verdict")) == [
     "The fortune was imaginary. All of this is not.",
     "The fortune never came near.",
@@ -106,20 +107,20 @@ test "each person gets their own verdict, face and sums" {
 }
 
 test "someone whom the bulb brought only a collapse is let down" {
-  tab = spring_after([:promise(:manor, dinner: 7)])
+  tab = open_at(:spring, [:promise(:manor, dinner: 7)])
   expect tab.texts(css(".joris .verdict")) == ["The fortune raised hopes, and that is all it did."]
   expect tab.attribute(css(".joris [data-mood]"), "data-mood") == "sad"
 }
 
 test "the opening counts what a late yes undid apart from what began with the bulb" {
-  tab = in_busy_winter(9)
+  tab = open_at(:spring, busy_winter, dinners: 8)
   expect tab.count(css(".chapter li.collapsed")) == 4
   expect tab.texts(css(".tally dd")) == ["12", "3", "1", "1"]
   expect tab.has_text(css(".opening"), "once worth ƒ5,200 has come up")
 }
 
 test "each line of the account book has its own day, plan and reason" {
-  cells = in_busy_winter(9).texts(css(".accounts td"))
+  cells = open_at(:spring, busy_winter, dinners: 8).texts(css(".accounts td"))
   expect cells.chunks(4).map(line => line.join(" | ")) == [
     "14 December | Savings | 240 | 0",
     "14 December | The wedding, wine money | 0 | 10",
@@ -140,7 +141,8 @@ test "each line of the account book has its own day, plan and reason" {
 }
 
 test "the account book leaves nothing out when every request was promised" {
-  tab = spring_after(
+  tab = open_at(
+    :spring,
     [
       :promise(:wedding, dinner: 1),
       :promise(:apprenticeship, dinner: 2),
@@ -153,7 +155,7 @@ test "the account book leaves nothing out when every request was promised" {
       :promise(:press, dinner: 6),
       :promise(:manor, dinner: 7),
     ],
-    last_week: 8,
+    dinners: 9,
   )
 
   // These are the savings, eight weeks' wages, ten rounds of wine and five settlements.
@@ -162,8 +164,8 @@ test "the account book leaves nothing out when every request was promised" {
 }
 
 test "the fortune didn't only raise hopes if its promise cost Maritge her stall" {
-  expect spring_after([]).has_text(css(".chapter.maritge"), "Maritge has a stall on Saturdays")
-  tab = spring_after([:promise(:shop, dinner: 4)])
+  expect open_at(:spring).has_text(css(".chapter.maritge"), "Maritge has a stall on Saturdays")
+  tab = open_at(:spring, [:promise(:shop, dinner: 4)])
   expect tab.texts(css(".maritge li")) == [
     "The shop is to let again, with Maritge’s shelves in it.",
     "Maritge has let the stall go, for the sake of the shop.",
@@ -174,7 +176,7 @@ test "the fortune didn't only raise hopes if its promise cost Maritge her stall"
 }
 
 test "the fortune gave and took if its promise taught Pieter a trade and ended his voyage" {
-  tab = spring_after([:promise(:apprenticeship, dinner: 3)], last_week: 8)
+  tab = open_at(:spring, [:promise(:apprenticeship, dinner: 3)], dinners: 9)
   expect tab.has_text(css(".chapter.pieter"), "Pieter has told the recruiter")
   expect tab.texts(css(".pieter .verdict"))
     == ["The fortune gave with one hand, and took with the other."]
@@ -182,7 +184,7 @@ test "the fortune gave and took if its promise taught Pieter a trade and ended h
 }
 
 test "the fortune gave and took even if the plan that it promised late collapsed too" {
-  tab = spring_after([:promise(:apprenticeship, dinner: 1), :promise(:shop, dinner: 4)])
+  tab = open_at(:spring, [:promise(:apprenticeship, dinner: 1), :promise(:shop, dinner: 4)])
   expect tab.texts(css(".maritge li")) == [
     "All Haarlem is singing Maritge’s ballad. began with the bulb",
     "The shop is to let again, with Maritge’s shelves in it.",
@@ -194,25 +196,25 @@ test "the fortune gave and took even if the plan that it promised late collapsed
 }
 
 test "the fortune gave nothing if the trade wasn't learned in time" {
-  expect spring_after([:promise(:apprenticeship, dinner: 3)]).texts(css(".pieter .verdict"))
+  expect open_at(:spring, [:promise(:apprenticeship, dinner: 3)]).texts(css(".pieter .verdict"))
     == ["The fortune undid what was already begun, and left nothing in its place."]
 }
 
 test "the fortune took nothing if the late yes came from the chest" {
-  tab = spring_after([:fund(:apprenticeship, dinner: 3)], last_week: 8)
+  tab = open_at(:spring, [:fund(:apprenticeship, dinner: 3)], dinners: 9)
   expect tab.texts(css(".pieter .verdict")) == ["None of this is owed to the bulb."]
 }
 
-const tallies: List<(List<Decision>, LastWeek, List<Int>)> = [
-  ([:promise(:apprenticeship, dinner: 3)], 8, [5, 0, 3, 2]),
-  ([:promise(:apprenticeship, dinner: 3)], 6, [2, 3, 3, 2]),
-  ([:fund(:apprenticeship, dinner: 3)], 8, [0, 0, 8, 2]),
-  ([:promise(:wedding, dinner: 1), :fund(:wedding, dinner: 2)], 6, [5, 0, 3, 0]),
+const tallies: List<(List<Decision>, Dinners, List<Int>)> = [
+  ([:promise(:apprenticeship, dinner: 3)], 9, [5, 0, 3, 2]),
+  ([:promise(:apprenticeship, dinner: 3)], 7, [2, 3, 3, 2]),
+  ([:fund(:apprenticeship, dinner: 3)], 9, [0, 0, 8, 2]),
+  ([:promise(:wedding, dinner: 1), :fund(:wedding, dinner: 2)], 7, [5, 0, 3, 0]),
 ]
 
 test "the opening's last figure is what was begun without the bulb and lost, even if that's 0" {
-  (decisions, last_week, figures) = each(tallies)
-  tab = spring_after(decisions, last_week)
+  (decisions, dinners, figures) = each(tallies)
+  tab = open_at(:spring, decisions, dinners)
   expect tab.texts(css(".tally dd")) == figures.map(count => "{count}")
   expect tab.texts(css(".tally dt")) == [
     "begun with the bulb, and done",
@@ -225,21 +227,21 @@ test "the opening's last figure is what was begun without the bulb and lost, eve
 test "the opening's figures add up to the plans that were ever under way" {
   set_time_limit(120s)
   seed = each(0..12)
-  last_week: LastWeek = 6 + seed % 3
-  moves = random_moves(seed, last_week, reluctance: seed % 4 * 2)
-  var plain = PlainWinter(last_week + 1), begun = Set<Plan>()
+  dinners: Dinners = 7 + seed % 3
+  moves = random_moves(seed, dinners, reluctance: seed % 4 * 2)
+  var plain = PlainWinter(dinners), begun = Set<Plan>()
   for move in moves {
     plain.play(move)
     for plan in Plan.all.filter(plan => plain.of(plan).stage == :under_way) { begun.add(plan) }
   }
 
-  figures = after_moves(moves, last_week).texts(css(".tally dd"))
+  figures = open_save(moves, dinners).texts(css(".tally dd"))
   expect figures.sum(figure => figure.to_int() else panic("not a number")) == begun.size
 }
 
 test "the chest pays the earlier request first, and each chapter says what's still owed" {
   decisions: List<Decision> = [:fund(:roof, dinner: 7), :fund(:portrait, dinner: 7)]
-  tab = spring_after(two_promises + decisions)
+  tab = open_at(:spring, two_promises + decisions)
   expect tab.texts(css(".lijsbet footer span"))
     == ["ƒ200 promised", "ƒ12 really spent", "ƒ48 still owed"]
   expect tab.texts(css(".pieter footer span"))
@@ -250,7 +252,7 @@ test "the chest pays the earlier request first, and each chapter says what's sti
 
 test "someone whose sum was paid in full has nothing still owed" {
   decisions: List<Decision> = [:fund(:roof, dinner: 7), :fund(:brother, dinner: 7)]
-  tab = spring_after(two_promises + decisions)
+  tab = open_at(:spring, two_promises + decisions)
   expect tab.texts(css(".lijsbet footer span")) == ["ƒ200 promised", "ƒ60 really spent"]
   expect tab.texts(css(".pieter footer span"))
     == ["ƒ160 promised", "ƒ40 really spent", "ƒ8 still owed"]
@@ -258,20 +260,21 @@ test "someone whose sum was paid in full has nothing still owed" {
 }
 
 test "no chapter has anything still owed if the chest could pay" {
-  tab = spring_after([:promise(:apprenticeship, dinner: 3)], last_week: 8)
+  tab = open_at(:spring, [:promise(:apprenticeship, dinner: 3)], dinners: 9)
   expect not tab.screen().contains("still owed")
 }
 
 test "the order of payment is that of the requests, and not of the promises or the deeds" {
   // The trade is promised and finished first. The chest is left with ƒ42, for sums of ƒ50 and ƒ40.
-  tab = spring_after(
+  tab = open_at(
+    :spring,
     [
       :promise(:apprenticeship, dinner: 1),
       :promise(:wedding, dinner: 2),
       :fund(:shop, dinner: 8),
       :fund(:brother, dinner: 8),
     ],
-    last_week: 7,
+    dinners: 8,
   )
   expect tab.texts(css(".lijsbet .still-owed, .pieter .still-owed"))
     == ["ƒ8 still owed", "ƒ40 still owed"]
@@ -284,13 +287,12 @@ test "only the yes that savings and wages didn't cover began with the bulb" {
     :fund(:apprenticeship, dinner: 7),
     :fund(:roof, dinner: 7),
   ]
-  moves = moves_for(decisions, 7)
-  eve = after_moves(moves[..moves.size - 1])
+  eve = open_at(:end_of_dinner(7), decisions)
   for plan in [Plan.wedding, :apprenticeship, :roof] {
     expect eve.name_of(css("[data-plan={plan.name}]")).contains("Safe from a crash")
   }
 
-  tab = spring_after(decisions)
+  tab = open_at(:spring, decisions)
   expect tab.texts(css(".lijsbet .verdict, .pieter .verdict"))
     == ["None of this is owed to the bulb.", "None of this is owed to the bulb."]
   expect tab.texts(css(".trijn .verdict")) == ["The fortune was imaginary. All of this is not."]
@@ -300,7 +302,7 @@ test "only the yes that savings and wages didn't cover began with the bulb" {
 }
 
 test "the fortune gave and took if earnest money opened the shop and ended the stall" {
-  tab = spring_after([:sell(dinner: 4), :fund(:brother, dinner: 4), :fund(:shop, dinner: 4)])
+  tab = open_at(:spring, [:sell(dinner: 4), :fund(:brother, dinner: 4), :fund(:shop, dinner: 4)])
   expect tab.name_of(css("[data-plan=stall]")) == "A market stall: Collapsed"
   expect tab.texts(css(".chapter li:has(small)")) == [
     "The shop is open, with Maritge’s name over the door. began with the bulb",
@@ -313,21 +315,21 @@ test "the fortune gave and took if earnest money opened the shop and ended the s
 }
 
 test "a week later, wages cover the same shop, and the sale gets no credit" {
-  tab = spring_after([:sell(dinner: 5), :fund(:brother, dinner: 5), :fund(:shop, dinner: 5)])
+  tab = open_at(:spring, [:sell(dinner: 5), :fund(:brother, dinner: 5), :fund(:shop, dinner: 5)])
   expect tab.count(css(".chapter li small")) == 0
   expect tab.texts(css(".maritge .verdict")) == ["None of this is owed to the bulb."]
   expect tab.texts(css(".tally dd")) == ["0", "0", "10", "1"]
 }
 
 test "without a sale, the opening says that the bulb never brought in a coin" {
-  expect spring_after(two_promises).texts(css(".opening .aside")) == [
+  expect open_at(:spring, two_promises).texts(css(".opening .aside")) == [
     "The bulb that was once worth ƒ3,800 has come up. It is a very nice tulip. It never brought "
       + "in a single coin, and this is what it did.",
   ]
 }
 
 test "a book that sales have made too long for one page has the rest on a second" {
-  tab = with_two_page_book()
+  tab = open_at(:spring, two_page_book, dinners: 9)
   var lines = tab.texts(css(".accounts td")).chunks(4).map(line => line.join(" "))
   tab.click(css(".accounts button", text: "2"))
   lines += tab.texts(css(".accounts td")).chunks(4).map(line => line.join(" "))

@@ -1,9 +1,9 @@
 import test_tabs { css }
-import ../playing { after_clicking, after_moves, next_week, not_yet, promise, sell }
+import ../playing { after_clicking, next_week, not_yet, open_at, open_save, promise, sell }
 import ../rules/answers { Answer }
 import ../rules/game { Move }
 import ../rules/plans { Plan }
-import ../rules/winters { moves_for }
+import ../rules/winters { moves_until }
 
 test "the asker stands, and those who were answered show it" with test_tabs {
   tab = after_clicking([promise, not_yet])
@@ -31,8 +31,8 @@ test "backing the wedding gets a reply of its own, which a reload keeps" with te
 // sales have filled the chest, so that even the manor can be backed.
 fn reply_after(plan: Plan, answers: [Answer]) -> Text {
   sales: List<Move> = [:sell, :sell, :sell]
-  moves = moves_for([], 8, last_week: 8) + sales + answers.map(answer => :answer(plan, answer))
-  after_moves(moves, last_week: 8).texts(css(".reply")).join("")
+  moves = moves_until(:dinner(9), dinners: 9) + sales + answers.map(answer => :answer(plan, answer))
+  open_save(moves, dinners: 9).texts(css(".reply")).join("")
 }
 
 test "a first yes of either kind gets the same thanks, and no other reply is heard twice"
@@ -50,7 +50,7 @@ test "a first yes of either kind gets the same thanks, and no other reply is hea
 }
 
 test "somebody else remarks on each sale" with test_tabs {
-  tab = after_moves(moves_for([], 3))
+  tab = open_at(:dinner(4))
   for person in ["Trijn", "Joris", "Neel"] {
     tab.click(sell)
     expect tab.texts(css(".reply"))[0].starts_with("{person}: “")

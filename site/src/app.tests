@@ -1,5 +1,5 @@
 import test_tabs { BrowserTab, css, open_tab }
-import ./playing { after_clicking, fund, open_at, open_save, promise, put_off_until_crash }
+import ./playing { click_all, fund, open_at, open_save, promise, put_off_until }
 import ./rules/plain_winter { PlainWinter }
 import ./rules/plans { Person, Plan }
 import ./rules/winters { Decision, Dinners, random_moves, two_promises }
@@ -8,10 +8,11 @@ with test_tabs
 
 test "every screen fits a phone" {
   set_time_limit(120s)
-  tab = after_clicking([promise, fund])
+  tab = open_at(:dinner(1))
+  click_all(tab, [promise, fund])
   tab.resize(360, 740)
   expect not tab.overflows_horizontally(css("html"))
-  put_off_until_crash(tab)
+  put_off_until(tab, :crash)
   expect not tab.overflows_horizontally(css("html"))
   tab.click("Wait for spring")
   expect not tab.overflows_horizontally(css("html"))

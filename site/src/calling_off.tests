@@ -1,8 +1,8 @@
 // Winters in which a promise is called off, played on the page.
 import test_tabs { BrowserTab, css }
 import ./playing {
-  call_off, chest, click_all, flower, go_to_spring, left_to_promise, next_week, not_yet, open_at,
-  promise, put_off_until, put_off_until_crash, sell, take_back, text_of,
+  call_off, chest, click_all, flower, left_to_promise, next_week, not_yet, open_at, promise,
+  put_off_until, sell, take_back, text_of,
 }
 import ./rules/plans { Plan }
 
@@ -36,7 +36,7 @@ test "calling off gets a reply and makes the news, and can be taken back until t
 
   click_all(tab, [flower(:coach), call_off, not_yet, next_week])
   expect tab.is_disabled(take_back)
-  go_to_spring(tab)
+  put_off_until(tab, :spring)
   expect text_of(tab, ".joris .verdict") == "The fortune raised hopes, and that is all it did."
   expect text_of(tab, ".tally dd") == "0 | 4 | 5 | 0"
 }
@@ -47,7 +47,7 @@ test "a backed plan loses only its promise, and is finished with its coins" {
   expect tab.has_text(css(".reply"), "Lijsbet: “Keep your tulip, then.")
   expect (collapsed(tab), chest(tab), left_to_promise(tab)) == ([], "ƒ50", "ƒ400")
 
-  go_to_spring(tab)
+  put_off_until(tab, :spring)
   expect tab.has_text(css(".chapter.lijsbet"), "Lijsbet and Harmen are married.")
   expect text_of(tab, ".lijsbet footer span") == "ƒ200 promised | ƒ210 really spent"
   tab.click(flower(:wedding))
@@ -75,7 +75,7 @@ test "calling off while a request waits lets a refused sale go through" {
   tab.click(sell)
   expect chest(tab) == "ƒ585"
 
-  put_off_until_crash(tab)
+  put_off_until(tab, :crash)
   expect text_of(tab, ".tally .fallen dd") == "0"
   expect text_of(tab, ".count.expected dl") == "left to promise ƒ0 had been promised ƒ800"
   tab.click("Wait for spring")
@@ -90,14 +90,14 @@ test "a promise that's called off at its own dinner is final, and isn't a not ye
   click_all(tab, [flower(:wedding), call_off, promise])
   expect (chest(tab), left_to_promise(tab)) == ("ƒ222", "ƒ80")
 
-  for sunday in ["Sunday, 14 December", "Sunday, 21 December", "Sunday, 25 January"] {
-    put_off_until(tab, sunday)
+  for dinner in [1, 2, 7] {
+    put_off_until(tab, :dinner(dinner))
     tab.click(flower(:wedding))
     expect tab.count(css("dialog .choice")) == 0
     tab.click("Close")
   }
 
-  put_off_until_crash(tab)
+  put_off_until(tab, :crash)
   expect tab.count(flower(:lace)) == 0 and text_of(tab, ".due") == "ƒ40 due in spring"
   expect text_of(tab, ".count.expected dl") == "left to promise ƒ0 had been promised ƒ360"
   tab.click("Wait for spring")
@@ -110,7 +110,7 @@ test "what a yes had ended stays ended when it's called off" {
   click_all(tab, [flower(:shop), call_off])
   expect collapsed(tab) == [:shop, :stall, :reading]
 
-  go_to_spring(tab)
+  put_off_until(tab, :spring)
   expect text_of(tab, ".maritge .verdict")
     == "The fortune undid what was already begun, and left nothing in its place."
   expect text_of(tab, ".maritge footer span") == "ƒ240 promised | ƒ12 really spent"
@@ -122,11 +122,11 @@ test "a new source revives nothing that fell, and nothing is called off at the c
   tab = open_at(:dinner(3), [:promise(:wedding, dinner: 1)])
   click_all(tab, [flower(:wedding), call_off])
   expect collapsed(tab) == fallen
-  put_off_until(tab, "Sunday, 11 January")
+  put_off_until(tab, :dinner(5))
   click_all(tab, [promise, next_week])
   expect collapsed(tab) == fallen
 
-  put_off_until_crash(tab)
+  put_off_until(tab, :crash)
   expect text_of(tab, ".tally dd") == "3 | 1 | 2"
   tab.click(flower(:house))
   expect not tab.is_visible(call_off)
@@ -143,7 +143,7 @@ test "another promise goes on, and the crash doesn't count what fell on the Sund
   expect collapsed(tab) == [:house, :dancing, :bed, :suitor, :quilt]
   expect text_of(tab, ".count.expected dl") == "left to promise ƒ3,400 promised ƒ400"
 
-  put_off_until_crash(tab)
+  put_off_until(tab, :crash)
   expect tab.texts(css(".news li")) == [
     "The coach will never be more than its wheels.",
     "The mare has gone back to the dealer, still biting.",

@@ -1,7 +1,7 @@
 // Winters in which a plan falls, and another of its sources comes afterward.
 import test_tabs { BrowserTab, css }
 import ./playing {
-  call_off, chest, click_all, flower, fund, open_at, promise, put_off_until_crash, text_of,
+  call_off, chest, click_all, flower, fund, open_at, promise, put_off_until, text_of,
 }
 import ./rules/plans { Plan }
 import ./rules/winters { Decision, When }
@@ -105,7 +105,7 @@ test "a promised source that came too late is lost once it falls in its turn" {
   expect at_flower(tab, :bed, ".sources li") == "The canal house came too late | The wedding lost"
   expect stems_of(tab, :bed) == ["stem lost"]
 
-  put_off_until_crash(tab)
+  put_off_until(tab, :crash)
   expect at_flower(tab, :bed, ".sources li") == "The canal house lost | The wedding lost"
   expect stems_of(tab, :bed) == ["stem lost", "stem lost"]
 }

@@ -12,14 +12,12 @@ pub const sell = "Sell a quarter"
 pub const call_off = "Call off the promise"
 pub const take_back = "Take that back"
 pub const next_week = "Let the week pass"
+pub const wait_for_spring = "Wait for spring"
 
-// Opens a new winter, and clicks each of these in turn.
-pub fn after_clicking(labels: [Str], last_week: Int = 6) -> BrowserTab {
-  tab = open_tab("/")
-  tab.store(:local, "winter", "\{\"last_week\":{last_week}}")
-  for label in labels { tab.click(label) }
-  tab
-}
+const sundays: List<Text> = [
+  "14 December", "21 December", "28 December", "4 January", "11 January", "18 January",
+  "25 January", "1 February", "8 February",
+]
 
 // Opens the page at this point of a winter. Every request that isn't named has been put off.
 pub fn open_at(when: When, decisions: [Decision] = [], dinners: Dinners = 7) -> BrowserTab {
@@ -37,17 +35,21 @@ pub fn save_of(moves: List<Move>, dinners: Dinners = 7) -> Text {
   "\{\"last_week\":{dinners - 1},\"moves\":{json.encode(moves)}}"
 }
 
-pub fn put_off_until_crash(tab: BrowserTab) { put_off_until(tab, "Nobody bids.") }
-
-pub fn put_off_until(tab: BrowserTab, heading: Str) {
-  while not tab.is_visible(heading) {
-    tab.click(if tab.is_visible(not_yet) { not_yet } else { next_week })
+// Plays on by the page's buttons, and says "Not yet" to every request.
+pub fn put_off_until(tab: BrowserTab, when: When) {
+  while not has_come(tab, when) {
+    label = [not_yet, next_week, wait_for_spring].first_where(label => tab.is_visible(label))
+    tab.click(label else panic("that time has passed"))
   }
 }
 
-pub fn go_to_spring(tab: BrowserTab) {
-  put_off_until_crash(tab)
-  tab.click("Wait for spring")
+fn has_come(tab: BrowserTab, when: When) -> Bool {
+  match when {
+    :dinner(dinner) => tab.is_visible("Sunday, {sundays[dinner - 1]}")
+    :end_of_dinner(dinner) => has_come(tab, :dinner(dinner)) and tab.is_visible(next_week)
+    :crash => tab.is_visible("Nobody bids.")
+    :spring => tab.is_visible("The Spring Chronicle")
+  }
 }
 
 pub fn click_all(tab: BrowserTab, labels: [Str]) {

@@ -1,8 +1,8 @@
 // Winters with sales to the stranger, played on the page.
 import test_tabs { BrowserTab, css }
 import ./playing {
-  chest, click_all, fund, go_to_spring, left_to_promise, next_week, not_yet, open_at, promise,
-  put_off_until, put_off_until_crash, sell, take_back, text_of,
+  chest, click_all, fund, left_to_promise, next_week, not_yet, open_at, promise, put_off_until,
+  sell, take_back, text_of,
 }
 import ./rules/winters { two_promises }
 
@@ -14,15 +14,15 @@ fn terms(tab: BrowserTab) -> Text { text_of(tab, ".sell small") }
 test "three quarters are sold at three dinners, each at that dinner's price" {
   tab = open_at(:dinner(3))
   expect not tab.is_visible(sell)
-  put_off_until(tab, "Sunday, 4 January")
+  put_off_until(tab, :dinner(4))
   expect (chest(tab), expected(tab)) == ("ƒ300", "ƒ1,000")
   expect text_of(tab, ".offer p") == "“ƒ250 a quarter, for June. A fifth of it down.”"
   expect terms(tab) == "ƒ50 of earnest money now, yours to keep."
   tab.click(sell)
   expect (chest(tab), expected(tab)) == ("ƒ350", "ƒ750 | 3 of 4 quarters yours")
 
-  for (sunday, earnest) in [("Sunday, 11 January", 80), ("Sunday, 25 January", 190)] {
-    put_off_until(tab, sunday)
+  for (dinner, earnest) in [(5, 80), (7, 190)] {
+    put_off_until(tab, :dinner(dinner))
     expect terms(tab) == "ƒ{earnest} of earnest money now, yours to keep."
     tab.click(sell)
   }
@@ -30,7 +30,7 @@ test "three quarters are sold at three dinners, each at that dinner's price" {
   expect (chest(tab), expected(tab)) == ("ƒ680", "ƒ950 | 1 of 4 quarters yours")
   expect tab.is_disabled(sell) and terms(tab) == "The last quarter stays yours."
 
-  put_off_until_crash(tab)
+  put_off_until(tab, :crash)
   expect tab.has_text(css(".paper"), "your bulb was worth ƒ3,800.") and not tab.is_visible(sell)
   tab.click("Wait for spring")
   lines = tab.texts(css(".accounts td")).chunks(4).map(line => line.join(" | "))
@@ -56,7 +56,7 @@ test "a sale is refused until the quarters that it leaves would cover the promis
   expect left_to_promise(tab) == "ƒ450" and tab.is_disabled(sell)
   expect terms(tab) == "ƒ800 is promised, and your part would be worth only ƒ625."
 
-  put_off_until(tab, "Sunday, 25 January")
+  put_off_until(tab, :dinner(7))
   tab.click(sell)
   expect terms(tab) == "The last quarter stays yours."
 }
@@ -113,7 +113,7 @@ test "only the ninth dinner's earnest money buys the manor, which was never prom
   expect chest(tab) == "ƒ1,405"
 
   click_all(tab, ["The country manor", fund])
-  go_to_spring(tab)
+  put_off_until(tab, :spring)
   expect text_of(tab, ".joris li.done")
     == "Joris is lord of forty acres and a moat. began with the bulb"
   expect text_of(tab, ".joris .verdict, .joris footer span")
@@ -129,7 +129,7 @@ test "a later sale can cover what's due, and changes no plan's beginning" {
   tab.click(sell)
   expect (chest(tab), text_of(tab, ".due")) == ("ƒ192", "ƒ90 due in spring")
 
-  go_to_spring(tab)
+  put_off_until(tab, :spring)
   lines = tab.texts(css(".trijn li"))
   expect lines.has("The roof is tiled, and Trijn sleeps dry.")
   expect lines.has("The portrait is hung. Everyone in it looks rich.")

@@ -1,10 +1,12 @@
 import test_tabs { css, open_tab }
 import ./playing {
-  after_clicking, call_off, click_all, flower, fund, next_week, not_yet, open_at, open_save,
-  promise, put_off_until, put_off_until_crash, save_of, sell, text_of,
+  call_off, click_all, flower, fund, next_week, not_yet, open_at, open_save, promise, put_off_until,
+  save_of, sell, text_of,
 }
 import ./rules/plain_winter { PlainWinter }
-import ./rules/winters { moves_until, random_moves }
+import ./rules/winters {
+  When, moves_until, random_moves, wedding_and_trade, wedding_trade_and_coach,
+}
 
 with test_tabs
 
@@ -18,6 +20,26 @@ test "a winter begins at the welcome, and survives a reload" {
   expect tab.texts(css(".count.real dd")) == ["ƒ230", "ƒ0", "ƒ10"]
 }
 
+// Most page tests open a save, and don't click their way there.
+test "a winter that's played by its buttons looks the same as one that's opened from a save" {
+  tab = open_tab("/")
+  tab.store(:local, "winter", `{"last_week":6}`)
+  steps: List<(List<Text>, When)> = [
+    ([promise, fund, not_yet, next_week], :dinner(2)),
+    ([not_yet, next_week], :dinner(3)),
+    ([not_yet, promise], :crash),
+    ([], :spring),
+  ]
+  var screens = List<Text>()
+  for (labels, when) in steps {
+    click_all(tab, labels)
+    put_off_until(tab, when)
+    screens.push(tab.screen())
+  }
+
+  expect screens == steps.map(((_, when)) => open_at(when, wedding_trade_and_coach).screen())
+}
+
 test "answering from the garden skips the welcome" {
   tab = open_tab("/")
   tab.click(css("[data-plan=roof]"))
@@ -27,21 +49,24 @@ test "answering from the garden skips the welcome" {
 }
 
 test "an answer can be taken back at the table, but not once the week has passed" {
-  tab = after_clicking([fund, "Take that back"])
+  tab = open_at(:dinner(1))
+  click_all(tab, [fund, "Take that back"])
   expect tab.texts(css(".count.real dd")) == ["ƒ240", "ƒ0", "ƒ0"]
   for label in [not_yet, not_yet, not_yet, next_week] { tab.click(label) }
   expect tab.is_disabled("Take that back")
 }
 
 test "starting over asks first" {
-  tab = after_clicking([fund, "Start over", "Keep playing"])
+  tab = open_at(:dinner(1))
+  click_all(tab, [fund, "Start over", "Keep playing"])
   expect tab.texts(css(".request h3")) == ["The apprenticeship"]
   for label in ["Start over", "Give it up", "Sit down to dinner"] { tab.click(label) }
   expect tab.texts(css(".request h3")) == ["The wedding"]
 }
 
 test "two tabs share one winter, and can't spend the same coins" {
-  first = after_clicking([css("[data-plan=roof]")])
+  first = open_at(:dinner(1))
+  first.click(css("[data-plan=roof]"))
   second = open_tab("/")
   second.click(fund)
   expect first.texts(css(".count.real dd")) == ["ƒ40", "ƒ200", "ƒ0"]
@@ -67,14 +92,14 @@ test "a winter can be played while the device is full, and is saved whole once i
 }
 
 test "the longest winter has nine dinners" {
-  tab = after_clicking([], last_week: 8)
-  put_off_until_crash(tab)
+  tab = open_at(:dinner(1), dinners: 9)
+  put_off_until(tab, :crash)
   expect tab.is_visible("Tuesday, 10 February")
   expect tab.texts(css(".count.real b")) == ["ƒ400"]
 }
 
 test "taking back a late yes brings back what it had undone, even after a reload" {
-  tab = after_clicking([not_yet, not_yet, not_yet, next_week, not_yet])
+  tab = open_at(:end_of_dinner(2))
   before = tab.screen()
   for label in ["The apprenticeship", promise] { tab.click(label) }
   expect tab.name_of(css("[data-plan=sea]")) == "Signing on for the Indies: Collapsed"
@@ -84,8 +109,8 @@ test "taking back a late yes brings back what it had undone, even after a reload
 }
 
 test "the crash can't be taken back" {
-  tab = after_clicking([])
-  put_off_until_crash(tab)
+  tab = open_at(:end_of_dinner(7))
+  tab.click(next_week)
   expect tab.is_disabled("Take that back")
 }
 
@@ -102,9 +127,8 @@ test "a new winter can have seven, eight or nine dinners" {
 }
 
 test "nothing at the seventh dinner tells whether it's the last" {
-  screens = [6, 7, 8].map(last_week => {
-    tab = after_clicking([promise, fund], last_week: last_week)
-    put_off_until(tab, "Sunday, 25 January")
+  screens = [7, 8, 9].map(dinners => {
+    tab = open_at(:dinner(7), wedding_and_trade, dinners)
     (tab.screen(), tab.attribute(css(".count polyline"), "points"))
   })
 
@@ -121,7 +145,8 @@ test "a tab that slept at the welcome doesn't erase the winter that another has 
 }
 
 test "a question about giving up isn't left open once another tab has begun a new winter" {
-  first = after_clicking([promise, "Start over"])
+  first = open_at(:dinner(1))
+  click_all(first, [promise, "Start over"])
   expect first.is_visible("Give it up")
   second = open_tab("/")
   for label in ["Start over", "Give it up", "Sit down to dinner", fund] { second.click(label) }

@@ -19,6 +19,16 @@ pub type Decision =
   | call_off(Plan, dinner: Int)
   | sell(dinner: Int)
 
+// One request rests on the bulb, and another on real coins.
+pub const wedding_and_trade: List<Decision> = [
+  :promise(:wedding, dinner: 1),
+  :fund(:apprenticeship, dinner: 1),
+]
+
+// Those two are finished, and the crash takes the coach.
+pub const wedding_trade_and_coach: List<Decision> =
+  wedding_and_trade + [:promise(:coach, dinner: 3)]
+
 // An eight-dinner winter with a bit of everything. A late yes ends Pieter's plan to go to sea,
 // Wim's promise is backed with coins, and the crash takes the house, the dancing and the courtship.
 pub const busy_winter: List<Decision> = [

@@ -1,15 +1,12 @@
 import test_tabs { BrowserTab, css, open_tab }
-import ../playing {
-  after_clicking, fund, next_week, not_yet, open_at, promise, put_off_until_crash, save_of,
-}
+import ../playing { next_week, open_at, save_of }
 import ../rules/plans { Plan }
-import ../rules/winters { Decision, busy_winter, game_at, moves_until }
+import ../rules/winters { Decision, busy_winter, game_at, moves_until, wedding_trade_and_coach }
 
 with test_tabs
 
 test "the crash runs through a promised plan’s arrangements, and spares the finished one" {
-  tab = after_clicking([promise, fund, not_yet, next_week, not_yet, next_week, not_yet, promise])
-  put_off_until_crash(tab)
+  tab = open_at(:crash, wedding_trade_and_coach)
   expect tab.texts(css(".news li")) == [
     "The coach will never be more than its wheels.",
     "The mare has gone back to the dealer, still biting.",
@@ -24,14 +21,12 @@ test "the crash runs through a promised plan’s arrangements, and spares the fi
 }
 
 test "the crash says so when it finds nothing to take" {
-  tab = after_clicking([])
-  put_off_until_crash(tab)
+  tab = open_at(:crash)
   expect tab.is_visible("No plan was resting on the bulb alone.")
 }
 
 test "a survivor that needed a week on Sunday still needs it on the day of the crash" {
-  tab = after_clicking([])
-  put_off_until_crash(tab)
+  tab = open_at(:crash)
   expect tab.texts(css("[data-plan=stall] .weeks-left")) == ["1"]
 }
 

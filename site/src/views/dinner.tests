@@ -1,11 +1,11 @@
 import test_tabs { css }
-import ../playing { after_clicking, fund, next_week, not_yet, open_at, promise, put_off_until }
+import ../playing { fund, next_week, not_yet, open_at, promise, put_off_until }
 import ../rules/winters { busy_winter }
 
 with test_tabs
 
 test "the three first requests are heard in turn, and then the week can pass" {
-  tab = after_clicking([])
+  tab = open_at(:dinner(1))
   for title in ["The wedding", "The apprenticeship", "The new roof"] {
     expect tab.texts(css(".request h3")) == [title]
     expect not tab.is_visible("Let the week pass")
@@ -18,7 +18,7 @@ test "the three first requests are heard in turn, and then the week can pass" {
 }
 
 test "each answer gives its terms, or the reason that it can't be given" {
-  tab = after_clicking([])
+  tab = open_at(:dinner(1))
   expect tab.texts(css(".choice small"))[..2] == [
     "ƒ10 of wine money now, and ƒ50 in spring if it’s finished.",
     "Sets aside ƒ200 in real coins. No crash can touch it.",
@@ -31,13 +31,13 @@ test "each answer gives its terms, or the reason that it can't be given" {
 }
 
 test "a double click answers only one request" {
-  tab = after_clicking([])
+  tab = open_at(:dinner(1))
   tab.double_click("Not yet")
   expect tab.texts(css(".request h3")) == ["The apprenticeship"]
 }
 
 test "the week’s news has the arrangements that followed each answer" {
-  tab = after_clicking([fund, not_yet, not_yet, next_week])
+  tab = open_at(:dinner(2), [:fund(:wedding, dinner: 1)])
   expect tab.texts(css(".news li")) == [
     "Lijsbet is carving a bedstead for a home of her own.",
     "Trijn has written to her sister Aagje, purely in order to boast.",
@@ -46,15 +46,15 @@ test "the week’s news has the arrangements that followed each answer" {
 }
 
 test "the warning comes at the seventh dinner, even in a long winter" {
-  tab = after_clicking([], last_week: 8)
-  put_off_until(tab, "Sunday, 18 January")
+  tab = open_at(:dinner(1), dinners: 9)
+  put_off_until(tab, :dinner(6))
   expect tab.texts(css("hgroup .eyebrow")) == ["Dinner 6"]
-  put_off_until(tab, "Sunday, 25 January")
+  put_off_until(tab, :dinner(7))
   expect tab.texts(css("hgroup .eyebrow")) == ["Dinner 7 · The market may turn this week"]
 }
 
 test "a promise for exactly what's left is offered on the usual terms" {
-  tab = after_clicking([not_yet, promise, not_yet, next_week])
+  tab = open_at(:dinner(2), [:promise(:apprenticeship, dinner: 1)])
   expect tab.texts(css(".choice.promise small"))
     == ["ƒ12 of wine money now, and ƒ60 in spring if it’s finished."]
   tab.click(promise)
@@ -62,7 +62,7 @@ test "a promise for exactly what's left is offered on the usual terms" {
 }
 
 test "the last coins in the chest are offered, and then there's no wine money" {
-  tab = after_clicking([fund, not_yet, not_yet, next_week, not_yet, next_week])
+  tab = open_at(:dinner(3), [:fund(:wedding, dinner: 1)])
   expect tab.texts(css(".choice.fund small"))
     == ["Sets aside ƒ80 in real coins. No crash can touch it."]
   tab.click(fund)
@@ -107,7 +107,7 @@ test "the canal house sets Maritge dancing a week later, and courting the week a
   expect tab.name_of(css("[data-plan=dancing]"))
     == "Learning to dance: Falls with the bulb, 3 weeks to go"
   expect tab.count(css("[data-plan=suitor]")) == 0
-  put_off_until(tab, "Sunday, 25 January")
+  put_off_until(tab, :dinner(7))
   expect tab.name_of(css("[data-plan=suitor]"))
     == "A second courtship: Falls with the bulb, 4 weeks to go"
 }

@@ -1,11 +1,11 @@
 import test_tabs { css }
-import ../playing { after_clicking, fund, next_week, not_yet, open_at, promise, sell, take_back }
-import ../rules/winters { When, busy_winter, every_time }
+import ../playing { open_at, sell, take_back }
+import ../rules/winters { When, busy_winter, every_time, wedding_and_trade }
 
 with test_tabs
 
 test "each flower shows how its plan stands, and the weeks that it still needs" {
-  tab = after_clicking([promise, fund, not_yet, next_week])
+  tab = open_at(:dinner(2), wedding_and_trade)
   expect tab.name_of(css("[data-plan=wedding]"))
     == "The wedding: Falls with the bulb, 5 weeks to go"
   expect tab.name_of(css("[data-plan=roof]")) == "The new roof: Put off"
@@ -17,7 +17,7 @@ test "each flower shows how its plan stands, and the weeks that it still needs" 
 }
 
 test "a stem runs from each source that holds a plan up, and from no other" {
-  tab = after_clicking([promise, fund, not_yet, next_week])
+  tab = open_at(:dinner(2), wedding_and_trade)
   expect tab.count(css(".stem")) == 6
   expect tab.attribute(css("[data-stems=wedding] .hoped"), "d")
     == "M400 565H390Q350 565 350 535V436"

@@ -1,18 +1,20 @@
 import test_tabs { BrowserTab, css }
-import ../playing { after_clicking, fund, next_week, not_yet, open_at, open_save, promise }
+import ../playing { fund, next_week, not_yet, open_at, open_save }
 import ../rules/game { allowed_moves }
-import ../rules/winters { Decision, Dinners, every_time, random_moves, two_promises }
+import ../rules/winters {
+  Decision, Dinners, every_time, random_moves, two_promises, wedding_and_trade,
+}
 
 with test_tabs
 
 test "real and expected coins are shown apart, and each adds up" {
-  tab = after_clicking([promise, fund, not_yet, next_week])
+  tab = open_at(:dinner(2), wedding_and_trade)
   expect tab.texts(css(".count.real b, .count.real dd")) == ["ƒ260", "ƒ90", "ƒ160", "ƒ10"]
   expect tab.texts(css(".count.expected b, .count.expected dd")) == ["ƒ400", "ƒ200", "ƒ200"]
 }
 
 test "the chart has a point for each Sunday so far" {
-  tab = after_clicking([promise, fund, not_yet, next_week, not_yet, next_week])
+  tab = open_at(:dinner(3), wedding_and_trade)
   expect tab.texts(css(".count.expected b, .count.expected dd")) == ["ƒ640", "ƒ440", "ƒ200"]
   expect tab.attribute(css(".count polyline"), "points") == "5,36 25,29 45,20 45,20"
 }

@@ -1,14 +1,12 @@
 import test_tabs { css, role }
-import ../playing {
-  after_clicking, call_off, fund, next_week, not_yet, open_at, open_save, promise,
-  put_off_until_crash,
-}
-import ../rules/winters { busy_winter, random_moves }
+import ../playing { call_off, fund, open_at, open_save }
+import ../rules/winters { busy_winter, random_moves, wedding_trade_and_coach }
 
 with test_tabs
 
 test "real coins give a promised plan a second source, and make its whole branch safe" {
-  tab = after_clicking([promise, not_yet, not_yet, next_week, not_yet, "The wedding"])
+  tab = open_at(:end_of_dinner(2), [:promise(:wedding, dinner: 1)])
+  tab.click("The wedding")
   expect tab.texts(css(".sources li"))
     == ["A promise on the bulb holds until a crash", "Real coins from the chest not given"]
   expect tab.texts(css(".dependents li")) == [
@@ -23,7 +21,8 @@ test "real coins give a promised plan a second source, and make its whole branch
 }
 
 test "a late yes warns of what was arranged on the delay, and then undoes it" {
-  tab = after_clicking([not_yet, not_yet, not_yet, next_week, not_yet, "The apprenticeship"])
+  tab = open_at(:end_of_dinner(2))
+  tab.click("The apprenticeship")
   expect tab.is_visible(
     "A yes would end this, and whatever rests only on it: Signing on for the Indies."
   )
@@ -32,8 +31,7 @@ test "a late yes warns of what was arranged on the delay, and then undoes it" {
 }
 
 test "a flower opens from the keyboard, and offers no answers after the crash" {
-  tab = after_clicking([])
-  put_off_until_crash(tab)
+  tab = open_at(:crash)
   tab.press_in(css("[data-plan=roof]"), "enter")
   expect tab.is_visible("Trijn asked, and you said not yet.") and tab.count(css(".choice")) == 0
   tab.press("escape")
@@ -41,8 +39,7 @@ test "a flower opens from the keyboard, and offers no answers after the crash" {
 }
 
 test "after the crash, a plan says which of its sources were lost and which hold" {
-  tab = after_clicking([promise, fund, not_yet, next_week, not_yet, next_week, not_yet, promise])
-  put_off_until_crash(tab)
+  tab = open_at(:crash, wedding_trade_and_coach)
   for (plan, source) in [
     ("coach", "A promise on the bulb lost"),
     ("mare", "The gilded coach lost"),

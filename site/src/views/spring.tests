@@ -1,25 +1,15 @@
 import test_tabs { BrowserTab, css }
-import ../playing {
-  after_clicking, fund, next_week, not_yet, open_at, open_save, promise, put_off_until,
-  put_off_until_crash,
-}
+import ../playing { open_at, open_save }
 import ../rules/plain_winter { PlainWinter }
 import ../rules/winters {
   Decision, Dinners, busy_winter, random_moves, two_page_book, two_promises,
+  wedding_trade_and_coach,
 }
 
 with test_tabs
 
-// The wedding and the coach are promised, the apprenticeship is paid for, and the rest is put off.
-fn in_spring() -> BrowserTab {
-  tab = after_clicking([promise, fund, not_yet, next_week, not_yet, next_week, not_yet, promise])
-  put_off_until_crash(tab)
-  tab.click("Wait for spring")
-  tab
-}
-
 test "the chronicle credits the bulb only with what began from a promise" {
-  tab = in_spring()
+  tab = open_at(:spring, wedding_trade_and_coach)
 
   // The bulb began the wedding, its four arrangements and Joris's notice. Coins began the trade and
   // its four, and a delay began the stall.
@@ -34,7 +24,7 @@ test "the chronicle credits the bulb only with what began from a promise" {
 }
 
 test "each chapter gives what was promised and what was really spent" {
-  tab = in_spring()
+  tab = open_at(:spring, wedding_trade_and_coach)
   expect tab.texts(css(".chapter .expected-coins"))
     == [0, 400, 200, 0, 0, 0].map(coins => "ƒ{coins} promised")
   expect tab.texts(css(".chapter .real-coins"))
@@ -42,14 +32,14 @@ test "each chapter gives what was promised and what was really spent" {
 }
 
 test "another winter starts from the welcome" {
-  tab = in_spring()
+  tab = open_at(:spring, wedding_trade_and_coach)
   expect tab.is_visible("Other answers could have led to 8 plans that nobody thought of.")
   tab.click("Play another winter")
   expect tab.is_visible("Sit down to dinner") and tab.count(css(".flower")) == 3
 }
 
 test "the account book lists every real coin, and balances" {
-  tab = in_spring()
+  tab = open_at(:spring, wedding_trade_and_coach)
   expect tab.is_visible(
     "ƒ360 came in and ƒ240 went out, which leaves ƒ120 in the chest. You owe nothing."
   )
@@ -61,29 +51,23 @@ test "the account book lists every real coin, and balances" {
 
 test "a promise that the chest can't settle is shown as a debt" {
   // This spends ƒ10 on wine and ƒ340 on the roof and the portrait, which leaves ƒ10 to settle ƒ50.
-  tab = after_clicking([promise, not_yet, fund])
-  put_off_until(tab, "Sunday, 25 January")
-  for label in [not_yet, "The family portrait", fund, next_week, "Wait for spring"] {
-    tab.click(label)
-  }
-
+  tab = open_at(:spring, [
+    :promise(:wedding, dinner: 1),
+    :fund(:roof, dinner: 1),
+    :fund(:portrait, dinner: 7),
+  ])
   expect tab.has_text(css(".accounts"), "leaves ƒ0 in the chest. You still owe ƒ40 for")
 }
 
 test "the picture shows the roof that the house really has" {
-  (answer, roof) = each((promise, "a new tiled roof"), (not_yet, "its old thatch"))
-  tab = after_clicking([not_yet, not_yet, answer])
-  put_off_until_crash(tab)
-  tab.click("Wait for spring")
+  (decisions, roof): (List<Decision>, Str) =
+    each(([:promise(:roof, dinner: 1)], "a new tiled roof"), ([], "its old thatch"))
+  tab = open_at(:spring, decisions)
   expect tab.name_of(css(".cottage")) == "The house in April, with {roof}"
 }
 
 test "a roof that was promised too late leaves bare rafters" {
-  tab = after_clicking([])
-  put_off_until(tab, "Sunday, 4 January")
-  for label in [not_yet, "The new roof", promise] { tab.click(label) }
-  put_off_until_crash(tab)
-  tab.click("Wait for spring")
+  tab = open_at(:spring, [:promise(:roof, dinner: 4)])
   expect tab.name_of(css(".cottage")) == "The house in April, with bare rafters and a sailcloth"
 }
 

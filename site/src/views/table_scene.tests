@@ -1,12 +1,13 @@
 import test_tabs { css }
-import ../playing { after_clicking, next_week, not_yet, open_at, open_save, promise, sell }
+import ../playing { click_all, next_week, not_yet, open_at, open_save, promise, sell }
 import ../rules/answers { Answer }
 import ../rules/game { Move }
 import ../rules/plans { Plan }
 import ../rules/winters { moves_until }
 
 test "the asker stands, and those who were answered show it" with test_tabs {
-  tab = after_clicking([promise, not_yet])
+  tab = open_at(:dinner(1))
+  click_all(tab, [promise, not_yet])
   expect tab.attribute(css(".speaking .trijn"), "data-mood") == "calm"
   expect tab.attribute(css(".seat .lijsbet"), "data-mood") == "glad"
   expect tab.attribute(css(".seat .pieter"), "data-mood") == "sad"
@@ -15,7 +16,8 @@ test "the asker stands, and those who were answered show it" with test_tabs {
 }
 
 test "backing the wedding gets a reply of its own, which a reload keeps" with test_tabs {
-  tab = after_clicking([promise])
+  tab = open_at(:dinner(1))
+  tab.click(promise)
   thanks = tab.texts(css(".reply"))
   for label in [not_yet, not_yet, next_week, not_yet, "The wedding", "Back it with real coins"] {
     tab.click(label)

@@ -1,5 +1,7 @@
 import test_tabs { BrowserTab, css, open_tab }
-import ./playing { click_all, fund, open_at, open_save, promise, put_off_until }
+import ./playing {
+  click_all, flower, fund, open_at, open_save, promise, put_off_until, wait_for_spring,
+}
 import ./rules/plain_winter { PlainWinter }
 import ./rules/plans { Person, Plan }
 import ./rules/winters { Decision, Dinners, random_moves, two_promises }
@@ -14,7 +16,7 @@ test "every screen fits a phone" {
   expect not tab.overflows_horizontally(css("html"))
   put_off_until(tab, :crash)
   expect not tab.overflows_horizontally(css("html"))
-  tab.click("Wait for spring")
+  tab.click(wait_for_spring)
   expect not tab.overflows_horizontally(css("html"))
 }
 
@@ -29,7 +31,7 @@ test "what's due, the opening's four figures and a chapter's debt all fit a phon
   tab.resize(320, 640)
   expect tab.has_text(css(".due"), "more than the chest holds")
   expect not tab.overflows_horizontally(css(".count.real"))
-  tab.click("Wait for spring")
+  tab.click(wait_for_spring)
   expect tab.is_visible(css(".lijsbet .still-owed"))
   for part in ["html", ".tally", ".chapter.lijsbet"] {
     expect not tab.overflows_horizontally(css(part))
@@ -110,7 +112,7 @@ fn expect_shown(tab: BrowserTab, plain: PlainWinter) {
       }
     }
 
-    expect tab.name_of(css("[data-plan={plan.name}]")) == "{plan.title}: {status}"
+    expect tab.name_of(flower(plan)) == "{plan.title}: {status}"
     if plain.of(plan).stage == :collapsed {
       expect tab.count(css("[data-stems={plan.name}] .stem:not(.lost, .called_off)")) == 0
     }

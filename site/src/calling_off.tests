@@ -1,16 +1,12 @@
 // Winters in which a promise is called off, played on the page.
-import test_tabs { BrowserTab, css }
+import test_tabs { css }
 import ./playing {
-  call_off, chest, click_all, flower, left_to_promise, next_week, not_yet, open_at, promise,
-  put_off_until, sell, take_back, text_of,
+  call_off, chest, click_all, collapsed, flower, left_to_promise, next_week, not_yet, open_at,
+  promise, put_off_until, sell, take_back, text_of, wait_for_spring,
 }
 import ./rules/plans { Plan }
 
 with test_tabs
-
-fn collapsed(tab: BrowserTab) -> List<Plan> {
-  Plan.all.filter(plan => tab.count(css(".collapsed[data-plan={plan.name}]")) == 1)
-}
 
 test "calling off gets a reply and makes the news, and can be taken back until the week passes" {
   tab = open_at(:dinner(5), [:promise(:coach, dinner: 3)])
@@ -78,7 +74,7 @@ test "calling off while a request waits lets a refused sale go through" {
   put_off_until(tab, :crash)
   expect text_of(tab, ".tally .fallen dd") == "0"
   expect text_of(tab, ".count.expected dl") == "left to promise ƒ0 had been promised ƒ800"
-  tab.click("Wait for spring")
+  tab.click(wait_for_spring)
   expect text_of(tab, ".lijsbet footer span") == "ƒ800 promised | ƒ40 really spent"
   expect text_of(tab, ".tally dd") == "0 | 3 | 5 | 0"
 }
@@ -100,7 +96,7 @@ test "a promise that's called off at its own dinner is final, and isn't a not ye
   put_off_until(tab, :crash)
   expect tab.count(flower(:lace)) == 0 and text_of(tab, ".due") == "ƒ40 due in spring"
   expect text_of(tab, ".count.expected dl") == "left to promise ƒ0 had been promised ƒ360"
-  tab.click("Wait for spring")
+  tab.click(wait_for_spring)
   expect chest(tab) == "ƒ302" and text_of(tab, ".tally dd") == "5 | 1 | 1 | 0"
 }
 
@@ -130,7 +126,7 @@ test "a new source revives nothing that fell, and nothing is called off at the c
   expect text_of(tab, ".tally dd") == "3 | 1 | 2"
   tab.click(flower(:house))
   expect not tab.is_visible(call_off)
-  click_all(tab, ["Close", "Wait for spring"])
+  click_all(tab, ["Close", wait_for_spring])
   expect text_of(tab, ".lijsbet footer span") == "ƒ1,000 promised | ƒ50 really spent"
   expect text_of(tab, ".tally dd") == "0 | 8 | 3 | 0"
   tab.click(flower(:house))
@@ -151,6 +147,6 @@ test "another promise goes on, and the crash doesn't count what fell on the Sund
   ]
   expect text_of(tab, ".tally .fallen dd") == "3"
   expect text_of(tab, ".count.expected dl") == "left to promise ƒ0 had been promised ƒ1,200"
-  tab.click("Wait for spring")
+  tab.click(wait_for_spring)
   expect text_of(tab, ".tally dd") == "1 | 8 | 5 | 0"
 }

@@ -60,3 +60,18 @@ pub fn flower(plan: Plan) -> Text { css("[data-plan={plan.name}]") }
 pub fn text_of(tab: BrowserTab, selector: Str) -> Text { tab.texts(css(selector)).join(" | ") }
 pub fn chest(tab: BrowserTab) -> Text { tab.texts(css(".count.real dd"))[0] }
 pub fn left_to_promise(tab: BrowserTab) -> Text { tab.texts(css(".count.expected dd"))[0] }
+
+pub fn collapsed(tab: BrowserTab) -> List<Plan> {
+  Plan.all.filter(plan => tab.count(css(".collapsed[data-plan={plan.name}]")) == 1)
+}
+
+// The date, the item, the guilders in and the guilders out.
+pub type BookLine = (Text, Text, Int, Int)
+
+// The lines on the account book's open page.
+pub fn book_lines(tab: BrowserTab) -> List<BookLine> {
+  tab.texts(css(".accounts td")).chunks(4).map(cells => {
+    [date, item, received, spent] = cells else panic("a line has four cells")
+    (date, item, received.to_int() else panic("not a sum"), spent.to_int() else panic("not a sum"))
+  })
+}

@@ -1,8 +1,8 @@
 // Winters with sales to the stranger, played on the page.
 import test_tabs { BrowserTab, css }
 import ./playing {
-  chest, click_all, fund, left_to_promise, next_week, not_yet, open_at, promise, put_off_until,
-  sell, take_back, text_of,
+  book_lines, chest, click_all, fund, left_to_promise, next_week, not_yet, open_at, promise,
+  put_off_until, sell, take_back, text_of, wait_for_spring,
 }
 import ./rules/winters { two_promises }
 
@@ -32,12 +32,11 @@ test "three quarters are sold at three dinners, each at that dinner's price" {
 
   put_off_until(tab, :crash)
   expect tab.has_text(css(".paper"), "your bulb was worth ƒ3,800.") and not tab.is_visible(sell)
-  tab.click("Wait for spring")
-  lines = tab.texts(css(".accounts td")).chunks(4).map(line => line.join(" | "))
-  expect lines.filter(line => line.contains("earnest")) == [
-    "4 January | A quarter of the bulb, earnest money | 50 | 0",
-    "11 January | A quarter of the bulb, earnest money | 80 | 0",
-    "25 January | A quarter of the bulb, earnest money | 190 | 0",
+  tab.click(wait_for_spring)
+  expect book_lines(tab).filter(((_, item, _, _)) => item.contains("earnest")) == [
+    ("4 January", "A quarter of the bulb, earnest money", 50, 0),
+    ("11 January", "A quarter of the bulb, earnest money", 80, 0),
+    ("25 January", "A quarter of the bulb, earnest money", 190, 0),
   ]
   expect text_of(tab, ".opening .aside")
     == "The bulb that was once worth ƒ3,800 has come up. It is a very nice tulip. It brought in "
@@ -95,7 +94,7 @@ test "earnest money can back the promised canal house" {
   tab.click(next_week)
   expect text_of(tab, ".tally .fallen dd") == "0"
 
-  tab.click("Wait for spring")
+  tab.click(wait_for_spring)
   expect tab.has_text(css(".chapter.lijsbet"), "Lijsbet has the keys")
   expect text_of(tab, ".lijsbet footer span") == "ƒ800 promised | ƒ840 really spent"
   expect tab.has_text(

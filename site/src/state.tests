@@ -1,7 +1,7 @@
 import test_tabs { css, open_tab }
 import ./playing {
   call_off, click_all, flower, fund, next_week, not_yet, open_at, open_save, promise, put_off_until,
-  save_of, sell, text_of,
+  save_of, sell, text_of, wait_for_spring,
 }
 import ./rules/plain_winter { PlainWinter }
 import ./rules/winters {
@@ -42,7 +42,7 @@ test "a winter that's played by its buttons looks the same as one that's opened 
 
 test "answering from the garden skips the welcome" {
   tab = open_tab("/")
-  tab.click(css("[data-plan=roof]"))
+  tab.click(flower(:roof))
   tab.click(fund)
   expect tab.texts(css(".request h3")) == ["The wedding"]
   expect tab.texts(css(".count.real dd")) == ["ƒ60", "ƒ180", "ƒ0"]
@@ -50,23 +50,23 @@ test "answering from the garden skips the welcome" {
 
 test "an answer can be taken back at the table, but not once the week has passed" {
   tab = open_at(:dinner(1))
-  click_all(tab, [fund, "Take that back"])
+  click_all(tab, [fund, playing.take_back])
   expect tab.texts(css(".count.real dd")) == ["ƒ240", "ƒ0", "ƒ0"]
-  for label in [not_yet, not_yet, not_yet, next_week] { tab.click(label) }
-  expect tab.is_disabled("Take that back")
+  click_all(tab, [not_yet, not_yet, not_yet, next_week])
+  expect tab.is_disabled(playing.take_back)
 }
 
 test "starting over asks first" {
   tab = open_at(:dinner(1))
   click_all(tab, [fund, "Start over", "Keep playing"])
   expect tab.texts(css(".request h3")) == ["The apprenticeship"]
-  for label in ["Start over", "Give it up", "Sit down to dinner"] { tab.click(label) }
+  click_all(tab, ["Start over", "Give it up", "Sit down to dinner"])
   expect tab.texts(css(".request h3")) == ["The wedding"]
 }
 
 test "two tabs share one winter, and can't spend the same coins" {
   first = open_at(:dinner(1))
-  first.click(css("[data-plan=roof]"))
+  first.click(flower(:roof))
   second = open_tab("/")
   second.click(fund)
   expect first.texts(css(".count.real dd")) == ["ƒ40", "ƒ200", "ƒ0"]
@@ -84,7 +84,7 @@ test "a save that can't be read gives a new winter" {
 test "a winter can be played while the device is full, and is saved whole once it isn't" {
   tab = open_tab("/")
   tab.set_storage_full(true)
-  for label in ["Sit down to dinner", promise, not_yet, "Take that back", fund] { tab.click(label) }
+  click_all(tab, ["Sit down to dinner", promise, not_yet, playing.take_back, fund])
   tab.set_storage_full(false)
   tab.click(not_yet)
   tab.reload()
@@ -101,17 +101,17 @@ test "the longest winter has nine dinners" {
 test "taking back a late yes brings back what it had undone, even after a reload" {
   tab = open_at(:end_of_dinner(2))
   before = tab.screen()
-  for label in ["The apprenticeship", promise] { tab.click(label) }
-  expect tab.name_of(css("[data-plan=sea]")) == "Signing on for the Indies: Collapsed"
+  click_all(tab, ["The apprenticeship", promise])
+  expect tab.name_of(flower(:sea)) == "Signing on for the Indies: Collapsed"
   tab.reload()
-  tab.click("Take that back")
+  tab.click(playing.take_back)
   expect tab.screen() == before
 }
 
 test "the crash can't be taken back" {
   tab = open_at(:end_of_dinner(7))
   tab.click(next_week)
-  expect tab.is_disabled("Take that back")
+  expect tab.is_disabled(playing.take_back)
 }
 
 test "a new winter can have seven, eight or nine dinners" {
@@ -120,7 +120,7 @@ test "a new winter can have seven, eight or nine dinners" {
   for _ in 0..20 {
     tab.click("Sit down to dinner")
     saves.add(tab.stored(:local, "winter") else panic("the winter has begun"))
-    for label in ["Start over", "Give it up"] { tab.click(label) }
+    click_all(tab, ["Start over", "Give it up"])
   }
 
   expect saves == Set.of([6, 7, 8].map(week => "\{\"last_week\":{week},\"moves\":[]}"))
@@ -149,7 +149,7 @@ test "a question about giving up isn't left open once another tab has begun a ne
   click_all(first, [promise, "Start over"])
   expect first.is_visible("Give it up")
   second = open_tab("/")
-  for label in ["Start over", "Give it up", "Sit down to dinner", fund] { second.click(label) }
+  click_all(second, ["Start over", "Give it up", "Sit down to dinner", fund])
   expect not first.is_visible("Give it up")
   expect first.texts(css(".count.real dd")) == ["ƒ40", "ƒ200", "ƒ0"]
 }
@@ -158,15 +158,15 @@ test "a question about giving up isn't left open once another tab has begun a ne
 fn ways_to_save() -> List<(List<Move>?, List<Text>)> {
   [
     (none, ["Sit down to dinner"]),
-    (none, [css("[data-plan=roof]"), fund]),
+    (none, [flower(:roof), fund]),
     ([], [promise]),
     ([], [not_yet]),
     ([], ["Start over", "Give it up"]),
-    ([:answer(:wedding, :fund)], ["Take that back"]),
-    ([:answer(:wedding, :promise)], [css("[data-plan=wedding]"), call_off]),
+    ([:answer(:wedding, :fund)], [playing.take_back]),
+    ([:answer(:wedding, :promise)], [flower(:wedding), call_off]),
     (moves_until(:end_of_dinner(1)), [next_week]),
     (moves_until(:dinner(4)), [sell]),
-    (moves_until(:crash), ["Wait for spring"]),
+    (moves_until(:crash), [wait_for_spring]),
     (moves_until(:spring), ["Play another winter"]),
   ]
 }
@@ -183,7 +183,7 @@ test "no control changes a save that its tab hasn't shown, and the tab then catc
   newer = save_of(newer_moves(), dinners: 9)
   tab = if shown is some(shown_moves) { open_save(shown_moves) } else { open_tab("/") }
   tab.store(:local, "winter", newer, is_heard: false)
-  for label in labels { tab.click(label) }
+  click_all(tab, labels)
   expect tab.stored(:local, "winter") == newer
   expect tab.screen() == open_tab("/").screen()
 }
@@ -192,7 +192,7 @@ test "no control changes a save that its tab hasn't shown, and the tab then catc
 test "a saved answer that wasn't allowed gets no reply, and isn't the one that's taken back" {
   tab = open_save([:answer(:wedding, :fund), :answer(:wedding, :postpone)])
   expect tab.has_text(css(".reply"), "I must tell Harmen.")
-  tab.click("Take that back")
+  tab.click(playing.take_back)
   expect tab.texts(css(".request h3")) == ["The wedding"]
 }
 
@@ -210,7 +210,7 @@ test "moves that weren't allowed leave no trace on the page, even after taking a
   screens = [copy all_moves, allowed].map(save => {
     tab = open_save(save, dinners: 8)
     before = tab.screen()
-    if allowed.last() is some(:answer(_, _) | :sell | :call_off(_)) { tab.click("Take that back") }
+    if allowed.last() is some(:answer(_, _) | :sell | :call_off(_)) { tab.click(playing.take_back) }
     (before, tab.screen())
   })
 
@@ -245,7 +245,7 @@ test "a winter that was saved before there were sales still loads, and can go on
 test "two tabs can't call off one promise twice, or back it once it's called off" {
   first = open_save([:answer(:wedding, :promise)])
   second = open_tab("/")
-  for tab in [first, second] { tab.click(css("[data-plan=wedding]")) }
+  for tab in [first, second] { tab.click(flower(:wedding)) }
   second.click(call_off)
   expect not first.is_visible(call_off) and not first.is_visible("Back it with real coins")
   expect first.texts(css(".count dd")) == ["ƒ230", "ƒ0", "ƒ10", "ƒ240", "ƒ0"]
@@ -284,7 +284,7 @@ test "no control of a tab whose save failed changes a newer save, even on a devi
   tab.set_storage_full(each(false, true))
   labels: List<List<Text>> = [
     [not_yet],
-    ["Take that back"],
+    [playing.take_back],
     ["Start over", "Give it up"],
     [flower(:wedding), call_off],
   ]

@@ -1,10 +1,8 @@
 import test_tabs { BrowserTab, css }
-import ../playing { open_at }
+import ../playing { book_lines, open_at }
 import ../rules/winters { two_page_book }
 
 with test_tabs
-
-fn lines_shown(tab: BrowserTab) -> List<Text> { tab.texts(css(".accounts tbody tr")) }
 
 fn expect_no_sideways_scrolling(tab: BrowserTab, width: Int) {
   for cell in tab.bounding_boxes(css(".accounts td")) {
@@ -20,10 +18,10 @@ test "on a phone, each line has its date, its item and its sums in view, and can
   tab = open_at(:spring, [:promise(:apprenticeship, dinner: 1), :sell(dinner: 4)])
   tab.resize(width, 740)
   expect tab.has_text(css(".accounts"), "ƒ410 came in and ƒ48 went out")
-  lines = lines_shown(tab)
+  lines = book_lines(tab)
   expect lines.size == 10
-  expect lines[5] == "4 January A quarter of the bulb, earnest money 50 0"
-  expect lines[9] == "April The apprenticeship, toward the promise 0 40"
+  expect lines[5] == ("4 January", "A quarter of the bulb, earnest money", 50, 0)
+  expect lines[9] == ("April", "The apprenticeship, toward the promise", 0, 40)
   expect_no_sideways_scrolling(tab, width)
 
   // A card shows each cell's label above it.
@@ -31,9 +29,9 @@ test "on a phone, each line has its date, its item and its sums in view, and can
   expect tab.count(css(".accounts td:nth-child(4)[data-label='Guilders out']")) == 10
 
   tab.type("Sort by", "Guilders out, descending")
-  expect lines_shown(tab)[..2] == [lines[9], lines[1]]
+  expect book_lines(tab)[..2] == [lines[9], lines[1]]
   tab.type("Sort by", "Default order")
-  expect lines_shown(tab) == lines
+  expect book_lines(tab) == lines
 }
 
 test "at any width, no line of a long book needs scrolling sideways, on either page" {
@@ -42,12 +40,12 @@ test "at any width, no line of a long book needs scrolling sideways, on either p
   for page in ["1", "2"] {
     tab.resize(1280, 800)
     tab.click(css(".accounts button", text: page))
-    lines = lines_shown(tab)
+    lines = book_lines(tab)
 
     // The cards become a table at 769 px.
     for width in List.filled_by(12, step => 360 + step * 40) + [768, 769, 1920] {
       tab.resize(width, 800)
-      expect lines_shown(tab) == lines
+      expect book_lines(tab) == lines
       expect_no_sideways_scrolling(tab, width)
     }
   }

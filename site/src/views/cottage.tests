@@ -1,5 +1,5 @@
 import test_tabs { BrowserTab, css }
-import ../playing { open_at }
+import ../playing { collapsed, open_at }
 
 with test_tabs
 
@@ -31,10 +31,8 @@ test "the picture has no keepsake of a plan that collapsed" {
     :promise(:brother, dinner: 4),
     :promise(:coach, dinner: 4),
   ])
-  for plan in keepsakes {
-    expect tab.count(css(".collapsed[data-plan={plan.name}]")) == 1
-  }
-
+  fallen = collapsed(tab)
+  expect keepsakes.all(plan => fallen.has(plan))
   expect pictured(tab) == []
 }
 

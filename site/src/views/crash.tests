@@ -1,5 +1,5 @@
 import test_tabs { BrowserTab, css, open_tab }
-import ../playing { next_week, open_at, save_of }
+import ../playing { flower, next_week, open_at, save_of }
 import ../rules/plans { Plan }
 import ../rules/winters { Decision, busy_winter, game_at, moves_until, wedding_trade_and_coach }
 
@@ -12,8 +12,8 @@ test "the crash runs through a promised plan’s arrangements, and spares the fi
     "The mare has gone back to the dealer, still biting.",
     "Without a mare, Joris has nothing to cart with.",
   ]
-  expect tab.name_of(css("[data-plan=coach]")) == "The gilded coach: Collapsed"
-  expect tab.name_of(css("[data-plan=notice]")) == "Quitting the brewery: Done for good"
+  expect tab.name_of(flower(:coach)) == "The gilded coach: Collapsed"
+  expect tab.name_of(flower(:notice)) == "Quitting the brewery: Done for good"
   expect tab.texts(css(".count.expected b, .count.expected dd")) == ["ƒ0", "ƒ0", "ƒ600"]
 
   // The five deeds are the wedding, the trade, the feud, the reading and the notice.

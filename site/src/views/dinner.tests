@@ -1,5 +1,5 @@
 import test_tabs { css }
-import ../playing { fund, next_week, not_yet, open_at, promise, put_off_until }
+import ../playing { click_all, flower, fund, next_week, not_yet, open_at, promise, put_off_until }
 import ../rules/winters { busy_winter }
 
 with test_tabs
@@ -8,11 +8,11 @@ test "the three first requests are heard in turn, and then the week can pass" {
   tab = open_at(:dinner(1))
   for title in ["The wedding", "The apprenticeship", "The new roof"] {
     expect tab.texts(css(".request h3")) == [title]
-    expect not tab.is_visible("Let the week pass")
-    tab.click("Not yet")
+    expect not tab.is_visible(next_week)
+    tab.click(not_yet)
   }
 
-  tab.click("Let the week pass")
+  tab.click(next_week)
   expect tab.is_visible("Sunday, 21 December")
   expect tab.texts(css(".request .price")) == ["ƒ240 · 7 weeks"]
 }
@@ -23,16 +23,16 @@ test "each answer gives its terms, or the reason that it can't be given" {
     "ƒ10 of wine money now, and ƒ50 in spring if it’s finished.",
     "Sets aside ƒ200 in real coins. No crash can touch it.",
   ]
-  tab.click("Yes, when the tulip sells")
-  tab.click("Yes, from the chest")
+  tab.click(promise)
+  tab.click(fund)
   expect tab.texts(css(".choice small"))[..2]
     == ["The bulb has only ƒ40 left to promise.", "The chest holds only ƒ70."]
-  expect tab.is_disabled("Yes, when the tulip sells") and tab.is_disabled("Yes, from the chest")
+  expect tab.is_disabled(promise) and tab.is_disabled(fund)
 }
 
 test "a double click answers only one request" {
   tab = open_at(:dinner(1))
-  tab.double_click("Not yet")
+  tab.double_click(not_yet)
   expect tab.texts(css(".request h3")) == ["The apprenticeship"]
 }
 
@@ -69,7 +69,7 @@ test "the last coins in the chest are offered, and then there's no wine money" {
   expect tab.texts(css(".choice.promise small")) == ["The chest can’t pay the ƒ20 of wine money."]
   expect tab.is_disabled(promise)
 
-  for label in [not_yet, next_week, not_yet, "The gilded coach"] { tab.click(label) }
+  click_all(tab, [not_yet, next_week, not_yet, "The gilded coach"])
   expect tab.texts(css(".choice.promise small"))
     == ["ƒ20 of wine money now, and ƒ100 in spring if it’s finished."]
 }
@@ -104,10 +104,8 @@ test "the bulb stands at ƒ6,700 at the ninth dinner" {
 
 test "the canal house sets Maritge dancing a week later, and courting the week after that" {
   tab = open_at(:dinner(6), [:promise(:house, dinner: 5)], dinners: 9)
-  expect tab.name_of(css("[data-plan=dancing]"))
-    == "Learning to dance: Falls with the bulb, 3 weeks to go"
-  expect tab.count(css("[data-plan=suitor]")) == 0
+  expect tab.name_of(flower(:dancing)) == "Learning to dance: Falls with the bulb, 3 weeks to go"
+  expect tab.count(flower(:suitor)) == 0
   put_off_until(tab, :dinner(7))
-  expect tab.name_of(css("[data-plan=suitor]"))
-    == "A second courtship: Falls with the bulb, 4 weeks to go"
+  expect tab.name_of(flower(:suitor)) == "A second courtship: Falls with the bulb, 4 weeks to go"
 }

@@ -1,14 +1,13 @@
 import test_tabs { css }
-import ../playing { open_at, sell, take_back }
+import ../playing { flower, open_at, sell, take_back }
 import ../rules/winters { When, busy_winter, every_time, wedding_and_trade }
 
 with test_tabs
 
 test "each flower shows how its plan stands, and the weeks that it still needs" {
   tab = open_at(:dinner(2), wedding_and_trade)
-  expect tab.name_of(css("[data-plan=wedding]"))
-    == "The wedding: Falls with the bulb, 5 weeks to go"
-  expect tab.name_of(css("[data-plan=roof]")) == "The new roof: Put off"
+  expect tab.name_of(flower(:wedding)) == "The wedding: Falls with the bulb, 5 weeks to go"
+  expect tab.name_of(flower(:roof)) == "The new roof: Put off"
 
   // These are the wedding, the bedstead and the feud, and then the trade, reading and the pamphlet.
   expect tab.texts(css(".at_risk .weeks-left")) == ["5", "7", "3"]

@@ -1,5 +1,7 @@
 import test_tabs { BrowserTab, css }
-import ../playing { fund, next_week, not_yet, open_at, open_save }
+import ../playing {
+  book_lines, chest, click_all, fund, next_week, not_yet, open_at, open_save, wait_for_spring,
+}
 import ../rules/game { allowed_moves }
 import ../rules/winters {
   Decision, Dinners, every_time, random_moves, two_promises, wedding_and_trade,
@@ -50,14 +52,14 @@ test "nothing is ever due for work that's unfinished, or that has coins set asid
 }
 
 test "coins that are due can still be spent, and the notice then says what the chest lacks" {
-  (request, chest, lack) = each(("The family portrait", 2, 88), ("A home for Wim", 82, 8))
+  (request, left, lack) = each(("The family portrait", 2, 88), ("A home for Wim", 82, 8))
   tab = open_at(:dinner(7), two_promises)
   expect tab.texts(css(".count.real dd")) == ["ƒ342", "ƒ0", "ƒ18"]
   expect notice(tab) == ["ƒ90 due in spring"]
 
-  for label in [not_yet, "The new roof", fund, request, fund] { tab.click(label) }
+  click_all(tab, [not_yet, "The new roof", fund, request, fund])
   warning = "ƒ90 due in spring, ƒ{lack} more than the chest holds"
-  expect tab.texts(css(".count.real dd"))[0] == "ƒ{chest}" and notice(tab) == [warning]
+  expect chest(tab) == "ƒ{left}" and notice(tab) == [warning]
   tab.click(next_week)
   expect tab.is_visible("Nobody bids.") and notice(tab) == [warning]
 }
@@ -71,7 +73,7 @@ test "a chest that holds just what's due lacks nothing" {
     :fund(:brother, dinner: 7),
   ]
   tab = open_at(:crash, decisions)
-  expect tab.texts(css(".count.real dd"))[0] == "ƒ50" and notice(tab) == ["ƒ50 due in spring"]
+  expect chest(tab) == "ƒ50" and notice(tab) == ["ƒ50 due in spring"]
 }
 
 // The sum that comes after these words, or 0 if they aren't there.
@@ -87,11 +89,9 @@ test "the crash warns of all that spring takes or leaves owing, and the chapters
   moves = allowed_moves(8, random_moves(seed, dinners: 9, reluctance: seed % 2))
   tab = open_save(moves[..moves.size - 1], dinners: 9)
   warning = notice(tab).join("")
-  tab.click("Wait for spring")
-  lines = tab.texts(css(".accounts td")).chunks(4)
-  paid = lines
-    .filter(line => line[1].ends_with("toward the promise"))
-    .sum(line => line[3].to_int() else panic("not a sum"))
+  tab.click(wait_for_spring)
+  lines = book_lines(tab).filter(((_, item, _, _)) => item.ends_with("toward the promise"))
+  paid = lines.sum(((_, _, _, spent)) => spent)
   debt = sum_after("You still owe ", tab.texts(css(".accounts .prose"))[0])
   expect (sum_after("", warning), sum_after(", ", warning)) == (paid + debt, debt)
   expect tab.texts(css(".chapter .still-owed")).sum(words => sum_after("", words)) == debt

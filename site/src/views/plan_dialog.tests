@@ -1,5 +1,5 @@
 import test_tabs { css, role }
-import ../playing { call_off, fund, open_at, open_save }
+import ../playing { call_off, flower, fund, open_at, open_save }
 import ../rules/winters { busy_winter, random_moves, wedding_trade_and_coach }
 
 with test_tabs
@@ -27,12 +27,12 @@ test "a late yes warns of what was arranged on the delay, and then undoes it" {
     "A yes would end this, and whatever rests only on it: Signing on for the Indies."
   )
   tab.click(fund)
-  expect tab.name_of(css("[data-plan=sea]")) == "Signing on for the Indies: Collapsed"
+  expect tab.name_of(flower(:sea)) == "Signing on for the Indies: Collapsed"
 }
 
 test "a flower opens from the keyboard, and offers no answers after the crash" {
   tab = open_at(:crash)
-  tab.press_in(css("[data-plan=roof]"), "enter")
+  tab.press_in(flower(:roof), "enter")
   expect tab.is_visible("Trijn asked, and you said not yet.") and tab.count(css(".choice")) == 0
   tab.press("escape")
   expect tab.count(role(:dialog)) == 0
@@ -41,12 +41,12 @@ test "a flower opens from the keyboard, and offers no answers after the crash" {
 test "after the crash, a plan says which of its sources were lost and which hold" {
   tab = open_at(:crash, wedding_trade_and_coach)
   for (plan, source) in [
-    ("coach", "A promise on the bulb lost"),
-    ("mare", "The gilded coach lost"),
-    ("bed", "The wedding holds"),
-    ("stall", "The linen shop being put off holds"),
+    (Plan.coach, "A promise on the bulb lost"),
+    (Plan.mare, "The gilded coach lost"),
+    (Plan.bed, "The wedding holds"),
+    (Plan.stall, "The linen shop being put off holds"),
   ] {
-    tab.click(css("[data-plan={plan}]"))
+    tab.click(flower(plan))
     expect tab.texts(css(".sources li")).has(source)
     tab.click("Close")
   }
@@ -54,7 +54,7 @@ test "after the crash, a plan says which of its sources were lost and which hold
 
 test "a request lists what was arranged while it was put off" {
   tab = open_at(:dinner(5), busy_winter, dinners: 8)
-  tab.click(css("[data-plan=shop]"))
+  tab.click(flower(:shop))
   expect tab.texts(css(".dependents li")) == [
     "A market stall Safe from a crash, 3 weeks to go",
     "Learning to read Falls with the bulb, 1 week to go",
@@ -62,16 +62,16 @@ test "a request lists what was arranged while it was put off" {
 }
 
 test "a plan that has its coins isn't offered them again" {
-  (plan, offers): (Str, List<Text>) =
-    each(("wedding", ["Back it with real coins", call_off]), ("brother", [call_off]))
+  (plan, offers): (Plan, List<Text>) =
+    each((:wedding, ["Back it with real coins", call_off]), (:brother, [call_off]))
   tab = open_at(:dinner(5), busy_winter, dinners: 8)
-  tab.click(css("[data-plan={plan}]"))
+  tab.click(flower(plan))
   expect tab.texts(css("dialog .choice strong")) == offers
 }
 
 test "a promise that coins have paid off is still shown as having been given" {
   tab = open_at(:spring, busy_winter, dinners: 8)
-  tab.click(css("[data-plan=brother]"))
+  tab.click(flower(:brother))
   expect tab.texts(css(".sources li"))
     == ["A promise on the bulb paid off", "Real coins from the chest holds"]
   expect tab.count(css("[data-stems=brother] .stem")) == 2
@@ -84,10 +84,9 @@ test "every flower of a random winter opens, with its own title and standing" {
   moves = random_moves(seed, dinners: 9)
   tab = open_save(moves[..moves.size * (seed + 1) / 4], dinners: 9)
   for plan in Plan.all {
-    flower = css("[data-plan={plan.name}]")
-    if tab.count(flower) == 0 { continue }
-    label = tab.name_of(flower)
-    tab.click(flower)
+    if tab.count(flower(plan)) == 0 { continue }
+    label = tab.name_of(flower(plan))
+    tab.click(flower(plan))
     expect tab.texts(css("dialog h2, dialog .standing")).join(": ") == label
     tab.click("Close")
   }
@@ -100,7 +99,7 @@ test "a plan that began with earnest money rests on real coins, and on no promis
     :sell(dinner: 7),
     :fund(:house, dinner: 7),
   ])
-  tab.click(css("[data-plan=house]"))
+  tab.click(flower(:house))
   expect tab.texts(css(".sources li"))
     == ["A promise on the bulb not given", "Real coins from the chest holds"]
   expect tab.count(css("[data-stems=house] .stem")) == 1

@@ -1,5 +1,5 @@
 import test_tabs { BrowserTab, css }
-import ../playing { open_at, open_save }
+import ../playing { book_lines, flower, open_at, open_save }
 import ../rules/plain_winter { PlainWinter }
 import ../rules/winters {
   Decision, Dinners, busy_winter, random_moves, two_page_book, two_promises,
@@ -43,10 +43,10 @@ test "the account book lists every real coin, and balances" {
   expect tab.is_visible(
     "ƒ360 came in and ƒ240 went out, which leaves ƒ120 in the chest. You owe nothing."
   )
-  cells = tab.texts(css(".accounts td"))
-  expect cells.size == 11 * 4
-  expect cells[..4] == ["14 December", "Savings", "240", "0"]
-  expect cells[40..] == ["April", "The wedding, toward the promise", "0", "50"]
+  lines = book_lines(tab)
+  expect lines.size == 11
+  expect lines[0] == ("14 December", "Savings", 240, 0)
+  expect lines[10] == ("April", "The wedding, toward the promise", 0, 50)
 }
 
 test "a promise that the chest can't settle is shown as a debt" {
@@ -104,23 +104,22 @@ test "the opening counts what a late yes undid apart from what began with the bu
 }
 
 test "each line of the account book has its own day, plan and reason" {
-  cells = open_at(:spring, busy_winter, dinners: 8).texts(css(".accounts td"))
-  expect cells.chunks(4).map(line => line.join(" | ")) == [
-    "14 December | Savings | 240 | 0",
-    "14 December | The wedding, wine money | 0 | 10",
-    "21 December | Wages put by | 20 | 0",
-    "21 December | The apprenticeship, wine money | 0 | 8",
-    "28 December | Wages put by | 20 | 0",
-    "28 December | A home for Wim, wine money | 0 | 4",
-    "4 January | Wages put by | 20 | 0",
-    "11 January | Wages put by | 20 | 0",
-    "11 January | The canal house, wine money | 0 | 40",
-    "18 January | Wages put by | 20 | 0",
-    "25 January | Wages put by | 20 | 0",
-    "25 January | A home for Wim, paid in full | 0 | 80",
-    "1 February | Wages put by | 20 | 0",
-    "April | The wedding, toward the promise | 0 | 50",
-    "April | The apprenticeship, toward the promise | 0 | 40",
+  expect book_lines(open_at(:spring, busy_winter, dinners: 8)) == [
+    ("14 December", "Savings", 240, 0),
+    ("14 December", "The wedding, wine money", 0, 10),
+    ("21 December", "Wages put by", 20, 0),
+    ("21 December", "The apprenticeship, wine money", 0, 8),
+    ("28 December", "Wages put by", 20, 0),
+    ("28 December", "A home for Wim, wine money", 0, 4),
+    ("4 January", "Wages put by", 20, 0),
+    ("11 January", "Wages put by", 20, 0),
+    ("11 January", "The canal house, wine money", 0, 40),
+    ("18 January", "Wages put by", 20, 0),
+    ("25 January", "Wages put by", 20, 0),
+    ("25 January", "A home for Wim, paid in full", 0, 80),
+    ("1 February", "Wages put by", 20, 0),
+    ("April", "The wedding, toward the promise", 0, 50),
+    ("April", "The apprenticeship, toward the promise", 0, 40),
   ]
 }
 
@@ -143,7 +142,7 @@ test "the account book leaves nothing out when every request was promised" {
   )
 
   // These are the savings, eight weeks' wages, ten rounds of wine and five settlements.
-  expect tab.count(css(".accounts tbody tr")) == 24
+  expect book_lines(tab).size == 24
   expect tab.has_text(css(".accounts"), "ƒ400 came in and ƒ376 went out")
 }
 
@@ -273,7 +272,7 @@ test "only the yes that savings and wages didn't cover began with the bulb" {
   ]
   eve = open_at(:end_of_dinner(7), decisions)
   for plan in [Plan.wedding, :apprenticeship, :roof] {
-    expect eve.name_of(css("[data-plan={plan.name}]")).contains("Safe from a crash")
+    expect eve.name_of(flower(plan)).contains("Safe from a crash")
   }
 
   tab = open_at(:spring, decisions)
@@ -287,7 +286,7 @@ test "only the yes that savings and wages didn't cover began with the bulb" {
 
 test "the fortune gave and took if earnest money opened the shop and ended the stall" {
   tab = open_at(:spring, [:sell(dinner: 4), :fund(:brother, dinner: 4), :fund(:shop, dinner: 4)])
-  expect tab.name_of(css("[data-plan=stall]")) == "A market stall: Collapsed"
+  expect tab.name_of(flower(:stall)) == "A market stall: Collapsed"
   expect tab.texts(css(".chapter li:has(small)")) == [
     "The shop is open, with Maritge’s name over the door. began with the bulb",
     "Neel can read. began with the bulb",
@@ -314,12 +313,14 @@ test "without a sale, the opening says that the bulb never brought in a coin" {
 
 test "a book that sales have made too long for one page has the rest on a second" {
   tab = open_at(:spring, two_page_book, dinners: 9)
-  var lines = tab.texts(css(".accounts td")).chunks(4).map(line => line.join(" "))
+  var lines = book_lines(tab)
   tab.click(css(".accounts button", text: "2"))
-  lines += tab.texts(css(".accounts td")).chunks(4).map(line => line.join(" "))
+  lines += book_lines(tab)
 
   // These are the savings, eight weeks' wages, nine rounds of wine, two sales, three bills, and the
   // three settlements that the last ƒ109 reach.
   expect lines.size == 26
-  expect lines.count(line => line.contains("earnest money 335")) == 2
+  expect lines.count(
+    ((_, item, received, _)) => item.ends_with("earnest money") and received == 335
+  ) == 2
 }

@@ -19,9 +19,7 @@ test "backing the wedding gets a reply of its own, which a reload keeps" with te
   tab = open_at(:dinner(1))
   tab.click(promise)
   thanks = tab.texts(css(".reply"))
-  for label in [not_yet, not_yet, next_week, not_yet, "The wedding", "Back it with real coins"] {
-    tab.click(label)
-  }
+  click_all(tab, [not_yet, not_yet, next_week, not_yet, "The wedding", "Back it with real coins"])
 
   second = tab.texts(css(".reply"))
   expect second != thanks and second[0].starts_with("Lijsbet: ")

@@ -1,8 +1,86 @@
 import test_tabs { BrowserTab, css }
 import ../playing { book_lines, open_at }
-import ../rules/winters { two_page_book }
+import ../rules/winters { busy_winter, two_page_book, wedding_trade_and_coach }
 
 with test_tabs
+
+test "the account book lists every real coin, and balances" {
+  tab = open_at(:spring, wedding_trade_and_coach)
+  expect tab.is_visible(
+    "ƒ360 came in and ƒ240 went out, which leaves ƒ120 in the chest. You owe nothing."
+  )
+  lines = book_lines(tab)
+  expect lines.size == 11
+  expect lines[0] == ("14 December", "Savings", 240, 0)
+  expect lines[10] == ("April", "The wedding, toward the promise", 0, 50)
+}
+
+test "each line of the account book has its own day, plan and reason" {
+  expect book_lines(open_at(:spring, busy_winter, dinners: 8)) == [
+    ("14 December", "Savings", 240, 0),
+    ("14 December", "The wedding, wine money", 0, 10),
+    ("21 December", "Wages put by", 20, 0),
+    ("21 December", "The apprenticeship, wine money", 0, 8),
+    ("28 December", "Wages put by", 20, 0),
+    ("28 December", "A home for Wim, wine money", 0, 4),
+    ("4 January", "Wages put by", 20, 0),
+    ("11 January", "Wages put by", 20, 0),
+    ("11 January", "The canal house, wine money", 0, 40),
+    ("18 January", "Wages put by", 20, 0),
+    ("25 January", "Wages put by", 20, 0),
+    ("25 January", "A home for Wim, paid in full", 0, 80),
+    ("1 February", "Wages put by", 20, 0),
+    ("April", "The wedding, toward the promise", 0, 50),
+    ("April", "The apprenticeship, toward the promise", 0, 40),
+  ]
+}
+
+test "the account book leaves nothing out when every request was promised" {
+  tab = open_at(
+    :spring,
+    [
+      :promise(:wedding, dinner: 1),
+      :promise(:apprenticeship, dinner: 2),
+      :promise(:roof, dinner: 3),
+      :promise(:brother, dinner: 3),
+      :promise(:portrait, dinner: 4),
+      :promise(:shop, dinner: 5),
+      :promise(:coach, dinner: 5),
+      :promise(:house, dinner: 6),
+      :promise(:press, dinner: 6),
+      :promise(:manor, dinner: 7),
+    ],
+    dinners: 9,
+  )
+
+  // These are the savings, eight weeks' wages, ten rounds of wine and five settlements.
+  expect book_lines(tab).size == 24
+  expect tab.has_text(css(".accounts"), "ƒ400 came in and ƒ376 went out")
+}
+
+test "a book that sales have made too long for one page has the rest on a second" {
+  tab = open_at(:spring, two_page_book, dinners: 9)
+  var lines = book_lines(tab)
+  tab.click(css(".accounts button", text: "2"))
+  lines += book_lines(tab)
+
+  // These are the savings, eight weeks' wages, nine rounds of wine, two sales, three bills, and the
+  // three settlements that the last ƒ109 reach.
+  expect lines.size == 26
+  expect lines.count(
+    ((_, item, received, _)) => item.ends_with("earnest money") and received == 335
+  ) == 2
+}
+
+test "a promise that the chest can't settle is shown as a debt" {
+  // This spends ƒ10 on wine and ƒ340 on the roof and the portrait, which leaves ƒ10 to settle ƒ50.
+  tab = open_at(:spring, [
+    :promise(:wedding, dinner: 1),
+    :fund(:roof, dinner: 1),
+    :fund(:portrait, dinner: 7),
+  ])
+  expect tab.has_text(css(".accounts"), "leaves ƒ0 in the chest. You still owe ƒ40 for")
+}
 
 fn expect_no_sideways_scrolling(tab: BrowserTab, width: Int) {
   for cell in tab.bounding_boxes(css(".accounts td")) {

@@ -1,5 +1,6 @@
 import test_tabs { BrowserTab, css }
 import ../playing { collapsed, open_at }
+import ../rules/winters { Decision }
 
 with test_tabs
 
@@ -38,4 +39,16 @@ test "the picture has no keepsake of a plan that collapsed" {
 
 test "the picture has no keepsake of a plan that was put off or never thought of" {
   expect pictured(open_at(:spring)) == [:stall, :sea]
+}
+
+test "the picture shows the roof that the house really has" {
+  (decisions, roof): (List<Decision>, Str) =
+    each(([:promise(:roof, dinner: 1)], "a new tiled roof"), ([], "its old thatch"))
+  tab = open_at(:spring, decisions)
+  expect tab.name_of(css(".cottage")) == "The house in April, with {roof}"
+}
+
+test "a roof that was promised too late leaves bare rafters" {
+  tab = open_at(:spring, [:promise(:roof, dinner: 4)])
+  expect tab.name_of(css(".cottage")) == "The house in April, with bare rafters and a sailcloth"
 }

@@ -1,9 +1,8 @@
-import test_tabs { BrowserTab, css }
-import ../playing { book_lines, flower, open_at, open_save }
+import test_tabs { css }
+import ../playing { flower, open_at, open_save }
 import ../rules/plain_winter { PlainWinter }
 import ../rules/winters {
-  Decision, Dinners, busy_winter, random_moves, two_page_book, two_promises,
-  wedding_trade_and_coach,
+  Decision, Dinners, busy_winter, random_moves, two_promises, wedding_trade_and_coach,
 }
 
 with test_tabs
@@ -38,39 +37,6 @@ test "another winter starts from the welcome" {
   expect tab.is_visible("Sit down to dinner") and tab.count(css(".flower")) == 3
 }
 
-test "the account book lists every real coin, and balances" {
-  tab = open_at(:spring, wedding_trade_and_coach)
-  expect tab.is_visible(
-    "ƒ360 came in and ƒ240 went out, which leaves ƒ120 in the chest. You owe nothing."
-  )
-  lines = book_lines(tab)
-  expect lines.size == 11
-  expect lines[0] == ("14 December", "Savings", 240, 0)
-  expect lines[10] == ("April", "The wedding, toward the promise", 0, 50)
-}
-
-test "a promise that the chest can't settle is shown as a debt" {
-  // This spends ƒ10 on wine and ƒ340 on the roof and the portrait, which leaves ƒ10 to settle ƒ50.
-  tab = open_at(:spring, [
-    :promise(:wedding, dinner: 1),
-    :fund(:roof, dinner: 1),
-    :fund(:portrait, dinner: 7),
-  ])
-  expect tab.has_text(css(".accounts"), "leaves ƒ0 in the chest. You still owe ƒ40 for")
-}
-
-test "the picture shows the roof that the house really has" {
-  (decisions, roof): (List<Decision>, Str) =
-    each(([:promise(:roof, dinner: 1)], "a new tiled roof"), ([], "its old thatch"))
-  tab = open_at(:spring, decisions)
-  expect tab.name_of(css(".cottage")) == "The house in April, with {roof}"
-}
-
-test "a roof that was promised too late leaves bare rafters" {
-  tab = open_at(:spring, [:promise(:roof, dinner: 4)])
-  expect tab.name_of(css(".cottage")) == "The house in April, with bare rafters and a sailcloth"
-}
-
 test "each person gets their own verdict, face and sums" {
   tab = open_at(:spring, busy_winter, dinners: 8)
   expect tab.texts(css(".verdict")) == [
@@ -101,49 +67,6 @@ test "the opening counts what a late yes undid apart from what began with the bu
   expect tab.count(css(".chapter li.collapsed")) == 4
   expect tab.texts(css(".tally dd")) == ["12", "3", "1", "1"]
   expect tab.has_text(css(".opening"), "once worth ƒ5,200 has come up")
-}
-
-test "each line of the account book has its own day, plan and reason" {
-  expect book_lines(open_at(:spring, busy_winter, dinners: 8)) == [
-    ("14 December", "Savings", 240, 0),
-    ("14 December", "The wedding, wine money", 0, 10),
-    ("21 December", "Wages put by", 20, 0),
-    ("21 December", "The apprenticeship, wine money", 0, 8),
-    ("28 December", "Wages put by", 20, 0),
-    ("28 December", "A home for Wim, wine money", 0, 4),
-    ("4 January", "Wages put by", 20, 0),
-    ("11 January", "Wages put by", 20, 0),
-    ("11 January", "The canal house, wine money", 0, 40),
-    ("18 January", "Wages put by", 20, 0),
-    ("25 January", "Wages put by", 20, 0),
-    ("25 January", "A home for Wim, paid in full", 0, 80),
-    ("1 February", "Wages put by", 20, 0),
-    ("April", "The wedding, toward the promise", 0, 50),
-    ("April", "The apprenticeship, toward the promise", 0, 40),
-  ]
-}
-
-test "the account book leaves nothing out when every request was promised" {
-  tab = open_at(
-    :spring,
-    [
-      :promise(:wedding, dinner: 1),
-      :promise(:apprenticeship, dinner: 2),
-      :promise(:roof, dinner: 3),
-      :promise(:brother, dinner: 3),
-      :promise(:portrait, dinner: 4),
-      :promise(:shop, dinner: 5),
-      :promise(:coach, dinner: 5),
-      :promise(:house, dinner: 6),
-      :promise(:press, dinner: 6),
-      :promise(:manor, dinner: 7),
-    ],
-    dinners: 9,
-  )
-
-  // These are the savings, eight weeks' wages, ten rounds of wine and five settlements.
-  expect book_lines(tab).size == 24
-  expect tab.has_text(css(".accounts"), "ƒ400 came in and ƒ376 went out")
 }
 
 test "the fortune didn't only raise hopes if its promise cost Maritge her stall" {
@@ -309,18 +232,4 @@ test "without a sale, the opening says that the bulb never brought in a coin" {
     "The bulb that was once worth ƒ3,800 has come up. It is a very nice tulip. It never brought "
       + "in a single coin, and this is what it did.",
   ]
-}
-
-test "a book that sales have made too long for one page has the rest on a second" {
-  tab = open_at(:spring, two_page_book, dinners: 9)
-  var lines = book_lines(tab)
-  tab.click(css(".accounts button", text: "2"))
-  lines += book_lines(tab)
-
-  // These are the savings, eight weeks' wages, nine rounds of wine, two sales, three bills, and the
-  // three settlements that the last ƒ109 reach.
-  expect lines.size == 26
-  expect lines.count(
-    ((_, item, received, _)) => item.ends_with("earnest money") and received == 335
-  ) == 2
 }

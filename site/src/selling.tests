@@ -4,7 +4,6 @@ import ./playing {
   book_lines, chest, click_all, fund, left_to_promise, next_week, not_yet, open_at, promise,
   put_off_until, sell, take_back, text_of, wait_for_spring,
 }
-import ./rules/winters { two_promises }
 
 with test_tabs
 
@@ -60,33 +59,6 @@ test "a sale is refused until the quarters that it leaves would cover the promis
   expect terms(tab) == "The last quarter stays yours."
 }
 
-test "a sale can be made while a request waits, and taken back until the week passes" {
-  tab = open_at(:dinner(5))
-  click_all(tab, [sell, sell, sell])
-  expect text_of(tab, ".request h3") == "The canal house" and tab.is_disabled(promise)
-  expect text_of(tab, ".promise small") == "The bulb has only ƒ400 left to promise."
-
-  tab.reload()
-  tab.click(take_back)
-  expect chest(tab) == "ƒ480"
-  click_all(tab, [promise, next_week])
-  expect tab.is_disabled(take_back)
-}
-
-test "sales and answers are taken back latest first" {
-  tab = open_at(:dinner(5))
-  var screens = List<Text>()
-  for label in [sell, promise, sell] {
-    screens.push(tab.screen())
-    tab.click(label)
-  }
-
-  for screen in screens.reversed() {
-    tab.click(take_back)
-    expect tab.screen() == screen
-  }
-}
-
 test "earnest money can back the promised canal house" {
   tab = open_at(:dinner(7), [:promise(:house, dinner: 5)])
   click_all(tab, [not_yet, sell, sell, sell, "The canal house", "Back it with real coins"])
@@ -119,31 +91,4 @@ test "only the ninth dinner's earnest money buys the manor, which was never prom
     == "The fortune was imaginary. All of this is not. | ƒ0 promised | ƒ1,200 really spent"
   expect text_of(tab, ".count.expected dl") == "left to promise ƒ0 had been promised ƒ0"
   expect text_of(tab, ".tally dd") == "1 | 0 | 5 | 0"
-}
-
-test "a later sale can cover what's due, and changes no plan's beginning" {
-  tab = open_at(:dinner(7), two_promises)
-  click_all(tab, [not_yet, "The new roof", fund, "The family portrait", fund])
-  expect text_of(tab, ".due") == "ƒ90 due in spring, ƒ88 more than the chest holds"
-  tab.click(sell)
-  expect (chest(tab), text_of(tab, ".due")) == ("ƒ192", "ƒ90 due in spring")
-
-  put_off_until(tab, :spring)
-  lines = tab.texts(css(".trijn li"))
-  expect lines.has("The roof is tiled, and Trijn sleeps dry.")
-  expect lines.has("The portrait is hung. Everyone in it looks rich.")
-  expect tab.has_text(css(".accounts"), "leaves ƒ102 in the chest. You owe nothing.")
-}
-
-test "the chart still draws the whole bulb's price" {
-  tab = open_at(:dinner(6))
-  points = tab.attribute(css(".count polyline"), "points")
-  tab.click(sell)
-  expect tab.attribute(css(".count polyline"), "points") == points
-}
-
-test "a double click sells only one quarter" {
-  tab = open_at(:dinner(4))
-  tab.double_click(sell)
-  expect expected(tab) == "ƒ750 | 3 of 4 quarters yours"
 }

@@ -1,5 +1,5 @@
 import test_tabs { css }
-import ../playing { flower, open_at, sell, take_back }
+import ../playing { flower, open_at, put_off_until, sell, take_back }
 import ../rules/winters { When, busy_winter, every_time, wedding_and_trade }
 
 with test_tabs
@@ -51,4 +51,12 @@ test "the moon and stars last through the crash, and spring has the sun" {
   tab = open_at(when)
   expect (tab.count(css(".sun")), tab.count(css(".moon"))) == (Int(is_day), Int(not is_day))
   expect (tab.count(css(".star")) == 0) == is_day
+}
+
+test "the canal house sets Maritge dancing a week later, and courting the week after that" {
+  tab = open_at(:dinner(6), [:promise(:house, dinner: 5)], dinners: 9)
+  expect tab.name_of(flower(:dancing)) == "Learning to dance: Falls with the bulb, 3 weeks to go"
+  expect tab.count(flower(:suitor)) == 0
+  put_off_until(tab, :dinner(7))
+  expect tab.name_of(flower(:suitor)) == "A second courtship: Falls with the bulb, 4 weeks to go"
 }

@@ -1,6 +1,7 @@
 import test_tabs { BrowserTab, css }
 import ../playing {
-  book_lines, chest, click_all, fund, next_week, not_yet, open_at, open_save, wait_for_spring,
+  book_lines, chest, click_all, fund, next_week, not_yet, open_at, open_save, put_off_until, sell,
+  text_of, wait_for_spring,
 }
 import ../rules/game { allowed_moves }
 import ../rules/winters {
@@ -25,6 +26,19 @@ test "spring counts a promise that coins have paid off among those that had been
   tab = open_at(:spring, [:promise(:wedding, dinner: 3), :fund(:wedding, dinner: 4)])
   expect tab.texts(css(".lijsbet .expected-coins")) == ["ƒ200 promised"]
   expect tab.texts(css(".count.expected dl")) == ["left to promise ƒ0 had been promised ƒ200"]
+}
+
+test "the chart still draws the whole bulb's price" {
+  tab = open_at(:dinner(6))
+  points = tab.attribute(css(".count polyline"), "points")
+  tab.click(sell)
+  expect tab.attribute(css(".count polyline"), "points") == points
+}
+
+test "the bulb stands at ƒ6,700 at the ninth dinner" {
+  tab = open_at(:dinner(9), dinners: 9)
+  expect tab.has_text(css("hgroup .eyebrow"), "Dinner 9")
+  expect tab.texts(css(".count.expected b")) == ["ƒ6,700"]
 }
 
 fn notice(tab: BrowserTab) -> List<Text> { tab.texts(css(".count.real .due")) }
@@ -74,6 +88,20 @@ test "a chest that holds just what's due lacks nothing" {
   ]
   tab = open_at(:crash, decisions)
   expect chest(tab) == "ƒ50" and notice(tab) == ["ƒ50 due in spring"]
+}
+
+test "a later sale can cover what's due, and changes no plan's beginning" {
+  tab = open_at(:dinner(7), two_promises)
+  click_all(tab, [not_yet, "The new roof", fund, "The family portrait", fund])
+  expect text_of(tab, ".due") == "ƒ90 due in spring, ƒ88 more than the chest holds"
+  tab.click(sell)
+  expect (chest(tab), text_of(tab, ".due")) == ("ƒ192", "ƒ90 due in spring")
+
+  put_off_until(tab, :spring)
+  lines = tab.texts(css(".trijn li"))
+  expect lines.has("The roof is tiled, and Trijn sleeps dry.")
+  expect lines.has("The portrait is hung. Everyone in it looks rich.")
+  expect tab.has_text(css(".accounts"), "leaves ƒ102 in the chest. You owe nothing.")
 }
 
 // The sum that comes after these words, or 0 if they aren't there.

@@ -65,6 +65,14 @@ pub fn collapsed(tab: BrowserTab) -> List<Plan> {
   Plan.all.filter(plan => tab.count(css(".collapsed[data-plan={plan.name}]")) == 1)
 }
 
+// What a flower's dialog has in one of its parts.
+pub fn at_flower(tab: BrowserTab, plan: Plan, selector: Str) -> Text {
+  tab.click(flower(plan))
+  text = text_of(tab, "dialog {selector}")
+  tab.click("Close")
+  text
+}
+
 // The date, the item, the guilders in and the guilders out.
 pub type BookLine = (Text, Text, Int, Int)
 

@@ -45,6 +45,17 @@ pub const two_promises: List<Decision> = [
   :promise(:apprenticeship, dinner: 2),
 ]
 
+// Each of these brings arrangements down early, so that another of their sources can come too late.
+pub const wedding_called_off: List<Decision> = [
+  :promise(:wedding, dinner: 1),
+  :call_off(:wedding, dinner: 2),
+]
+
+pub const trade_called_off: List<Decision> = [
+  :promise(:apprenticeship, dinner: 1),
+  :call_off(:apprenticeship, dinner: 2),
+]
+
 // Over nine dinners, this gives the account book every kind of line, and too many for one page.
 pub const two_page_book: List<Decision> = two_promises + [
   :promise(:roof, dinner: 3),

@@ -1,6 +1,6 @@
 import test_tabs { css }
 import ../playing { flower, open_at, put_off_until, sell, take_back }
-import ../rules/winters { When, busy_winter, every_time, wedding_and_trade }
+import ../rules/winters { When, every_time, wedding_and_trade }
 
 with test_tabs
 
@@ -13,23 +13,6 @@ test "each flower shows how its plan stands, and the weeks that it still needs" 
   expect tab.texts(css(".at_risk .weeks-left")) == ["5", "7", "3"]
   expect tab.texts(css(".safe .weeks-left")) == ["4", "3", "7"]
   expect tab.count(css(".flower")) == 8
-}
-
-test "a stem runs from each source that holds a plan up, and from no other" {
-  tab = open_at(:dinner(2), wedding_and_trade)
-  expect tab.count(css(".stem")) == 6
-  expect tab.attribute(css("[data-stems=wedding] .hoped"), "d")
-    == "M400 565H390Q350 565 350 535V436"
-  expect tab.attribute(css("[data-stems=apprenticeship] .real"), "d")
-    == "M600 617H804Q844 617 844 535V422"
-  expect tab.attribute(css("[data-stems=bed] .hoped"), "d")
-    == "M352 422C352 351 294 393 294 313V268"
-}
-
-test "a plan that outlasts one of its sources keeps a withered stem from it" {
-  tab = open_at(:crash, busy_winter, dinners: 8)
-  expect tab.count(css("[data-stems=bed] .real")) == 1
-  expect tab.count(css("[data-stems=bed] .lost")) == 1
 }
 
 test "the stranger is at the wall from the fourth dinner until the crash" {

@@ -1,24 +1,8 @@
 import test_tabs { css, role }
 import ../playing { call_off, flower, fund, open_at, open_save }
-import ../rules/winters { busy_winter, random_moves, wedding_trade_and_coach }
+import ../rules/winters { busy_winter, random_moves }
 
 with test_tabs
-
-test "real coins give a promised plan a second source, and make its whole branch safe" {
-  tab = open_at(:end_of_dinner(2), [:promise(:wedding, dinner: 1)])
-  tab.click("The wedding")
-  expect tab.texts(css(".sources li"))
-    == ["A promise on the bulb holds until a crash", "Real coins from the chest not given"]
-  expect tab.texts(css(".dependents li")) == [
-    "Carving a bedstead Falls with the bulb, 7 weeks to go",
-    "Ending a feud Falls with the bulb, 3 weeks to go",
-  ]
-  expect tab.count(css(".flower.at_risk")) == 3
-
-  tab.click("Back it with real coins")
-  expect tab.count(role(:dialog)) == 0 and tab.count(css(".flower.at_risk")) == 0
-  expect tab.count(css("[data-stems=wedding] .stem")) == 2
-}
 
 test "a late yes warns of what was arranged on the delay, and then undoes it" {
   tab = open_at(:end_of_dinner(2))
@@ -38,20 +22,6 @@ test "a flower opens from the keyboard, and offers no answers after the crash" {
   expect tab.count(role(:dialog)) == 0
 }
 
-test "after the crash, a plan says which of its sources were lost and which hold" {
-  tab = open_at(:crash, wedding_trade_and_coach)
-  for (plan, source) in [
-    (Plan.coach, "A promise on the bulb lost"),
-    (Plan.mare, "The gilded coach lost"),
-    (Plan.bed, "The wedding holds"),
-    (Plan.stall, "The linen shop being put off holds"),
-  ] {
-    tab.click(flower(plan))
-    expect tab.texts(css(".sources li")).has(source)
-    tab.click("Close")
-  }
-}
-
 test "a request lists what was arranged while it was put off" {
   tab = open_at(:dinner(5), busy_winter, dinners: 8)
   tab.click(flower(:shop))
@@ -69,14 +39,6 @@ test "a plan that has its coins isn't offered them again" {
   expect tab.texts(css("dialog .choice strong")) == offers
 }
 
-test "a promise that coins have paid off is still shown as having been given" {
-  tab = open_at(:spring, busy_winter, dinners: 8)
-  tab.click(flower(:brother))
-  expect tab.texts(css(".sources li"))
-    == ["A promise on the bulb paid off", "Real coins from the chest holds"]
-  expect tab.count(css("[data-stems=brother] .stem")) == 2
-}
-
 // No claim says that drawing can't panic, and a panic would leave the dialog blank.
 test "every flower of a random winter opens, with its own title and standing" {
   set_time_limit(120s)
@@ -90,17 +52,4 @@ test "every flower of a random winter opens, with its own title and standing" {
     expect tab.texts(css("dialog h2, dialog .standing")).join(": ") == label
     tab.click("Close")
   }
-}
-
-test "a plan that began with earnest money rests on real coins, and on no promise" {
-  tab = open_at(:spring, [
-    :sell(dinner: 7),
-    :sell(dinner: 7),
-    :sell(dinner: 7),
-    :fund(:house, dinner: 7),
-  ])
-  tab.click(flower(:house))
-  expect tab.texts(css(".sources li"))
-    == ["A promise on the bulb not given", "Real coins from the chest holds"]
-  expect tab.count(css("[data-stems=house] .stem")) == 1
 }

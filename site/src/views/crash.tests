@@ -46,6 +46,25 @@ fn crash_at_size(decisions: [Decision], width: Int, height: Int) -> BrowserTab {
   tab
 }
 
+// The garden fits the window, and each of these flowers is within the part of it that shows. The
+// flowers' names and heads are measured as they end up, once they've fallen.
+fn expect_in_view(tab: BrowserTab, plans: [Plan], width: Int, height: Int) {
+  expect not plans.is_empty()
+  (garden, bed) = (tab.bounding_box(css(".scroller")), tab.bounding_box(css(".bed")))
+  expect 0.0 <= garden.x and garden.x + garden.width <= F64(width)
+  expect 0.0 <= bed.y and bed.y + bed.height <= F64(height)
+
+  tab.set_reduced_motion(true)
+  for plan in plans {
+    box = tab.bounding_box(css(".collapsed[data-plan={plan.name}]"))
+    expect garden.x <= box.x and box.x + box.width <= garden.x + garden.width
+  }
+}
+
+fn falling(decisions: [Decision]) -> List<Plan> {
+  game_at(:crash, decisions).household.plans_at(:collapsed)
+}
+
 // These fall at the garden's left, at its right, and at both ends.
 const doomed: List<List<Decision>> = [
   [:promise(:manor, dinner: 7)],
@@ -56,13 +75,8 @@ const doomed: List<List<Decision>> = [
 test "on a phone, the crash brings the garden and every falling flower into view" {
   set_time_limit(120s)
   (width, height) = each((360, 740), (740, 360))
-  tab = crash_at_size(each(doomed), width, height)
-  flowers = tab.bounding_boxes(css(".flower.collapsed .tulip"))
-  expect not flowers.is_empty()
-  for box in flowers { expect box.x >= 0.0 and box.x + box.width <= F64(width) }
-
-  bed = tab.bounding_box(css(".bed"))
-  expect bed.y >= 0.0 and bed.y + bed.height <= F64(height)
+  decisions = each(doomed)
+  expect_in_view(crash_at_size(decisions, width, height), falling(decisions), width, height)
 }
 
 test "on a wide screen, where the garden is beside the table, the crash scrolls nothing" {
@@ -70,24 +84,13 @@ test "on a wide screen, where the garden is beside the table, the crash scrolls 
   expect crash_at_size(doomed[0], 1366, 700).bounding_box(css("h1")).y >= 0.0
 }
 
-// The flowers' names and heads are measured as they end up, once they've fallen.
-fn expect_in_view(tab: BrowserTab, plans: [Plan]) {
-  tab.set_reduced_motion(true)
-  garden = tab.bounding_box(css(".scroller"))
-  for plan in plans {
-    box = tab.bounding_box(css(".collapsed[data-plan={plan.name}]"))
-    expect garden.x <= box.x and box.x + box.width <= garden.x + garden.width
-  }
-}
-
 test "on a tablet held sideways, the flowers that fall at both ends of the garden are in view" {
   set_time_limit(120s)
   decisions: List<Decision> = [:promise(:coach, dinner: 3), :promise(:press, dinner: 6)]
-  tab = crash_at_size(decisions, each(1024, 992, 1100, 1140), 768)
+  width = each(1024, 992, 1100, 1140)
+  tab = crash_at_size(decisions, width, 768)
   expect tab.texts(css(".tally .fallen dd")) == ["5"]
-  expect_in_view(tab, [:coach, :mare, :carting, :press, :pamphlet])
-  bed = tab.bounding_box(css(".bed"))
-  expect bed.y >= 0.0 and bed.y + bed.height <= 768.0
+  expect_in_view(tab, [:coach, :mare, :carting, :press, :pamphlet], width, 768)
 }
 
 // These go past the widest window in which the garden scrolls, and have both sides of the width at
@@ -97,17 +100,14 @@ const widths: List<Int> = List.filled_by(12, step => 360 + step * 80) + [991, 99
 test "at any width, every falling flower is in view, wherever the garden had been scrolled to" {
   set_time_limit(240s)
   decisions = each(doomed)
+  away = if decisions[0] is :promise(:press, _) { -1000.0 } else { 1000.0 }
   tab = open_tab("/")
   for width in widths {
     tab.store(:local, "winter", save_of(moves_until(:end_of_dinner(7), decisions)))
     tab.resize(width, 768)
-    tab.scroll_by(
-      css(".scroller"),
-      if decisions[0] is :promise(:press, _) { -1000.0 } else { 1000.0 },
-      0.0,
-    )
+    tab.scroll_by(css(".scroller"), away, 0.0)
     tab.click(next_week)
-    expect_in_view(tab, game_at(:crash, decisions).household.plans_at(:collapsed))
+    expect_in_view(tab, falling(decisions), width, 768)
   }
 }
 
@@ -117,6 +117,6 @@ test "the falling flowers stay in view when the screen is turned, or the window 
   tab = crash_at_size(decisions, 740, 360)
   for width in widths + widths.reversed() {
     tab.resize(width, 740)
-    expect_in_view(tab, game_at(:crash, decisions).household.plans_at(:collapsed))
+    expect_in_view(tab, falling(decisions), width, 740)
   }
 }

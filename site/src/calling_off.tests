@@ -1,7 +1,7 @@
 // Winters in which a promise is called off, played on the page.
 import test_tabs { css }
 import ./playing {
-  call_off, chest, click_all, collapsed, flower, left_to_promise, next_week, not_yet, open_at,
+  call_off, chest, click_all, collapsed, flower, fund, left_to_promise, next_week, not_yet, open_at,
   promise, put_off_until, sell, take_back, text_of, wait_for_spring,
 }
 import ./rules/plans { Plan }
@@ -49,6 +49,14 @@ test "a backed plan loses only its promise, and is finished with its coins" {
   tab.click(flower(:wedding))
   expect text_of(tab, ".sources li")
     == "A promise on the bulb called off | Real coins from the chest holds"
+}
+
+test "coins that are set aside for another plan don't soften the reply" {
+  tab = open_at(:dinner(1))
+  click_all(tab, [promise, fund, flower(:wedding), call_off])
+  expect text_of(tab, ".reply")
+    == "Lijsbet: “We drank to it. You can go out to the lane and tell Harmen yourself.”"
+  expect text_of(tab, ".count.real dd") == "ƒ70 | ƒ160 | ƒ10" and left_to_promise(tab) == "ƒ240"
 }
 
 test "there's no button for finished work, a yes from the chest, an arrangement or a not yet" {

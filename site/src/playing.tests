@@ -2,7 +2,7 @@
 import json
 import test_tabs { BrowserTab, css, open_tab }
 import ./rules/game { Move }
-import ./rules/plans { Plan }
+import ./rules/plans { Person, Plan }
 import ./rules/winters { Decision, Dinners, When, moves_until }
 
 pub const promise = "Yes, when the tulip sells"
@@ -60,6 +60,11 @@ pub fn flower(plan: Plan) -> Text { css("[data-plan={plan.name}]") }
 pub fn text_of(tab: BrowserTab, selector: Str) -> Text { tab.texts(css(selector)).join(" | ") }
 pub fn chest(tab: BrowserTab) -> Text { tab.texts(css(".count.real dd"))[0] }
 pub fn left_to_promise(tab: BrowserTab) -> Text { tab.texts(css(".count.expected dd"))[0] }
+
+// A person's face, at the table or in their chapter.
+pub fn mood(tab: BrowserTab, person: Person) -> Text {
+  tab.attribute(css(".{person.name}[data-mood]"), "data-mood") else panic("every face has a mood")
+}
 
 pub fn collapsed(tab: BrowserTab) -> List<Plan> {
   Plan.all.filter(plan => tab.count(css(".collapsed[data-plan={plan.name}]")) == 1)

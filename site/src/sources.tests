@@ -77,6 +77,26 @@ test "a plan that began with earnest money rests on real coins, and on no promis
   expect tab.count(css("[data-stems=house] .stem")) == 1
 }
 
+test "a flower lists only the sources that somebody has thought of" {
+  tab = open_at(:dinner(2), [:promise(:wedding, dinner: 1)])
+  expect at_flower(tab, :bed, "h3:has(+ .sources), .sources li")
+    == "It needs any one of | The wedding holds until a crash"
+
+  put_off_until(tab, :dinner(5))
+  expect at_flower(tab, :bed, ".sources li")
+    == "The canal house not given | The wedding holds until a crash"
+  expect at_flower(tab, :peace, ".standing, h3:has(+ .sources)")
+    == "Done for good | It no longer needs"
+}
+
+test "a late yes loses the source that a delay was, and ends its plan unless that's done" {
+  (dinner, standing) =
+    each((2, "Collapsed | It needs any one of"), (6, "Done for good | It no longer needs"))
+  tab = open_at(:end_of_dinner(dinner), [:fund(:apprenticeship, dinner: dinner)])
+  expect at_flower(tab, :sea, ".standing, h3:has(+ .sources), .sources li")
+    == "{standing} | The apprenticeship being put off lost"
+}
+
 // The class of each stem that leads to a flower.
 fn stems_of(tab: BrowserTab, plan: Plan) -> List<Text> {
   stems = "[data-stems={plan.name}] .stem"

@@ -20,6 +20,26 @@ test "the crash runs through a promised plan’s arrangements, and spares the fi
   expect tab.texts(css(".tally dd")) == ["3", "7", "5"]
 }
 
+fn delay_of(tab: BrowserTab, target: Str) -> Text {
+  style = tab.attribute(target, "style") else ""
+  style.replace("--delay:", "").replace(";", "").trim()
+}
+
+test "the plans fall one at a time, each after its source and with its own line of news" {
+  tab = open_at(:end_of_dinner(7), [:promise(:coach, dinner: 3)])
+  tab.click(next_week)
+  falls = [
+    (Plan.coach, "900ms", "The coach will never be more than its wheels."),
+    (Plan.mare, "1350ms", "The mare has gone back to the dealer, still biting."),
+    (Plan.carting, "1800ms", "Without a mare, Joris has nothing to cart with."),
+  ]
+  for (plan, delay, news) in falls {
+    expect delay_of(tab, css("g:has(> [data-plan={plan.name}])")) == delay
+    expect delay_of(tab, css("[data-stems={plan.name}]")) == delay
+    expect delay_of(tab, css(".news li", text: news)) == delay
+  }
+}
+
 test "the crash says so when it finds nothing to take" {
   tab = open_at(:crash)
   expect tab.is_visible("No plan was resting on the bulb alone.")

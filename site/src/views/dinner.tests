@@ -1,6 +1,6 @@
 import test_tabs { css }
 import ../playing { next_week, not_yet, open_at, put_off_until }
-import ../rules/winters { busy_winter }
+import ../rules/winters { busy_winter, wedding_and_trade }
 
 with test_tabs
 
@@ -46,4 +46,19 @@ test "the week’s news has the deeds that were finished" {
 test "a wedding that's backed at the second dinner is still done at the seventh" {
   tab = open_at(:dinner(7), [:promise(:wedding, dinner: 1), :fund(:wedding, dinner: 2)])
   expect tab.texts(css(".news li")).has("Lijsbet and Harmen are married.")
+}
+
+test "once the requests are answered, those that are put off or rest on the bulb are listed" {
+  tab = open_at(:dinner(2), wedding_and_trade)
+  expect tab.count(css(".loose-ends")) == 0
+  tab.click(not_yet)
+  expect tab.texts(css(".loose-ends h3, .loose-ends button")) == [
+    "Put off, and still hoping", "The new roof", "The linen shop",
+    "Resting on the bulb alone", "The wedding",
+  ]
+}
+
+test "a promise that's backed with coins isn't listed as resting on the bulb alone" {
+  tab = open_at(:end_of_dinner(2), [:promise(:wedding, dinner: 1), :fund(:wedding, dinner: 2)])
+  expect tab.texts(css(".loose-ends h3")) == ["Put off, and still hoping"]
 }

@@ -1,5 +1,5 @@
 import test_tabs { css }
-import ../playing { flower, open_at, open_save }
+import ../playing { chest, flower, mood, open_at, open_save, text_of }
 import ../rules/plain_winter { PlainWinter }
 import ../rules/winters {
   Decision, Dinners, busy_winter, random_moves, two_promises, wedding_trade_and_coach,
@@ -47,9 +47,8 @@ test "each person gets their own verdict, face and sums" {
     "The fortune promised more, but it left something real.",
     "The fortune was imaginary. All of this is not.",
   ]
-  expect Person.all.map(
-    person => tab.attribute(css(".{person.name} [data-mood]"), "data-mood") else ""
-  ) == ["glad", "calm", "calm", "calm", "calm", "glad"]
+  expect Person.all.map(person => mood(tab, person))
+    == ["glad", "calm", "calm", "calm", "calm", "glad"]
   expect tab.texts(css(".chapter .expected-coins"))
     == ["0", "0", "1,000", "160", "0", "80"].map(coins => "ƒ{coins} promised")
   expect tab.texts(css(".chapter .real-coins"))
@@ -59,7 +58,21 @@ test "each person gets their own verdict, face and sums" {
 test "someone whom the bulb brought only a collapse is let down" {
   tab = open_at(:spring, [:promise(:manor, dinner: 7)])
   expect tab.texts(css(".joris .verdict")) == ["The fortune raised hopes, and that is all it did."]
-  expect tab.attribute(css(".joris [data-mood]"), "data-mood") == "sad"
+  expect mood(tab, :joris) == "sad"
+}
+
+const coach_and_roof: List<(Dinners, Text, Text, Text)> = [
+  (7, "The fortune cost him a steady job, and found him no other.", "ƒ331", "2 | 6 | 5 | 0"),
+  (8, "The fortune lured him out of the brewery, and into work he likes.", "ƒ351", "4 | 4 | 5 | 0"),
+]
+
+test "the stripped thatch and quitting the brewery have verdicts of their own" {
+  (dinners, verdict, coins, figures) = each(coach_and_roof)
+  tab = open_at(:spring, [:promise(:coach, dinner: 3), :promise(:roof, dinner: 4)], dinners)
+  expect text_of(tab, ".trijn .verdict")
+    == "The fortune took the old roof, and never brought the new one."
+  expect text_of(tab, ".joris .verdict") == verdict
+  expect (chest(tab), text_of(tab, ".tally dd")) == (coins, figures)
 }
 
 test "the opening counts what a late yes undid apart from what began with the bulb" {
@@ -78,7 +91,7 @@ test "the fortune didn't only raise hopes if its promise cost Maritge her stall"
   ]
   expect tab.texts(css(".maritge .verdict"))
     == ["The fortune undid what was already begun, and left nothing in its place."]
-  expect tab.attribute(css(".maritge [data-mood]"), "data-mood") == "sad"
+  expect mood(tab, :maritge) == "sad"
 }
 
 test "the fortune gave and took if its promise taught Pieter a trade and ended his voyage" {
@@ -86,7 +99,7 @@ test "the fortune gave and took if its promise taught Pieter a trade and ended h
   expect tab.has_text(css(".chapter.pieter"), "Pieter has told the recruiter")
   expect tab.texts(css(".pieter .verdict"))
     == ["The fortune gave with one hand, and took with the other."]
-  expect tab.attribute(css(".pieter [data-mood]"), "data-mood") == "calm"
+  expect mood(tab, :pieter) == "calm"
 }
 
 test "the fortune gave and took even if the plan that it promised late collapsed too" {

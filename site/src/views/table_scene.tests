@@ -1,21 +1,26 @@
 import test_tabs { css }
-import ../playing { click_all, next_week, not_yet, open_at, open_save, promise, sell }
+import ../playing {
+  click_all, collapsed, flower, fund, mood, next_week, not_yet, open_at, open_save, promise, sell,
+  text_of,
+}
 import ../rules/answers { Answer }
 import ../rules/game { Move }
-import ../rules/plans { Plan }
-import ../rules/winters { moves_until }
+import ../rules/plans { Person, Plan }
+import ../rules/winters { When, moves_until }
 
-test "the asker stands, and those who were answered show it" with test_tabs {
+with test_tabs
+
+test "the asker stands, and those who were answered show it" {
   tab = open_at(:dinner(1))
   click_all(tab, [promise, not_yet])
   expect tab.attribute(css(".speaking .trijn"), "data-mood") == "calm"
-  expect tab.attribute(css(".seat .lijsbet"), "data-mood") == "glad"
-  expect tab.attribute(css(".seat .pieter"), "data-mood") == "sad"
+  expect mood(tab, :lijsbet) == "glad"
+  expect mood(tab, :pieter) == "sad"
   expect tab.texts(css(".reply"))
     == ["Pieter: “Never mind. I hear the Company takes boys for nothing.”"]
 }
 
-test "backing the wedding gets a reply of its own, which a reload keeps" with test_tabs {
+test "backing the wedding gets a reply of its own, which a reload keeps" {
   tab = open_at(:dinner(1))
   tab.click(promise)
   thanks = tab.texts(css(".reply"))
@@ -35,8 +40,7 @@ fn reply_after(plan: Plan, answers: [Answer]) -> Text {
   open_save(moves, dinners: 9).texts(css(".reply")).join("")
 }
 
-test "a first yes of either kind gets the same thanks, and no other reply is heard twice"
-    with test_tabs {
+test "a first yes of either kind gets the same thanks, and no other reply is heard twice" {
   set_time_limit(120s)
   var heard = Set<Text>()
   for plan in Plan.all.filter(plan => plan.is_request()) {
@@ -49,10 +53,34 @@ test "a first yes of either kind gets the same thanks, and no other reply is hea
   }
 }
 
-test "somebody else remarks on each sale" with test_tabs {
+test "somebody else remarks on each sale" {
   tab = open_at(:dinner(4))
   for person in ["Trijn", "Joris", "Neel"] {
     tab.click(sell)
     expect tab.texts(css(".reply"))[0].starts_with("{person}: “")
   }
+}
+
+const talk: List<(When, Text)> = [
+  (:dinner(1), "A stranger has been looking over the garden wall."),
+  (:dinner(4), "One bulb changed hands ten times on Friday, without leaving the ground."),
+  (:dinner(7), "The big growers are quietly selling. It could end any week now."),
+  (:crash, "Nobody is hungry."),
+]
+
+test "a dinner begins with the town's talk, and the candle burns until the crash" {
+  (when, line) = each(talk)
+  tab = open_at(when)
+  expect text_of(tab, ".reply") == line
+  expect tab.count(css(".snuffed .lit.flame")) == Int(when == :crash)
+}
+
+test "each face shows that person's week, in which a yes counts for more than a loss" {
+  tab = open_at(:dinner(2))
+  click_all(tab, [not_yet, flower(:apprenticeship), fund])
+  expect collapsed(tab) == [:sea]
+  expect Person.all.map(person => "{person.title} is {mood(tab, person)}") == [
+    "Trijn is calm", "Joris is calm", "Lijsbet is glad", "Pieter is glad", "Maritge is sad",
+    "Neel is calm",
+  ]
 }

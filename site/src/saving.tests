@@ -71,3 +71,17 @@ test "a winter can be played while the device is full, and is saved whole once i
   tab.reload()
   expect tab.texts(css(".count.real dd")) == ["ƒ70", "ƒ160", "ƒ10"] and tab.is_visible(next_week)
 }
+
+test "there's one notice for each run of failed saves" {
+  notice = "Your changes couldn't be saved on this device."
+  tab = open_at(:dinner(1))
+  for _ in 0..2 {
+    tab.set_storage_full(true)
+    tab.click(promise)
+    expect tab.is_visible(notice)
+    click_all(tab, ["Dismiss", not_yet, take_back])
+    expect not tab.is_visible(notice)
+    tab.set_storage_full(false)
+    tab.click(take_back)
+  }
+}

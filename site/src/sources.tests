@@ -113,6 +113,7 @@ test "the press came too late for the pamphlet, whose one stem is the dead one" 
   )
   expect at_flower(tab, :pamphlet, ".standing, .sources li")
     == "Collapsed | The apprenticeship lost | The printing press came too late"
+  expect at_flower(tab, :press, ".dependents li") == "A tulip pamphlet Collapsed"
   expect stems_of(tab, :pamphlet) == ["stem lost"]
   expect tab.attribute(css("[data-stems=pamphlet] .stem"), "d")
     == "M842 408C842 337 950 371 950 291V246"

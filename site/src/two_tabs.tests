@@ -156,6 +156,24 @@ test "a tab whose save failed begins again if the save has gone, and says so if 
   expect text_of(tab, ".request h3, .count.real dd") == "The new roof | ƒ40 | ƒ200 | ƒ0"
 }
 
+// This test and the next are why saving compares winters as a rule, but text after a failure.
+test "a tab isn't behind if the save that it missed is of the winter that it shows" {
+  tab = open_at(:dinner(1))
+  tab.store(:local, "winter", `{"last_week":6}`, is_heard: false)
+  tab.click(fund)
+  expect tab.stored(:local, "winter") == save_of([:answer(:wedding, :fund)])
+}
+
+test "a tab whose first save failed is behind once another has begun a winter and given it up" {
+  first = open_tab("/")
+  first.set_storage_full(true)
+  click_all(first, ["Sit down to dinner", promise, "Dismiss"])
+  first.set_storage_full(false)
+  click_all(open_tab("/"), ["Sit down to dinner", "Start over", "Give it up"])
+  first.click(not_yet)
+  expect first.is_visible("Sit down to dinner") and chest(first) == "ƒ240"
+}
+
 // The rest of this file plays two tabs on a device that's sometimes full, against a plain account
 // of README.md's rule.
 type Side = left | right

@@ -1,4 +1,6 @@
 import widgets/dialog
+import ./dialogs
+import ./saving
 import ./state
 import ./views/accounts { Accounts }
 import ./views/crash { Crash }
@@ -12,7 +14,7 @@ import ./views/table_scene { TableScene }
 import ./views/welcome { Welcome }
 
 // No handler goes around the check that its tab is showing the newest save.
-claim never uses Storage.set except [state.save]
+claim never uses Storage.set except [saving.save]
 
 view Page() {
   is_spring = state.winter.phase() == :spring
@@ -20,7 +22,7 @@ view Page() {
   <div class="page" class.light={is_spring} class.dark={not is_spring}>
     <Masthead/>
     if is_spring { <Spring/> } else { <Winter/> }
-    if state.opened_plan is some(plan) { <PlanDialog plan={plan}/> }
+    if dialogs.opened_plan is some(plan) { <PlanDialog plan={plan}/> }
     <dialog.ConfirmDialog/>
   </div>
 }

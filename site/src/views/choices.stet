@@ -1,4 +1,5 @@
 // The buttons that make a move.
+import ../dialogs
 import ../rules/answers { Answer }
 import ../rules/bulb { settlement, wine_money }
 import ../rules/game { Move }
@@ -69,11 +70,16 @@ pub view MoveButton(move: Move, children: view(), ...button) {
   <button
     type="button"
     disabled={not state.winter.allows(move)}
-    on.click={if event.click_count < 2 { state.play(move) }}
+    on.click={if event.click_count < 2 { play(move) }}
     ...
   >
     children()
   </button>
+}
+
+fn play(move: Move) {
+  state.play(move)
+  dialogs.close_plan()
 }
 
 // What an answer would cost, or why it can't be given.

@@ -2,6 +2,7 @@
 import ./choices { Choices, MoveButton, Sale }
 import ./news { News }
 import ./tulip { TulipIcon }
+import ../dialogs
 import ../rules/game { LastWeek }
 import ../rules/outlook { Standing }
 import ../rules/plans { Plan }
@@ -59,7 +60,7 @@ view LooseEnds(title: Str, standing: Standing) {
   <section class="loose-ends">
     <h3 class="eyebrow">{title}</h3>
     for plan in plans {
-      <button type="button" class="small" on.click={state.open_plan(plan)}>
+      <button type="button" class="small" on.click={dialogs.open_plan(plan)}>
         <TulipIcon standing={standing} owner={plan.owner}/>{plan.title}
       </button>
     }

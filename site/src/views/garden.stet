@@ -1,7 +1,9 @@
 // Every plan as a tulip, on one stem for each source that has held it up.
 import ./backdrop { Backdrop, BuriedMoney }
+import ./falling { fall_delay_ms }
 import ./garden_layout { place, stem_path, strip_around, two_lines }
 import ./tulip { Tulip, TulipIcon }
+import ../dialogs
 import ../rules/outlook { Outlook, Standing }
 import ../state
 import ../story/status { standing_name, status_of }
@@ -39,7 +41,7 @@ pub view Garden() {
         <BuriedMoney/>
         for outlook in state.outlooks {
           (x, y) = place(outlook.plan)
-          <g transform="translate({x} {y})" style.--delay="{state.fall_delay(outlook.plan)}ms">
+          <g transform="translate({x} {y})" style.--delay="{fall_delay_ms(outlook.plan)}ms">
             if outlook.standing != :unheard {
               <Flower outlook={outlook}/>
             } else if state.winter.phase() != :spring {
@@ -59,7 +61,7 @@ pub view Garden() {
 
 view Stems(outlook: Outlook) {
   if outlook.standing == :unheard { return }
-  <g data-stems={outlook.plan.name} style.--delay="{state.fall_delay(outlook.plan)}ms">
+  <g data-stems={outlook.plan.name} style.--delay="{fall_delay_ms(outlook.plan)}ms">
     for support in outlook.supports {
       if support.footing is :absent | :too_late { continue }
       <path class="stem {support.footing.name}" d={stem_path(support.source, outlook.plan)}/>
@@ -76,9 +78,9 @@ view Flower(outlook: Outlook) {
     data-plan={plan.name}
     role="button"
     tabindex="0"
-    on.click={state.open_plan(plan)}
-    on.keydown.enter.prevent={state.open_plan(plan)}
-    on.keydown.space.prevent={state.open_plan(plan)}
+    on.click={dialogs.open_plan(plan)}
+    on.keydown.enter.prevent={dialogs.open_plan(plan)}
+    on.keydown.space.prevent={dialogs.open_plan(plan)}
     aria-label="{plan.title}: {status_of(state.winter, outlook)}"
   >
     <rect class="reach" x="-42" y="-58" width="84" height="110" rx="14"/>

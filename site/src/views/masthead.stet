@@ -1,4 +1,5 @@
 import icons { Icon }
+import ../dialogs
 import ../state
 
 pub view Masthead() {
@@ -13,7 +14,7 @@ pub view Masthead() {
       >
         <Icon name={icons.undo_2}/>"Take that back"
       </button>
-      <button type="button" class="ghost small" on.click={state.ask_to_start_over()}>
+      <button type="button" class="ghost small" on.click={dialogs.ask_to_start_over()}>
         <Icon name={icons.snowflake}/>"Start over"
       </button>
     }

@@ -2,6 +2,7 @@
 import widgets/dialog
 import ./choices { Choices }
 import ./tulip { TulipIcon }
+import ../dialogs
 import ../rules/outlook { Outlook }
 import ../rules/plans { Plan, sources_of }
 import ../state
@@ -12,7 +13,7 @@ import ../story/status { footing_name, source_name, status_of }
 pub view PlanDialog(plan: Plan) {
   outlook = state.outlook_of(plan)
 
-  <dialog.Dialog class="light" aria-label={plan.title} on.close={state.close_plan()}>
+  <dialog.Dialog class="light" aria-label={plan.title} on.close={dialogs.close_plan()}>
     <div class="paper">
       <hgroup>
         <p class="eyebrow">
@@ -29,7 +30,7 @@ pub view PlanDialog(plan: Plan) {
       <Sources outlook={outlook}/>
       <Dependents plan={plan}/>
       if state.winter.phase() == :dinner { <Choices plan={plan}/> }
-      <button type="button" autofocus on.click={state.close_plan()}>"Close"</button>
+      <button type="button" autofocus on.click={dialogs.close_plan()}>"Close"</button>
     </div>
   </dialog.Dialog>
 }

@@ -70,20 +70,58 @@ fn standing_of(household: Household, at_risk: [Plan], plan: Plan) -> Standing {
   }
 }
 
+// Each kind of source has its own rule. Whichever would hold up a collapsed plan is too late.
 fn footing_of(household: Household, at_risk: [Plan], plan: Plan, source: Source) -> Footing {
-  holds = household.holds(source, plan)
-    or (source == :coins and household.purse.book.any(entry => entry.reason == :bill(plan)))
-  if holds and household.stage(plan) == :collapsed { return :too_late }
-  match source {
-    :bulb if holds => :hoped
-    :bulb if household.bulb.promises.has(plan) => :lost
-    :bulb if household.called_off.has(plan) => :called_off
-    :bulb if household.once_promised.has(plan) => :paid_off
-    :coins if holds => :real
-    :plan(other) if holds => if at_risk.has(other) { :hoped } else { :real }
-    :plan(other) if household.stage(other) == :collapsed => :lost
-    :delay(_) if holds => :real
-    :delay(other) if household.stage(other) is :under_way | :done | :collapsed => :lost
-    else => :absent
+  footing = match source {
+    :bulb => footing_on_promise(household, plan)
+    :coins => footing_on_coins(household, plan)
+    :plan(other) => footing_on_plan(household, at_risk, other)
+    :delay(other) => footing_on_delay(household, other)
+  }
+
+  if footing is :real | :hoped and household.stage(plan) == :collapsed {
+    :too_late
+  } else {
+    footing
+  }
+}
+
+// A promise leaves the books only by being called off or paid off.
+fn footing_on_promise(household: Household, plan: Plan) -> Footing {
+  if household.bulb.promises.has(plan) {
+    if household.bulb.has_crashed { :lost } else { :hoped }
+  } else if household.called_off.has(plan) {
+    :called_off
+  } else if household.once_promised.has(plan) {
+    :paid_off
+  } else {
+    :absent
+  }
+}
+
+// A jar is emptied to pay the bill when its plan is done. That plan needs no support any more, but
+// its flower keeps the stem from the coins that paid for it.
+fn footing_on_coins(household: Household, plan: Plan) -> Footing {
+  if household.purse.jars.has(plan) or household.purse.has_paid_bill(plan) {
+    :real
+  } else {
+    :absent
+  }
+}
+
+fn footing_on_plan(household: Household, at_risk: [Plan], other: Plan) -> Footing {
+  match household.stage(other) {
+    :unheard | :asked | :postponed => :absent
+    :under_way | :done => if at_risk.has(other) { :hoped } else { :real }
+    :collapsed => :lost
+  }
+}
+
+// A yes ends a delay for good, whatever then becomes of the request.
+fn footing_on_delay(household: Household, request: Plan) -> Footing {
+  match household.stage(request) {
+    :unheard | :asked => :absent
+    :postponed => :real
+    :under_way | :done | :collapsed => :lost
   }
 }

@@ -30,6 +30,10 @@ pub fn Purse.set_aside(self) -> Int { @jars.values().sum() }
 pub fn Purse.spent(self) -> Int { @book.sum(entry => entry.spent) }
 pub fn Purse.received(self) -> Int { @book.sum(entry => entry.received) }
 
+pub fn Purse.has_paid_bill(self, plan: Plan) -> Bool {
+  @book.any(entry => entry.reason == :bill(plan))
+}
+
 pub fn Purse.receive(edit self, week: Int, reason: Reason, coins: Size) {
   @chest += coins
   @book.push(Entry { week, reason, received: coins })

@@ -12,7 +12,7 @@
   --rule: light-dark(#d3c3a1, #34384e);
   --real: light-dark(#8a5d06, #edbd55);
   --expected: light-dark(#6544bd, #c3b0ff);
-  --owed: light-dark(#a3262f, #ff9c8f);
+  --debt: light-dark(#a3262f, #ff9c8f);
   --done: light-dark(#33692f, #8fca7c);
   --fallen: light-dark(#8a4a32, #c59a80);
 }

@@ -91,9 +91,9 @@ fn expect_shown(tab: BrowserTab, plain: PlainWinter) {
       + "the other ƒ{(4 * plain.earnest).with_commas()}."
     expect tab.has_text(css(".opening"), if plain.quarters < 4 { sums } else { "a single coin" })
     for person in Person.all {
-      owed = Plan.all.filter(plan => plan.owner == person).sum(plan => plain.of(plan).unpaid)
+      debt = Plan.all.filter(plan => plan.owner == person).sum(plan => plain.of(plan).debt)
       expect tab.texts(css(".{person.name} .still-owed"))
-        == if owed > 0 { ["ƒ{owed} still owed"] } else { [] }
+        == if debt > 0 { ["ƒ{debt} still owed"] } else { [] }
     }
   }
 

@@ -60,7 +60,7 @@ pub fn give(edit household: Household, plan: Plan, answer: Answer, week: Size) {
   }
 }
 
-// Once the work is finished, its promise is owed.
+// Once the work is finished, a quarter of its promise is due.
 pub fn can_call_off(household: Household, plan: Plan) -> Bool {
   household.stage(plan) == :under_way and household.bulb.promises.has(plan)
 }

@@ -60,10 +60,10 @@ pub fn earnest_money(price: Size) -> Size { price / 5 }
 // A promise is sealed with a round of wine, which costs one real coin for every twenty promised.
 pub fn wine_money(plan: Plan) -> Size { plan.cost / 20 }
 
-// In spring, a promise for finished work is settled in real coins, at a quarter of its face.
-pub fn settlement(plan: Plan) -> Size { plan.cost / 4 }
+// If the work is finished on a promise alone, a quarter of its sum is due in spring, in real coins.
+pub fn due_if_finished(plan: Plan) -> Size { plan.cost / 4 }
 
 // Neither of those loses anything to rounding.
 claim every plan: Plan {
-  wine_money(plan) * 20 == plan.cost and settlement(plan) * 4 == plan.cost
+  wine_money(plan) * 20 == plan.cost and due_if_finished(plan) * 4 == plan.cost
 }

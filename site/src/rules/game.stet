@@ -8,7 +8,7 @@ import ./purse { Purse }
 import ./rulebook {
   begins_with_bulb, came_in, has_support, is_after_crash, is_after_spring, is_answered, earnest_of,
   is_called_off, is_sold, is_week_later, may_answer, may_call_off, may_sell, needs_earnest_money,
-  owed, sale_takes_no_support, time_takes_no_support, was_begun,
+  sale_takes_no_support, time_takes_no_support, was_begun,
 }
 import ./seasons
 import ./stranger
@@ -118,13 +118,13 @@ pub fn Game.phase_in(self, week: Int) -> Phase {
 
 // The crash comes two days after the last dinner, so it brings no plan a week nearer its end.
 pub fn Game.weeks_left(self, plan: Plan) -> Int {
-  seasons.due_week(@household, plan) - min(@week, @last_week)
+  seasons.finishing_week(@household, plan) - min(@week, @last_week)
 }
 
 // What spring will ask of the chest for the work that's finished so far. The coins stay in the
 // chest until then, and can still be spent.
 pub fn Game.due(self) -> Int {
-  claim result == if @week == @last_week + 2 { 0 } else { owed(@household) }
+  claim result == if @week == @last_week + 2 { 0 } else { rulebook.due(@household) }
 
   if @phase() == :spring { return 0 }
   Plan.all.sum(plan => seasons.due_for(@household, plan))
@@ -175,7 +175,7 @@ pub fn Game.play(edit self, move: Move) {
   // Only a sale changes what has been sold, so nobody loses a quarter that they didn't sell.
   claim if move != :sell { @household.bulb.sales == before.bulb.sales }
 
-  // Spring holds no surprise. What was due at the crash is paid from the chest or is still owed.
+  // Spring holds no surprise. What was due at the crash is paid from the chest or becomes a debt.
   claim if old @phase() == :crash and @phase() == :spring {
     old @due() == before.purse.chest - @household.purse.chest + @household.debt()
       and old @shortfall() == @household.debt()

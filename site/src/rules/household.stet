@@ -22,7 +22,7 @@ pub data Household {
   // The requests that began with a promise or with earnest money, and the arrangements that grew
   // only from those.
   begun_on_bulb: Set<Plan> = Set(),
-  // What the chest couldn't settle of each promise in spring.
+  // What the chest couldn't pay of what was due for each plan in spring.
   debts: Map<Plan, Size> = Map(),
 }
 

@@ -43,7 +43,7 @@ pub data PlainPlan {
   was_called_off: Bool = false,
   was_funded: Bool = false,
   is_bulbs_doing: Bool = false,
-  unpaid: Int = 0,
+  debt: Int = 0,
 }
 
 pub data PlainWinter {
@@ -212,9 +212,9 @@ fn PlainWinter.bring_spring(edit self) {
     for plan in requests_in(week) {
       if @of(plan).stage != :done or @of(plan).was_funded { continue }
       @chest -= plan.cost / 4
-      @of(plan).unpaid = max(-@chest, 0)
-      @chest += @of(plan).unpaid
-      @debt += @of(plan).unpaid
+      @of(plan).debt = max(-@chest, 0)
+      @chest += @of(plan).debt
+      @debt += @of(plan).debt
     }
   }
 }

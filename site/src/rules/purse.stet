@@ -1,12 +1,12 @@
 // Real coins, in guilders. Nothing here knows the price of the bulb.
 import ./plans { Plan }
 
-pub type Reason = savings | wages | earnest_money | wine_money(Plan) | bill(Plan) | note(Plan)
+pub type Reason = savings | wages | earnest_money | wine_money(Plan) | bill(Plan) | due(Plan)
 
 pub fn Reason.plan(self) -> Plan? {
   match self {
     :savings | :wages | :earnest_money => none
-    :wine_money(plan) | :bill(plan) | :note(plan) => plan
+    :wine_money(plan) | :bill(plan) | :due(plan) => plan
   }
 }
 

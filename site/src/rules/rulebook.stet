@@ -226,13 +226,13 @@ pub spec fn has_lost_the_bulb(before: Household, now: Household) -> Bool {
   }
 }
 
-// Spring finishes whatever survived. The chest pays what it can of what's owed, and the rest is a
+// Spring finishes whatever survived. The chest pays what it can of what's due, and the rest is a
 // debt.
 pub spec fn is_after_spring(before: Household, now: Household, week: Int) -> Bool {
-  now.purse.chest == max(before.purse.chest - owed(before), 0)
+  now.purse.chest == max(before.purse.chest - due(before), 0)
     and came_in(now.purse) == came_in(before.purse)
-    and now.debt() == max(owed(before) - before.purse.chest, 0)
-    and (every plan: Plan { now.debt_on(plan) == left_unpaid(before, plan) })
+    and now.debt() == max(due(before) - before.purse.chest, 0)
+    and (every plan: Plan { now.debt_on(plan) == debt_left_on(before, plan) })
     and has_paid_bills(before, now)
     and every plan: Plan {
       stage = before.stage(plan)
@@ -240,10 +240,10 @@ pub spec fn is_after_spring(before: Household, now: Household, week: Int) -> Boo
     }
 }
 
-pub spec fn owed(household: Household) -> Int { Plan.all.sum(plan => owed_for(household, plan)) }
+pub spec fn due(household: Household) -> Int { Plan.all.sum(plan => due_for(household, plan)) }
 
 // A quarter of a promise that's still on the books for finished work.
-pub spec fn owed_for(household: Household, plan: Plan) -> Int {
+pub spec fn due_for(household: Household, plan: Plan) -> Int {
   if household.stage(plan) == :done and household.bulb.promises.has(plan) {
     plan.cost / 4
   } else {
@@ -252,9 +252,9 @@ pub spec fn owed_for(household: Household, plan: Plan) -> Int {
 }
 
 // A request gets what the earlier ones have left in the chest.
-pub spec fn left_unpaid(household: Household, plan: Plan) -> Int {
-  earlier = Plan.all[..Int(plan)].sum(other => owed_for(household, other))
-  max(owed_for(household, plan) - max(household.purse.chest - earlier, 0), 0)
+pub spec fn debt_left_on(household: Household, plan: Plan) -> Int {
+  earlier = Plan.all[..Int(plan)].sum(other => due_for(household, other))
+  max(due_for(household, plan) - max(household.purse.chest - earlier, 0), 0)
 }
 
 // A jar is emptied when its plan is done, and time takes a promise off the books only then.
@@ -336,14 +336,14 @@ pub proof fn crash_has_one_outcome(
 }
 
 // Nobody gets out of paying for finished work by calling a promise off.
-pub proof fn calling_off_cancels_nothing_owed(
+pub proof fn calling_off_cancels_nothing_due(
   before: Household,
   now: Household,
   plan: Plan,
   week: Int,
 ) {
   require may_call_off(before, plan) and is_called_off(before, now, plan, week)
-  claim every other: Plan { owed_for(now, other) == owed_for(before, other) }
+  claim every other: Plan { due_for(now, other) == due_for(before, other) }
 }
 
 // Calling off brings down no plan that would have outlasted a crash.

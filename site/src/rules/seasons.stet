@@ -1,10 +1,10 @@
 // What time does to a household: the weeks of the winter, and the reckoning in spring.
-import ./bulb { settlement }
+import ./bulb { due_if_finished }
 import ./household { Household }
 import ./plans { Plan, requests_in, sources_of }
 import ./rulebook {
-  begins_with_bulb, came_in, has_other_support, has_paid_bills, has_reached, has_same_coins,
-  has_support, is_after_spring, is_week_later, left_unpaid, owed, owed_for,
+  begins_with_bulb, came_in, debt_left_on, has_other_support, has_paid_bills, has_reached,
+  has_same_coins, has_support, is_after_spring, is_week_later,
 }
 
 pub const weekly_wages = 20
@@ -24,7 +24,9 @@ pub table price_in(week: Int) -> Size {
 // Neither a quarter of the bulb nor the earnest money for it loses anything to rounding.
 claim every week: Int { price_in(week) % 20 == 0 }
 
-pub fn due_week(household: Household, plan: Plan) -> Int { household.since(plan) + plan.weeks }
+pub fn finishing_week(household: Household, plan: Plan) -> Int {
+  household.since(plan) + plan.weeks
+}
 
 // Takes the household from one Sunday to the next, which is that of `week`.
 pub fn pass_week(edit household: Household, week: Size) {
@@ -65,30 +67,30 @@ pub fn hear_requests(edit household: Household, week: Size) {
   }
 }
 
-// Finishes the plans that are due, and in spring all the rest as well.
+// Finishes the plans that have had their weeks, and in spring all the rest as well.
 fn finish_work(edit household: Household, week: Size, is_spring: Bool = false) {
   spec start = old household
   proved require every plan: Plan { not household.is_stranded(plan) }
   claim has_only_paid_bills(start, household)
   claim every plan: Plan {
-    is_due =
+    finishes =
       start.stage(plan) == :under_way and (is_spring or start.since(plan) + plan.weeks <= week)
-    has_reached(start, household, plan, if is_due { :done } else { start.stage(plan) }, week)
+    has_reached(start, household, plan, if finishes { :done } else { start.stage(plan) }, week)
   }
 
   for at, plan in Plan.all {
     invariant has_only_paid_bills(start, household)
     invariant every other: Plan {
-      is_due = Int(other) < at
+      finishes = Int(other) < at
         and start.stage(other) == :under_way
         and (is_spring or start.since(other) + other.weeks <= week)
-      has_reached(start, household, other, if is_due { :done } else { start.stage(other) }, week)
+      has_reached(start, household, other, if finishes { :done } else { start.stage(other) }, week)
     }
 
     spec before = household
     prove Int(plan) == at
       and (before.stage(plan), before.since(plan)) == (start.stage(plan), start.since(plan))
-    if is_spring or due_week(household, plan) <= week { finish(edit household, plan, week) }
+    if is_spring or finishing_week(household, plan) <= week { finish(edit household, plan, week) }
 
     // Only this plan has changed.
     prove every other: Plan {
@@ -108,12 +110,13 @@ spec fn has_only_paid_bills(start: Household, now: Household) -> Bool {
     and (now.bulb.peak, now.bulb.has_crashed) == (start.bulb.peak, start.bulb.has_crashed)
 }
 
-// A plan with a jar is paid for from that, and needs no promise. Any other promise is now owed.
+// A plan with a jar is paid for from that, and needs no promise. Any other promise now has a
+// quarter due.
 fn finish(edit household: Household, plan: Plan, week: Size) {
   spec start = old household
   claim every other: Plan {
-    is_due = other == plan and start.stage(plan) == :under_way
-    has_reached(start, household, other, if is_due { :done } else { start.stage(other) }, week)
+    finishes = other == plan and start.stage(plan) == :under_way
+    has_reached(start, household, other, if finishes { :done } else { start.stage(other) }, week)
   }
 
   if household.stage(plan) != :under_way { return }
@@ -171,7 +174,7 @@ fn rests_on_bulbs_plans(household: Household, plan: Plan) -> Bool {
   holding.all(source => source is :plan(other) and household.begun_on_bulb.has(other))
 }
 
-// Whatever survived the crash is finished, and then the promises for finished work are settled.
+// Whatever survived the crash is finished, and then the chest pays what's due.
 pub fn bring_spring(edit household: Household, week: Size) {
   proved require every plan, _ in household.bulb.promises {
     if household.stage(plan) == :under_way { household.purse.jars.has(plan) }
@@ -185,45 +188,48 @@ pub fn bring_spring(edit household: Household, week: Size) {
 
   finish_work(edit household, week, is_spring: true)
 
-  // What's finished only now had a jar, so it adds nothing to what's owed.
-  prove every plan: Plan { owed_for(household, plan) == owed_for(old household, plan) }
-  prove owed(household) == owed(old household)
+  // What's finished only now had a jar, so it adds nothing to what's due.
   prove every plan: Plan {
-    left_unpaid(household, plan) == left_unpaid(old household, plan)
+    rulebook.due_for(household, plan) == rulebook.due_for(old household, plan)
+  }
+
+  prove rulebook.due(household) == rulebook.due(old household)
+  prove every plan: Plan {
+    debt_left_on(household, plan) == debt_left_on(old household, plan)
   } by {
     sum_same(
       Plan.all[..Int(plan)],
-      other => owed_for(household, other),
-      other => owed_for(old household, other),
+      other => rulebook.due_for(household, other),
+      other => rulebook.due_for(old household, other),
     )
   }
 
-  settle_promises(edit household, week)
+  pay_dues(edit household, week)
 }
 
 // The chest pays in the order in which the requests were made.
-fn settle_promises(edit household: Household, week: Size) {
+fn pay_dues(edit household: Household, week: Size) {
   spec start = old household
   proved require household.debts.is_empty()
-  claim household.purse.chest == max(start.purse.chest - owed(start), 0)
-  claim household.debt() == max(owed(start) - start.purse.chest, 0)
-  claim every plan: Plan { household.debt_on(plan) == left_unpaid(start, plan) }
+  claim household.purse.chest == max(start.purse.chest - rulebook.due(start), 0)
+  claim household.debt() == max(rulebook.due(start) - start.purse.chest, 0)
+  claim every plan: Plan { household.debt_on(plan) == debt_left_on(start, plan) }
   claim came_in(household.purse) == came_in(start.purse)
     and identical(household.purse.jars, start.purse.jars)
 
   for at, plan in Plan.all {
     invariant household.purse.chest
-      == max(start.purse.chest - Plan.all[..at].sum(other => owed_for(start, other)), 0)
+      == max(start.purse.chest - Plan.all[..at].sum(other => rulebook.due_for(start, other)), 0)
     invariant household.debt()
-      == max(Plan.all[..at].sum(other => owed_for(start, other)) - start.purse.chest, 0)
+      == max(Plan.all[..at].sum(other => rulebook.due_for(start, other)) - start.purse.chest, 0)
     invariant every other: Plan {
-      household.debt_on(other) == if Int(other) < at { left_unpaid(start, other) } else { 0 }
+      household.debt_on(other) == if Int(other) < at { debt_left_on(start, other) } else { 0 }
     }
 
     spec before = household
     due = due_for(household, plan)
     paid = min(due, household.purse.chest)
-    if paid > 0 { household.purse.pay(week, :note(plan), paid) }
+    if paid > 0 { household.purse.pay(week, :due(plan), paid) }
     if paid < due { household.debts[plan] = due - paid }
     proof sum_differs_at(
       Plan.all,
@@ -235,8 +241,8 @@ fn settle_promises(edit household: Household, week: Size) {
 }
 
 pub fn due_for(household: Household, plan: Plan) -> Size {
-  claim result == owed_for(household, plan)
+  claim result == rulebook.due_for(household, plan)
 
   is_due = household.stage(plan) == :done and household.bulb.promises.has(plan)
-  if is_due { settlement(plan) } else { 0 }
+  if is_due { due_if_finished(plan) } else { 0 }
 }

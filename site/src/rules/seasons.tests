@@ -25,14 +25,14 @@ test "the same wedding collapses in a short winter and is held in a longer one" 
   expect game_at(:crash, decisions, dinners: 8).household.stage(:wedding) == :done
 }
 
-test "spring settles finished work at a quarter, and owes nothing for what fell" {
+test "a quarter is due for finished work, and nothing for what fell" {
   household =
     game_at(:spring, [:promise(:wedding, dinner: 1), :promise(:coach, dinner: 3)]).household
   expect (household.stage(:wedding), household.stage(:coach)) == (:done, :collapsed)
   expect (household.purse.chest, household.debt()) == (240 + 6 * 20 - 10 - 20 - 50, 0)
 }
 
-test "what the chest can't settle is a debt, and the deed stands" {
+test "what the chest can't pay is a debt, and the deed stands" {
   decisions: List<Decision> = [
     :promise(:wedding, dinner: 1),
     :fund(:shop, dinner: 7),

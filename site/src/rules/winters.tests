@@ -39,7 +39,7 @@ pub const busy_winter: List<Decision> = [
   :promise(:house, dinner: 5),
 ]
 
-// Both are finished by the seventh dinner, which leaves ƒ50 and ƒ40 to pay in spring.
+// Both are finished by the seventh dinner, which leaves ƒ50 and ƒ40 due in spring.
 pub const two_promises: List<Decision> = [
   :promise(:wedding, dinner: 1),
   :promise(:apprenticeship, dinner: 2),
@@ -149,7 +149,8 @@ pub fn every_move() -> List<Move> {
   moves
 }
 
-// A random player who can call promises off keeps few until they're due, so half of them never do.
+// A random player who can call promises off keeps few until the work is finished, so half of them
+// never do.
 pub fn moves_of_player(seed: Int) -> List<Move> {
   every_move().filter(move => seed % 2 == 1 or move is not :call_off(_))
 }

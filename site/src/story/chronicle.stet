@@ -54,12 +54,12 @@ pub data Chapter {
   plans: List<Plan>,
   promised: Int,
   spent: Int,
-  owed: Int,
+  debt: Int,
 }
 
 pub fn chapter_of(household: Household, person: Person) -> Chapter {
   claim result.person == person and is_fair(result.verdict, household, person)
-  claim result.owed == debt_for(household, person)
+  claim result.debt == debt_for(household, person)
 
   claim every plan: Plan {
     result.plans.has(plan) == is_in_chapter(household, person, plan)
@@ -72,7 +72,7 @@ pub fn chapter_of(household: Household, person: Person) -> Chapter {
     verdict: verdict_of(household, person, plans),
     promised: plans.filter(plan => household.once_promised.has(plan)).sum(plan => plan.cost),
     spent: entries.sum(entry => entry.spent),
-    owed: Plan.all.filter(plan => plan.owner == person).sum(plan => household.debt_on(plan)),
+    debt: Plan.all.filter(plan => plan.owner == person).sum(plan => household.debt_on(plan)),
     plans,
   }
 }

@@ -80,7 +80,7 @@ test "each chapter has its person's promises and costs, less any that are still 
       if plain.of(plan).was_funded {
         paid += plan.cost
       } else if plain.of(plan).stage == :done {
-        paid += plan.cost / 4 - plain.of(plan).unpaid
+        paid += plan.cost / 4 - plain.of(plan).debt
       }
     }
 

@@ -59,6 +59,6 @@ fn describe(reason: Reason) -> Text {
     :earnest_money => "A quarter of the bulb, earnest money"
     :wine_money(plan) => "{plan.title}, wine money"
     :bill(plan) => "{plan.title}, paid in full"
-    :note(plan) => "{plan.title}, toward the promise"
+    :due(plan) => "{plan.title}, toward the promise"
   }
 }

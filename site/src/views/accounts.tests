@@ -53,7 +53,7 @@ test "the account book leaves nothing out when every request was promised" {
     dinners: 9,
   )
 
-  // These are the savings, eight weeks' wages, ten rounds of wine and five settlements.
+  // These are the savings, eight weeks' wages, ten rounds of wine and five sums that were due.
   expect book_lines(tab).size == 24
   expect tab.has_text(css(".accounts"), "ƒ400 came in and ƒ376 went out")
 }
@@ -65,15 +65,16 @@ test "a book that sales have made too long for one page has the rest on a second
   lines += book_lines(tab)
 
   // These are the savings, eight weeks' wages, nine rounds of wine, two sales, three bills, and the
-  // three settlements that the last ƒ109 reach.
+  // three of the sums due that the last ƒ109 reach.
   expect lines.size == 26
   expect lines.count(
     ((_, item, received, _)) => item.ends_with("earnest money") and received == 335
   ) == 2
 }
 
-test "a promise that the chest can't settle is shown as a debt" {
-  // This spends ƒ10 on wine and ƒ340 on the roof and the portrait, which leaves ƒ10 to settle ƒ50.
+test "a promise that the chest can't pay is shown as a debt" {
+  // This spends ƒ10 on wine and ƒ340 on the roof and the portrait, which leaves ƒ10 for the ƒ50
+  // that's due.
   tab = open_at(:spring, [
     :promise(:wedding, dinner: 1),
     :fund(:roof, dinner: 1),

@@ -1,7 +1,7 @@
 // The buttons that make a move.
 import ../dialogs
 import ../rules/answers { Answer }
-import ../rules/bulb { settlement, wine_money }
+import ../rules/bulb { due_if_finished, wine_money }
 import ../rules/game { Move }
 import ../rules/household { Household }
 import ../rules/plans { Plan, sources_of }
@@ -91,7 +91,7 @@ fn terms(household: Household, plan: Plan, answer: Answer) -> Text {
       "The bulb has only {guilders(unpromised)} left to promise."
     :promise if wine_money(plan) > chest => "The chest can’t pay the {wine} of wine money."
     :promise =>
-      "{wine} of wine money now, and {guilders(settlement(plan))} in spring if it’s finished."
+      "{wine} of wine money now, and {guilders(due_if_finished(plan))} in spring if it’s finished."
     :fund if plan.cost > chest => "The chest holds only {guilders(chest)}."
     :fund => "Sets aside {guilders(plan.cost)} in real coins. No crash can touch it."
     :postpone => "You can still say yes until the market turns."

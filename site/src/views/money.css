@@ -23,7 +23,7 @@ dt { order: 1; color: var(--faint-ink); font-weight: 400 }
 dd { font-weight: 700 }
 
 .due, .quarters { grid-column: 1 / -1; margin-top: 0.3rem; padding-top: 0.25rem; border-top: 1px solid var(--rule); font-size: 0.85rem }
-.due strong { color: var(--owed) }
+.due strong { color: var(--debt) }
 
 .bar { display: flex; height: 1rem; overflow: hidden; border-radius: 4px }
 .bar span { transition: flex-grow 0.5s }

@@ -28,7 +28,7 @@ li small { padding: 0 0.4rem; border: 1px dashed; border-radius: 1rem; color: va
 
 footer { display: flex; flex-wrap: wrap; justify-content: end; gap: 0 0.75rem; padding-top: 0.5rem; border-top: 1px solid var(--rule); font-size: 0.85rem; font-weight: 600 }
 footer .expected-coins { margin-inline-end: auto }
-.still-owed { color: var(--owed) }
+.still-owed { color: var(--debt) }
 
 @media (width < 40rem) {
   .tally { display: grid; grid-template-columns: 1fr 1fr; gap: 0.6rem 1rem }

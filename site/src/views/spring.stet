@@ -67,8 +67,8 @@ view ChapterCard(chapter: Chapter) {
     <footer>
       <span class="expected-coins">"{guilders(chapter.promised)} promised"</span>
       <span class="real-coins">"{guilders(chapter.spent)} really spent"</span>
-      if chapter.owed > 0 {
-        <span class="still-owed">"{guilders(chapter.owed)} still owed"</span>
+      if chapter.debt > 0 {
+        <span class="still-owed">"{guilders(chapter.debt)} still owed"</span>
       }
     </footer>
   </article>

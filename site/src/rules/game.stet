@@ -8,7 +8,7 @@ import ./purse { Purse }
 import ./rulebook {
   begins_with_bulb, came_in, has_support, is_after_crash, is_after_spring, is_answered, earnest_of,
   is_called_off, is_sold, is_week_later, may_answer, may_call_off, may_sell, needs_earnest_money,
-  sale_takes_no_support, time_takes_no_support, was_begun,
+  was_begun,
 }
 import ./seasons
 import ./stranger
@@ -82,7 +82,7 @@ pub type Game {
   // Real coins come only from savings, wages and earnest money, and the price only from the market.
   claim came_in(@household.purse) == 240 + 20 * min(@week, @last_week) + earnest_of(@household)
   claim @household.bulb.peak == seasons.price_in(min(@week, @last_week))
-  // No sale brings more than one at the ninth dinner, so the chest can't overflow.
+  // No sale brings more than the ninth dinner's ƒ335, so the chest can't overflow.
   claim 0 <= earnest_of(@household) <= 335 * @household.bulb.sales.size
   // Nobody is in debt before spring, or while there's a coin in the chest.
   claim if @week < @last_week + 2 {
@@ -158,145 +158,139 @@ pub proof fn is_never_stuck(game: Game) {
     or any plan: Plan { game.allows(:answer(plan, :postpone)) }
 }
 
-// A move that isn't allowed is ignored.
+// A move that isn't allowed is ignored. The claims are spelled out below, by subject.
 pub fn Game.play(edit self, move: Move) {
-  spec before = old @household
+  spec before = old self
   claim never panics
   claim terminates
-  claim if not old @allows(move) { identical(self, old self) }
-
-  // Nobody loses a plan that they've been given real coins for, and the crash takes no real coin.
-  claim every plan: Plan {
-    if before.purse.jars.has(plan) { @household.stage(plan) != :collapsed }
+  claim if not before.allows(move) { identical(self, before) }
+  claim if before.allows(move) {
+    follows_rulebook(before, self, move)
+      and records_promises(before, self, move)
+      and records_calling_off(before, self, move)
+      and credits_the_bulb(before, self, move)
   }
 
-  claim if @phase() == :crash { identical(@household.purse, before.purse) }
-
-  // Only a sale changes what has been sold, so nobody loses a quarter that they didn't sell.
-  claim if move != :sell { @household.bulb.sales == before.bulb.sales }
-
-  // Spring holds no surprise. What was due at the crash is paid from the chest or becomes a debt.
-  claim if old @phase() == :crash and @phase() == :spring {
-    old @due() == before.purse.chest - @household.purse.chest + @household.debt()
-      and old @shortfall() == @household.debt()
-  }
-
-  // No request goes ahead without your yes.
-  claim every plan: Plan {
-    if plan.cost > 0
-        and before.stage(plan) is :unheard | :asked | :postponed
-        and @household.stage(plan) is :under_way | :done {
-      move == :answer(plan, :promise) or move == :answer(plan, :fund)
-    }
-  }
-
-  // The bulb gets the credit for just the plans that it set going.
-  claim if old @allows(move) {
-    every plan: Plan {
-      @household.begun_on_bulb.has(plan)
-        == (before.begun_on_bulb.has(plan)
-          or move == :answer(plan, :promise)
-          or (move == :answer(plan, :fund) and needs_earnest_money(before, plan, @week))
-          or (move == :go_on and @week <= @last_week and begins_with_bulb(before, plan)))
-    }
-  }
-
-  // Until something is sold, the bulb gets no credit for a yes from the chest.
-  claim if before.bulb.sales.is_empty() and move is :answer(_, :fund) {
-    every plan: Plan {
-      @household.begun_on_bulb.has(plan) == before.begun_on_bulb.has(plan)
-    }
-  }
-
-  // Only a promise makes a plan count as promised, and nothing undoes that.
-  claim if old @allows(move) {
-    every plan: Plan {
-      @household.once_promised.has(plan)
-        == (before.once_promised.has(plan) or move == :answer(plan, :promise))
-    }
-  }
-
-  // Only calling off makes a promise count as called off, and no later move undoes that.
-  claim if old @allows(move) {
-    every plan: Plan {
-      @household.called_off.has(plan) == (before.called_off.has(plan) or move == :call_off(plan))
-    }
-  }
-
-  // Each move does just what the rulebook says, to every plan and to each kind of coin.
-  claim @last_week == old @last_week
-  claim if old @allows(move) {
-    match move {
-      :answer(plan, answer) =>
-        @week == old @week and is_answered(before, @household, plan, answer, @week)
-      :sell => @week == old @week and is_sold(before, @household)
-      :call_off(plan) => @week == old @week and is_called_off(before, @household, plan, @week)
-      :go_on => @week == old @week + 1
-        and if @week <= @last_week {
-          is_week_later(before, @household, @week)
-        } else if @week == @last_week + 1 {
-          is_after_crash(before, @household, @week)
-        } else {
-          is_after_spring(before, @household, @week)
-        }
-    }
-  }
+  claim credits_no_coins_until_a_sale(before, self, move)
+  claim waits_for_a_yes(before, self, move)
+  claim spares_funded_plans(before, self)
+  claim crash_takes_no_coin(before, self)
+  claim sells_only_when_told(before, self, move)
+  claim spring_holds_no_surprise(before, self)
 
   if not @allows(move) { return }
   match move {
     :answer(plan, answer) => answers.give(edit @household, plan, answer, @week)
-    :call_off(plan) => answers.call_off(edit @household, plan)
-    :sell => {
-      stranger.sell_quarter(edit @household, @week)
-      prove every plan: Plan { not @household.is_tottering(plan) } by {
-        sale_takes_no_support(before, @household)
-      }
-    }
+    :call_off(plan) => answers.call_off(edit @household, plan, @week)
+    :sell => stranger.sell_quarter(edit @household, @week)
     :go_on => {
       phase = @phase_in(@week + 1)
       @week += 1
       match phase {
         :dinner => seasons.pass_week(edit @household, @week)
-        :crash => @household.bulb.crash()
+        :crash => seasons.crash(edit @household, @week)
         :spring => seasons.bring_spring(edit @household, @week)
       }
+    }
+  }
+}
 
-      prove if phase != :crash {
-        every plan: Plan { not @household.is_tottering(plan) }
-      } by {
-        time_takes_no_support(before, @household, @week)
+// The move itself
+
+// Each move does just what the rulebook says, to every plan and to each kind of coin.
+spec fn follows_rulebook(before: Game, now: Game, move: Move) -> Bool {
+  (was, household, week) = (before.household, now.household, now.week)
+  now.last_week == before.last_week and match move {
+    :answer(plan, answer) => week == before.week and is_answered(was, household, plan, answer, week)
+    :sell => week == before.week and is_sold(was, household)
+    :call_off(plan) => week == before.week and is_called_off(was, household, plan, week)
+    :go_on => week == before.week + 1
+      and if week <= now.last_week {
+        is_week_later(was, household, week)
+      } else if week == now.last_week + 1 {
+        is_after_crash(was, household, week)
+      } else {
+        is_after_spring(was, household, week)
       }
+  }
+}
+
+// What's remembered
+
+// Only a promise makes a plan count as promised, and nothing undoes that.
+spec fn records_promises(before: Game, now: Game, move: Move) -> Bool {
+  every plan: Plan {
+    now.household.once_promised.has(plan)
+      == (before.household.once_promised.has(plan) or move == :answer(plan, :promise))
+  }
+}
+
+// Only calling off makes a promise count as called off, and no later move undoes that.
+spec fn records_calling_off(before: Game, now: Game, move: Move) -> Bool {
+  every plan: Plan {
+    now.household.called_off.has(plan)
+      == (before.household.called_off.has(plan) or move == :call_off(plan))
+  }
+}
+
+// The bulb gets the credit for just the plans that it set going.
+spec fn credits_the_bulb(before: Game, now: Game, move: Move) -> Bool {
+  was = before.household
+  every plan: Plan {
+    now.household.begun_on_bulb.has(plan)
+      == (was.begun_on_bulb.has(plan)
+        or move == :answer(plan, :promise)
+        or (move == :answer(plan, :fund) and needs_earnest_money(was, plan, now.week))
+        or (move == :go_on and now.week <= now.last_week and begins_with_bulb(was, plan)))
+  }
+}
+
+// Until something is sold, the bulb gets no credit for a yes from the chest.
+spec fn credits_no_coins_until_a_sale(before: Game, now: Game, move: Move) -> Bool {
+  if before.household.bulb.sales.is_empty() and move is :answer(_, :fund) {
+    every plan: Plan {
+      now.household.begun_on_bulb.has(plan) == before.household.begun_on_bulb.has(plan)
     }
   }
+}
 
-  prove every plan: Plan {
-    if @household.stage(plan) == :asked { plan.is_request() and @week <= @last_week }
-  }
+// Plans
 
-  // A jar holds its plan up, so unraveling strands none.
-  prove every plan: Plan {
-    if @household.purse.jars.has(plan) {
-      @household.stage(plan) == :under_way and has_support(@household, plan)
+// No request goes ahead without your yes.
+spec fn waits_for_a_yes(before: Game, now: Game, move: Move) -> Bool {
+  every plan: Plan {
+    if plan.cost > 0
+        and before.household.stage(plan) is :unheard | :asked | :postponed
+        and now.household.stage(plan) is :under_way | :done {
+      move == :answer(plan, :promise) or move == :answer(plan, :fund)
     }
   }
+}
 
-  prove every plan: Plan {
-    if @household.bulb.promises.has(plan) {
-      @household.stage(plan) is :under_way | :done | :collapsed
-    }
+// Nobody loses a plan that they've been given real coins for.
+spec fn spares_funded_plans(before: Game, now: Game) -> Bool {
+  every plan: Plan {
+    if before.household.purse.jars.has(plan) { now.household.stage(plan) != :collapsed }
   }
+}
 
-  prove every plan: Plan {
-    if @household.called_off.has(plan) {
-      was_begun(@household, plan) and not @household.bulb.promises.has(plan)
-    }
-  } by {
-    cases move
+// Coins
+
+spec fn crash_takes_no_coin(before: Game, now: Game) -> Bool {
+  if now.phase() == :crash { identical(now.household.purse, before.household.purse) }
+}
+
+// Only a sale changes what has been sold, so nobody loses a quarter that they didn't sell.
+spec fn sells_only_when_told(before: Game, now: Game, move: Move) -> Bool {
+  if move != :sell { now.household.bulb.sales == before.household.bulb.sales }
+}
+
+// What was due at the crash is paid from the chest or becomes a debt, just as the page warned.
+spec fn spring_holds_no_surprise(before: Game, now: Game) -> Bool {
+  (paid, debt) = (before.household.purse.chest - now.household.purse.chest, now.household.debt())
+  if before.phase() == :crash and now.phase() == :spring {
+    before.due() == paid + debt and before.shortfall() == debt
   }
-
-  @household.unravel(@week)
-  prove if move is :answer(plan, answer) { is_answered(before, @household, plan, answer, @week) }
-  prove if move is :call_off(plan) { is_called_off(before, @household, plan, @week) }
 }
 
 // Any saved list of moves can be replayed to its end.

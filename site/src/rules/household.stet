@@ -65,6 +65,20 @@ pub fn Household.is_tottering(self, plan: Plan) -> Bool {
   @stage(plan) == :under_way and not @is_supported(plan)
 }
 
+// Whether there's nothing to unravel.
+pub spec fn Household.is_steady(self) -> Bool {
+  every plan: Plan { not @is_tottering(plan) }
+}
+
+// Whether every plan that has collapsed since `before` is without support.
+pub spec fn Household.lost_only_the_unsupported(self, before: Household) -> Bool {
+  every plan: Plan {
+    if @stage(plan) == :collapsed and before.stage(plan) != :collapsed {
+      not has_support(self, plan)
+    }
+  }
+}
+
 // Whether coins are set aside for a plan that will never use them.
 pub spec fn Household.is_stranded(self, plan: Plan) -> Bool {
   @purse.jars.has(plan) and @stage(plan) != :under_way
@@ -74,10 +88,10 @@ pub spec fn Household.is_stranded(self, plan: Plan) -> Bool {
 pub fn Household.unravel(edit self, week: Size) {
   claim never panics
   claim terminates
-  claim every plan: Plan { not @is_tottering(plan) }
+  claim @is_steady()
   claim only_unsupported_fell(old self, self)
   claim every plan: Plan { has_stood_or_fallen(old self, self, plan, week) }
-  claim if every plan: Plan { not old @is_tottering(plan) } { identical(self, old self) }
+  claim if old @is_steady() { identical(self, old self) }
 
   spec start = self
   loop {

@@ -4,7 +4,8 @@ import ./household { Household }
 import ./plans { Plan, requests_in, sources_of }
 import ./rulebook {
   begins_with_bulb, came_in, debt_left_on, has_other_support, has_paid_bills, has_reached,
-  has_same_coins, has_support, is_after_spring, is_week_later,
+  has_same_coins, has_support, is_after_crash, is_after_spring, is_week_later,
+  time_takes_no_support,
 }
 
 pub const weekly_wages = 20
@@ -35,6 +36,9 @@ pub fn pass_week(edit household: Household, week: Size) {
   claim household.bulb.peak == max(old household.bulb.peak, price_in(week))
   claim household.bulb.has_crashed == old household.bulb.has_crashed
   claim has_credited_bulb(old household, household)
+  claim if old household.is_steady() { household.is_steady() } by {
+    time_takes_no_support(old household, household, week)
+  }
 
   household.purse.receive(week, :wages, weekly_wages)
   household.bulb.rise_to(price_in(week))
@@ -174,6 +178,15 @@ fn rests_on_bulbs_plans(household: Household, plan: Plan) -> Bool {
   holding.all(source => source is :plan(other) and household.begun_on_bulb.has(other))
 }
 
+// The market turns, and whatever rested only on the bulb falls.
+pub fn crash(edit household: Household, week: Size) {
+  claim is_after_crash(old household, household, week)
+  claim household.is_steady() and household.lost_only_the_unsupported(old household)
+
+  household.bulb.crash()
+  household.unravel(week)
+}
+
 // Whatever survived the crash is finished, and then the chest pays what's due.
 pub fn bring_spring(edit household: Household, week: Size) {
   proved require every plan, _ in household.bulb.promises {
@@ -185,6 +198,9 @@ pub fn bring_spring(edit household: Household, week: Size) {
   claim is_after_spring(old household, household, week)
   claim (household.bulb.peak, household.bulb.has_crashed)
     == old (household.bulb.peak, household.bulb.has_crashed)
+  claim if old household.is_steady() { household.is_steady() } by {
+    time_takes_no_support(old household, household, week)
+  }
 
   finish_work(edit household, week, is_spring: true)
 

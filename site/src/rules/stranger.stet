@@ -1,7 +1,7 @@
 // The stranger at the garden wall, who buys quarters of the bulb for delivery in June.
 import ./bulb { earnest_money }
 import ./household { Household }
-import ./rulebook { is_sold }
+import ./rulebook { is_sold, sale_takes_no_support }
 
 // He makes his first offer at the fourth dinner.
 pub const first_week = 3
@@ -12,6 +12,9 @@ pub fn offer(household: Household) -> Size { earnest_money(household.bulb.quarte
 pub fn sell_quarter(edit household: Household, week: Size) {
   proved require household.bulb.can_spare_quarter()
   claim is_sold(old household, household)
+  claim if old household.is_steady() { household.is_steady() } by {
+    sale_takes_no_support(old household, household)
+  }
 
   household.purse.receive(week, :earnest_money, offer(household))
   household.bulb.sell_quarter()

@@ -199,6 +199,7 @@ pub fn bring_spring(edit household: Household, week: Size) {
   claim (household.bulb.peak, household.bulb.has_crashed)
     == old (household.bulb.peak, household.bulb.has_crashed)
   claim if old household.is_steady() { household.is_steady() } by {
+    // Spring only finishes work, and a deed holds for ever.
     time_takes_no_support(old household, household, week)
   }
 

@@ -13,6 +13,7 @@ pub fn sell_quarter(edit household: Household, week: Size) {
   proved require household.bulb.can_spare_quarter()
   claim is_sold(old household, household)
   claim if old household.is_steady() { household.is_steady() } by {
+    // Every promise stays on the books.
     sale_takes_no_support(old household, household)
   }
 

@@ -1,12 +1,29 @@
 import test_tabs { BrowserTab, css, open_tab }
 import ./playing {
-  click_all, flower, fund, open_at, open_save, promise, put_off_until, wait_for_spring,
+  chest, click_all, flower, fund, next_week, not_yet, open_at, open_save, promise, put_off_until,
+  text_of, wait_for_spring,
 }
 import ./rules/plain_winter { PlainWinter }
 import ./rules/plans { Person, Plan }
 import ./rules/winters { Decision, Dinners, random_moves, two_promises }
 
 with test_tabs
+
+test "README.md's example goes as it says, whichever week the market turns" {
+  tab = open_at(:dinner(1), dinners: each(7..=9))
+  click_all(tab, [promise, fund, not_yet, next_week])
+  expect chest(tab) == "ƒ90"
+  expect tab.is_visible("Lijsbet is carving a bedstead for a home of her own.")
+
+  put_off_until(tab, :dinner(3))
+  click_all(tab, [not_yet, promise])
+  put_off_until(tab, :crash)
+  expect tab.is_visible("The coach will never be more than its wheels.")
+
+  tab.click(wait_for_spring)
+  expect tab.has_text(css(".chapter.lijsbet"), "Lijsbet and Harmen are married.")
+  expect text_of(tab, ".lijsbet .verdict") == "The fortune was imaginary. All of this is not."
+}
 
 test "every screen fits a phone" {
   set_time_limit(120s)
